@@ -1,0 +1,90 @@
+// What the array knows about a run of items without looking at them.
+
+// The second largest value is the largest one that's strictly below `largest`. If all the items
+// are equal there isn't one, and the field holds the lowest Int, which any real value beats in a
+// join. The second smallest is the mirror image.
+pub data Summary {
+  total: i128,
+  largest: Int,
+  second_largest: Int,
+  largest_count: Size,
+  smallest: Int,
+  second_smallest: Int,
+  smallest_count: Size,
+}
+
+pub fn Summary.of(items: [Int]) -> Summary {
+  require items.size > 0
+
+  var total: i128 = 0, largest = items[0], smallest = items[0]
+  for item in items {
+    total += item
+    largest = max(largest, item)
+    smallest = min(smallest, item)
+  }
+
+  var second_largest = Int.min_value(), largest_count = 0
+  var second_smallest = Int.max_value(), smallest_count = 0
+  for item in items {
+    largest_count += Int(item == largest)
+    smallest_count += Int(item == smallest)
+    second_largest = max(second_largest, if item == largest { Int.min_value() } else { item })
+    second_smallest = min(second_smallest, if item == smallest { Int.max_value() } else { item })
+  }
+
+  Summary {
+    total,
+    largest,
+    second_largest,
+    largest_count,
+    smallest,
+    second_smallest,
+    smallest_count,
+  }
+}
+
+// The summary of `size` items that all equal `value`.
+pub fn Summary.uniform(value: Int, size: Size) -> Summary {
+  Summary {
+    total: i128(value) * size,
+    largest: value,
+    second_largest: Int.min_value(),
+    largest_count: size,
+    smallest: value,
+    second_smallest: Int.max_value(),
+    smallest_count: size,
+  }
+}
+
+// The summary of two runs together.
+pub fn Summary.join(left: Summary, right: Summary) -> Summary {
+  largest = max(left.largest, right.largest)
+  smallest = min(left.smallest, right.smallest)
+  Summary {
+    total: left.total + right.total,
+    largest,
+    second_largest: max(left.largest_below(largest), right.largest_below(largest)),
+    largest_count: left.count_at_top(largest) + right.count_at_top(largest),
+    smallest,
+    second_smallest: min(left.smallest_above(smallest), right.smallest_above(smallest)),
+    smallest_count: left.count_at_bottom(smallest) + right.count_at_bottom(smallest),
+  }
+}
+
+// In these four, no item is above `top` or below `bottom`.
+
+fn Summary.largest_below(self, top: Int) -> Int {
+  if @largest == top { @second_largest } else { @largest }
+}
+
+fn Summary.smallest_above(self, bottom: Int) -> Int {
+  if @smallest == bottom { @second_smallest } else { @smallest }
+}
+
+fn Summary.count_at_top(self, top: Int) -> Size {
+  if @largest == top { @largest_count } else { 0 }
+}
+
+fn Summary.count_at_bottom(self, bottom: Int) -> Size {
+  if @smallest == bottom { @smallest_count } else { 0 }
+}
