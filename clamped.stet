@@ -10,11 +10,46 @@ import ./internal/tree { Tree }
 
 pub type ClampedArray { tree: Tree }
 
+// An add was refused, because `item` plus `amount` doesn't fit in an Int.
+pub data Overflow { item: Int, amount: Int }
+
+Overflow is Shown {
+  fn text(self) -> Text { "adding {@amount} to {@item} would overflow" }
+}
+
 pub fn ClampedArray.new(take items: List<Int>) -> ClampedArray {
   ClampedArray { tree: Tree.new(items) }
 }
 
 pub fn ClampedArray.size(self) -> Size { @tree.size() }
+
+// Adds `amount`, which may be negative, to each item in a range. If any of them would overflow,
+// it fails and changes nothing.
+pub fn ClampedArray.add(edit self, from: Int, to: Int, amount: Int) fails Overflow {
+  require 0 <= from <= to <= @size()
+
+  if from == to { return }
+  if @overflowing_item(from, to, amount) is some(item) { fail Overflow { item, amount } }
+  @tree.update(from, to, :add(amount))
+}
+
+fn ClampedArray.overflowing_item(self, from: Int, to: Int, amount: Int) -> Int? {
+  // If the whole array has room, as it nearly always does, there's no need to search the range.
+  whole = @tree.summary()
+  if fits(whole.largest, amount) and fits(whole.smallest, amount) { return none }
+
+  item = try if amount > 0 { @max(from, to) } else { @min(from, to) }
+  if fits(item, amount) { none } else { item }
+}
+
+fn fits(item: Int, amount: Int) -> Bool { item.checked_add(amount) is not none }
+
+// Sets each item in a range to `value`.
+pub fn ClampedArray.assign(edit self, from: Int, to: Int, value: Int) {
+  require 0 <= from <= to <= @size()
+
+  if from < to { @tree.update(from, to, :assign(value)) }
+}
 
 // Returns the exact total of a range, which needn't fit in an Int.
 pub fn ClampedArray.sum(self, from: Int, to: Int) -> i128 {

@@ -27,3 +27,38 @@ test "every range of a few blocks has the right sum and extremes" {
     }
   }
 }
+
+test "adds and assignments overlap" {
+  var array = ClampedArray(List.filled(200, 1))
+  array.add(0, 150, 10)
+  array.assign(100, 200, -3)
+  array.add(50, 120, 2)
+  expect array.sum(0, 200) == 50 * 11 + 50 * 13 - 20 - 80 * 3
+  expect array.max(0, 200) == 13 and array.min(0, 120) == -1
+}
+
+test "an add is refused only if an item in its range would overflow" {
+  top = Int.max_value()
+  bottom = Int.min_value()
+  var array = ClampedArray([top - 1, 0, bottom + 1])
+  expect array.add(0, 3, 2) fails Overflow { item: top - 1, amount: 2 }
+  expect array.add(0, 3, -2) fails Overflow { item: bottom + 1, amount: -2 }
+  expect array.sum(0, 3) == -1
+
+  array.add(0, 3, 1)
+  array.add(1, 3, top - 1)
+  expect array.min(0, 2) == top and array.sum(2, 3) == 0
+  expect array.add(1, 1, top) succeeds
+}
+
+expect "{Overflow { item: 7, amount: 9 }}" == "adding 9 to 7 would overflow"
+
+test "adds that haven't been passed down can come to more than an Int holds" {
+  top = Int.max_value()
+  var array = ClampedArray(List.filled_by(200, i => Int.min_value() + i % 2))
+  array.add(0, 200, top)
+  array.add(0, 200, top)
+  expect array.min(3, 150) == top - 1 and array.max(3, 150) == top
+  array.add(4, 5, 1)
+  expect array.min(3, 6) == top
+}

@@ -71,6 +71,21 @@ pub fn Summary.join(left: Summary, right: Summary) -> Summary {
   }
 }
 
+pub fn Summary.is_uniform(self) -> Bool { @smallest == @largest }
+
+// Adds `amount` to each of the `size` items, which must all still fit in an Int. The amount
+// needn't, since several adds together can take an item from one end of that range to the other.
+pub fn Summary.add(edit self, amount: i128, size: Size) {
+  if not @is_uniform() {
+    @second_largest = Int(@second_largest + amount)
+    @second_smallest = Int(@second_smallest + amount)
+  }
+
+  @largest = Int(@largest + amount)
+  @smallest = Int(@smallest + amount)
+  @total += amount * size
+}
+
 // In these four, no item is above `top` or below `bottom`.
 
 fn Summary.largest_below(self, top: Int) -> Int {

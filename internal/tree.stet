@@ -1,14 +1,19 @@
 // A binary tree of sections, each with a summary of its items. The leaves are blocks of items.
 //
+// An update stops at the sections that can take it as a whole, and what's below them goes stale.
+// The next update to pass through brings it up to date. A query works out the same values as it
+// goes down, without storing them, so that it only needs to read the tree.
+//
 // Every range that's given to a Tree is inside it, and has at least one item.
 
+import ./section { Change, Section }
 import ./span { Span, section_count }
 import ./summary { Summary }
 
-pub type Tree { items: List<Int>, sections: List<Summary> }
+pub type Tree { items: List<Int>, sections: List<Section> }
 
 pub fn Tree.new(take items: List<Int>) -> Tree {
-  sections = List.filled(section_count(items.size), Summary.uniform(0, 0))
+  sections = List.filled(section_count(items.size), Section.of(Summary.uniform(0, 0)))
   var tree = Tree { items, sections }
   if tree.size() > 0 { tree.build(tree.root()) }
   tree
@@ -26,17 +31,56 @@ fn Tree.build(edit self, span: Span) {
 
 // Works out a section's summary again from what's directly below it.
 fn Tree.summarize(edit self, span: Span) {
-  @sections[span.index] = if span.is_block() {
+  summary = if span.is_block() {
     Summary.of(@items[span.from..span.to])
   } else {
     (left, right) = span.halves()
-    Summary.join(@sections[left.index], @sections[right.index])
+    Summary.join(@sections[left.index].summary, @sections[right.index].summary)
   }
+
+  @sections[span.index] = Section.of(summary)
 }
 
 pub fn Tree.size(self) -> Size { @items.size }
 
 fn Tree.root(self) -> Span { Span.root(@size()) }
+
+pub fn Tree.summary(self) -> Summary { @sections[@root().index].summary }
+
+pub fn Tree.update(edit self, from: Size, to: Size, change: Change) {
+  @update_in(@root(), from, to, change)
+}
+
+fn Tree.update_in(edit self, span: Span, from: Size, to: Size, change: Change) {
+  if span.is_within(from, to) {
+    @sections[span.index].apply(change, span.size())
+  } else {
+    @descend(span, from, to, change)
+  }
+}
+
+fn Tree.descend(edit self, span: Span, from: Size, to: Size, change: Change) {
+  section = @sections[span.index]
+  if span.is_block() {
+    for edit item in @items[span.from..span.to] { item = section.current(item) }
+    change.apply_to(edit @items[max(from, span.from)..min(to, span.to)])
+  } else {
+    (left, right) = span.halves()
+    @sections[left.index].catch_up(section, left.size())
+    @sections[right.index].catch_up(section, right.size())
+    if from < left.to { @update_in(left, from, to, change) }
+    if to > right.from { @update_in(right, from, to, change) }
+  }
+
+  @summarize(span)
+}
+
+// Returns a section as it stands now, given that of its parent.
+fn Tree.current(self, span: Span, parent: Section) -> Section {
+  var section = @sections[span.index]
+  section.catch_up(parent, span.size())
+  section
+}
 
 // Folds a range from left to right. It calls `whole` for each section that's entirely in the range,
 // and `single` for the items that are left over at its ends.
@@ -48,28 +92,38 @@ pub fn Tree.fold<T: Plain>(
   whole: fn(T, Summary) -> T,
   single: fn(T, Int) -> T,
 ) -> T {
-  @fold_in(@root(), from, to, start, whole, single)
+  @fold_in(@root(), @sections[@root().index], from, to, start, whole, single)
 }
 
 fn Tree.fold_in<T: Plain>(
   self,
   span: Span,
+  section: Section,
   from: Size,
   to: Size,
   start: T,
   whole: fn(T, Summary) -> T,
   single: fn(T, Int) -> T,
 ) -> T {
-  if span.is_within(from, to) { return whole(start, @sections[span.index]) }
+  if span.is_within(from, to) { return whole(start, section.summary) }
 
   var folded = start
   if span.is_block() {
-    for item in @items[max(from, span.from)..min(to, span.to)] { folded = single(folded, item) }
+    for item in @items[max(from, span.from)..min(to, span.to)] {
+      folded = single(folded, section.current(item))
+    }
+
     return folded
   }
 
   (left, right) = span.halves()
-  if from < left.to { folded = @fold_in(left, from, to, folded, whole, single) }
-  if to > right.from { folded = @fold_in(right, from, to, folded, whole, single) }
+  if from < left.to {
+    folded = @fold_in(left, @current(left, section), from, to, folded, whole, single)
+  }
+
+  if to > right.from {
+    folded = @fold_in(right, @current(right, section), from, to, folded, whole, single)
+  }
+
   folded
 }
