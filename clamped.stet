@@ -51,6 +51,21 @@ pub fn ClampedArray.assign(edit self, from: Int, to: Int, value: Int) {
   if from < to { @tree.update(from, to, :assign(value)) }
 }
 
+// Returns the item at `index`, or none if that's outside the array.
+pub fn ClampedArray.get(self, index: Int) -> Int? {
+  if 0 <= index < @size() { @max(index, index + 1) } else { none }
+}
+
+// Returns a copy of the items in a range.
+pub fn ClampedArray.items(self, from: Int, to: Int) -> List<Int> {
+  require 0 <= from <= to <= @size()
+
+  var items = List<Int>()
+  items.reserve(to - from)
+  if from < to { @tree.copy_to(from, to, edit items) }
+  items
+}
+
 // Returns the exact total of a range, which needn't fit in an Int.
 pub fn ClampedArray.sum(self, from: Int, to: Int) -> i128 {
   require 0 <= from <= to <= @size()

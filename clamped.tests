@@ -62,3 +62,11 @@ test "adds that haven't been passed down can come to more than an Int holds" {
   array.add(4, 5, 1)
   expect array.min(3, 6) == top
 }
+
+test "items are read back one at a time or by range" {
+  var array = ClampedArray([4, -2, 9])
+  array.add(0, 3, 1)
+  expect array.get(0) == 5 and array.get(2) == 10
+  expect array.get(each(-1, 3, Int.max_value())) is none
+  expect array.items(1, 3) == [-1, 10] and array.items(3, 3).is_empty()
+}

@@ -82,6 +82,23 @@ fn Tree.current(self, span: Span, parent: Section) -> Section {
   section
 }
 
+// Appends the true values of a range's items to `out`.
+pub fn Tree.copy_to(self, from: Size, to: Size, edit out: List<Int>) {
+  @copy_in(@root(), @sections[@root().index], from, to, edit out)
+}
+
+fn Tree.copy_in(self, span: Span, section: Section, from: Size, to: Size, edit out: List<Int>) {
+  if span.is_block() {
+    for item in @items[max(from, span.from)..min(to, span.to)] { out.push(section.current(item)) }
+  } else {
+    (left, right) = span.halves()
+    if from < left.to { @copy_in(left, @current(left, section), from, to, edit out) }
+    if to > right.from {
+      @copy_in(right, @current(right, section), from, to, edit out)
+    }
+  }
+}
+
 // Folds a range from left to right. It calls `whole` for each section that's entirely in the range,
 // and `single` for the items that are left over at its ends.
 pub fn Tree.fold<T: Plain>(

@@ -1,0 +1,41 @@
+// Random items and ranges, chosen to reach the cases that evenly spread ones would miss.
+
+import random { Rng }
+
+// `few` makes ties, `many` makes long descents, and `extreme` and `mixed` make overflows.
+pub type Values = few | many | extreme | mixed
+
+pub fn Values.draw(self, edit rng: Rng) -> Int {
+  match self {
+    :few => rng.between(-3, 3)
+    :many => rng.between(-1000, 1000)
+    :extreme => match rng.below(3) {
+      0 => Int.min_value() + rng.below(3)
+      1 => rng.between(-2, 2)
+      else => Int.max_value() - rng.below(3)
+    }
+    :mixed => if rng.chance(0.3) { Int.wrap(rng.next()) } else { rng.between(-9, 9) }
+  }
+}
+
+pub fn Values.draw_list(self, size: Size, edit rng: Rng) -> List<Int> {
+  List.filled_by(size, _ => @draw(edit rng))
+}
+
+// Many ranges end at the ends of the array or of a block, so that changes pile up in one section.
+pub fn draw_range(size: Size, edit rng: Rng) -> (Int, Int) {
+  if rng.chance(0.2) { return (0, size) }
+  a = draw_position(size, edit rng)
+  b = draw_position(size, edit rng)
+  (min(a, b), max(a, b))
+}
+
+fn draw_position(size: Size, edit rng: Rng) -> Int {
+  position = rng.between(0, size)
+  match rng.below(6) {
+    0 => 0
+    1 => size
+    2 | 3 => position - position % 32
+    else => position
+  }
+}

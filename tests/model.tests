@@ -1,0 +1,81 @@
+// Compares the package with a plain list whose items are changed one at a time.
+
+import clamped { ClampedArray, Overflow }
+import random
+import ./draws { Values, draw_range }
+
+type Update = add | assign
+
+// What an update makes of one item, in numbers that are wide enough not to overflow.
+fn Update.of_item(self, item: i128, number: i128) -> i128 {
+  match self {
+    :add => item + number
+    :assign => number
+  }
+}
+
+fn total(items: [Int]) -> i128 {
+  var sum: i128 = 0
+  for item in items { sum += item }
+  sum
+}
+
+// Makes one update in both, and checks what it returns.
+fn update_both(
+  edit array: ClampedArray,
+  edit model: List<Int>,
+  update: Update,
+  from: Int,
+  to: Int,
+  number: Int,
+) {
+  changed = model[from..to].map(item => update.of_item(item, number))
+  if changed.any(item => item < Int.min_value() or item > Int.max_value()) {
+    expect update == :add
+    expect array.add(from, to, number) fails Overflow { .. }
+    return
+  }
+
+  for offset, item in changed { model[from + offset] = Int(item) }
+  match update {
+    :add => array.add(from, to, number)
+    :assign => array.assign(from, to, number)
+  }
+}
+
+fn expect_same(array: ClampedArray, model: [Int], from: Int, to: Int) {
+  expect array.items(from, to) == model[from..to]
+  expect array.sum(from, to) == total(model[from..to])
+  expect array.min(from, to) == model[from..to].min()
+  expect array.max(from, to) == model[from..to].max()
+  expect array.get(from) == model.get(from)
+}
+
+fn run(size: Size, values: Values, seed: u64) {
+  var rng = random.new(seed)
+  var model = values.draw_list(size, edit rng)
+  var array = ClampedArray(model)
+  for _ in 0..60 {
+    (from, to) = draw_range(size, edit rng)
+    update = Update.all[rng.below(Update.all.size)]
+    update_both(edit array, edit model, update, from, to, values.draw(edit rng))
+
+    expect_same(array, model, 0, size)
+    (start, end) = draw_range(size, edit rng)
+    expect_same(array, model, start, end)
+  }
+}
+
+type Length = Int where 0 <= it <= 700
+
+test "every result equals changing the items one at a time" (
+  size: Length,
+  values: Values,
+  seed: u64,
+) {
+  run(size, values, seed)
+}
+
+test "it agrees with the list at sizes on each side of a block's end" {
+  run(each(0, 1, 2, 31, 32, 33, 63, 64, 65, 255, 256, 257, 1025), each(Values.all), 1)
+}
