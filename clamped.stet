@@ -51,6 +51,29 @@ pub fn ClampedArray.assign(edit self, from: Int, to: Int, value: Int) {
   if from < to { @tree.update(from, to, :assign(value)) }
 }
 
+// Lowers each item in a range that's above `limit` to it. Returns how much that removed in all.
+pub fn ClampedArray.cap(edit self, from: Int, to: Int, limit: Int) -> i128 {
+  require 0 <= from <= to <= @size()
+
+  before = @total()
+  if from < to { @tree.update(from, to, :cap(limit)) }
+  before - @total()
+}
+
+// Raises each item in a range that's below `limit` to it. Returns how much that supplied in all.
+pub fn ClampedArray.floor(edit self, from: Int, to: Int, limit: Int) -> i128 {
+  require 0 <= from <= to <= @size()
+
+  before = @total()
+  if from < to { @tree.update(from, to, :floor(limit)) }
+  @total() - before
+}
+
+// Returns the exact total of the whole array, in constant time.
+pub fn ClampedArray.total(self) -> i128 {
+  if @size() == 0 { 0 } else { @tree.summary().total }
+}
+
 // Returns the item at `index`, or none if that's outside the array.
 pub fn ClampedArray.get(self, index: Int) -> Int? {
   if 0 <= index < @size() { @max(index, index + 1) } else { none }

@@ -70,3 +70,40 @@ test "items are read back one at a time or by range" {
   expect array.get(each(-1, 3, Int.max_value())) is none
   expect array.items(1, 3) == [-1, 10] and array.items(3, 3).is_empty()
 }
+
+test "a cap reports what it removed, and a floor what it supplied" {
+  var tanks = ClampedArray([95, 40, 100, 70, 5])
+  tanks.add(0, 4, 10)
+  expect tanks.cap(0, 5, 100) == 15
+  expect tanks.floor(1, 4, 60) == 10
+  expect tanks.items(0, 5) == [100, 60, 100, 80, 5] and tanks.total() == 345
+  expect tanks.cap(0, 5, 100) == 0 and tanks.floor(0, 5, 5) == 0 and tanks.cap(2, 2, 0) == 0
+}
+
+test "a reported amount is exact when it doesn't fit in an Int" {
+  var array = ClampedArray(List.filled(100, Int.max_value()))
+  width = i128(Int.max_value()) - Int.min_value()
+  expect array.cap(0, 100, Int.min_value()) == width * 100
+  expect array.floor(1, 100, Int.max_value()) == width * 99
+}
+
+test "a cap makes room for an add that would have overflowed" {
+  top = Int.max_value()
+  var array = ClampedArray(List.filled_by(200, i => if i % 50 == 0 { top } else { 0 }))
+  expect array.add(0, 200, top - 5) fails Overflow { .. }
+  _ = array.cap(0, 200, 5)
+  array.add(0, 200, top - 5)
+  expect array.items(49, 52) == [top - 5, top, top - 5]
+  expect array.cap(50, 51, 0) == top
+}
+
+test "adds and caps can alternate at the limit for as long as they like" {
+  top = Int.max_value()
+  var array = ClampedArray(List.filled(200, 0))
+  for _ in 0..1000 {
+    array.add(0, 200, top)
+    expect array.cap(0, 200, 0) == i128(top) * 200
+  }
+
+  expect array.get(77) == 0
+}

@@ -2,27 +2,51 @@
 
 import ./summary { Summary }
 
-pub type Change = add(Int) | assign(Int)
+pub type Change = add(Int) | assign(Int) | cap(Int) | floor(Int)
 
 pub fn Change.apply_to(self, edit items: [Int]) {
   match self {
     :add(amount) => for edit item in items { item += amount }
     :assign(value) => items.fill(value)
+    :cap(limit) => for edit item in items { item = min(item, limit) }
+    :floor(limit) => for edit item in items { item = max(item, limit) }
   }
 }
 
-// `shift` has been added to the summary, but not yet to what's below the section. An assignment
-// needs no record of its own, since it leaves a summary that says what every item is.
+// Whether a change is known to leave all of a section's items as they are.
+pub fn Change.spares(self, summary: Summary) -> Bool {
+  match self {
+    :add(_) | :assign(_) => false
+    :cap(limit) => limit >= summary.largest
+    :floor(limit) => limit <= summary.smallest
+  }
+}
+
+// Whether the summary alone is enough to apply a change to a whole section. For a cap, it is if
+// only the largest items are lowered, or else if every item ends up at the limit.
+pub fn Change.is_direct(self, summary: Summary) -> Bool {
+  match self {
+    :add(_) | :assign(_) => true
+    :cap(limit) => limit > summary.second_largest or limit <= summary.smallest
+    :floor(limit) => limit < summary.second_smallest or limit >= summary.largest
+  }
+}
+
+// `shift` has been added to the summary, but not yet to what's below the section. The other changes
+// need no record of their own: an item's true value is what's stored below plus `shift`, clamped
+// to the summary's smallest and largest values.
 pub data Section { summary: Summary, shift: i128 }
 
 // A section whose summary was just worked out from what's below it.
 pub fn Section.of(summary: Summary) -> Section { Section { summary, shift: 0 } }
 
-// Applies a change to all `size` items of a section.
+// Applies a change to all `size` items of a section. The change has to be direct.
 pub fn Section.apply(edit self, change: Change, size: Size) {
   match change {
     :add(amount) => @add(amount, size)
     :assign(value) => @assign(value, size)
+    :cap(limit) => @cap(limit, size)
+    :floor(limit) => @floor(limit, size)
   }
 }
 
@@ -35,13 +59,28 @@ fn Section.assign(edit self, value: Int, size: Size) {
   self = Section.of(Summary.uniform(value, size))
 }
 
+fn Section.cap(edit self, limit: Int, size: Size) {
+  if limit >= @summary.largest { return }
+  if limit <= @summary.smallest { @assign(limit, size) } else { @summary.lower_largest(limit) }
+}
+
+fn Section.floor(edit self, limit: Int, size: Size) {
+  if limit <= @summary.smallest { return }
+  if limit >= @summary.largest { @assign(limit, size) } else { @summary.raise_smallest(limit) }
+}
+
 // Applies the changes that a section's parent took without passing them on.
 pub fn Section.catch_up(edit self, parent: Section, size: Size) {
   if parent.summary.is_uniform() { return @assign(parent.summary.largest, size) }
+
+  // The shift comes last, since an item that was capped before an add might overflow without its
+  // cap. The limits fit in an Int, because they're between the extremes that are stored below.
+  @cap(Int(parent.summary.largest - parent.shift), size)
+  @floor(Int(parent.summary.smallest - parent.shift), size)
   @add(parent.shift, size)
 }
 
 // Returns the true value of an item that's stored directly below this section.
 pub fn Section.current(self, stored: Int) -> Int {
-  if @summary.is_uniform() { @summary.largest } else { Int(stored + @shift) }
+  Int((stored + @shift).clamp(@summary.smallest, @summary.largest))
 }

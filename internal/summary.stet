@@ -86,6 +86,20 @@ pub fn Summary.add(edit self, amount: i128, size: Size) {
   @total += amount * size
 }
 
+// Lowers the largest items to `limit`. They stay above all the others, so no count changes.
+pub fn Summary.lower_largest(edit self, limit: Int) {
+  @total -= (i128(@largest) - limit) * @largest_count
+  if @second_smallest == @largest { @second_smallest = limit }
+  @largest = limit
+}
+
+// Raises the smallest items to `limit`. They stay below all the others, so no count changes.
+pub fn Summary.raise_smallest(edit self, limit: Int) {
+  @total += (i128(limit) - @smallest) * @smallest_count
+  if @second_largest == @smallest { @second_largest = limit }
+  @smallest = limit
+}
+
 // In these four, no item is above `top` or below `bottom`.
 
 fn Summary.largest_below(self, top: Int) -> Int {

@@ -57,3 +57,18 @@ test "joining summaries is the same as joining their runs" (left: Run, right: Ru
   joined = Summary.join(by_sorting(numbers(left)), by_sorting(numbers(right)))
   expect joined == by_sorting(numbers(left + right))
 }
+
+test "moving just the extremes gives the summary of the changed items" (run: Run, value: Value) {
+  items = numbers(run)
+  limit = value.number
+  var lowered = by_sorting(items), raised = by_sorting(items)
+  if not lowered.is_uniform() and lowered.second_largest < limit <= lowered.largest {
+    lowered.lower_largest(limit)
+    expect lowered == by_sorting(items.map(item => min(item, limit)))
+  }
+
+  if not raised.is_uniform() and raised.smallest <= limit < raised.second_smallest {
+    raised.raise_smallest(limit)
+    expect raised == by_sorting(items.map(item => max(item, limit)))
+  }
+}

@@ -52,7 +52,9 @@ pub fn Tree.update(edit self, from: Size, to: Size, change: Change) {
 }
 
 fn Tree.update_in(edit self, span: Span, from: Size, to: Size, change: Change) {
-  if span.is_within(from, to) {
+  summary = @sections[span.index].summary
+  if change.spares(summary) { return }
+  if span.is_within(from, to) and change.is_direct(summary) {
     @sections[span.index].apply(change, span.size())
   } else {
     @descend(span, from, to, change)

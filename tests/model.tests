@@ -4,13 +4,15 @@ import clamped { ClampedArray, Overflow }
 import random
 import ./draws { Values, draw_range }
 
-type Update = add | assign
+type Update = add | assign | cap | floor
 
 // What an update makes of one item, in numbers that are wide enough not to overflow.
 fn Update.of_item(self, item: i128, number: i128) -> i128 {
   match self {
     :add => item + number
     :assign => number
+    :cap => if item > number { number } else { item }
+    :floor => if item < number { number } else { item }
   }
 }
 
@@ -36,10 +38,13 @@ fn update_both(
     return
   }
 
+  before = total(model)
   for offset, item in changed { model[from + offset] = Int(item) }
   match update {
     :add => array.add(from, to, number)
     :assign => array.assign(from, to, number)
+    :cap => expect array.cap(from, to, number) == before - total(model)
+    :floor => expect array.floor(from, to, number) == total(model) - before
   }
 }
 
@@ -51,6 +56,20 @@ fn expect_same(array: ClampedArray, model: [Int], from: Int, to: Int) {
   expect array.get(from) == model.get(from)
 }
 
+// A limit that's drawn blindly soon flattens the array, so most are at or beside the largest or the
+// second largest value in their range, or for a floor the smallest.
+fn draw_number(update: Update, items: [Int], values: Values, edit rng: random.Rng) -> Int {
+  if update is :add | :assign or items.is_empty() or rng.chance(0.2) {
+    return values.draw(edit rng)
+  }
+
+  var distinct = items.sorted()
+  distinct.dedup()
+  if update is :cap { distinct.reverse() }
+  near = distinct[rng.below(min(2, distinct.size))]
+  near.checked_add(rng.between(-1, 1)) else near
+}
+
 fn run(size: Size, values: Values, seed: u64) {
   var rng = random.new(seed)
   var model = values.draw_list(size, edit rng)
@@ -58,8 +77,10 @@ fn run(size: Size, values: Values, seed: u64) {
   for _ in 0..60 {
     (from, to) = draw_range(size, edit rng)
     update = Update.all[rng.below(Update.all.size)]
-    update_both(edit array, edit model, update, from, to, values.draw(edit rng))
+    number = draw_number(update, model[from..to], values, edit rng)
+    update_both(edit array, edit model, update, from, to, number)
 
+    expect array.total() == total(model)
     expect_same(array, model, 0, size)
     (start, end) = draw_range(size, edit rng)
     expect_same(array, model, start, end)
