@@ -35,7 +35,7 @@ pub fn Change.is_direct(self, summary: Summary) -> Bool {
 // `shift` has been added to the summary, but not yet to what's below the section. The other changes
 // need no record of their own: an item's true value is what's stored below plus `shift`, clamped
 // to the summary's smallest and largest values.
-pub data Section { summary: Summary, shift: i128 }
+pub data Section { summary: Summary, shift: Int }
 
 // A section whose summary was just worked out from what's below it.
 pub fn Section.of(summary: Summary) -> Section { Section { summary, shift: 0 } }
@@ -50,9 +50,9 @@ pub fn Section.apply(edit self, change: Change, size: Size) {
   }
 }
 
-fn Section.add(edit self, amount: i128, size: Size) {
-  @summary.add(amount, size)
-  @shift += amount
+inline fn Section.add(edit self, amount: Int, size: Size) {
+  @summary.move(amount, size)
+  @shift +%= amount
 }
 
 fn Section.assign(edit self, value: Int, size: Size) {
@@ -69,18 +69,28 @@ fn Section.floor(edit self, limit: Int, size: Size) {
   if limit >= @summary.largest { @assign(limit, size) } else { @summary.raise_smallest(limit) }
 }
 
-// Applies the changes that a section's parent took without passing them on.
-pub fn Section.catch_up(edit self, parent: Section, size: Size) {
-  if parent.summary.is_uniform() { return @assign(parent.summary.largest, size) }
+// The changes that a section has taken and not passed on. Whatever they were, they come down to
+// clamping what's stored below it and then moving that.
+pub data Pending { low: Int, high: Int, shift: Int }
 
-  // The shift comes last, since an item that was capped before an add might overflow without its
-  // cap. The limits fit in an Int, because they're between the extremes that are stored below.
-  @cap(Int(parent.summary.largest - parent.shift), size)
-  @floor(Int(parent.summary.smallest - parent.shift), size)
-  @add(parent.shift, size)
+pub const nothing_pending = Pending { low: Int.min_value(), high: Int.max_value(), shift: 0 }
+
+pub fn Section.pending(self) -> Pending {
+  Pending { low: @summary.smallest -% @shift, high: @summary.largest -% @shift, shift: @shift }
 }
 
-// Returns the true value of an item that's stored directly below this section.
-pub fn Section.current(self, stored: Int) -> Int {
-  Int((stored + @shift).clamp(@summary.smallest, @summary.largest))
+fn Pending.clamp(self, stored: Int) -> Int { min(max(stored, @low), @high) }
+
+// Returns the true value of an item that's stored directly below the section.
+pub fn Pending.current(self, stored: Int) -> Int { @clamp(stored) +% @shift }
+
+// Applies the changes that a section's parent took without passing them on.
+pub inline fn Section.catch_up(edit self, pending: Pending, size: Size) {
+  smallest = pending.clamp(@summary.smallest)
+  largest = pending.clamp(@summary.largest)
+  if smallest == largest { return @assign(pending.current(largest), size) }
+
+  if largest != @summary.largest { @summary.lower_largest(largest) }
+  if smallest != @summary.smallest { @summary.raise_smallest(smallest) }
+  @add(pending.shift, size)
 }

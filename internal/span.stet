@@ -19,7 +19,7 @@ pub fn Span.is_within(self, from: Int, to: Int) -> Bool { from <= @from and @to 
 
 // Divides a span between two blocks. No other span is divided at the same place, so the place also
 // says where the halves are stored, side by side and with no gaps in the list.
-pub fn Span.halves(self) -> (Span, Span) {
+pub inline fn Span.halves(self) -> (Span, Span) {
   require not @is_block()
 
   block = (@from + @to + block_size - 1) / (2 * block_size)

@@ -13,12 +13,14 @@ pub data Summary {
   smallest_count: Size,
 }
 
-pub fn Summary.of(items: [Int]) -> Summary {
-  require items.size > 0
+pub simd fn Summary.of(items: [Int]) -> Summary {
+  require 0 < items.size <= 1 << 31
 
-  var total: i128 = 0, largest = items[0], smallest = items[0]
+  // The halves of the items are added up apart, since vectors have no i128s.
+  var high_total = 0, low_total = 0, largest = items[0], smallest = items[0]
   for item in items {
-    total += item
+    high_total += item >> 32
+    low_total += item & 0xffff_ffff
     largest = max(largest, item)
     smallest = min(smallest, item)
   }
@@ -33,7 +35,7 @@ pub fn Summary.of(items: [Int]) -> Summary {
   }
 
   Summary {
-    total,
+    total: i128(high_total) * (1 << 32) + low_total,
     largest,
     second_largest,
     largest_count,
@@ -57,7 +59,7 @@ pub fn Summary.uniform(value: Int, size: Size) -> Summary {
 }
 
 // The summary of two runs together.
-pub fn Summary.join(left: Summary, right: Summary) -> Summary {
+pub inline fn Summary.join(left: Summary, right: Summary) -> Summary {
   largest = max(left.largest, right.largest)
   smallest = min(left.smallest, right.smallest)
   Summary {
@@ -73,28 +75,28 @@ pub fn Summary.join(left: Summary, right: Summary) -> Summary {
 
 pub fn Summary.is_uniform(self) -> Bool { @smallest == @largest }
 
-// Adds `amount` to each of the `size` items, which must all still fit in an Int. The amount
-// needn't, since several adds together can take an item from one end of that range to the other.
-pub fn Summary.add(edit self, amount: i128, size: Size) {
+// Moves each of the `size` items by the same distance, which is `shift` modulo 2^64. They must all
+// still fit in an Int, and so there's only one distance that it can stand for.
+pub inline fn Summary.move(edit self, shift: Int, size: Size) {
   if not @is_uniform() {
-    @second_largest = Int(@second_largest + amount)
-    @second_smallest = Int(@second_smallest + amount)
+    @second_largest +%= shift
+    @second_smallest +%= shift
   }
 
-  @largest = Int(@largest + amount)
-  @smallest = Int(@smallest + amount)
-  @total += amount * size
+  @total += (i128(@smallest +% shift) - @smallest) * size
+  @largest +%= shift
+  @smallest +%= shift
 }
 
 // Lowers the largest items to `limit`. They stay above all the others, so no count changes.
-pub fn Summary.lower_largest(edit self, limit: Int) {
+pub inline fn Summary.lower_largest(edit self, limit: Int) {
   @total -= (i128(@largest) - limit) * @largest_count
   if @second_smallest == @largest { @second_smallest = limit }
   @largest = limit
 }
 
 // Raises the smallest items to `limit`. They stay below all the others, so no count changes.
-pub fn Summary.raise_smallest(edit self, limit: Int) {
+pub inline fn Summary.raise_smallest(edit self, limit: Int) {
   @total += (i128(limit) - @smallest) * @smallest_count
   if @second_largest == @smallest { @second_largest = limit }
   @smallest = limit

@@ -6,7 +6,7 @@
 //
 // Every range that's given to a Tree is inside it, and has at least one item.
 
-import ./section { Change, Section }
+import ./section { Change, Pending, Section, nothing_pending }
 import ./span { Span, section_count }
 import ./summary { Summary }
 
@@ -62,14 +62,14 @@ fn Tree.update_in(edit self, span: Span, from: Size, to: Size, change: Change) {
 }
 
 fn Tree.descend(edit self, span: Span, from: Size, to: Size, change: Change) {
-  section = @sections[span.index]
+  pending = @sections[span.index].pending()
   if span.is_block() {
-    for edit item in @items[span.from..span.to] { item = section.current(item) }
+    for edit item in @items[span.from..span.to] { item = pending.current(item) }
     change.apply_to(edit @items[max(from, span.from)..min(to, span.to)])
   } else {
     (left, right) = span.halves()
-    @sections[left.index].catch_up(section, left.size())
-    @sections[right.index].catch_up(section, right.size())
+    @sections[left.index].catch_up(pending, left.size())
+    @sections[right.index].catch_up(pending, right.size())
     if from < left.to { @update_in(left, from, to, change) }
     if to > right.from { @update_in(right, from, to, change) }
   }
@@ -78,7 +78,7 @@ fn Tree.descend(edit self, span: Span, from: Size, to: Size, change: Change) {
 }
 
 // Returns a section as it stands now, given that of its parent.
-fn Tree.current(self, span: Span, parent: Section) -> Section {
+inline fn Tree.current(self, span: Span, parent: Pending) -> Section {
   var section = @sections[span.index]
   section.catch_up(parent, span.size())
   section
@@ -86,18 +86,17 @@ fn Tree.current(self, span: Span, parent: Section) -> Section {
 
 // Appends the true values of a range's items to `out`.
 pub fn Tree.copy_to(self, from: Size, to: Size, edit out: List<Int>) {
-  @copy_in(@root(), @sections[@root().index], from, to, edit out)
+  @copy_in(@root(), nothing_pending, from, to, edit out)
 }
 
-fn Tree.copy_in(self, span: Span, section: Section, from: Size, to: Size, edit out: List<Int>) {
+fn Tree.copy_in(self, span: Span, above: Pending, from: Size, to: Size, edit out: List<Int>) {
+  pending = @current(span, above).pending()
   if span.is_block() {
-    for item in @items[max(from, span.from)..min(to, span.to)] { out.push(section.current(item)) }
+    for item in @items[max(from, span.from)..min(to, span.to)] { out.push(pending.current(item)) }
   } else {
     (left, right) = span.halves()
-    if from < left.to { @copy_in(left, @current(left, section), from, to, edit out) }
-    if to > right.from {
-      @copy_in(right, @current(right, section), from, to, edit out)
-    }
+    if from < left.to { @copy_in(left, pending, from, to, edit out) }
+    if to > right.from { @copy_in(right, pending, from, to, edit out) }
   }
 }
 
@@ -111,25 +110,26 @@ pub fn Tree.fold<T: Plain>(
   whole: fn(T, Summary) -> T,
   single: fn(T, Int) -> T,
 ) -> T {
-  @fold_in(@root(), @sections[@root().index], from, to, start, whole, single)
+  @fold_in(@root(), nothing_pending, from, to, start, whole, single)
 }
 
 fn Tree.fold_in<T: Plain>(
   self,
   span: Span,
-  section: Section,
+  above: Pending,
   from: Size,
   to: Size,
   start: T,
   whole: fn(T, Summary) -> T,
   single: fn(T, Int) -> T,
 ) -> T {
-  if span.is_within(from, to) { return whole(start, section.summary) }
+  if span.is_within(from, to) { return whole(start, @current(span, above).summary) }
 
+  pending = @current(span, above).pending()
   var folded = start
   if span.is_block() {
     for item in @items[max(from, span.from)..min(to, span.to)] {
-      folded = single(folded, section.current(item))
+      folded = single(folded, pending.current(item))
     }
 
     return folded
@@ -137,11 +137,11 @@ fn Tree.fold_in<T: Plain>(
 
   (left, right) = span.halves()
   if from < left.to {
-    folded = @fold_in(left, @current(left, section), from, to, folded, whole, single)
+    folded = @fold_in(left, pending, from, to, folded, whole, single)
   }
 
   if to > right.from {
-    folded = @fold_in(right, @current(right, section), from, to, folded, whole, single)
+    folded = @fold_in(right, pending, from, to, folded, whole, single)
   }
 
   folded
