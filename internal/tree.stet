@@ -47,7 +47,23 @@ fn Tree.root(self) -> Span { Span.root(@size()) }
 
 pub fn Tree.summary(self) -> Summary { @sections[@root().index].summary }
 
+// Asks for the memory on the way to an item. In a large tree each level is a cache miss, but the
+// way doesn't depend on what's stored, so all of them can be waited for at once.
+fn Tree.prefetch_path(self, position: Size) {
+  var span = @root()
+  while not span.is_block() {
+    (left, right) = span.halves()
+    @sections.prefetch(left.index)
+    @sections.prefetch(right.index)
+    span = if position < left.to { left } else { right }
+  }
+
+  for at in span.from..span.to by 8 { @items.prefetch(at) }
+}
+
 pub fn Tree.update(edit self, from: Size, to: Size, change: Change) {
+  @prefetch_path(from)
+  @prefetch_path(to - 1)
   @update_in(@root(), from, to, change)
 }
 
@@ -110,6 +126,8 @@ pub fn Tree.fold<T: Plain>(
   whole: fn(T, Summary) -> T,
   single: fn(T, Int) -> T,
 ) -> T {
+  @prefetch_path(from)
+  @prefetch_path(to - 1)
   @fold_in(@root(), nothing_pending, from, to, start, whole, single)
 }
 
