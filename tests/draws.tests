@@ -1,6 +1,7 @@
 // Random items and ranges, chosen to reach the cases that evenly spread ones would miss.
 
 import random { Rng }
+import ../internal/span { block_size }
 
 // `few` makes ties, `many` makes long descents, and `extreme` and `mixed` make overflows.
 pub type Values = few | many | extreme | mixed
@@ -35,7 +36,7 @@ fn draw_position(size: Size, edit rng: Rng) -> Int {
   match rng.below(6) {
     0 => 0
     1 => size
-    2 | 3 => position - position % 32
+    2 | 3 => position - position % block_size
     else => position
   }
 }
