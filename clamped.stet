@@ -9,6 +9,7 @@ pub module
 import ./internal/tree { Tree }
 
 pub type ClampedArray { tree: Tree }
+  claim every pub method { @size() == (old self).size() }
 
 // An add was refused, because `item` plus `amount` doesn't fit in an Int.
 pub data Overflow { item: Int, amount: Int }
@@ -27,6 +28,7 @@ pub fn ClampedArray.size(self) -> Size { @tree.size() }
 // it fails and changes nothing.
 pub fn ClampedArray.add(edit self, from: Int, to: Int, amount: Int) fails Overflow {
   require 0 <= from <= to <= @size()
+  claim if fails { identical(self, old self) }
 
   if from == to { return }
   if @overflowing_item(from, to, amount) is some(item) { fail Overflow { item, amount } }
@@ -34,6 +36,8 @@ pub fn ClampedArray.add(edit self, from: Int, to: Int, amount: Int) fails Overfl
 }
 
 fn ClampedArray.overflowing_item(self, from: Int, to: Int, amount: Int) -> Int? {
+  require 0 <= from < to <= @size()
+
   // If the whole array has room, as it nearly always does, there's no need to search the range.
   whole = @tree.summary()
   if fits(whole.largest, amount) and fits(whole.smallest, amount) { return none }
@@ -54,6 +58,7 @@ pub fn ClampedArray.assign(edit self, from: Int, to: Int, value: Int) {
 // Lowers each item in a range that's above `limit` to it. Returns how much that removed in all.
 pub fn ClampedArray.cap(edit self, from: Int, to: Int, limit: Int) -> i128 {
   require 0 <= from <= to <= @size()
+  claim result == (old self).total() - @total()
 
   before = @total()
   if from < to { @tree.update(from, to, :cap(limit)) }
@@ -63,6 +68,7 @@ pub fn ClampedArray.cap(edit self, from: Int, to: Int, limit: Int) -> i128 {
 // Raises each item in a range that's below `limit` to it. Returns how much that supplied in all.
 pub fn ClampedArray.floor(edit self, from: Int, to: Int, limit: Int) -> i128 {
   require 0 <= from <= to <= @size()
+  claim result == @total() - (old self).total()
 
   before = @total()
   if from < to { @tree.update(from, to, :floor(limit)) }

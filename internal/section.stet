@@ -40,8 +40,10 @@ pub data Section { summary: Summary, shift: Int }
 // A section whose summary was just worked out from what's below it.
 pub fn Section.of(summary: Summary) -> Section { Section { summary, shift: 0 } }
 
-// Applies a change to all `size` items of a section. The change has to be direct.
+// Applies a change to all `size` items of a section.
 pub fn Section.apply(edit self, change: Change, size: Size) {
+  proved require change.is_direct(@summary) and not change.spares(@summary)
+
   match change {
     :add(amount) => @add(amount, size)
     :assign(value) => @assign(value, size)
@@ -60,12 +62,10 @@ fn Section.assign(edit self, value: Int, size: Size) {
 }
 
 fn Section.cap(edit self, limit: Int, size: Size) {
-  if limit >= @summary.largest { return }
   if limit <= @summary.smallest { @assign(limit, size) } else { @summary.lower_largest(limit) }
 }
 
 fn Section.floor(edit self, limit: Int, size: Size) {
-  if limit <= @summary.smallest { return }
   if limit >= @summary.largest { @assign(limit, size) } else { @summary.raise_smallest(limit) }
 }
 

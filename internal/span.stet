@@ -5,7 +5,7 @@
 pub const block_size = 32
 
 // The section that's stored at `index` covers the items `from..to`.
-pub data Span { index: Size, from: Size, to: Size }
+pub data Span { index: Size, from: Size, to: Size } where from <= to
 
 pub fn section_count(item_count: Size) -> Size { max(2 * item_count.ceil_div(block_size) - 1, 0) }
 
@@ -21,6 +21,7 @@ pub fn Span.is_within(self, from: Int, to: Int) -> Bool { from <= @from and @to 
 // says where the halves are stored, side by side and with no gaps in the list.
 pub inline fn Span.halves(self) -> (Span, Span) {
   require not @is_block()
+  claim result.0.size() < @size() and result.1.size() < @size()
 
   block = (@from + @to + block_size - 1) / (2 * block_size)
   middle = block * block_size

@@ -19,7 +19,12 @@ pub fn Tree.new(take items: List<Int>) -> Tree {
   tree
 }
 
+// allow(deep-input): each level halves the span.
 fn Tree.build(edit self, span: Span) {
+  claim @items == old @items
+  claim terminates
+  decreases span.size()
+
   if not span.is_block() {
     (left, right) = span.halves()
     @build(left)
@@ -52,6 +57,8 @@ pub fn Tree.summary(self) -> Summary { @sections[@root().index].summary }
 fn Tree.prefetch_path(self, position: Size) {
   var span = @root()
   while not span.is_block() {
+    decreases span.size()
+
     (left, right) = span.halves()
     @sections.prefetch(left.index)
     @sections.prefetch(right.index)
@@ -67,7 +74,12 @@ pub fn Tree.update(edit self, from: Size, to: Size, change: Change) {
   @update_in(@root(), from, to, change)
 }
 
+// allow(deep-input): each level halves the span.
 fn Tree.update_in(edit self, span: Span, from: Size, to: Size, change: Change) {
+  claim @items.size == old @items.size
+  claim terminates
+  decreases (span.size(), 1)
+
   summary = @sections[span.index].summary
   if change.spares(summary) { return }
   if span.is_within(from, to) and change.is_direct(summary) {
@@ -77,7 +89,27 @@ fn Tree.update_in(edit self, span: Span, from: Size, to: Size, change: Change) {
   }
 }
 
+// The rule for going below a section. One that's wholly in the range is entered only by a cap that
+// reaches its second largest value, or a floor that reaches its second smallest. One that's partly
+// in it is entered only if the change could matter there.
+spec fn must_descend(change: Change, summary: Summary, is_within: Bool) -> Bool {
+  match change {
+    :add(_) | :assign(_) => not is_within
+    :cap(limit) => if is_within { limit <= summary.second_largest } else { limit < summary.largest }
+    :floor(limit) => if is_within {
+      limit >= summary.second_smallest
+    } else {
+      limit > summary.smallest
+    }
+  }
+}
+
 fn Tree.descend(edit self, span: Span, from: Size, to: Size, change: Change) {
+  proved require span.index < @sections.size
+  proved require must_descend(change, @sections[span.index].summary, span.is_within(from, to))
+  claim @items.size == old @items.size
+  decreases (span.size(), 0)
+
   pending = @sections[span.index].pending()
   if span.is_block() {
     for edit item in @items[span.from..span.to] { item = pending.current(item) }
@@ -105,7 +137,11 @@ pub fn Tree.copy_to(self, from: Size, to: Size, edit out: List<Int>) {
   @copy_in(@root(), nothing_pending, from, to, edit out)
 }
 
+// allow(deep-input): each level halves the span.
 fn Tree.copy_in(self, span: Span, above: Pending, from: Size, to: Size, edit out: List<Int>) {
+  claim terminates
+  decreases span.size()
+
   pending = @current(span, above).pending()
   if span.is_block() {
     for item in @items[max(from, span.from)..min(to, span.to)] { out.push(pending.current(item)) }
@@ -131,6 +167,7 @@ pub fn Tree.fold<T: Plain>(
   @fold_in(@root(), nothing_pending, from, to, start, whole, single)
 }
 
+// allow(deep-input): each level halves the span.
 fn Tree.fold_in<T: Plain>(
   self,
   span: Span,
@@ -141,6 +178,9 @@ fn Tree.fold_in<T: Plain>(
   whole: fn(T, Summary) -> T,
   single: fn(T, Int) -> T,
 ) -> T {
+  claim terminates
+  decreases span.size()
+
   if span.is_within(from, to) { return whole(start, @current(span, above).summary) }
 
   pending = @current(span, above).pending()
