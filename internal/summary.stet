@@ -13,12 +13,45 @@ pub data Summary {
   smallest_count: Size,
 }
 
+// What a summary means, in terms of the items themselves.
+pub spec fn describes(summary: Summary, items: [Int]) -> Bool {
+  summary.total == items.sum()
+    and describes_top(summary, items)
+    and describes_bottom(summary, items)
+}
+
+pub spec fn describes_top(summary: Summary, items: [Int]) -> Bool {
+  summary.largest_count == items.count_of(summary.largest)
+    and items.has(summary.largest)
+    and (every item in items { item == summary.largest or item <= summary.second_largest })
+    and if summary.smallest == summary.largest {
+      summary.second_largest == Int.min_value()
+    } else {
+      summary.second_largest < summary.largest and items.has(summary.second_largest)
+    }
+}
+
+pub spec fn describes_bottom(summary: Summary, items: [Int]) -> Bool {
+  summary.smallest_count == items.count_of(summary.smallest)
+    and items.has(summary.smallest)
+    and (every item in items { item == summary.smallest or item >= summary.second_smallest })
+    and if summary.smallest == summary.largest {
+      summary.second_smallest == Int.max_value()
+    } else {
+      summary.second_smallest > summary.smallest and items.has(summary.second_smallest)
+    }
+}
+
 pub simd fn Summary.of(items: [Int]) -> Summary {
   require 0 < items.size <= 1 << 31
+  claim describes(result, items)
 
   // The halves of the items are added up apart, since vectors have no i128s.
   var high_total = 0, low_total = 0, largest = items[0], smallest = items[0]
-  for item in items {
+  for at, item in items {
+    invariant items.has(largest) and items.has(smallest)
+    invariant every seen in items[..at] { smallest <= seen <= largest }
+
     high_total += item >> 32
     low_total += item & 0xffff_ffff
     largest = max(largest, item)
@@ -27,7 +60,16 @@ pub simd fn Summary.of(items: [Int]) -> Summary {
 
   var second_largest = Int.min_value(), largest_count = 0
   var second_smallest = Int.max_value(), smallest_count = 0
-  for item in items {
+  for at, item in items {
+    invariant largest_count == items[..at].count_of(largest)
+    invariant smallest_count == items[..at].count_of(smallest)
+    invariant every seen in items[..at] { seen == largest or seen <= second_largest }
+    invariant every seen in items[..at] { seen == smallest or seen >= second_smallest }
+    invariant second_largest == Int.min_value()
+      or (second_largest < largest and items.has(second_largest))
+    invariant second_smallest == Int.max_value()
+      or (second_smallest > smallest and items.has(second_smallest))
+
     largest_count += Int(item == largest)
     smallest_count += Int(item == smallest)
     second_largest = max(second_largest, if item == largest { Int.min_value() } else { item })
