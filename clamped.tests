@@ -1,3 +1,6 @@
+import sim
+import tasks
+
 test "a range leaves out its end" {
   array = ClampedArray([4, -2, 9, 1])
   expect array.size() == 4
@@ -106,4 +109,23 @@ test "adds and caps can alternate at the limit for as long as they like" {
   }
 
   expect array.get(77) == 0
+}
+
+test "a range that isn't inside the array is a panic, and never a quiet answer" {
+  sim.allow_panics(1)
+  (from, to) = each((-1, 2), (2, 1), (0, 4), (4, 4))
+  call = each(0..8)
+  expect tasks.isolated(() => {
+    var array = ClampedArray([1, 2, 3])
+    match call {
+      0 => array.add(from, to, 1)
+      1 => array.assign(from, to, 1)
+      2 => _ = array.cap(from, to, 9)
+      3 => _ = array.floor(from, to, 0)
+      4 => _ = array.sum(from, to)
+      5 => _ = array.min(from, to)
+      6 => _ = array.max(from, to)
+      else => _ = array.items(from, to)
+    }
+  }) fails tasks.StopReport { .. }
 }
