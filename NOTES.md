@@ -14,7 +14,7 @@
 1. Every item, sum and extreme is what I'd get by changing the items one at a time.
 2. What a cap says it removed, or a floor says it supplied, is exactly the change in the total.
 3. An update never touches an item outside its range.
-4. No number ever wraps. An update that would overflow is refused, and leaves everything as it was.
-   One that fits is never refused.
+4. No item or total ever wraps. An update that would overflow is refused, and leaves everything as
+   it was. One that fits is never refused.
 5. A cap doesn't descend into a section of its range unless it reaches the second largest value
    there. The same goes for a floor and the second smallest.

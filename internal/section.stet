@@ -35,6 +35,10 @@ pub fn Change.is_direct(self, summary: Summary) -> Bool {
 // `shift` has been added to the summary, but not yet to what's below the section. The other changes
 // need no record of their own: an item's true value is what's stored below plus `shift`, clamped
 // to the summary's smallest and largest values.
+//
+// Several adds can take an item from one end of an Int's range to the other, which is further than
+// an Int holds, so `shift` is kept modulo 2^64. That loses nothing, since an item fits in an Int
+// both before and after it moves.
 pub data Section { summary: Summary, shift: Int }
 
 // A section whose summary was just worked out from what's below it.
@@ -70,7 +74,8 @@ fn Section.floor(edit self, limit: Int, size: Size) {
 }
 
 // The changes that a section has taken and not passed on. Whatever they were, they come down to
-// clamping what's stored below it and then moving that.
+// clamping what's stored below it and then moving that. The clamp comes first, since an item that
+// was capped before an add might overflow without its cap.
 pub data Pending { low: Int, high: Int, shift: Int }
 
 pub const nothing_pending = Pending { low: Int.min_value(), high: Int.max_value(), shift: 0 }

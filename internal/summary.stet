@@ -46,7 +46,8 @@ pub simd fn Summary.of(items: [Int]) -> Summary {
   require 0 < items.size <= 1 << 31
   claim describes(result, items)
 
-  // The halves of the items are added up apart, since vectors have no i128s.
+  // The halves of the items are added up apart, since vectors have no i128s. The limit on the size,
+  // which is far above that of a block, keeps both totals within an Int.
   var high_total = 0, low_total = 0, largest = items[0], smallest = items[0]
   for at, item in items {
     invariant items.has(largest) and items.has(smallest)
