@@ -2,21 +2,24 @@
 
 import random { Rng }
 import ../internal/span { block_size }
+import ../internal/word { Word }
 
 // `few` makes ties, `many` makes long descents, and `extreme` and `mixed` make overflows.
 pub type Values = few | many | extreme | mixed
 
-pub fn Values.draw(self, edit rng: Rng) -> Int {
-  match self {
+pub fn Values.draw(self, edit rng: Rng) -> Int { @draw_word<Int>(edit rng) }
+
+pub fn Values.draw_word<T: Word>(self, edit rng: Rng) -> T {
+  T.wrapping(match self {
     :few => rng.between(-3, 3)
     :many => rng.between(-1000, 1000)
     :extreme => match rng.below(3) {
-      0 => Int.min_value() + rng.below(3)
+      0 => T.lowest.int() + rng.below(3)
       1 => rng.between(-2, 2)
-      else => Int.max_value() - rng.below(3)
+      else => T.highest.int() - rng.below(3)
     }
     :mixed => if rng.chance(0.3) { Int.wrap(rng.next()) } else { rng.between(-9, 9) }
-  }
+  })
 }
 
 pub fn Values.draw_list(self, size: Size, edit rng: Rng) -> List<Int> {

@@ -1,0 +1,31 @@
+import random
+import ./digest { spell_out }
+import ./summary { by_sorting }
+import ../tests/draws { Values }
+
+fn check_summary<T: Word>(values: Values, seed: u64) {
+  var rng = random.new(seed)
+  var block = Block { items: [values.draw_word<T>(edit rng); block_size] }
+  for _ in 0..40 {
+    digest = block.digest()
+    expected = by_sorting(block.items.map(item => item.int()))
+    for at in 0..row_size by 2 {
+      expect spell_out(digest.edges, digest.steps, digest.counts, at, block.total()) == expected
+    }
+
+    block.items[rng.below(block_size)] = values.draw_word<T>(edit rng)
+  }
+}
+
+test "a block's summary agrees with sorting its items" (values: Values, seed: u64) {
+  check_summary<i32>(values, seed)
+  check_summary<Int>(values, seed)
+}
+
+test "a change touches only the items in its range" (from: i8, to: i8) {
+  var block = Block { items: [i32(1); block_size] }
+  block.change(from, to, item => item + 1)
+  for at, item in block.items {
+    expect item == if from <= at < to { 2 } else { 1 }
+  }
+}

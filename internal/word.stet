@@ -1,0 +1,68 @@
+// The integers that items are stored in. A vector holds twice as many i32s as Ints.
+
+pub trait Word: Number {
+  // Holds the total of a section, and the difference of two such totals.
+  type Total: Number
+
+  const lowest: Self
+  const highest: Self
+
+  // Keeps the low bits of a number.
+  wrapping(number: Int) -> Self
+  wrapping_plus(self, other: Self) -> Self
+  wrapping_minus(self, other: Self) -> Self
+
+  // Flips every bit. That reverses the order of values as negating does, but can't overflow.
+  flipped(self) -> Self
+
+  // The larger of two words, if their bits are read as a number with no sign.
+  unsigned_max(self, other: Self) -> Self
+
+  // The upper and lower halves of the bits, which can be added up apart without overflow.
+  high_half(self) -> Self
+  low_half(self) -> Self
+  total_of_halves(high: Self, low: Self) -> Self.Total
+
+  int(self) -> Int
+  times(self, count: Int) -> Self.Total
+  total_of(amount: Int, count: Int) -> Self.Total
+  widen(total: Self.Total) -> i128
+}
+
+pub i32 is Word {
+  Total = Int
+  lowest = i32.min_value()
+  highest = i32.max_value()
+
+  inline fn wrapping(number: Int) -> i32 { i32.wrap(number) }
+  inline fn wrapping_plus(self, other: i32) -> i32 { self +% other }
+  inline fn wrapping_minus(self, other: i32) -> i32 { self -% other }
+  inline fn flipped(self) -> i32 { ~self }
+  inline fn unsigned_max(self, other: i32) -> i32 { i32.wrap(max(u32.wrap(self), u32.wrap(other))) }
+  inline fn high_half(self) -> i32 { self >> 16 }
+  inline fn low_half(self) -> i32 { self & 0xffff }
+  inline fn total_of_halves(high: i32, low: i32) -> Int { Int(high) * (1 << 16) + low }
+  inline fn int(self) -> Int { self }
+  inline fn times(self, count: Int) -> Int { Int(self) * count }
+  inline fn total_of(amount: Int, count: Int) -> Int { amount * count }
+  inline fn widen(total: Int) -> i128 { total }
+}
+
+pub Int is Word {
+  Total = i128
+  lowest = Int.min_value()
+  highest = Int.max_value()
+
+  inline fn wrapping(number: Int) -> Int { number }
+  inline fn wrapping_plus(self, other: Int) -> Int { self +% other }
+  inline fn wrapping_minus(self, other: Int) -> Int { self -% other }
+  inline fn flipped(self) -> Int { ~self }
+  inline fn unsigned_max(self, other: Int) -> Int { Int.wrap(max(u64.wrap(self), u64.wrap(other))) }
+  inline fn high_half(self) -> Int { self >> 32 }
+  inline fn low_half(self) -> Int { self & 0xffff_ffff }
+  inline fn total_of_halves(high: Int, low: Int) -> i128 { i128(high) * (1 << 32) + low }
+  inline fn int(self) -> Int { self }
+  inline fn times(self, count: Int) -> i128 { i128(self) * count }
+  inline fn total_of(amount: Int, count: Int) -> i128 { i128(amount) * count }
+  inline fn widen(total: i128) -> i128 { total }
+}
