@@ -25,7 +25,9 @@ pub trait Word: Number {
 
   int(self) -> Int
   times(self, count: Int) -> Self.Total
+  unsigned_times(self, count: Self) -> Self.Total
   total_of(amount: Int, count: Int) -> Self.Total
+  scaled(total: Self.Total, count: Int) -> Self.Total
   widen(total: Self.Total) -> i128
 }
 
@@ -44,7 +46,9 @@ pub i32 is Word {
   inline fn total_of_halves(high: i32, low: i32) -> Int { Int(high) * (1 << 16) + low }
   inline fn int(self) -> Int { self }
   inline fn times(self, count: Int) -> Int { Int(self) * count }
+  inline fn unsigned_times(self, count: i32) -> Int { Int(u32.wrap(self)) * count }
   inline fn total_of(amount: Int, count: Int) -> Int { amount * count }
+  inline fn scaled(total: Int, count: Int) -> Int { total * count }
   inline fn widen(total: Int) -> i128 { total }
 }
 
@@ -63,6 +67,8 @@ pub Int is Word {
   inline fn total_of_halves(high: Int, low: Int) -> i128 { i128(high) * (1 << 32) + low }
   inline fn int(self) -> Int { self }
   inline fn times(self, count: Int) -> i128 { i128(self) * count }
+  inline fn unsigned_times(self, count: Int) -> i128 { i128(u64.wrap(self)) * count }
   inline fn total_of(amount: Int, count: Int) -> i128 { i128(amount) * count }
+  inline fn scaled(total: i128, count: Int) -> i128 { total * count }
   inline fn widen(total: i128) -> i128 { total }
 }

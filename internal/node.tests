@@ -1,0 +1,112 @@
+import random { Rng }
+import ./block { Block, block_size }
+import ./digest { spell_out }
+import ./summary { Summary, by_sorting }
+import ../tests/draws { Values }
+
+pub fn summary_in<T: Word>(node: Node<T>, lane: Lane, size: Size) -> Summary {
+  spell_out(node.edges, node.steps, node.counts, 2 * lane, node.total_of(lane, size))
+}
+
+fn summary_of<T: Word>(items: [T]) -> Summary { by_sorting(items.map(item => item.int())) }
+
+// Sections of one, two and three values come up often, since a clamp treats each differently.
+fn draw_block<T: Word>(values: Values, edit rng: Rng) -> Block<T> {
+  choices = List.filled_by(rng.between(1, 5), _ => values.draw_word<T>(edit rng))
+  var block = Block { items: [choices[0]; block_size] }
+  for edit item in block.items { item = choices[rng.below(choices.size)] }
+  block
+}
+
+// A node, the items that its summaries should describe, and some of its lanes.
+data Sample<T: Word> { node: Node<T>, blocks: List<Block<T>>, lanes: Lanes }
+
+fn draw_sample<T: Word>(values: Values, edit rng: Rng) -> Sample<T> {
+  blocks = List.filled_by(lane_count, _ => draw_block<T>(values, edit rng))
+  var node = uniform_node(T.lowest, block_size)
+  for lane, block in blocks { node.set(lane, block.digest(), block.total(), block_size) }
+  first = rng.below(lane_count / 2)
+  Sample {
+    node,
+    blocks,
+    lanes: Lanes { first: i32(first), end: i32(rng.between(first, lane_count)) },
+  }
+}
+
+fn Sample.expect_exact(self) {
+  for lane, block in @blocks {
+    expect summary_in(@node, lane, block_size) == summary_of(block.items)
+  }
+}
+
+fn check_join<T: Word>(values: Values, seed: u64) {
+  var rng = random.new(seed)
+  sample = draw_sample<T>(values, edit rng)
+  sample.expect_exact()
+
+  digest = sample.node.digest()
+  total = sample.node.total(all_lanes, 0, block_size)
+  expected = summary_of(sample.blocks.flat_map(block => block.items.list()))
+  for at in 0..row_size by 2 {
+    expect spell_out(digest.edges, digest.steps, digest.counts, at, total) == expected
+  }
+}
+
+test "joining summaries is the same as joining their runs" (values: Values, seed: u64) {
+  check_join<i32>(values, seed)
+  check_join<Int>(values, seed)
+}
+
+fn check_move<T: Word>(values: Values, seed: u64) {
+  var rng = random.new(seed)
+  var sample = draw_sample<T>(values, edit rng)
+  before = copy sample.blocks
+  for _ in 0..4 {
+    amount = values.draw_word<T>(edit rng)
+    lane = rng.below(lane_count)
+    whole = summary_of(sample.blocks[lane].items)
+    if i128(whole.largest) + amount.int() > T.highest.int() { continue }
+    if i128(whole.smallest) + amount.int() < T.lowest.int() { continue }
+    sample.node.move(0, Lanes { first: i32(lane), end: i32(lane + 1) }, amount)
+    for edit item in sample.blocks[lane].items { item += amount }
+  }
+
+  sample.expect_exact()
+  for lane, block in before {
+    pending = sample.node.pending(lane)
+    expect block.items.map(item => pending.current(item)) == sample.blocks[lane].items.list()
+  }
+}
+
+test "an add that fits gives the summary of the moved items" (values: Values, seed: u64) {
+  check_move<i32>(values, seed)
+  check_move<Int>(values, seed)
+}
+
+fn check_clamp<T: Word>(values: Values, seed: u64) {
+  var rng = random.new(seed)
+  var sample = draw_sample<T>(values, edit rng)
+  a = values.draw_word<T>(edit rng)
+  b = values.draw_word<T>(edit rng)
+  (low, high) = [(T.lowest, a), (a, T.highest), (a, a), (min(a, b), max(a, b))][rng.below(4)]
+
+  sample.node.clamp(sample.lanes, low, high, block_size)
+  outside = sample.node.edges_outside(low, high)
+  for lane, block in copy sample.blocks {
+    clamped = block.items.map(item => min(max(item, low), high))
+    (before, after) = (summary_of(block.items), summary_of(clamped))
+    is_direct = after.smallest == after.largest
+      or (low.int() < before.second_smallest and high.int() > before.second_largest)
+    if sample.lanes.has(lane) and is_direct { sample.blocks[lane].items.copy_from(clamped) }
+
+    is_done = sample.blocks[lane].items.list() == clamped
+    expect is_done == ((outside >> (2 * lane)) & 3 == 0)
+  }
+
+  sample.expect_exact()
+}
+
+test "a clamp is taken whole unless it reaches a second value" (values: Values, seed: u64) {
+  check_clamp<i32>(values, seed)
+  check_clamp<Int>(values, seed)
+}
