@@ -8,7 +8,7 @@ pub module
 
 import ./internal/tree { Tree }
 
-pub type ClampedArray { tree: Tree }
+pub type ClampedArray { tree: Tree<Int>, total: i128 }
   claim every pub method { @size() == (old self).size() }
 
 // An add was refused, because `item` plus `amount` doesn't fit in an Int.
@@ -19,7 +19,9 @@ Overflow is Shown {
 }
 
 pub fn ClampedArray.new(take items: List<Int>) -> ClampedArray {
-  ClampedArray { tree: Tree.new(items) }
+  tree = Tree.new(items)
+  total = if tree.size() == 0 { 0 } else { tree.sum(0, tree.size()) }
+  ClampedArray { tree, total }
 }
 
 pub fn ClampedArray.size(self) -> Size { @tree.size() }
@@ -32,15 +34,16 @@ pub fn ClampedArray.add(edit self, from: Int, to: Int, amount: Int) fails Overfl
 
   if from == to { return }
   if @overflowing_item(from, to, amount) is some(item) { fail Overflow { item, amount } }
-  @tree.update(from, to, :add(amount))
+  @tree.add(from, to, amount)
+  @total += i128(amount) * (to - from)
 }
 
 fn ClampedArray.overflowing_item(self, from: Int, to: Int, amount: Int) -> Int? {
   require 0 <= from < to <= @size()
 
   // If the whole array has room, as it nearly always does, there's no need to search the range.
-  whole = @tree.summary()
-  if fits(whole.largest, amount) and fits(whole.smallest, amount) { return none }
+  (smallest, largest) = @tree.bounds()
+  if fits(largest, amount) and fits(smallest, amount) { return none }
 
   item = try if amount > 0 { @max(from, to) } else { @min(from, to) }
   if fits(item, amount) { none } else { item }
@@ -52,7 +55,7 @@ fn fits(item: Int, amount: Int) -> Bool { item.checked_add(amount) is not none }
 pub fn ClampedArray.assign(edit self, from: Int, to: Int, value: Int) {
   require 0 <= from <= to <= @size()
 
-  if from < to { @tree.update(from, to, :assign(value)) }
+  if from < to { @total += @tree.clamp(from, to, value, value) }
 }
 
 // Lowers each item in a range that's above `limit` to it. Returns how much that removed in all.
@@ -61,7 +64,7 @@ pub fn ClampedArray.cap(edit self, from: Int, to: Int, limit: Int) -> i128 {
   claim result == (old self).total() - @total()
 
   before = @total()
-  if from < to { @tree.update(from, to, :cap(limit)) }
+  if from < to { @total += @tree.clamp(from, to, Int.min_value(), limit) }
   before - @total()
 }
 
@@ -71,28 +74,23 @@ pub fn ClampedArray.floor(edit self, from: Int, to: Int, limit: Int) -> i128 {
   claim result == @total() - (old self).total()
 
   before = @total()
-  if from < to { @tree.update(from, to, :floor(limit)) }
+  if from < to { @total += @tree.clamp(from, to, limit, Int.max_value()) }
   @total() - before
 }
 
 // Returns the exact total of the whole array, in constant time.
-pub fn ClampedArray.total(self) -> i128 {
-  if @size() == 0 { 0 } else { @tree.summary().total }
-}
+pub fn ClampedArray.total(self) -> i128 { @total }
 
 // Returns the item at `index`, or none if that's outside the array.
 pub fn ClampedArray.get(self, index: Int) -> Int? {
-  if 0 <= index < @size() { @max(index, index + 1) } else { none }
+  if 0 <= index < @size() { @tree.get(index) } else { none }
 }
 
 // Returns a copy of the items in a range.
 pub fn ClampedArray.items(self, from: Int, to: Int) -> List<Int> {
   require 0 <= from <= to <= @size()
 
-  var items = List<Int>()
-  items.reserve(to - from)
-  if from < to { @tree.copy_to(from, to, edit items) }
-  items
+  if from == to { [] } else { @tree.items(from, to) }
 }
 
 // Returns the exact total of a range, which needn't fit in an Int.
@@ -100,33 +98,19 @@ pub fn ClampedArray.sum(self, from: Int, to: Int) -> i128 {
   require 0 <= from <= to <= @size()
 
   if from == to { return 0 }
-  @tree.fold(from, to, i128(0), (sum, section) => sum + section.total, (sum, item) => sum + item)
+  @tree.sum(from, to)
 }
 
 // Returns the largest item in a range, or none if the range is empty.
 pub fn ClampedArray.max(self, from: Int, to: Int) -> Int? {
   require 0 <= from <= to <= @size()
 
-  if from == to { return none }
-  @tree.fold(
-    from,
-    to,
-    Int.min_value(),
-    (best, section) => max(best, section.largest),
-    (best, item) => max(best, item),
-  )
+  if from == to { none } else { @tree.max(from, to) }
 }
 
 // Returns the smallest item in a range, or none if the range is empty.
 pub fn ClampedArray.min(self, from: Int, to: Int) -> Int? {
   require 0 <= from <= to <= @size()
 
-  if from == to { return none }
-  @tree.fold(
-    from,
-    to,
-    Int.max_value(),
-    (best, section) => min(best, section.smallest),
-    (best, item) => min(best, item),
-  )
+  if from == to { none } else { @tree.min(from, to) }
 }

@@ -1,60 +1,53 @@
 // Laws about one section: if its summary is true of its items, then it still is after a join, or
-// after a change that's applied to the summary alone. This file is only here for its proofs.
+// after a change that's applied to the summary alone. This file is only here for its claims.
 
-import ./internal/section { Change, Section }
-import ./internal/summary { Summary, describes }
+import ./internal/block { Block }
+import ./internal/node { Lane, Lanes, Node, all_lanes, lane_count }
+import ./internal/summary { Summary, describes, summary_at, summary_in }
+import ./internal/word { Word }
 
-pub proof fn joining_is_exact(left: Summary, right: Summary, lefts: [Int], rights: [Int]) {
-  require describes(left, lefts), describes(right, rights)
-  claim if Summary.join(left, right) returns joined { describes(joined, lefts + rights) }
+pub fn scan<T: Word>(block: Block<T>) -> Summary {
+  tested claim describes(result, block.items.map(item => item.int()))
+
+  summary_at(block.digest(), 0, block.total())
 }
 
-pub fn add_whole(edit section: Section, amount: Int, items: [Int]) {
-  proved require describes(section.summary, items)
-  proved require every item in items { Int.min_value() <= item + amount <= Int.max_value() }
-  claim describes(section.summary, items.map(item => item + amount))
-
-  section.apply(:add(amount), items.size)
-}
-
-pub fn assign_whole(edit section: Section, value: Int, items: [Int]) {
-  proved require items.size > 0
-  claim describes(section.summary, items.map(_ => value))
-
-  section.apply(:assign(value), items.size)
-}
-
-pub fn cap_whole(edit section: Section, limit: Int, items: [Int]) {
-  proved require describes(section.summary, items)
-  proved require Change.cap(limit).is_direct(section.summary)
-  claim describes(section.summary, items.map(item => min(item, limit)))
-
-  proof capped_sum(items, section.summary.largest, limit)
-  if not Change.cap(limit).spares(section.summary) { section.apply(:cap(limit), items.size) }
-}
-
-pub fn floor_whole(edit section: Section, limit: Int, items: [Int]) {
-  proved require describes(section.summary, items)
-  proved require Change.floor(limit).is_direct(section.summary)
-  claim describes(section.summary, items.map(item => max(item, limit)))
-
-  proof floored_sum(items, section.summary.smallest, limit)
-  if not Change.floor(limit).spares(section.summary) { section.apply(:floor(limit), items.size) }
-}
-
-proof fn capped_sum(items: [Int], top: Int, limit: Int) {
-  claim if limit <= top and every item in items { item == top or item < limit } {
-    items.map(item => min(item, limit)).sum() == items.sum() - (top - limit) * items.count_of(top)
+pub fn join<T: Word>(node: Node<T>, runs: [List<Int>]) -> Summary {
+  require runs.size == lane_count
+  proved require every lane in 0..lane_count {
+    runs[lane].size == runs[0].size and describes(summary_in(node, lane, runs[0].size), runs[lane])
   }
 
-  if items.size > 0 { capped_sum(items[..items.size - 1], top, limit) }
+  tested claim describes(result, runs.flat_map(run => run))
+
+  summary_at(node.digest(), 0, node.total(all_lanes, 0, runs[0].size))
 }
 
-proof fn floored_sum(items: [Int], bottom: Int, limit: Int) {
-  claim if limit >= bottom and every item in items { item == bottom or item > limit } {
-    items.map(item => max(item, limit)).sum()
-      == items.sum() + (limit - bottom) * items.count_of(bottom)
+pub fn add_whole<T: Word>(edit node: Node<T>, lane: Lane, amount: T, items: [Int]) {
+  proved require describes(summary_in(node, lane, items.size), items)
+  proved require every item in items { T.lowest.int() <= item + amount.int() <= T.highest.int() }
+  tested claim describes(summary_in(node, lane, items.size), items.map(item => item + amount.int()))
+
+  node.move(0, only(lane), amount)
+}
+
+// A cap, a floor or an assignment. It returns none if the tree would go on into the section, which
+// is only when a limit reaches the second largest or the second smallest value.
+pub fn clamp_whole<T: Word>(node: Node<T>, lane: Lane, low: T, high: T, items: [Int]) -> Summary? {
+  require low <= high
+  proved require describes(summary_in(node, lane, items.size), items)
+  spec before = summary_in(node, lane, items.size)
+
+  tested claim if result is some(after) {
+    describes(after, items.map(item => min(max(item, low.int()), high.int())))
+  } else {
+    high.int() <= before.second_largest or low.int() >= before.second_smallest
   }
 
-  if items.size > 0 { floored_sum(items[..items.size - 1], bottom, limit) }
+  var clamped = copy node
+  clamped.clamp(only(lane), low, high, items.size)
+  if clamped.lanes_outside(only(lane), low, high) != 0 { return none }
+  summary_in(clamped, lane, items.size)
 }
+
+fn only(lane: Lane) -> Lanes { Lanes { first: i32(lane), end: i32(lane + 1) } }

@@ -77,3 +77,35 @@ pub inline fn Block.total<T: Word>(self) -> T.Total {
 
   T.total_of_halves(high, low)
 }
+
+// The total of what `current` makes of the items in `from..to`.
+pub inline fn Block.total_of<T: Word>(self, from: Int, to: Int, current: fn(T) -> T) -> T.Total {
+  @kept(from, to, current, 0).total()
+}
+
+pub inline fn Block.largest_in<T: Word>(self, from: Int, to: Int) -> T {
+  kept = @kept(from, to, item => item, T.lowest)
+  var largest = T.lowest
+  for k in 0..block_size { largest = max(largest, kept.items[k]) }
+  largest
+}
+
+pub inline fn Block.smallest_in<T: Word>(self, from: Int, to: Int) -> T {
+  kept = @kept(from, to, item => item, T.highest)
+  var smallest = T.highest
+  for k in 0..block_size { smallest = min(smallest, kept.items[k]) }
+  smallest
+}
+
+// Maps the items in `from..to`, and replaces the others with `filler`.
+inline fn Block.kept<T: Word>(self, from: Int, to: Int, mapped: fn(T) -> T, filler: T) -> Block<T> {
+  first = i32(max(from, 0))
+  end = i32(min(to, block_size))
+  var kept = Block { items: [filler; block_size] }
+  for k in 0..block_size {
+    item = mapped(@items[k])
+    kept.items[k] = if (first <= i32(k)) & (i32(k) < end) { item } else { filler }
+  }
+
+  kept
+}

@@ -1,6 +1,6 @@
 import random
-import ./digest { spell_out }
-import ./summary { by_sorting }
+import ./summary { by_sorting, summary_at }
+import ../proved { scan }
 import ../tests/draws { Values }
 
 fn check_summary<T: Word>(values: Values, seed: u64) {
@@ -9,9 +9,8 @@ fn check_summary<T: Word>(values: Values, seed: u64) {
   for _ in 0..40 {
     digest = block.digest()
     expected = by_sorting(block.items.map(item => item.int()))
-    for at in 0..row_size by 2 {
-      expect spell_out(digest.edges, digest.steps, digest.counts, at, block.total()) == expected
-    }
+    expect scan(block) == expected
+    for at in 0..row_size by 2 { expect summary_at(digest, at, block.total()) == expected }
 
     block.items[rng.below(block_size)] = values.draw_word<T>(edit rng)
   }

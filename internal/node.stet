@@ -1,6 +1,7 @@
 // Sixteen sections of one size, side by side, so that a change is applied to all of them at once.
 // Each is in a lane, and has a pair of places in the fields that a Digest also has.
 
+import hint
 import masks
 import ./digest { Digest, across_pairs, row_size }
 import ./word { Word }
@@ -36,11 +37,13 @@ pub inline fn nothing_pending<T: Word>() -> Pending<T> {
 
 // Returns what has become of a value that's stored directly below the section.
 pub inline fn Pending.current<T: Word>(self, stored: T) -> T {
-  min(max(stored, @low), @high).wrapping_plus(@shift)
+  @clamp(stored).wrapping_plus(@shift)
 }
 
+inline fn Pending.clamp<T: Word>(self, stored: T) -> T { min(max(stored, @low), @high) }
+
 // A node in which each section is `size` items that all equal `value`.
-pub inline fn uniform_node<T: Word>(value: T, size: Size) -> Node<T> {
+pub inline fn uniform_node<T: Word>(value: T, size: Int) -> Node<T> {
   zero: T = 0
   nothing: T.Total = 0
   var edges = new_places<T>()
@@ -71,7 +74,7 @@ pub inline fn Node.largest(self, lane: Lane) -> T { @edges[2 * lane] }
 
 pub inline fn Node.smallest(self, lane: Lane) -> T { @edges[2 * lane + 1].flipped() }
 
-pub inline fn Node.total_of(self, lane: Lane, size: Size) -> T.Total {
+pub inline fn Node.total_of(self, lane: Lane, size: Int) -> T.Total {
   @largest(lane).times(size) - @shortfalls[lane]
 }
 
@@ -86,7 +89,7 @@ pub inline fn Node.pending(self, lane: Lane) -> Pending<T> {
 }
 
 // Stores the summary of a section that has nothing pending.
-pub inline fn Node.set(edit self, lane: Lane, digest: Digest<T>, total: T.Total, size: Size) {
+pub inline fn Node.set(edit self, lane: Lane, digest: Digest<T>, total: T.Total, size: Int) {
   for at in 0..place_count {
     is_here = i32(at >> 1) == i32(lane)
     @edges[at] = if is_here { digest.edges[at % row_size] } else { @edges[at] }
@@ -136,7 +139,7 @@ inline fn Node.count_at(self, at: Int, edge: T) -> T {
 }
 
 // The total of some sections, once they've moved by `shift`.
-pub inline fn Node.total(self, lanes: Lanes, shift: T, size: Size) -> T.Total {
+pub inline fn Node.total(self, lanes: Lanes, shift: T, size: Int) -> T.Total {
   var high: T = 0, low: T = 0, shortfall: T.Total = 0
   for k in 0..lane_count {
     largest = @edges[2 * k].wrapping_plus(shift)
@@ -180,7 +183,7 @@ pub inline fn Node.edges_outside(self, low: T, high: T) -> u32 {
 
 // Clamps those of the sections in `lanes` whose summaries are enough to do it. A summary is enough
 // if neither second value is reached, so that no count changes, or if all the items end up equal.
-pub inline fn Node.clamp(edit self, lanes: Lanes, low: T, high: T, size: Size) {
+pub inline fn Node.clamp(edit self, lanes: Lanes, low: T, high: T, size: Int) {
   var edges = new_places<T>(), seconds = new_places<T>(), is_reached = new_places<T>()
   for at in 0..place_count {
     outer = on_side(at, high, low.flipped())
@@ -213,4 +216,56 @@ pub inline fn Node.clamp(edit self, lanes: Lanes, low: T, high: T, size: Size) {
     left = @shortfalls[k] - nearer
     @shortfalls[k] = if is_flattened[2 * k] == 0 { left } else { 0 }
   }
+}
+
+// Applies the changes that the section above took without passing them on, and then adds `amount`
+// to the sections in `lanes`.
+pub inline fn Node.catch_up(edit self, pending: Pending<T>, lanes: Lanes, amount: T, size: Int) {
+  if @edges_outside(pending.low, pending.high) != 0 { @clamp_all(pending.low, pending.high, size) }
+  @move(pending.shift, lanes, amount)
+}
+
+// A clamp that a section took whole is one that each of its parts can take whole.
+simd fn Node.clamp_all(edit self, low: T, high: T, size: Int) {
+  hint.no_inline()
+  @clamp(all_lanes, low, high, size)
+}
+
+// Returns bit `2 * lane` for each of `lanes` that has an item outside `low..=high`.
+pub inline fn Node.lanes_outside(self, lanes: Lanes, low: T, high: T) -> u64 {
+  places = u64(@edges_outside(low, high))
+  wanted = ((u64(1) << (2 * lanes.end)) - 1) >> (2 * lanes.first) << (2 * lanes.first)
+  (places | (places >> 1)) & wanted & 0x5555_5555
+}
+
+// All that's pending below a section, if `above` is pending for the section itself.
+pub inline fn Node.pending_with(self, lane: Lane, above: Pending<T>) -> Pending<T> {
+  shift = @shifts[lane]
+  Pending {
+    low: above.clamp(@smallest(lane)).wrapping_minus(shift),
+    high: above.clamp(@largest(lane)).wrapping_minus(shift),
+    shift: shift.wrapping_plus(above.shift),
+  }
+}
+
+// The total that some sections will have once they've caught up.
+pub inline fn Node.current_total(self, lanes: Lanes, pending: Pending<T>, size: Int) -> T.Total {
+  if @edges_outside(pending.low, pending.high) == 0 { return @total(lanes, pending.shift, size) }
+  var clamped = copy self
+  clamped.clamp_all(pending.low, pending.high, size)
+  clamped.total(lanes, pending.shift, size)
+}
+
+pub inline fn Node.largest_in(self, lanes: Lanes) -> T { @edge_in(lanes, 0) }
+
+pub inline fn Node.smallest_in(self, lanes: Lanes) -> T { @edge_in(lanes, 1).flipped() }
+
+inline fn Node.edge_in(self, lanes: Lanes, side: Int) -> T {
+  var best = T.lowest
+  for at in 0..place_count {
+    edge = @edges[at]
+    best = max(best, if lanes.has(at >> 1) & (at & 1 == side) { edge } else { T.lowest })
+  }
+
+  best
 }

@@ -1,14 +1,12 @@
 import random { Rng }
 import ./block { Block, block_size }
-import ./digest { spell_out }
-import ./summary { Summary, by_sorting }
+import ./summary { Summary, by_sorting, summary_at, summary_in }
+import ../proved { add_whole, clamp_whole, join }
 import ../tests/draws { Values }
 
-pub fn summary_in<T: Word>(node: Node<T>, lane: Lane, size: Size) -> Summary {
-  spell_out(node.edges, node.steps, node.counts, 2 * lane, node.total_of(lane, size))
-}
+fn numbers<T: Word>(items: [T]) -> List<Int> { items.map(item => item.int()) }
 
-fn summary_of<T: Word>(items: [T]) -> Summary { by_sorting(items.map(item => item.int())) }
+fn summary_of<T: Word>(items: [T]) -> Summary { by_sorting(numbers(items)) }
 
 // Sections of one, two and three values come up often, since a clamp treats each differently.
 fn draw_block<T: Word>(values: Values, edit rng: Rng) -> Block<T> {
@@ -47,9 +45,8 @@ fn check_join<T: Word>(values: Values, seed: u64) {
   digest = sample.node.digest()
   total = sample.node.total(all_lanes, 0, block_size)
   expected = summary_of(sample.blocks.flat_map(block => block.items.list()))
-  for at in 0..row_size by 2 {
-    expect spell_out(digest.edges, digest.steps, digest.counts, at, total) == expected
-  }
+  expect join(sample.node, sample.blocks.map(block => numbers(block.items))) == expected
+  for at in 0..row_size by 2 { expect summary_at(digest, at, total) == expected }
 }
 
 test "joining summaries is the same as joining their runs" (values: Values, seed: u64) {
@@ -67,7 +64,7 @@ fn check_move<T: Word>(values: Values, seed: u64) {
     whole = summary_of(sample.blocks[lane].items)
     if i128(whole.largest) + amount.int() > T.highest.int() { continue }
     if i128(whole.smallest) + amount.int() < T.lowest.int() { continue }
-    sample.node.move(0, Lanes { first: i32(lane), end: i32(lane + 1) }, amount)
+    add_whole(edit sample.node, lane, amount, numbers(sample.blocks[lane].items))
     for edit item in sample.blocks[lane].items { item += amount }
   }
 
@@ -89,6 +86,10 @@ fn check_clamp<T: Word>(values: Values, seed: u64) {
   a = values.draw_word<T>(edit rng)
   b = values.draw_word<T>(edit rng)
   (low, high) = [(T.lowest, a), (a, T.highest), (a, a), (min(a, b), max(a, b))][rng.below(4)]
+
+  for lane, block in sample.blocks {
+    _ = clamp_whole(sample.node, lane, low, high, numbers(block.items))
+  }
 
   sample.node.clamp(sample.lanes, low, high, block_size)
   outside = sample.node.edges_outside(low, high)

@@ -1,34 +1,59 @@
 import random
-import ./summary { by_sorting }
+import ./node { lane_count }
+import ./summary { by_sorting, summary_in }
 import ../tests/draws { Values, draw_range }
 
-type Length = Int where 1 <= it <= 700
+type Length = Int where 1 <= it <= 2500
+type Change<T> = add(T) | assign(T) | cap(T) | floor(T)
 
-fn Tree.true_items(self) -> List<Int> {
-  var items = List<Int>()
-  @copy_to(0, @size(), edit items)
-  items
+fn Tree.update(edit self, from: Size, to: Size, change: Change<T>) {
+  match change {
+    :add(amount) => @add(from, to, amount.int())
+    :assign(value) => _ = @clamp(from, to, value, value)
+    :cap(limit) => _ = @clamp(from, to, T.lowest, limit)
+    :floor(limit) => _ = @clamp(from, to, limit, T.highest)
+  }
 }
 
-fn Tree.expect_exact_summaries(self, span: Span, above: Pending, items: [Int]) {
-  section = @current(span, above)
-  expect section.summary == by_sorting(items[span.from..span.to])
-  if span.is_block() { return }
-  (left, right) = span.halves()
-  @expect_exact_summaries(left, section.pending(), items)
-  @expect_exact_summaries(right, section.pending(), items)
+fn Tree.true_items(self) -> List<Int> { @items(0, @size) }
+
+// The sections that have any real items, on every level.
+fn Tree.sections(self) -> List<Section> {
+  var sections = List<Section>()
+  for level in 0..=@top {
+    for number in 0..@size.ceil_div(section_size(level)) {
+      sections.push(Section { level, position: number * section_size(level) })
+    }
+  }
+
+  sections
 }
 
-fn draw_change(values: Values, items: [Int], edit rng: random.Rng) -> Change {
-  number = values.draw(edit rng)
+fn real_items(items: [Int], section: Section) -> [Int] {
+  items[section.start()..].first_items(section.size())
+}
+
+fn Tree.expect_exact_summaries(self) {
+  items = @true_items()
+  for section in @sections() {
+    var node = copy @nodes[@index(section)], padded = copy real_items(items, section)
+    node.catch_up(@pending_above(section), all_lanes, 0, section.size())
+    padded.grow_to(section.size(), items[items.size - 1])
+    expect summary_in(node, section.lane(), section.size()) == by_sorting(padded)
+  }
+}
+
+fn draw_change<T: Word>(values: Values, items: [Int], edit rng: random.Rng) -> Change<T> {
+  number = values.draw_word<T>(edit rng)
   summary = by_sorting(items)
+  (lowest, highest) = (T.lowest.int(), T.highest.int())
   match rng.below(8) {
     0 => :assign(number)
     1 => :cap(number)
     2 => :floor(number)
-    3 => :cap(summary.second_largest.saturating_add(rng.below(2)))
-    4 => :floor(summary.second_smallest.saturating_add(-rng.below(2)))
-    else => if items.all(item => item.checked_add(number) is not none) {
+    3 => :cap(T.wrapping(max(summary.second_largest, lowest) + rng.below(2)))
+    4 => :floor(T.wrapping(min(summary.second_smallest, highest) - rng.below(2)))
+    else => if items.all(item => lowest <= i128(item) + number.int() <= highest) {
       :add(number)
     } else {
       :add(0)
@@ -36,23 +61,32 @@ fn draw_change(values: Values, items: [Int], edit rng: random.Rng) -> Change {
   }
 }
 
-// A second largest value that's too high would give right answers, and only show as slowness.
-test "every section's summary stays exact" (size: Length, values: Values, seed: u64) {
+fn draw_tree<T: Word>(size: Size, values: Values, edit rng: random.Rng) -> Tree<T> {
+  Tree.new(List.filled_by(size, _ => values.draw_word<T>(edit rng)))
+}
+
+fn check_summaries<T: Word>(size: Size, values: Values, seed: u64) {
   var rng = random.new(seed)
-  var tree = Tree.new(values.draw_list(size, edit rng))
+  var tree = draw_tree<T>(size, values, edit rng)
   for _ in 0..30 {
     (from, to) = draw_range(size, edit rng)
     if from == to { continue }
-    tree.update(from, to, draw_change(values, tree.true_items()[from..to], edit rng))
-    tree.expect_exact_summaries(tree.root(), nothing_pending, tree.true_items())
+    tree.update(from, to, draw_change<T>(values, tree.true_items()[from..to], edit rng))
+    tree.expect_exact_summaries()
   }
 }
 
+// A second largest value that's too high would give right answers, and only show as slowness.
+test "every section's summary stays exact" (size: Length, values: Values, seed: u64) {
+  check_summaries<i32>(size, values, seed)
+  check_summaries<Int>(size, values, seed)
+}
+
 // Whether a cap or a floor has reason to go into a section with these items, as SPEC.md words it.
-fn may_descend(change: Change, items: [Int], is_within: Bool) -> Bool {
+fn may_descend<T: Word>(change: Change<T>, items: [Int], is_within: Bool) -> Bool {
   var reached = match change {
-    :cap(limit) => items.filter(item => item > limit or (is_within and item == limit))
-    :floor(limit) => items.filter(item => item < limit or (is_within and item == limit))
+    :cap(limit) => items.filter(item => item > limit.int() or (is_within and item == limit.int()))
+    :floor(limit) => items.filter(item => item < limit.int() or (is_within and item == limit.int()))
     :add(_) | :assign(_) => return not is_within
   }
 
@@ -61,57 +95,59 @@ fn may_descend(change: Change, items: [Int], is_within: Bool) -> Bool {
 }
 
 // Whether everything that's stored below a section is the same in both trees.
-fn is_same_below(a: Tree, b: Tree, span: Span) -> Bool {
-  if span.is_block() {
-    return a.items[span.from..span.to] == b.items[span.from..span.to]
+fn is_same_below<T: Word>(a: Tree<T>, b: Tree<T>, section: Section) -> Bool {
+  if section.position >= a.size { return true }
+  if section.level == 0 {
+    return a.block(section.position) == b.block(section.position)
   }
 
-  (left, right) = span.halves()
-  [left, right].all(
-    half => a.sections[half.index] == b.sections[half.index] and is_same_below(a, b, half)
-  )
-}
-
-fn expect_no_needless_descent(
-  before: Tree,
-  after: Tree,
-  items: [Int],
-  span: Span,
-  from: Int,
-  to: Int,
-  change: Change,
-) {
-  is_outside = span.to <= from or to <= span.from
-  if is_outside or not may_descend(change, items[span.from..span.to], span.is_within(from, to)) {
-    expect is_same_below(before, after, span)
-  } else if not span.is_block() {
-    (left, right) = span.halves()
-    for half in [left, right] {
-      expect_no_needless_descent(before, after, items, half, from, to, change)
-    }
+  below = section.below()
+  if a.nodes[a.index(below)] != b.nodes[b.index(below)] { return false }
+  for lane in 0..lane_count {
+    if not is_same_below(a, b, below.sibling(lane)) { return false }
   }
+
+  true
 }
 
 // A descent shows in what's stored, since it passes pending changes down and applies its own.
-test "an update descends only where it has to" (size: Length, values: Values, seed: u64) {
+fn check_descents<T: Word>(size: Size, values: Values, seed: u64) {
   var rng = random.new(seed)
-  var tree = Tree.new(values.draw_list(size, edit rng))
+  var tree = draw_tree<T>(size, values, edit rng)
   for _ in 0..30 {
     (from, to) = draw_range(size, edit rng)
     if from == to { continue }
     before = copy tree
     items = before.true_items()
-    change = draw_change(values, items[from..to], edit rng)
+    change = draw_change<T>(values, items[from..to], edit rng)
     tree.update(from, to, change)
-    expect_no_needless_descent(before, tree, items, tree.root(), from, to, change)
+    for section in tree.sections() {
+      own = real_items(items, section)
+      (start, end) = (section.start(), section.start() + own.size)
+      if end <= from or to <= start or not may_descend(change, own, from <= start and end <= to) {
+        expect is_same_below(before, tree, section)
+      }
+    }
   }
 }
 
+test "an update descends only where it has to" (size: Length, values: Values, seed: u64) {
+  check_descents<i32>(size, values, seed)
+  check_descents<Int>(size, values, seed)
+}
+
+test "summaries stay exact, and descents are needed, in a tree of three levels" {
+  set_time_limit(120s)
+  values = each(Values.all)
+  check_summaries<i32>(18_000, values, 1)
+  check_descents<i32>(18_000, values, 2)
+}
+
 test "a cap just above the second largest value stops at the root, and one at that value doesn't" {
-  items = List.filled_by(1000, i => i % 3 * 10)
+  items = List.filled_by(2048, i => i % 3 * 10)
   var tree = Tree.new(items)
-  tree.update(0, 1000, :cap(11))
-  expect tree.items == items and tree.summary().largest == 11
-  tree.update(0, 1000, :cap(10))
+  tree.update(0, 2048, :cap(11))
+  expect tree.items == items and tree.bounds() == (0, 11)
+  tree.update(0, 2048, :cap(10))
   expect tree.items == items.map(item => min(item, 10))
 }

@@ -1,7 +1,7 @@
 // Random items and ranges, chosen to reach the cases that evenly spread ones would miss.
 
 import random { Rng }
-import ../internal/span { block_size }
+import ../internal/shape { section_size, top_level }
 import ../internal/word { Word }
 
 // `few` makes ties, `many` makes long descents, and `extreme` and `mixed` make overflows.
@@ -26,11 +26,17 @@ pub fn Values.draw_list(self, size: Size, edit rng: Rng) -> List<Int> {
   List.filled_by(size, _ => @draw(edit rng))
 }
 
-// Many ranges end at the ends of the array or of a block, so that changes pile up in one section.
+// Many ranges end at the ends of the array or of a section, so that changes pile up in one section.
+// Others are short, on any scale, so that their ends part on each level of the tree.
 pub fn draw_range(size: Size, edit rng: Rng) -> (Int, Int) {
   if rng.chance(0.2) { return (0, size) }
   a = draw_position(size, edit rng)
-  b = draw_position(size, edit rng)
+  b = if rng.chance(0.3) {
+    min(a + rng.between(0, 1 << rng.between(0, size.bit_width())), size)
+  } else {
+    draw_position(size, edit rng)
+  }
+
   (min(a, b), max(a, b))
 }
 
@@ -39,7 +45,7 @@ fn draw_position(size: Size, edit rng: Rng) -> Int {
   match rng.below(6) {
     0 => 0
     1 => size
-    2 | 3 => position - position % block_size
+    2 | 3 => position - position % section_size(rng.between(0, top_level(size)))
     else => position
   }
 }

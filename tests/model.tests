@@ -87,7 +87,7 @@ fn run(size: Size, values: Values, seed: u64) {
   }
 }
 
-type Length = Int where 0 <= it <= 700
+type Length = Int where 0 <= it <= 2500
 
 test "every result equals changing the items one at a time" (
   size: Length,
@@ -99,4 +99,9 @@ test "every result equals changing the items one at a time" (
 
 test "it agrees with the list at sizes on each side of a block's end" {
   run(each(0, 1, 2, 31, 32, 33, 63, 64, 65, 255, 256, 257, 1025), each(Values.all), 1)
+}
+
+test "it agrees with the list at sizes on each side of a node's end" {
+  set_time_limit(120s)
+  run(each(1023, 1024, 16_384, 16_385, 33_000), each(Values.all), 1)
 }

@@ -1,0 +1,81 @@
+// The shape of the tree: which items each section covers. The sections of level 0 are blocks, and
+// each one above is a node's worth of those on the level below.
+
+import ./block { block_bits }
+import ./node { Lane, Lanes, lane_bits, lane_count }
+
+// That's enough for the longest list there can be.
+pub const max_levels = 13
+
+pub type Level = Int where 0 <= it < max_levels
+pub type Position = Int where 0 <= it <= 1 << (block_bits + lane_bits * max_levels)
+
+inline fn section_bits(level: Level) -> Int { block_bits + lane_bits * level }
+
+pub inline fn section_size(level: Level) -> Position { 1 << section_bits(level) }
+
+pub inline fn node_size(level: Level) -> Position { 1 << (section_bits(level) + lane_bits) }
+
+// The lowest level on which one node covers `size` items.
+pub fn top_level(size: Size) -> Level { level_of_bits(max(size - 1, 0).bit_width()) }
+
+inline fn level_of_bits(bits: Int) -> Level { max(bits - block_bits - 1, 0) / lane_bits }
+
+// The section on some level that holds the item at `position`.
+pub data Section { level: Level, position: Position }
+
+pub inline fn Section.size(self) -> Position { section_size(@level) }
+
+pub inline fn Section.start(self) -> Position { @position & ~(@size() - 1) }
+
+pub inline fn Section.lane(self) -> Lane { (@position >> section_bits(@level)) & (lane_count - 1) }
+
+// Which of its level's nodes the section is in.
+pub inline fn Section.node_number(self) -> Position {
+  @position >> (section_bits(@level) + lane_bits)
+}
+
+pub inline fn Section.below(self) -> Section { Section { level: @level - 1, position: @position } }
+
+pub inline fn Section.above(self) -> Section { Section { level: @level + 1, position: @position } }
+
+// The section in another lane of the same node.
+pub inline fn Section.sibling(self, lane: Lane) -> Section {
+  Section { level: @level, position: (@position & ~(node_size(@level) - 1)) + lane * @size() }
+}
+
+// The items `from..to`, of which there's at least one.
+pub data Span { from: Position, to: Position }
+
+// The level on which the paths to the span's two ends part, or else a section is all of the span.
+// Above it, the span is only a part of one section.
+pub inline fn Span.fork(self, top: Level) -> Level {
+  min(level_of_bits(((@from ^ (@to - 1)) | (@to - @from)).bit_width()), top)
+}
+
+pub inline fn Span.covers(self, section: Section) -> Bool {
+  (@from <= section.start()) & (section.start() + section.size() <= @to)
+}
+
+// How many of a section's items are in the span.
+pub inline fn Span.overlap(self, section: Section) -> Int {
+  min(@to, section.start() + section.size()) - max(@from, section.start())
+}
+
+// The lanes of a section's node that are wholly in the span.
+pub inline fn Span.covered_lanes(self, section: Section) -> Lanes {
+  lanes_between(@from + section.size() - 1, @to, section)
+}
+
+// The lanes of a section's node that have any items in the span.
+pub inline fn Span.touched_lanes(self, section: Section) -> Lanes {
+  lanes_between(@from, @to + section.size() - 1, section)
+}
+
+inline fn lanes_between(from: Int, to: Int, section: Section) -> Lanes {
+  start = section.node_number() * lane_count
+  Lanes {
+    first: i32(max((from >> section_bits(section.level)) - start, 0)),
+    end: i32(min((to >> section_bits(section.level)) - start, lane_count)),
+  }
+}
