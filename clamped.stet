@@ -6,9 +6,9 @@
 
 pub module
 
-import ./internal/tree { Tree }
+import ./internal/storage { Storage }
 
-pub type ClampedArray { tree: Tree<Int>, total: i128 }
+pub type ClampedArray { storage: Storage, size: Size, total: i128 }
   claim every pub method { @size() == (old self).size() }
 
 // An add was refused, because `item` plus `amount` doesn't fit in an Int.
@@ -19,12 +19,13 @@ Overflow is Shown {
 }
 
 pub fn ClampedArray.new(take items: List<Int>) -> ClampedArray {
-  tree = Tree.new(items)
-  total = if tree.size() == 0 { 0 } else { tree.sum(0, tree.size()) }
-  ClampedArray { tree, total }
+  size = items.size
+  storage = Storage.new(items)
+  total = if size == 0 { 0 } else { storage.sum(0, size) }
+  ClampedArray { storage, size, total }
 }
 
-pub fn ClampedArray.size(self) -> Size { @tree.size() }
+pub fn ClampedArray.size(self) -> Size { @size }
 
 // Adds `amount`, which may be negative, to each item in a range. If any of them would overflow,
 // it fails and changes nothing.
@@ -33,29 +34,15 @@ pub fn ClampedArray.add(edit self, from: Int, to: Int, amount: Int) fails Overfl
   claim if fails { identical(self, old self) }
 
   if from == to { return }
-  if @overflowing_item(from, to, amount) is some(item) { fail Overflow { item, amount } }
-  @tree.add(from, to, amount)
+  if @storage.add(from, to, amount) is some(item) { fail Overflow { item, amount } }
   @total += i128(amount) * (to - from)
 }
-
-fn ClampedArray.overflowing_item(self, from: Int, to: Int, amount: Int) -> Int? {
-  require 0 <= from < to <= @size()
-
-  // If the whole array has room, as it nearly always does, there's no need to search the range.
-  (smallest, largest) = @tree.bounds()
-  if fits(largest, amount) and fits(smallest, amount) { return none }
-
-  item = try if amount > 0 { @max(from, to) } else { @min(from, to) }
-  if fits(item, amount) { none } else { item }
-}
-
-fn fits(item: Int, amount: Int) -> Bool { item.checked_add(amount) is not none }
 
 // Sets each item in a range to `value`.
 pub fn ClampedArray.assign(edit self, from: Int, to: Int, value: Int) {
   require 0 <= from <= to <= @size()
 
-  if from < to { @total += @tree.clamp(from, to, value, value) }
+  if from < to { @total += @storage.clamp(from, to, value, value) }
 }
 
 // Lowers each item in a range that's above `limit` to it. Returns how much that removed in all.
@@ -64,7 +51,7 @@ pub fn ClampedArray.cap(edit self, from: Int, to: Int, limit: Int) -> i128 {
   claim result == (old self).total() - @total()
 
   before = @total()
-  if from < to { @total += @tree.clamp(from, to, Int.min_value(), limit) }
+  if from < to { @total += @storage.clamp(from, to, Int.min_value(), limit) }
   before - @total()
 }
 
@@ -74,7 +61,7 @@ pub fn ClampedArray.floor(edit self, from: Int, to: Int, limit: Int) -> i128 {
   claim result == @total() - (old self).total()
 
   before = @total()
-  if from < to { @total += @tree.clamp(from, to, limit, Int.max_value()) }
+  if from < to { @total += @storage.clamp(from, to, limit, Int.max_value()) }
   @total() - before
 }
 
@@ -83,14 +70,14 @@ pub fn ClampedArray.total(self) -> i128 { @total }
 
 // Returns the item at `index`, or none if that's outside the array.
 pub fn ClampedArray.get(self, index: Int) -> Int? {
-  if 0 <= index < @size() { @tree.get(index) } else { none }
+  if 0 <= index < @size() { @storage.get(index) } else { none }
 }
 
 // Returns a copy of the items in a range.
 pub fn ClampedArray.items(self, from: Int, to: Int) -> List<Int> {
   require 0 <= from <= to <= @size()
 
-  if from == to { [] } else { @tree.items(from, to) }
+  if from == to { [] } else { @storage.items(from, to) }
 }
 
 // Returns the exact total of a range, which needn't fit in an Int.
@@ -98,19 +85,19 @@ pub fn ClampedArray.sum(self, from: Int, to: Int) -> i128 {
   require 0 <= from <= to <= @size()
 
   if from == to { return 0 }
-  @tree.sum(from, to)
+  @storage.sum(from, to)
 }
 
 // Returns the largest item in a range, or none if the range is empty.
 pub fn ClampedArray.max(self, from: Int, to: Int) -> Int? {
   require 0 <= from <= to <= @size()
 
-  if from == to { none } else { @tree.max(from, to) }
+  if from == to { none } else { @storage.max(from, to) }
 }
 
 // Returns the smallest item in a range, or none if the range is empty.
 pub fn ClampedArray.min(self, from: Int, to: Int) -> Int? {
   require 0 <= from <= to <= @size()
 
-  if from == to { none } else { @tree.min(from, to) }
+  if from == to { none } else { @storage.min(from, to) }
 }

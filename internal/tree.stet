@@ -113,10 +113,28 @@ inline fn Tree.padded(self, from: Size, to: Size) -> Span {
   Span { from, to: if to == @size { node_size(@top) } else { to } }
 }
 
-// Adds `amount` to each item in a range. They must all still fit in a T.
-pub simd fn Tree.add(edit self, from: Size, to: Size, amount: Int) {
+// Adds `amount` to each item in a range. If one of them would no longer fit in a T, it returns that
+// item instead, and changes nothing.
+pub simd fn Tree.add(edit self, from: Size, to: Size, amount: Int) -> T? {
   @prefetch(from)
   @prefetch(to - 1)
+
+  // If the whole array has room, as it nearly always does, there's no need to search the range.
+  edges = @nodes[0].outer_edges()
+  if not (has_room(edges[0], amount) & has_room(edges[1].flipped(), amount)) {
+    item = if amount > 0 { @max(from, to) } else { @min(from, to) }
+    if not has_room(item, amount) { return item }
+  }
+
+  @add_to_all(from, to, amount)
+  none
+}
+
+inline fn has_room<T: Word>(item: T, amount: Int) -> Bool {
+  item.int().checked_add(amount) is some(sum) and T.wrapping(sum).int() == sum
+}
+
+inline fn Tree.add_to_all(edit self, from: Size, to: Size, amount: Int) {
   span = @padded(from, to)
   fork = span.fork(@top)
 
@@ -212,12 +230,6 @@ simd fn Tree.clamp_in(edit self, first: Section, pending: Pending<T>, span: Span
       @summarize(section)
     }
   }
-}
-
-// The smallest and the largest of all the items.
-pub simd fn Tree.bounds(self) -> (T, T) {
-  edges = @nodes[0].outer_edges()
-  (edges[1].flipped(), edges[0])
 }
 
 // All that's pending for what's stored in the node of `section`, or with `is_below`, below it.

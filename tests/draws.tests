@@ -7,8 +7,6 @@ import ../internal/word { Word }
 // `few` makes ties, `many` makes long descents, and `extreme` and `mixed` make overflows.
 pub type Values = few | many | extreme | mixed
 
-pub fn Values.draw(self, edit rng: Rng) -> Int { @draw_word<Int>(edit rng) }
-
 pub fn Values.draw_word<T: Word>(self, edit rng: Rng) -> T {
   T.wrapping(match self {
     :few => rng.between(-3, 3)
@@ -20,10 +18,6 @@ pub fn Values.draw_word<T: Word>(self, edit rng: Rng) -> T {
     }
     :mixed => if rng.chance(0.3) { Int.wrap(rng.next()) } else { rng.between(-9, 9) }
   })
-}
-
-pub fn Values.draw_list(self, size: Size, edit rng: Rng) -> List<Int> {
-  List.filled_by(size, _ => @draw(edit rng))
 }
 
 // Many ranges end at the ends of the array or of a section, so that changes pile up in one section.

@@ -56,12 +56,14 @@ fn expect_same(array: ClampedArray, model: [Int], from: Int, to: Int) {
   expect array.get(from) == model.get(from)
 }
 
+fn draw(values: Values, is_narrow: Bool, edit rng: random.Rng) -> Int {
+  if is_narrow { values.draw_word<i32>(edit rng) } else { values.draw_word<Int>(edit rng) }
+}
+
 // A limit that's drawn blindly soon flattens the array, so most are at or beside the largest or the
 // second largest value in their range, or for a floor the smallest.
-fn draw_number(update: Update, items: [Int], values: Values, edit rng: random.Rng) -> Int {
-  if update is :add | :assign or items.is_empty() or rng.chance(0.2) {
-    return values.draw(edit rng)
-  }
+fn draw_number(update: Update, items: [Int], blind: Int, edit rng: random.Rng) -> Int {
+  if update is :add | :assign or items.is_empty() or rng.chance(0.2) { return blind }
 
   var distinct = items.sorted()
   distinct.dedup()
@@ -72,12 +74,17 @@ fn draw_number(update: Update, items: [Int], values: Values, edit rng: random.Rn
 
 fn run(size: Size, values: Values, seed: u64) {
   var rng = random.new(seed)
-  var model = values.draw_list(size, edit rng)
+
+  // Half of the arrays start out in 32 bits, and stay near their ends until an update leaves them.
+  var narrow_turns = if rng.chance(0.5) { rng.below(80) } else { -1 }
+  var model = List.filled_by(size, _ => draw(values, narrow_turns >= 0, edit rng))
   var array = ClampedArray(model)
   for _ in 0..60 {
     (from, to) = draw_range(size, edit rng)
     update = Update.all[rng.below(Update.all.size)]
-    number = draw_number(update, model[from..to], values, edit rng)
+    number =
+      draw_number(update, model[from..to], draw(values, narrow_turns > 0, edit rng), edit rng)
+    narrow_turns -= 1
     update_both(edit array, edit model, update, from, to, number)
 
     expect array.total() == total(model)
