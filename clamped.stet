@@ -92,12 +92,12 @@ pub fn ClampedArray.sum(self, from: Int, to: Int) -> i128 {
 pub fn ClampedArray.max(self, from: Int, to: Int) -> Int? {
   require 0 <= from <= to <= @size()
 
-  if from == to { none } else { @storage.max(from, to) }
+  if from == to { none } else { @storage.extremes(from, to).1 }
 }
 
 // Returns the smallest item in a range, or none if the range is empty.
 pub fn ClampedArray.min(self, from: Int, to: Int) -> Int? {
   require 0 <= from <= to <= @size()
 
-  if from == to { none } else { @storage.min(from, to) }
+  if from == to { none } else { @storage.extremes(from, to).0 }
 }

@@ -1,15 +1,16 @@
 // Laws about one section: if its summary is true of its items, then it still is after a join, or
 // after a change that's applied to the summary alone. This file is only here for its claims.
 
-import ./internal/block { Block }
-import ./internal/node { Lane, Lanes, Node, all_lanes, lane_count }
+import ./internal/block { Block, Run, whole_run }
+import ./internal/node { Lane, Node, lane_count }
+import ./internal/pending { limits_of, nothing_pending }
 import ./internal/summary { Summary, describes, summary_at, summary_in }
 import ./internal/word { Word }
 
 pub fn scan<T: Word>(block: Block<T>) -> Summary {
   tested claim describes(result, block.items.map(item => item.int()))
 
-  summary_at(block.digest(), 0, block.total())
+  summary_at(block.digest(), 0, block.total(whole_run))
 }
 
 pub fn join<T: Word>(node: Node<T>, runs: [List<Int>]) -> Summary {
@@ -20,7 +21,7 @@ pub fn join<T: Word>(node: Node<T>, runs: [List<Int>]) -> Summary {
 
   tested claim describes(result, runs.flat_map(run => run))
 
-  summary_at(node.digest(), 0, node.total(all_lanes, 0, runs[0].size))
+  summary_at(node.digest(), 0, node.total(whole_run, 0, runs[0].size))
 }
 
 pub fn add_whole<T: Word>(edit node: Node<T>, lane: Lane, amount: T, items: [Int]) {
@@ -28,7 +29,7 @@ pub fn add_whole<T: Word>(edit node: Node<T>, lane: Lane, amount: T, items: [Int
   proved require every item in items { T.lowest.int() <= item + amount.int() <= T.highest.int() }
   tested claim describes(summary_in(node, lane, items.size), items.map(item => item + amount.int()))
 
-  node.move(0, only(lane), amount)
+  node.catch_up(nothing_pending<T>(), only(lane), amount, items.size)
 }
 
 // A cap, a floor or an assignment. It returns none if the tree would go on into the section, which
@@ -45,9 +46,9 @@ pub fn clamp_whole<T: Word>(node: Node<T>, lane: Lane, low: T, high: T, items: [
   }
 
   var clamped = copy node
-  clamped.clamp(only(lane), low, high, items.size)
-  if clamped.lanes_outside(only(lane), low, high) != 0 { return none }
+  clamped.clamp(only(lane), limits_of(low, high), items.size)
+  if clamped.lanes_outside(only(lane), limits_of(low, high)) != 0 { return none }
   summary_in(clamped, lane, items.size)
 }
 
-fn only(lane: Lane) -> Lanes { Lanes { first: i32(lane), end: i32(lane + 1) } }
+fn only(lane: Lane) -> Run { Run { first: lane, end: lane + 1 } }

@@ -10,7 +10,9 @@ fn check_summary<T: Word>(values: Values, seed: u64) {
     digest = block.digest()
     expected = by_sorting(block.items.map(item => item.int()))
     expect scan(block) == expected
-    for at in 0..row_size by 2 { expect summary_at(digest, at, block.total()) == expected }
+    for at in 0..row_size by 2 {
+      expect summary_at(digest, at, block.total(whole_run)) == expected
+    }
 
     block.items[rng.below(block_size)] = values.draw_word<T>(edit rng)
   }
@@ -21,10 +23,10 @@ test "a block's summary agrees with sorting its items" (values: Values, seed: u6
   check_summary<Int>(values, seed)
 }
 
-test "a change touches only the items in its range" (from: i8, to: i8) {
+test "a change touches only the items in its range" (run: Run) {
   var block = Block { items: [i32(1); block_size] }
-  block.change(from, to, item => item + 1)
+  block.change(run, item => item + 1)
   for at, item in block.items {
-    expect item == if from <= at < to { 2 } else { 1 }
+    expect item == if run.first <= at < run.end { 2 } else { 1 }
   }
 }

@@ -9,39 +9,41 @@ import ./word { Word }
 // The number of words in a row, which is the code's unit of vector work.
 pub const row_size = 16
 
+pub type Row<T> = [T; row_size]
+pub type Place = Int where 0 <= it < row_size
+
+pub inline fn row_by<T: Word>(word_at: fn(Place) -> T) -> Row<T> {
+  zero: T = 0
+  var row = [zero; row_size]
+  for k in 0..row_size { row[k] = word_at(k) }
+  row
+}
+
+pub inline fn on_side<T: Word>(at: Int, for_largest: T, for_smallest: T) -> T {
+  if at & 1 == 0 { for_largest } else { for_smallest }
+}
+
 // Each row holds the same pair over and over, ready to be put in any place of a node.
 pub data Digest<T> {
   // The largest value, and the smallest one flipped.
-  edges: [T; row_size],
+  edges: Row<T>,
   // The wrapping step from an edge to the next value in, which is the second largest or the second
   // smallest. It's 0 if all the items are equal. Read without a sign, the shortest step is the
   // greatest, and any real one beats 0.
-  steps: [T; row_size],
+  steps: Row<T>,
   // How many items are at each edge.
-  counts: [T; row_size],
+  counts: Row<T>,
 }
 
 // Combines all the pairs of a row, and gives the result in every pair.
-pub inline fn across_pairs<T: Word>(row: [T; row_size], combine: fn(T, T) -> T) -> [T; row_size] {
-  var halves = row, quarters = row, eighths = row
-  for k in 0..row_size { halves[k] = combine(row[k], row[k ^ 8]) }
-  for k in 0..row_size { quarters[k] = combine(halves[k], halves[k ^ 4]) }
-  for k in 0..row_size { eighths[k] = combine(quarters[k], quarters[k ^ 2]) }
-  eighths
+pub inline fn across_pairs<T: Word>(row: Row<T>, combine: fn(T, T) -> T) -> Row<T> {
+  halves = row_by(k => combine(row[k], row[k ^ 8]))
+  quarters = row_by(k => combine(halves[k], halves[k ^ 4]))
+  row_by(k => combine(quarters[k], quarters[k ^ 2]))
 }
 
-// Combines all of `highs` into the even place of every pair, and all of `lows` into the odd place.
-pub inline fn paired<T: Word>(
-  highs: [T; row_size],
-  lows: [T; row_size],
-  combine: fn(T, T) -> T,
-) -> [T; row_size] {
-  var kept = highs, crossed = highs, pairs = highs
-  for k in 0..row_size {
-    kept[k] = if k & 1 == 0 { highs[k] } else { lows[k] }
-    crossed[k] = if k & 1 == 0 { lows[k] } else { highs[k] }
-  }
-
-  for k in 0..row_size { pairs[k] = combine(kept[k], crossed[k ^ 1]) }
-  across_pairs(pairs, combine)
+// Makes pairs out of a row for each side, by combining each row's neighbors.
+pub inline fn paired<T: Word>(highs: Row<T>, lows: Row<T>, combine: fn(T, T) -> T) -> Row<T> {
+  crossed = row_by(k => on_side(k, lows[k], highs[k]))
+  row_by(k => combine(on_side(k, highs[k], lows[k]), crossed[k ^ 1]))
 }

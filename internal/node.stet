@@ -1,9 +1,11 @@
 // Sixteen sections of one size, side by side, so that a change is applied to all of them at once.
 // Each is in a lane, and has a pair of places in the fields that a Digest also has.
 
-import hint
 import masks
-import ./digest { Digest, across_pairs, row_size }
+import cpu/simd512
+import ./block { Run, whole_run }
+import ./digest { Digest, Row, across_pairs, on_side, row_by, row_size }
+import ./pending { Limits, Pending, moved }
 import ./word { Word }
 
 pub const lane_bits = 4
@@ -20,106 +22,93 @@ pub data Node<T: Word> {
   // wraps. That loses nothing, since an item fits both before and after it moves.
   shifts: [T; lane_count],
   steps: [T; place_count],
-  counts: [T; place_count],
+  counts: [T.Count; place_count],
   // How far a section's items are below its largest, in all. That gives its total, and like the
   // steps and the counts, it's unchanged when the whole section moves.
   shortfalls: [T.Total; lane_count],
 }
 
-// The changes that a section has taken and not passed on. Whatever they were, they come down to
-// clamping what's stored below it and then moving that. The clamp comes first, since an item that
-// was capped before an add might overflow without its cap.
-pub data Pending<T> { low: T, high: T, shift: T }
-
-pub inline fn nothing_pending<T: Word>() -> Pending<T> {
-  Pending { low: T.lowest, high: T.highest, shift: 0 }
-}
-
-// Returns what has become of a value that's stored directly below the section.
-pub inline fn Pending.current<T: Word>(self, stored: T) -> T {
-  @clamp(stored).wrapping_plus(@shift)
-}
-
-inline fn Pending.clamp<T: Word>(self, stored: T) -> T { min(max(stored, @low), @high) }
-
 // A node in which each section is `size` items that all equal `value`.
 pub inline fn uniform_node<T: Word>(value: T, size: Int) -> Node<T> {
   zero: T = 0
   nothing: T.Total = 0
-  var edges = new_places<T>()
+  var edges = [zero; place_count]
   for at in 0..place_count { edges[at] = on_side(at, value, value.flipped()) }
   Node {
     edges,
     shifts: [zero; lane_count],
     steps: [zero; place_count],
-    counts: [T.wrapping(size); place_count],
+    counts: [T.wrapping(size).count(); place_count],
     shortfalls: [nothing; lane_count],
   }
 }
 
-inline fn new_places<T: Word>() -> [T; place_count] { [T.lowest; place_count] }
-
-inline fn on_side<T: Word>(at: Int, for_largest: T, for_smallest: T) -> T {
-  if at & 1 == 0 { for_largest } else { for_smallest }
-}
-
-// A run of lanes, which leaves out `end`.
-pub data Lanes { first: i32, end: i32 }
-
-pub const all_lanes = Lanes { first: 0, end: lane_count }
-
-inline fn Lanes.has(self, lane: Lane) -> Bool { (@first <= i32(lane)) & (i32(lane) < @end) }
-
-pub inline fn Node.largest(self, lane: Lane) -> T { @edges[2 * lane] }
-
-pub inline fn Node.smallest(self, lane: Lane) -> T { @edges[2 * lane + 1].flipped() }
-
 pub inline fn Node.total_of(self, lane: Lane, size: Int) -> T.Total {
-  @largest(lane).times(size) - @shortfalls[lane]
+  @edges[2 * lane].times(size) - @shortfalls[lane]
 }
 
 // Only an add needs a record of its own. What clamps there were show in the section's edges.
 pub inline fn Node.pending(self, lane: Lane) -> Pending<T> {
-  shift = @shifts[lane]
-  Pending {
-    low: @smallest(lane).wrapping_minus(shift),
-    high: @largest(lane).wrapping_minus(shift),
-    shift,
-  }
+  pending_from(@edges_of(lane), @shifts[lane])
+}
+
+// All that's pending below a section, if `above` is pending for the section itself.
+pub inline fn Node.pending_with(self, lane: Lane, above: Pending<T>) -> Pending<T> {
+  own = pending_from(above.limits.clamp_pairs(@edges_of(lane)), @shifts[lane])
+  Pending { limits: own.limits, shift: own.shift.wrapping_plus(above.shift) }
+}
+
+inline fn Node.edges_of(self, lane: Lane) -> Row<T> { row_by(k => @edges[2 * lane + (k & 1)]) }
+
+inline fn pending_from<T: Word>(edges: Row<T>, shift: T) -> Pending<T> {
+  // An odd place is moved the other way, which here is what's wanted for an even one.
+  Pending { limits: Limits { pairs: row_by(k => moved(k + 1, edges[k], shift)) }, shift }
 }
 
 // Stores the summary of a section that has nothing pending.
 pub inline fn Node.set(edit self, lane: Lane, digest: Digest<T>, total: T.Total, size: Int) {
-  for at in 0..place_count {
-    is_here = i32(at >> 1) == i32(lane)
-    @edges[at] = if is_here { digest.edges[at % row_size] } else { @edges[at] }
-    @steps[at] = if is_here { digest.steps[at % row_size] } else { @steps[at] }
-    @counts[at] = if is_here { digest.counts[at % row_size] } else { @counts[at] }
-  }
-
+  var counts = [@counts[0]; row_size]
+  for k in 0..row_size { counts[k] = digest.counts[k].count() }
+  put_pair(edit @edges, lane, digest.edges)
+  put_pair(edit @steps, lane, digest.steps)
+  put_pair(edit @counts, lane, counts)
   for k in 0..lane_count {
-    @shifts[k] = if i32(k) == i32(lane) { 0 } else { @shifts[k] }
+    @shifts[k] = if is_lane(lane, k) { 0 } else { @shifts[k] }
   }
 
   @shortfalls[lane] = digest.edges[0].times(size) - total
 }
 
-// The edges of all the sections together.
-pub inline fn Node.outer_edges(self) -> [T; row_size] {
-  var edges = [T.lowest; row_size]
-  for k in 0..row_size { edges[k] = max(@edges[k], @edges[k + row_size]) }
-  across_pairs(edges, (a, b) => max(a, b))
+// Whole rows are stored, since they're read next, and that would have to wait for a smaller store.
+inline fn put_pair<P: Plain>(edit places: [P; place_count], lane: Lane, pair: Row<P>) {
+  for half in 0..2 {
+    var row = copy pair
+    for k in 0..row_size { row[k] = places[half * row_size + k] }
+    for k in 0..row_size {
+      row[k] = if is_lane(lane, (half * row_size + k) >> 1) { pair[k] } else { row[k] }
+    }
+
+    for k in 0..row_size { places[half * row_size + k] = row[k] }
+  }
+}
+
+inline fn is_lane(lane: Lane, other: Lane) -> Bool { i32(lane) == i32(other) }
+
+// Returns pairs of edges, which between them cover the sections in `lanes`.
+pub inline fn Node.edges_in(self, lanes: Run) -> Row<T> {
+  row_by(k => max(@edge_if_in(lanes, k), @edge_if_in(lanes, k + row_size)))
+}
+
+inline fn Node.edge_if_in(self, lanes: Run, at: Int) -> T {
+  edge = @edges[at]
+  if lanes.has(at >> 1) { edge } else { T.lowest }
 }
 
 // The summary of all the sections together.
 pub inline fn Node.digest(self) -> Digest<T> {
-  edges = @outer_edges()
-  var steps = [T.lowest; row_size], counts = [T.lowest; row_size]
-  for k in 0..row_size {
-    steps[k] = @step_from(k, edges[k]).unsigned_max(@step_from(k + row_size, edges[k]))
-    counts[k] = @count_at(k, edges[k]) + @count_at(k + row_size, edges[k])
-  }
-
+  edges = across_pairs(@edges_in(whole_run), (a, b) => max(a, b))
+  steps = row_by(k => @step_from(k, edges[k]).unsigned_max(@step_from(k + row_size, edges[k])))
+  counts = row_by(k => @count_at(k, edges[k]) + @count_at(k + row_size, edges[k]))
   Digest {
     edges,
     steps: across_pairs(steps, (a, b) => a.unsigned_max(b)),
@@ -134,138 +123,106 @@ inline fn Node.step_from(self, at: Int, edge: T) -> T {
 }
 
 inline fn Node.count_at(self, at: Int, edge: T) -> T {
-  count = @counts[at]
+  count = T.of_count(@counts[at])
   if @edges[at] == edge { count } else { 0 }
 }
 
 // The total of some sections, once they've moved by `shift`.
-pub inline fn Node.total(self, lanes: Lanes, shift: T, size: Int) -> T.Total {
-  var high: T = 0, low: T = 0, shortfall: T.Total = 0
-  for k in 0..lane_count {
-    largest = @edges[2 * k].wrapping_plus(shift)
-    high += if lanes.has(k) { largest.high_half() } else { 0 }
-    low += if lanes.has(k) { largest.low_half() } else { 0 }
-  }
-
+pub inline fn Node.total(self, lanes: Run, shift: T, size: Int) -> T.Total {
+  halves = row_by(k => @half_if_in(lanes, k, shift) + @half_if_in(lanes, k + row_size, shift))
+  totals = across_pairs(halves, (a, b) => a + b)
+  var shortfall: T.Total = 0
   for k in 0..lane_count {
     own = @shortfalls[k]
     shortfall += if lanes.has(k) { own } else { 0 }
   }
 
-  T.scaled(T.total_of_halves(high, low), size) - shortfall
+  T.scaled(T.total_of_halves(totals[0], totals[1]), size) - shortfall
 }
 
-// Moves every section by `shift`, and those in `lanes` by `amount` as well.
-pub inline fn Node.move(edit self, shift: T, lanes: Lanes, amount: T) {
-  zero: T = 0
-  both = shift.wrapping_plus(amount)
-  for at in 0..place_count {
-    @edges[at] = @edges[at].wrapping_plus(
-      if lanes.has(at >> 1) {
-        on_side(at, both, zero.wrapping_minus(both))
-      } else {
-        on_side(at, shift, zero.wrapping_minus(shift))
-      }
-    )
+// Spreads the two halves of a section's largest value over its pair of places.
+inline fn Node.half_if_in(self, lanes: Run, at: Int, shift: T) -> T {
+  largest = @edges[at & ~1].wrapping_plus(shift)
+  if lanes.has(at >> 1) { on_side(at, largest.high_half(), largest.low_half()) } else { 0 }
+}
+
+// The total that some sections will have once they've caught up.
+pub inline fn Node.current_total(self, lanes: Run, pending: Pending<T>, size: Int) -> T.Total {
+  if not @is_outside(pending.limits) { return @total(lanes, pending.shift, size) }
+  var clamped = copy self
+  clamped.clamp(whole_run, pending.limits, size)
+  clamped.total(lanes, pending.shift, size)
+}
+
+// Applies the changes that the section above took without passing them on, and then adds `amount`
+// to the sections in `lanes`. A clamp that a section took whole is one that its parts can too.
+pub inline fn Node.catch_up(edit self, pending: Pending<T>, lanes: Run, amount: T, size: Int) {
+  if @is_outside(pending.limits) { @clamp(whole_run, pending.limits, size) }
+
+  both = pending.shift.wrapping_plus(amount)
+  for start in 0..place_count by row_size {
+    shifts = row_by(k => if lanes.has((start + k) >> 1) { both } else { pending.shift })
+    edges = row_by(k => moved(k, @edges[start + k], shifts[k]))
+    for k in 0..row_size { @edges[start + k] = edges[k] }
   }
 
   for k in 0..lane_count {
-    @shifts[k] = @shifts[k].wrapping_plus(if lanes.has(k) { both } else { shift })
+    @shifts[k] = @shifts[k].wrapping_plus(if lanes.has(k) { both } else { pending.shift })
   }
 }
 
-// Returns a bit for each place whose edge is outside `low..=high`.
-pub inline fn Node.edges_outside(self, low: T, high: T) -> u32 {
-  first = masks.bitmask_x16(at => @edges[at] > on_side(at, high, low.flipped()))
-  second = masks.bitmask_x16(at => @edges[at + row_size] > on_side(at, high, low.flipped()))
-  u32(first) | (u32(second) << 16)
+inline fn Node.is_outside(self, limits: Limits<T>) -> Bool {
+  edges = @edges_in(whole_run)
+  masks.bitmask_x16(k => edges[k] > limits.pairs[k]) != 0
+}
+
+// Returns bit `2 * lane` for each of `lanes` that has an item outside the limits.
+pub inline fn Node.lanes_outside(self, lanes: Run, limits: Limits<T>) -> u64 {
+  first = masks.bitmask_x16(k => lanes.has(k >> 1) & (@edges[k] > limits.pairs[k]))
+  second = masks.bitmask_x16(
+    k => lanes.has((k + row_size) >> 1) & (@edges[k + row_size] > limits.pairs[k])
+  )
+  places = u64(first) | (u64(second) << 16)
+  (places | (places >> 1)) & 0x5555_5555
 }
 
 // Clamps those of the sections in `lanes` whose summaries are enough to do it. A summary is enough
 // if neither second value is reached, so that no count changes, or if all the items end up equal.
-pub inline fn Node.clamp(edit self, lanes: Lanes, low: T, high: T, size: Int) {
-  var edges = new_places<T>(), seconds = new_places<T>(), is_reached = new_places<T>()
-  for at in 0..place_count {
-    outer = on_side(at, high, low.flipped())
-    inner = on_side(at, low, high.flipped())
-    second = @edges[at].wrapping_plus(@steps[at])
-    edges[at] = min(max(@edges[at], inner), outer)
-    seconds[at] = min(max(second, inner), outer)
-    is_reached[at] = if seconds[at] == edges[at] { T.highest } else { 0 }
-  }
+pub simd fn Node.clamp(edit self, lanes: Run, limits: Limits<T>, size: Int) {
+  simd512.enable()
+  @clamp_row(0, lanes, limits, T.wrapping(size).count())
+  @clamp_row(row_size, lanes, limits, T.wrapping(size).count())
+}
 
-  var cuts = new_places<T>(), weights = new_places<T>(), is_flattened = new_places<T>()
-  for at in 0..place_count {
-    is_flat = edges[at] == edges[at ^ 1].flipped()
-    is_clear = (is_reached[at] == 0) & (is_reached[at ^ 1] == 0)
-    is_taken = lanes.has(at >> 1) & (is_flat | is_clear)
-    count = @counts[at]
+inline fn Node.clamp_row(edit self, start: Int, lanes: Run, limits: Limits<T>, size: T.Count) {
+  zero: T = 0
+  old_edges = row_by(k => @edges[start + k])
+  edges = limits.clamp_pairs(old_edges)
+  seconds = limits.clamp_pairs(row_by(k => old_edges[k].wrapping_plus(@steps[start + k])))
+  steps = row_by(k => seconds[k].wrapping_minus(edges[k]))
+  other_edges = row_by(k => edges[k ^ 1].flipped())
+  other_steps = row_by(k => steps[k ^ 1])
 
-    is_flattened[at] = if is_taken & is_flat { T.highest } else { 0 }
-    cuts[at] = if lanes.has(at >> 1) & is_clear { @edges[at].wrapping_minus(edges[at]) } else { 0 }
-    weights[at] = on_side(at, T.wrapping(size) - count, count)
-    @edges[at] = if is_taken { edges[at] } else { @edges[at] }
-    @steps[at] = if is_taken { seconds[at].wrapping_minus(edges[at]) } else { @steps[at] }
-    @counts[at] = if is_taken & is_flat { T.wrapping(size) } else { count }
+  var cuts = [zero; row_size], weights = [zero; row_size], flats = [zero; row_size]
+  for k in 0..row_size {
+    at = start + k
+    is_flat = lanes.has(at >> 1) & (edges[k] == other_edges[k])
+    is_clear = lanes.has(at >> 1) & (steps[k] != zero) & (other_steps[k] != zero)
+    (step, count) = (@steps[at], @counts[at])
+
+    flats[k] = if is_flat { T.highest } else { zero }
+    cuts[k] = if is_clear { old_edges[k].wrapping_minus(edges[k]) } else { zero }
+    weights[k] = on_side(k, T.of_count(size) - T.of_count(count), T.of_count(count))
+    @edges[at] = if is_flat | is_clear { edges[k] } else { old_edges[k] }
+    @steps[at] = if is_flat | is_clear { steps[k] } else { step }
+    @counts[at] = if is_flat { size } else { count }
   }
 
   // Lowering the largest items brings the others nearer to them, and so does raising the smallest.
-  for k in 0..lane_count {
+  for k in 0..row_size / 2 {
     nearer = cuts[2 * k].unsigned_times(weights[2 * k])
       + cuts[2 * k + 1].unsigned_times(weights[2 * k + 1])
-    left = @shortfalls[k] - nearer
-    @shortfalls[k] = if is_flattened[2 * k] == 0 { left } else { 0 }
+    left = @shortfalls[start / 2 + k] - nearer
+    @shortfalls[start / 2 + k] = if flats[2 * k] == zero { left } else { 0 }
   }
-}
-
-// Applies the changes that the section above took without passing them on, and then adds `amount`
-// to the sections in `lanes`.
-pub inline fn Node.catch_up(edit self, pending: Pending<T>, lanes: Lanes, amount: T, size: Int) {
-  if @edges_outside(pending.low, pending.high) != 0 { @clamp_all(pending.low, pending.high, size) }
-  @move(pending.shift, lanes, amount)
-}
-
-// A clamp that a section took whole is one that each of its parts can take whole.
-simd fn Node.clamp_all(edit self, low: T, high: T, size: Int) {
-  hint.no_inline()
-  @clamp(all_lanes, low, high, size)
-}
-
-// Returns bit `2 * lane` for each of `lanes` that has an item outside `low..=high`.
-pub inline fn Node.lanes_outside(self, lanes: Lanes, low: T, high: T) -> u64 {
-  places = u64(@edges_outside(low, high))
-  wanted = ((u64(1) << (2 * lanes.end)) - 1) >> (2 * lanes.first) << (2 * lanes.first)
-  (places | (places >> 1)) & wanted & 0x5555_5555
-}
-
-// All that's pending below a section, if `above` is pending for the section itself.
-pub inline fn Node.pending_with(self, lane: Lane, above: Pending<T>) -> Pending<T> {
-  shift = @shifts[lane]
-  Pending {
-    low: above.clamp(@smallest(lane)).wrapping_minus(shift),
-    high: above.clamp(@largest(lane)).wrapping_minus(shift),
-    shift: shift.wrapping_plus(above.shift),
-  }
-}
-
-// The total that some sections will have once they've caught up.
-pub inline fn Node.current_total(self, lanes: Lanes, pending: Pending<T>, size: Int) -> T.Total {
-  if @edges_outside(pending.low, pending.high) == 0 { return @total(lanes, pending.shift, size) }
-  var clamped = copy self
-  clamped.clamp_all(pending.low, pending.high, size)
-  clamped.total(lanes, pending.shift, size)
-}
-
-pub inline fn Node.largest_in(self, lanes: Lanes) -> T { @edge_in(lanes, 0) }
-
-pub inline fn Node.smallest_in(self, lanes: Lanes) -> T { @edge_in(lanes, 1).flipped() }
-
-inline fn Node.edge_in(self, lanes: Lanes, side: Int) -> T {
-  var best = T.lowest
-  for at in 0..place_count {
-    edge = @edges[at]
-    best = max(best, if lanes.has(at >> 1) & (at & 1 == side) { edge } else { T.lowest })
-  }
-
-  best
 }

@@ -1,5 +1,6 @@
 import random { Rng }
 import ./block { Block, block_size }
+import ./pending { limits_of }
 import ./summary { Summary, by_sorting, summary_at, summary_in }
 import ../proved { add_whole, clamp_whole, join }
 import ../tests/draws { Values }
@@ -17,18 +18,17 @@ fn draw_block<T: Word>(values: Values, edit rng: Rng) -> Block<T> {
 }
 
 // A node, the items that its summaries should describe, and some of its lanes.
-data Sample<T: Word> { node: Node<T>, blocks: List<Block<T>>, lanes: Lanes }
+data Sample<T: Word> { node: Node<T>, blocks: List<Block<T>>, lanes: Run }
 
 fn draw_sample<T: Word>(values: Values, edit rng: Rng) -> Sample<T> {
   blocks = List.filled_by(lane_count, _ => draw_block<T>(values, edit rng))
   var node = uniform_node(T.lowest, block_size)
-  for lane, block in blocks { node.set(lane, block.digest(), block.total(), block_size) }
-  first = rng.below(lane_count / 2)
-  Sample {
-    node,
-    blocks,
-    lanes: Lanes { first: i32(first), end: i32(rng.between(first, lane_count)) },
+  for lane, block in blocks {
+    node.set(lane, block.digest(), block.total(whole_run), block_size)
   }
+
+  first = rng.below(lane_count / 2)
+  Sample { node, blocks, lanes: Run { first, end: rng.between(first, lane_count) } }
 }
 
 fn Sample.expect_exact(self) {
@@ -43,7 +43,7 @@ fn check_join<T: Word>(values: Values, seed: u64) {
   sample.expect_exact()
 
   digest = sample.node.digest()
-  total = sample.node.total(all_lanes, 0, block_size)
+  total = sample.node.total(whole_run, 0, block_size)
   expected = summary_of(sample.blocks.flat_map(block => block.items.list()))
   expect join(sample.node, sample.blocks.map(block => numbers(block.items))) == expected
   for at in 0..row_size by 2 { expect summary_at(digest, at, total) == expected }
@@ -91,8 +91,8 @@ fn check_clamp<T: Word>(values: Values, seed: u64) {
     _ = clamp_whole(sample.node, lane, low, high, numbers(block.items))
   }
 
-  sample.node.clamp(sample.lanes, low, high, block_size)
-  outside = sample.node.edges_outside(low, high)
+  sample.node.clamp(sample.lanes, limits_of(low, high), block_size)
+  outside = sample.node.lanes_outside(whole_run, limits_of(low, high))
   for lane, block in copy sample.blocks {
     clamped = block.items.map(item => min(max(item, low), high))
     (before, after) = (summary_of(block.items), summary_of(clamped))

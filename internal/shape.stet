@@ -1,8 +1,8 @@
 // The shape of the tree: which items each section covers. The sections of level 0 are blocks, and
 // each one above is a node's worth of those on the level below.
 
-import ./block { block_bits }
-import ./node { Lane, Lanes, lane_bits, lane_count }
+import ./block { Run, block_bits, block_size }
+import ./node { Lane, lane_bits, lane_count }
 
 // That's enough for the longest list there can be.
 pub const max_levels = 13
@@ -28,11 +28,14 @@ pub inline fn Section.size(self) -> Position { section_size(@level) }
 
 pub inline fn Section.start(self) -> Position { @position & ~(@size() - 1) }
 
+// How many of the section's items come before its position.
+pub inline fn Section.offset(self) -> Position { @position & (@size() - 1) }
+
 pub inline fn Section.lane(self) -> Lane { (@position >> section_bits(@level)) & (lane_count - 1) }
 
 // Which of its level's nodes the section is in.
 pub inline fn Section.node_number(self) -> Position {
-  @position >> (section_bits(@level) + lane_bits)
+  @position >> section_bits(@level) >> lane_bits
 }
 
 pub inline fn Section.below(self) -> Section { Section { level: @level - 1, position: @position } }
@@ -44,6 +47,24 @@ pub inline fn Section.sibling(self, lane: Lane) -> Section {
   Section { level: @level, position: (@position & ~(node_size(@level) - 1)) + lane * @size() }
 }
 
+// One end of a span. Below the fork, the span is everything on one side of it.
+pub type End = start | finish
+
+// The lanes of a section's node that are wholly in a span that starts or finishes at its position.
+pub inline fn End.covered_lanes(self, section: Section) -> Run {
+  match self {
+    :start => Run { first: section.lane() + Int(section.offset() != 0), end: block_size }
+    :finish => Run { first: 0, end: section.lane() }
+  }
+}
+
+pub inline fn End.covered_items(self, position: Position) -> Run {
+  match self {
+    :start => Run { first: position & (block_size - 1), end: block_size }
+    :finish => Run { first: 0, end: position & (block_size - 1) }
+  }
+}
+
 // The items `from..to`, of which there's at least one.
 pub data Span { from: Position, to: Position }
 
@@ -53,29 +74,33 @@ pub inline fn Span.fork(self, top: Level) -> Level {
   min(level_of_bits(((@from ^ (@to - 1)) | (@to - @from)).bit_width()), top)
 }
 
-pub inline fn Span.covers(self, section: Section) -> Bool {
-  (@from <= section.start()) & (section.start() + section.size() <= @to)
-}
+pub inline fn Span.is_inside_a_block(self) -> Bool { @from >> block_bits == @to >> block_bits }
 
 // How many of a section's items are in the span.
 pub inline fn Span.overlap(self, section: Section) -> Int {
   min(@to, section.start() + section.size()) - max(@from, section.start())
 }
 
+// The items of the block at `position` that are in the span.
+pub inline fn Span.covered_items(self, position: Position) -> Run {
+  start = position & ~(block_size - 1)
+  Run { first: max(@from - start, 0), end: min(@to - start, block_size) }
+}
+
 // The lanes of a section's node that are wholly in the span.
-pub inline fn Span.covered_lanes(self, section: Section) -> Lanes {
+pub inline fn Span.covered_lanes(self, section: Section) -> Run {
   lanes_between(@from + section.size() - 1, @to, section)
 }
 
 // The lanes of a section's node that have any items in the span.
-pub inline fn Span.touched_lanes(self, section: Section) -> Lanes {
+pub inline fn Span.touched_lanes(self, section: Section) -> Run {
   lanes_between(@from, @to + section.size() - 1, section)
 }
 
-inline fn lanes_between(from: Int, to: Int, section: Section) -> Lanes {
+inline fn lanes_between(from: Int, to: Int, section: Section) -> Run {
   start = section.node_number() * lane_count
-  Lanes {
-    first: i32(max((from >> section_bits(section.level)) - start, 0)),
-    end: i32(min((to >> section_bits(section.level)) - start, lane_count)),
+  Run {
+    first: max((from >> section_bits(section.level)) - start, 0),
+    end: min((to >> section_bits(section.level)) - start, lane_count),
   }
 }

@@ -16,7 +16,7 @@ test "above the fork a span is a part of one section, and at the fork it's more,
   fork = span.fork(2)
   for level in 0..=2 {
     section = Section { level, position: from }
-    is_a_part = to <= section.start() + section.size() and not span.covers(section)
+    is_a_part = to <= section.start() + section.size() and to - from < section.size()
     if level > fork { expect is_a_part }
     if level == fork { expect level == 0 or not is_a_part }
   }

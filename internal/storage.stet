@@ -82,16 +82,13 @@ pub fn Storage.sum(self, from: Size, to: Size) -> i128 {
   }
 }
 
-pub fn Storage.max(self, from: Size, to: Size) -> Int {
+// Returns the smallest and the largest item of a range.
+pub fn Storage.extremes(self, from: Size, to: Size) -> (Int, Int) {
   match self {
-    :narrow(tree) => tree.max(from, to)
-    :wide(tree) => tree.max(from, to)
-  }
-}
-
-pub fn Storage.min(self, from: Size, to: Size) -> Int {
-  match self {
-    :narrow(tree) => tree.min(from, to)
-    :wide(tree) => tree.min(from, to)
+    :narrow(tree) => {
+      (smallest, largest) = tree.extremes(from, to)
+      (smallest, largest)
+    }
+    :wide(tree) => tree.extremes(from, to)
   }
 }

@@ -48,7 +48,8 @@ pub spec fn describes_bottom(summary: Summary, items: [Int]) -> Bool {
 }
 
 pub fn summary_in<T: Word>(node: Node<T>, lane: Lane, size: Size) -> Summary {
-  spell_out(node.edges, node.steps, node.counts, 2 * lane, node.total_of(lane, size))
+  counts = node.counts.map(count => T.of_count(count))
+  spell_out(node.edges, node.steps, counts, 2 * lane, node.total_of(lane, size))
 }
 
 // Reads the copy of a digest's pair that's at place `at`.

@@ -11,10 +11,17 @@
 // Every range that's given to a Tree is inside it, and has at least one item.
 
 import masks
-import ./block { Block, block_size }
-import ./node { Lanes, Node, Pending, all_lanes, nothing_pending, uniform_node }
-import ./shape { Level, Section, Span, max_levels, node_size, section_size, top_level }
+import cpu/simd512
+import ./block { Block, Run, block_size, whole_run }
+import ./digest { Row, across_pairs, row_by }
+import ./node { Node, uniform_node }
+import ./pending { Limits, Pending, limits_of, nothing_pending }
+import ./shape {
+  End, Level, Position, Section, Span, max_levels, node_size, section_size, top_level,
+}
 import ./word { Word }
+
+const no_lanes = Run { first: 0, end: 0 }
 
 pub type Tree<T: Word> {
   size: Size,
@@ -44,7 +51,7 @@ pub simd fn Tree.new(take items: List<T>) -> Tree<T> {
   }
 
   for position in 0..size by block_size {
-    tree.put_block(Section { level: 0, position }, tree.block(position))
+    tree.clamp_block(position, whole_run, limits_of(T.lowest, T.highest), nothing_pending<T>())
   }
 
   for level in 1..=top {
@@ -80,24 +87,18 @@ inline fn Tree.current_block(self, position: Int, pending: Pending<T>) -> Block<
   block
 }
 
-inline fn Tree.put_block(edit self, section: Section, block: Block<T>) {
-  @put_block_with(section, block, block.total())
-}
-
-inline fn Tree.put_block_with(edit self, section: Section, block: Block<T>, total: T.Total) {
+inline fn Tree.put_block(edit self, position: Position, block: Block<T>, total: T.Total) {
+  section = Section { level: 0, position }
+  @nodes[@index(section)].set(section.lane(), block.digest(), total, block_size)
   edit stored = @items[section.start()..section.start() + block_size]
   for k in 0..block_size { stored[k] = block.items[k] }
-  @nodes[@index(section)].set(section.lane(), block.digest(), total, block_size)
 }
 
 // Works out a section's summary again from the node below it.
-inline fn Tree.summarize(edit self, section: Section) {
-  below = section.below()
-  @summarize_with(section, @nodes[@index(below)].total(all_lanes, 0, below.size()))
-}
-
-inline fn Tree.summarize_with(edit self, section: Section, total: T.Total) {
-  digest = @nodes[@index(section.below())].digest()
+simd fn Tree.summarize(edit self, section: Section) {
+  simd512.enable()
+  below = @nodes[@index(section.below())]
+  (digest, total) = (below.digest(), below.total(whole_run, 0, section.below().size()))
   @nodes[@index(section)].set(section.lane(), digest, total, section.size())
 }
 
@@ -120,9 +121,10 @@ pub simd fn Tree.add(edit self, from: Size, to: Size, amount: Int) -> T? {
   @prefetch(to - 1)
 
   // If the whole array has room, as it nearly always does, there's no need to search the range.
-  edges = @nodes[0].outer_edges()
+  edges = across_pairs(@nodes[0].edges_in(whole_run), (a, b) => max(a, b))
   if not (has_room(edges[0], amount) & has_room(edges[1].flipped(), amount)) {
-    item = if amount > 0 { @max(from, to) } else { @min(from, to) }
+    (smallest, largest) = @extremes(from, to)
+    item = if amount > 0 { largest } else { smallest }
     if not has_room(item, amount) { return item }
   }
 
@@ -136,57 +138,87 @@ inline fn has_room<T: Word>(item: T, amount: Int) -> Bool {
 
 inline fn Tree.add_to_all(edit self, from: Size, to: Size, amount: Int) {
   span = @padded(from, to)
-  fork = span.fork(@top)
+  fork = Section { level: span.fork(@top), position: from }
 
   var pending = nothing_pending<T>()
-  for level in reverse fork + 1..=@top {
+  for level in reverse fork.level + 1..=@top {
     section = Section { level, position: from }
     edit node = @nodes[@index(section)]
-    node.catch_up(pending, Lanes { first: 0, end: 0 }, 0, section.size())
+    node.catch_up(pending, no_lanes, 0, section.size())
     pending = node.pending(section.lane())
   }
 
-  left = Section { level: fork, position: from }
-  right = Section { level: fork, position: span.to - 1 }
-  @nodes[@index(left)].catch_up(pending, span.covered_lanes(left), T.wrapping(amount), left.size())
-  @add_below(left, span, amount)
-  if right.lane() != left.lane() { @add_below(right, span, amount) }
-
-  for level in fork + 1..=@top {
-    section = Section { level, position: from }
-    @summarize_with(section, @total_after(section, amount, span.to - span.from))
+  @nodes[@index(fork)].catch_up(pending, span.covered_lanes(fork), T.wrapping(amount), fork.size())
+  var lowest = 0
+  if span.is_inside_a_block() {
+    @add_in_block(from, span.covered_items(from), amount)
+  } else {
+    lowest = @add_below(fork, :start, amount)
+    finish = @add_below(Section { level: fork.level, position: span.to }, :finish, amount)
+    @summarize_after_add(Section { level: finish, position: span.to }, fork.level, span, amount)
   }
+
+  @summarize_after_add(Section { level: lowest, position: from }, @top, span, amount)
 }
 
-// Follows one end of an add's span down from the fork, and brings the summaries back up.
-inline fn Tree.add_below(edit self, fork: Section, span: Span, amount: Int) {
+// Follows one end of an add's span down from the fork, and returns the level that it came to.
+inline fn Tree.add_below(edit self, fork: Section, end: End, amount: Int) -> Level {
   var section = fork
-  while not span.covers(section) {
-    pending = @pending(section)
+  while section.offset() != 0 {
     if section.level == 0 {
-      var block = @current_block(section.position, pending)
-      block.change(
-        span.from - section.start(),
-        span.to - section.start(),
-        item => item.wrapping_plus(T.wrapping(amount)),
-      )
-      @put_block_with(section, block, @total_after(section, amount, span.overlap(section)))
+      @add_in_block(section.position, end.covered_items(section.position), amount)
       break
     }
 
+    pending = @pending(section)
     section = section.below()
     edit node = @nodes[@index(section)]
-    node.catch_up(pending, span.covered_lanes(section), T.wrapping(amount), section.size())
+    node.catch_up(pending, end.covered_lanes(section), T.wrapping(amount), section.size())
   }
 
-  while section.level < fork.level {
-    section = section.above()
-    @summarize_with(section, @total_after(section, amount, span.overlap(section)))
+  section.level
+}
+
+// Works out the summaries above `lowest` again, up to the level `last`.
+inline fn Tree.summarize_after_add(
+  edit self,
+  lowest: Section,
+  last: Level,
+  span: Span,
+  amount: Int,
+) {
+  var below = @index(lowest)
+  for level in lowest.level + 1..=last {
+    section = Section { level, position: lowest.position }
+    digest = @nodes[below].digest()
+    below = @index(section)
+    edit node = @nodes[below]
+    total =
+      node.total_of(section.lane(), section.size()) + T.total_of(amount, span.overlap(section))
+    node.set(section.lane(), digest, total, section.size())
   }
 }
 
-inline fn Tree.total_after(self, section: Section, amount: Int, count: Int) -> T.Total {
-  @nodes[@index(section)].total_of(section.lane(), section.size()) + T.total_of(amount, count)
+simd fn Tree.add_in_block(edit self, position: Position, run: Run, amount: Int) {
+  simd512.enable()
+  section = Section { level: 0, position }
+  var block = @current_block(position, @pending(section))
+  block.change(run, item => item.wrapping_plus(T.wrapping(amount)))
+  total = @nodes[@index(section)].total_of(section.lane(), block_size)
+  @put_block(position, block, total + T.total_of(amount, run.end - run.first))
+}
+
+simd fn Tree.clamp_block(
+  edit self,
+  position: Position,
+  run: Run,
+  limits: Limits<T>,
+  pending: Pending<T>,
+) {
+  simd512.enable()
+  var block = @current_block(position, pending)
+  block.change(run, item => limits.clamp(item))
+  @put_block(position, block, block.total(whole_run))
 }
 
 // Clamps each item in a range to `low..=high`, and returns the change in the total. That's a cap, a
@@ -200,39 +232,44 @@ pub simd fn Tree.clamp(edit self, from: Size, to: Size, low: T, high: T) -> i128
   }
 
   size = section_size(@top)
-  before = @nodes[0].total(all_lanes, 0, size)
-  @clamp_in(Section { level: @top, position: 0 }, nothing_pending<T>(), span, low, high)
-  T.widen(@nodes[0].total(all_lanes, 0, size) - before) - padding
+  before = @nodes[0].total(whole_run, 0, size)
+  @clamp_in(Section { level: @top, position: 0 }, nothing_pending<T>(), span, limits_of(low, high))
+  T.widen(@nodes[0].total(whole_run, 0, size) - before) - padding
 }
 
 // Clamps the part of a span that's in the node of `first`.
 // allow(deep-input): each call is a level lower.
-simd fn Tree.clamp_in(edit self, first: Section, pending: Pending<T>, span: Span, low: T, high: T) {
+simd fn Tree.clamp_in(
+  edit self,
+  first: Section,
+  pending: Pending<T>,
+  span: Span,
+  limits: Limits<T>,
+) {
   edit node = @nodes[@index(first)]
-  node.catch_up(pending, Lanes { first: 0, end: 0 }, 0, first.size())
+  node.catch_up(pending, no_lanes, 0, first.size())
   covered = span.covered_lanes(first)
-  if node.lanes_outside(covered, low, high) != 0 { node.clamp(covered, low, high, first.size()) }
+  if node.lanes_outside(covered, limits) != 0 { node.clamp(covered, limits, first.size()) }
 
-  var rest: u64 = node.lanes_outside(span.touched_lanes(first), low, high)
+  var rest: u64 = node.lanes_outside(span.touched_lanes(first), limits)
   while rest != 0 {
     section = first.sibling(masks.first_set_bit(rest) / 2)
     rest = masks.clear_first_set_bit(rest)
     if section.level == 0 {
-      var block = @current_block(section.position, @pending(section))
-      block.change(
-        span.from - section.start(),
-        span.to - section.start(),
-        item => min(max(item, low), high),
+      @clamp_block(
+        section.position,
+        span.covered_items(section.position),
+        limits,
+        @pending(section),
       )
-      @put_block(section, block)
     } else {
-      @clamp_in(section.below(), @pending(section), span, low, high)
+      @clamp_in(section.below(), @pending(section), span, limits)
       @summarize(section)
     }
   }
 }
 
-// All that's pending for what's stored in the node of `section`, or with `is_below`, below it.
+// All that's pending for what's stored in the node of `section`.
 inline fn Tree.pending_above(self, section: Section) -> Pending<T> {
   var pending = nothing_pending<T>()
   for level in reverse section.level + 1..=@top {
@@ -251,54 +288,60 @@ inline fn Tree.block_pending(self, position: Size) -> Pending<T> {
   @pending_through(section, @pending_above(section))
 }
 
-pub fn Tree.get(self, position: Size) -> T { @block_pending(position).current(@items[position]) }
+pub simd fn Tree.get(self, position: Size) -> T {
+  simd512.enable()
+  stored = @items[position]
+  @block_pending(position).current(stored)
+}
 
 // Returns the true values of a range's items.
 pub simd fn Tree.items(self, from: Size, to: Size) -> List<Int> {
+  simd512.enable()
   var items = List<Int>()
   items.reserve(to - from)
   for start in from & ~(block_size - 1)..to by block_size {
-    pending = @block_pending(start)
-    for item in @items[max(from, start)..min(to, start + block_size)] {
-      items.push(pending.current(item).int())
-    }
+    block = @current_block(start, @block_pending(start))
+    var numbers = [0; block_size]
+    for k in 0..block_size { numbers[k] = block.items[k].int() }
+    items.extend(numbers[max(from - start, 0)..min(to - start, block_size)])
   }
 
   items
 }
 
 pub simd fn Tree.sum(self, from: Size, to: Size) -> i128 {
+  simd512.enable()
   zero: T.Total = 0
   T.widen(
     @fold(
       Span { from, to },
       zero,
       (sum, node, lanes, pending, size) => sum + node.current_total(lanes, pending, size),
-      (sum, block, first, end, pending) => sum
-        + block.total_of(first, end, item => pending.current(item)),
+      (sum, position, run, pending) => sum + @current_block(position, pending).total(run),
     )
   )
 }
 
-// An empty run of lanes gives the smallest value of the section around it, which is harmless, as
-// some of that section's items are in the range.
-pub simd fn Tree.max(self, from: Size, to: Size) -> T {
-  @fold(
+// Returns the smallest and the largest item of a range. A place of a row that covers no item is
+// clamped to the far edge of the section around it. That's harmless, since some of that section's
+// items are in the range.
+pub simd fn Tree.extremes(self, from: Size, to: Size) -> (T, T) {
+  simd512.enable()
+  found = @fold(
     Span { from, to },
-    T.lowest,
-    (best, node, lanes, pending, _) => max(best, pending.current(node.largest_in(lanes))),
-    (best, block, first, end, pending) => max(best, pending.current(block.largest_in(first, end))),
+    row_by(_ => T.lowest),
+    (best, node, lanes, pending, _) => greater(best, pending.current_pairs(node.edges_in(lanes))),
+    (best, position, run, pending) => greater(
+      best,
+      pending.current_pairs(@block(position).edges_in(run)),
+    ),
   )
+
+  edges = across_pairs(found, (a, b) => max(a, b))
+  (edges[1].flipped(), edges[0])
 }
 
-pub simd fn Tree.min(self, from: Size, to: Size) -> T {
-  @fold(
-    Span { from, to },
-    T.highest,
-    (best, node, lanes, pending, _) => min(best, pending.current(node.smallest_in(lanes))),
-    (best, block, first, end, pending) => min(best, pending.current(block.smallest_in(first, end))),
-  )
-}
+inline fn greater<T: Word>(a: Row<T>, b: Row<T>) -> Row<T> { row_by(k => max(a[k], b[k])) }
 
 // Folds a span. It calls `whole` for the lanes of each node that are wholly in the span, which may
 // be none, and `partial` for the blocks at its ends. Both get what's stored, and what's pending.
@@ -306,43 +349,48 @@ inline fn Tree.fold<T: Word, R: Plain>(
   self,
   span: Span,
   start: R,
-  whole: fn(R, Node<T>, Lanes, Pending<T>, Int) -> R,
-  partial: fn(R, Block<T>, Int, Int, Pending<T>) -> R,
+  whole: fn(R, Node<T>, Run, Pending<T>, Int) -> R,
+  partial: fn(R, Int, Run, Pending<T>) -> R,
 ) -> R {
   @prefetch(span.from)
   @prefetch(span.to - 1)
-  left = Section { level: span.fork(@top), position: span.from }
-  right = Section { level: left.level, position: span.to - 1 }
-  above = @pending_above(left)
-  var folded = whole(start, @nodes[@index(left)], span.covered_lanes(left), above, left.size())
-  folded = @fold_below(left, above, span, folded, whole, partial)
-  if right.lane() != left.lane() {
-    folded = @fold_below(right, above, span, folded, whole, partial)
+  fork = Section { level: span.fork(@top), position: span.from }
+  above = @pending_above(fork)
+  if span.is_inside_a_block() {
+    return partial(start, span.from, span.covered_items(span.from), @pending_through(fork, above))
   }
 
-  folded
+  var folded = whole(start, @nodes[@index(fork)], span.covered_lanes(fork), above, fork.size())
+  folded = @fold_below(fork, :start, above, folded, whole, partial)
+  @fold_below(
+    Section { level: fork.level, position: span.to },
+    :finish,
+    above,
+    folded,
+    whole,
+    partial,
+  )
 }
 
 inline fn Tree.fold_below<T: Word, R: Plain>(
   self,
   fork: Section,
+  end: End,
   above: Pending<T>,
-  span: Span,
   start: R,
-  whole: fn(R, Node<T>, Lanes, Pending<T>, Int) -> R,
-  partial: fn(R, Block<T>, Int, Int, Pending<T>) -> R,
+  whole: fn(R, Node<T>, Run, Pending<T>, Int) -> R,
+  partial: fn(R, Int, Run, Pending<T>) -> R,
 ) -> R {
   var section = fork, pending = above, folded = start
-  while not span.covers(section) {
+  while section.offset() != 0 {
     pending = @pending_through(section, pending)
     if section.level == 0 {
-      offset = section.start()
-      return partial(folded, @block(offset), span.from - offset, span.to - offset, pending)
+      return partial(folded, section.position, end.covered_items(section.position), pending)
     }
 
     section = section.below()
-    lanes = span.covered_lanes(section)
-    folded = whole(folded, @nodes[@index(section)], lanes, pending, section.size())
+    folded =
+      whole(folded, @nodes[@index(section)], end.covered_lanes(section), pending, section.size())
   }
 
   folded

@@ -37,7 +37,7 @@ fn Tree.expect_exact_summaries(self) {
   items = @true_items()
   for section in @sections() {
     var node = copy @nodes[@index(section)], padded = copy real_items(items, section)
-    node.catch_up(@pending_above(section), all_lanes, 0, section.size())
+    node.catch_up(@pending_above(section), whole_run, 0, section.size())
     padded.grow_to(section.size(), items[items.size - 1])
     expect summary_in(node, section.lane(), section.size()) == by_sorting(padded)
   }
@@ -147,7 +147,7 @@ test "a cap just above the second largest value stops at the root, and one at th
   items = List.filled_by(2048, i => i % 3 * 10)
   var tree = Tree.new(items)
   tree.update(0, 2048, :cap(11))
-  expect tree.items == items and tree.max(0, 2048) == 11
+  expect tree.items == items and tree.extremes(0, 2048) == (0, 11)
   tree.update(0, 2048, :cap(10))
   expect tree.items == items.map(item => min(item, 10))
 }

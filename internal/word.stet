@@ -4,6 +4,9 @@ pub trait Word: Number {
   // Holds the total of a section, and the difference of two such totals.
   type Total: Number
 
+  // Holds the size of a section, and is small enough that a word holds a node's worth of them.
+  type Count: Plain + Equal
+
   const lowest: Self
   const highest: Self
 
@@ -24,6 +27,8 @@ pub trait Word: Number {
   total_of_halves(high: Self, low: Self) -> Self.Total
 
   int(self) -> Int
+  count(self) -> Self.Count
+  of_count(count: Self.Count) -> Self
   times(self, count: Int) -> Self.Total
   unsigned_times(self, count: Self) -> Self.Total
   total_of(amount: Int, count: Int) -> Self.Total
@@ -31,8 +36,11 @@ pub trait Word: Number {
   widen(total: Self.Total) -> i128
 }
 
+pub type NarrowCount = u32 where it <= 1 << 26
+
 pub i32 is Word {
   Total = Int
+  Count = NarrowCount
   lowest = i32.min_value()
   highest = i32.max_value()
 
@@ -45,6 +53,8 @@ pub i32 is Word {
   inline fn low_half(self) -> i32 { self & 0xffff }
   inline fn total_of_halves(high: i32, low: i32) -> Int { Int(high) * (1 << 16) + low }
   inline fn int(self) -> Int { self }
+  inline fn count(self) -> NarrowCount { u32(self) }
+  inline fn of_count(count: NarrowCount) -> i32 { i32(count) }
   inline fn times(self, count: Int) -> Int { Int(self) * count }
   inline fn unsigned_times(self, count: i32) -> Int { Int(u32.wrap(self)) * count }
   inline fn total_of(amount: Int, count: Int) -> Int { amount * count }
@@ -54,6 +64,7 @@ pub i32 is Word {
 
 pub Int is Word {
   Total = i128
+  Count = Size
   lowest = Int.min_value()
   highest = Int.max_value()
 
@@ -66,6 +77,8 @@ pub Int is Word {
   inline fn low_half(self) -> Int { self & 0xffff_ffff }
   inline fn total_of_halves(high: Int, low: Int) -> i128 { i128(high) * (1 << 32) + low }
   inline fn int(self) -> Int { self }
+  inline fn count(self) -> Size { self }
+  inline fn of_count(count: Size) -> Int { count }
   inline fn times(self, count: Int) -> i128 { i128(self) * count }
   inline fn unsigned_times(self, count: Int) -> i128 { i128(u64.wrap(self)) * count }
   inline fn total_of(amount: Int, count: Int) -> i128 { i128(amount) * count }
