@@ -6,9 +6,9 @@
 
 pub module
 
-import ./internal/storage { Storage }
+import ./internal/front { Front }
 
-pub type ClampedArray { storage: Storage, size: Size, total: i128 }
+pub type ClampedArray { front: Front, size: Size, total: i128 }
   claim every pub method { @size() == (old self).size() }
 
 // An add was refused, because `item` plus `amount` doesn't fit in an Int.
@@ -20,9 +20,9 @@ Overflow is Shown {
 
 pub fn ClampedArray.new(take items: List<Int>) -> ClampedArray {
   size = items.size
-  storage = Storage.new(items)
-  total = if size == 0 { 0 } else { storage.sum(0, size) }
-  ClampedArray { storage, size, total }
+  front = Front.new(items)
+  total = if size == 0 { 0 } else { front.sum(0, size) }
+  ClampedArray { front, size, total }
 }
 
 pub fn ClampedArray.size(self) -> Size { @size }
@@ -34,7 +34,7 @@ pub fn ClampedArray.add(edit self, from: Int, to: Int, amount: Int) fails Overfl
   claim if fails { identical(self, old self) }
 
   if from == to { return }
-  if @storage.add(from, to, amount) is some(item) { fail Overflow { item, amount } }
+  if @front.add(from, to, amount) is some(item) { fail Overflow { item, amount } }
   @total += i128(amount) * (to - from)
 }
 
@@ -42,7 +42,7 @@ pub fn ClampedArray.add(edit self, from: Int, to: Int, amount: Int) fails Overfl
 pub fn ClampedArray.assign(edit self, from: Int, to: Int, value: Int) {
   require 0 <= from <= to <= @size()
 
-  if from < to { @total += @storage.clamp(from, to, value, value) }
+  if from < to { @total += @front.clamp(from, to, value, value) }
 }
 
 // Lowers each item in a range that's above `limit` to it. Returns how much that removed in all.
@@ -51,7 +51,7 @@ pub fn ClampedArray.cap(edit self, from: Int, to: Int, limit: Int) -> i128 {
   claim result == (old self).total() - @total()
 
   before = @total()
-  if from < to { @total += @storage.clamp(from, to, Int.min_value(), limit) }
+  if from < to { @total += @front.clamp(from, to, Int.min_value(), limit) }
   before - @total()
 }
 
@@ -61,7 +61,7 @@ pub fn ClampedArray.floor(edit self, from: Int, to: Int, limit: Int) -> i128 {
   claim result == @total() - (old self).total()
 
   before = @total()
-  if from < to { @total += @storage.clamp(from, to, limit, Int.max_value()) }
+  if from < to { @total += @front.clamp(from, to, limit, Int.max_value()) }
   @total() - before
 }
 
@@ -70,14 +70,14 @@ pub fn ClampedArray.total(self) -> i128 { @total }
 
 // Returns the item at `index`, or none if that's outside the array.
 pub fn ClampedArray.get(self, index: Int) -> Int? {
-  if 0 <= index < @size() { @storage.get(index) } else { none }
+  if 0 <= index < @size() { @front.get(index) } else { none }
 }
 
 // Returns a copy of the items in a range.
 pub fn ClampedArray.items(self, from: Int, to: Int) -> List<Int> {
   require 0 <= from <= to <= @size()
 
-  if from == to { [] } else { @storage.items(from, to) }
+  if from == to { [] } else { @front.items(from, to) }
 }
 
 // Returns the exact total of a range, which needn't fit in an Int.
@@ -85,19 +85,19 @@ pub fn ClampedArray.sum(self, from: Int, to: Int) -> i128 {
   require 0 <= from <= to <= @size()
 
   if from == to { return 0 }
-  @storage.sum(from, to)
+  @front.sum(from, to)
 }
 
 // Returns the largest item in a range, or none if the range is empty.
 pub fn ClampedArray.max(self, from: Int, to: Int) -> Int? {
   require 0 <= from <= to <= @size()
 
-  if from == to { none } else { @storage.extremes(from, to).1 }
+  if from == to { none } else { @front.extremes(from, to).largest }
 }
 
 // Returns the smallest item in a range, or none if the range is empty.
 pub fn ClampedArray.min(self, from: Int, to: Int) -> Int? {
   require 0 <= from <= to <= @size()
 
-  if from == to { none } else { @storage.extremes(from, to).0 }
+  if from == to { none } else { @front.extremes(from, to).smallest }
 }

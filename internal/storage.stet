@@ -4,7 +4,7 @@
 // Every range that's given to a Storage is inside it, and has at least one item.
 
 import ./block { block_size }
-import ./tree { Tree }
+import ./tree { Bounds, Tree }
 
 pub type Storage = narrow(Tree<i32>) | wide(Tree<Int>)
 
@@ -35,19 +35,28 @@ fn Storage.widen(edit self) {
   if self is :narrow(tree) { self = :wide(Tree.new(tree.items(0, tree.size()))) }
 }
 
-// Adds `amount` to each item in a range. If that would overflow an Int, it changes no item, and
-// returns one that has no room.
-pub fn Storage.add(edit self, from: Size, to: Size, amount: Int) -> Int? {
-  match edit self {
-    :narrow(tree) => {
-      item = Int(try tree.add(from, to, amount))
-      if item.checked_add(amount) is none { return item }
-    }
-    :wide(tree) => return tree.add(from, to, amount)
-  }
+// Makes sure that any value within the bounds can be stored.
+pub fn Storage.make_room(edit self, bounds: Bounds) {
+  if not @has_room(bounds) { @widen() }
+}
 
-  @widen()
-  @add(from, to, amount)
+pub fn Storage.has_room(self, bounds: Bounds) -> Bool {
+  self is :wide(_) or (is_narrow(bounds.smallest) and is_narrow(bounds.largest))
+}
+
+pub inline fn Storage.prefetch(self, from: Size, to: Size) {
+  match self {
+    :narrow(tree) => tree.prefetch(from, to)
+    :wide(tree) => tree.prefetch(from, to)
+  }
+}
+
+// Adds `amount` to each item in a range. There must be room for what they become.
+pub fn Storage.add(edit self, from: Size, to: Size, amount: Int) {
+  match edit self {
+    :narrow(tree) => tree.add(from, to, amount)
+    :wide(tree) => tree.add(from, to, amount)
+  }
 }
 
 // Clamps each item in a range to `low..=high`, and returns the change in the total.
@@ -82,13 +91,16 @@ pub fn Storage.sum(self, from: Size, to: Size) -> i128 {
   }
 }
 
-// Returns the smallest and the largest item of a range.
-pub fn Storage.extremes(self, from: Size, to: Size) -> (Int, Int) {
+pub fn Storage.extremes(self, from: Size, to: Size) -> Bounds {
   match self {
-    :narrow(tree) => {
-      (smallest, largest) = tree.extremes(from, to)
-      (smallest, largest)
-    }
+    :narrow(tree) => tree.extremes(from, to)
     :wide(tree) => tree.extremes(from, to)
+  }
+}
+
+pub fn Storage.bounds(self, from: Size, to: Size) -> Bounds {
+  match self {
+    :narrow(tree) => tree.bounds(from, to)
+    :wide(tree) => tree.bounds(from, to)
   }
 }

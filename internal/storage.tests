@@ -1,17 +1,11 @@
 const top = Int(i32.max_value())
 const bottom = Int(i32.min_value())
 
+pub fn is_wide(storage: Storage) -> Bool { storage is :wide(_) }
+
 test "items start out narrow if all of them fit" {
   expect Storage.new([bottom, 0, top]) is :narrow(_)
   expect Storage.new([0, each(bottom - 1, top + 1)]) is :wide(_)
-}
-
-test "an add widens only when an item of its range needs it" {
-  var storage = Storage.new([bottom, top])
-  expect storage.add(0, 1, top - bottom) is none and storage is :narrow(_)
-  expect storage.add(0, 2, Int.max_value()) == top and storage is :narrow(_)
-  expect storage.add(1, 2, 1) is none and storage is :wide(_)
-  expect storage.items(0, 2) == [top, top + 1]
 }
 
 test "a limit widens only when it becomes an item" {

@@ -23,6 +23,8 @@ import ./word { Word }
 
 const no_lanes = Run { first: 0, end: 0 }
 
+pub data Bounds { smallest: Int, largest: Int }
+
 pub type Tree<T: Word> {
   size: Size,
   items: List<T>,
@@ -102,41 +104,22 @@ simd fn Tree.summarize(edit self, section: Section) {
   @nodes[@index(section)].set(section.lane(), digest, total, section.size())
 }
 
-// Asks for the block that holds an item. In a large tree it's a cache miss, but where it is doesn't
-// depend on what's stored, so it can be on its way while the levels above are worked on.
-inline fn Tree.prefetch(self, position: Int) {
-  start = position & ~(block_size - 1)
-  for at in 0..block_size by 16 { @items.prefetch(start + at) }
-  @nodes.prefetch(@index(Section { level: 0, position }))
+// Asks for the memory at the ends of a range. In a large tree that's a cache miss, but where it is
+// doesn't depend on what's stored, so it can be on its way while other work is done.
+pub inline fn Tree.prefetch(self, from: Size, to: Size) {
+  for position in [from, to - 1] {
+    start = position & ~(block_size - 1)
+    for at in 0..block_size by T.per_cache_line { @items.prefetch(start + at) }
+    @nodes.prefetch(@index(Section { level: 0, position }))
+  }
 }
 
 inline fn Tree.padded(self, from: Size, to: Size) -> Span {
   Span { from, to: if to == @size { node_size(@top) } else { to } }
 }
 
-// Adds `amount` to each item in a range. If one of them would no longer fit in a T, it returns that
-// item instead, and changes nothing.
-pub simd fn Tree.add(edit self, from: Size, to: Size, amount: Int) -> T? {
-  @prefetch(from)
-  @prefetch(to - 1)
-
-  // If the whole array has room, as it nearly always does, there's no need to search the range.
-  edges = across_pairs(@nodes[0].edges_in(whole_run), (a, b) => max(a, b))
-  if not (has_room(edges[0], amount) & has_room(edges[1].flipped(), amount)) {
-    (smallest, largest) = @extremes(from, to)
-    item = if amount > 0 { largest } else { smallest }
-    if not has_room(item, amount) { return item }
-  }
-
-  @add_to_all(from, to, amount)
-  none
-}
-
-inline fn has_room<T: Word>(item: T, amount: Int) -> Bool {
-  item.int().checked_add(amount) is some(sum) and T.wrapping(sum).int() == sum
-}
-
-inline fn Tree.add_to_all(edit self, from: Size, to: Size, amount: Int) {
+// Adds `amount` to each item in a range. They must all still fit in a T.
+pub simd fn Tree.add(edit self, from: Size, to: Size, amount: Int) {
   span = @padded(from, to)
   fork = Section { level: span.fork(@top), position: from }
 
@@ -325,7 +308,7 @@ pub simd fn Tree.sum(self, from: Size, to: Size) -> i128 {
 // Returns the smallest and the largest item of a range. A place of a row that covers no item is
 // clamped to the far edge of the section around it. That's harmless, since some of that section's
 // items are in the range.
-pub simd fn Tree.extremes(self, from: Size, to: Size) -> (T, T) {
+pub simd fn Tree.extremes(self, from: Size, to: Size) -> Bounds {
   simd512.enable()
   found = @fold(
     Span { from, to },
@@ -337,8 +320,23 @@ pub simd fn Tree.extremes(self, from: Size, to: Size) -> (T, T) {
     ),
   )
 
-  edges = across_pairs(found, (a, b) => max(a, b))
-  (edges[1].flipped(), edges[0])
+  outermost(found)
+}
+
+// Returns two values that all the items of a range are between. It's quicker than `extremes`, since
+// it takes in the whole of the sections at the range's ends.
+pub simd fn Tree.bounds(self, from: Size, to: Size) -> Bounds {
+  simd512.enable()
+  span = Span { from, to }
+  fork = Section { level: span.fork(@top), position: from }
+  outermost(
+    @pending_above(fork).current_pairs(@nodes[@index(fork)].edges_in(span.touched_lanes(fork)))
+  )
+}
+
+inline fn outermost<T: Word>(pairs: Row<T>) -> Bounds {
+  edges = across_pairs(pairs, (a, b) => max(a, b))
+  Bounds { smallest: edges[1].flipped().int(), largest: edges[0].int() }
 }
 
 inline fn greater<T: Word>(a: Row<T>, b: Row<T>) -> Row<T> { row_by(k => max(a[k], b[k])) }
@@ -352,8 +350,7 @@ inline fn Tree.fold<T: Word, R: Plain>(
   whole: fn(R, Node<T>, Run, Pending<T>, Int) -> R,
   partial: fn(R, Int, Run, Pending<T>) -> R,
 ) -> R {
-  @prefetch(span.from)
-  @prefetch(span.to - 1)
+  @prefetch(span.from, span.to)
   fork = Section { level: span.fork(@top), position: span.from }
   above = @pending_above(fork)
   if span.is_inside_a_block() {

@@ -8,7 +8,7 @@ type Change<T> = add(T) | assign(T) | cap(T) | floor(T)
 
 fn Tree.update(edit self, from: Size, to: Size, change: Change<T>) {
   match change {
-    :add(amount) => expect @add(from, to, amount.int()) is none
+    :add(amount) => @add(from, to, amount.int())
     :assign(value) => _ = @clamp(from, to, value, value)
     :cap(limit) => _ = @clamp(from, to, T.lowest, limit)
     :floor(limit) => _ = @clamp(from, to, limit, T.highest)
@@ -147,7 +147,7 @@ test "a cap just above the second largest value stops at the root, and one at th
   items = List.filled_by(2048, i => i % 3 * 10)
   var tree = Tree.new(items)
   tree.update(0, 2048, :cap(11))
-  expect tree.items == items and tree.extremes(0, 2048) == (0, 11)
+  expect tree.items == items and tree.extremes(0, 2048).largest == 11
   tree.update(0, 2048, :cap(10))
   expect tree.items == items.map(item => min(item, 10))
 }

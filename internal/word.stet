@@ -9,6 +9,7 @@ pub trait Word: Number {
 
   const lowest: Self
   const highest: Self
+  const per_cache_line: Int
 
   // Keeps the low bits of a number.
   wrapping(number: Int) -> Self
@@ -43,6 +44,7 @@ pub i32 is Word {
   Count = NarrowCount
   lowest = i32.min_value()
   highest = i32.max_value()
+  per_cache_line = 16
 
   inline fn wrapping(number: Int) -> i32 { i32.wrap(number) }
   inline fn wrapping_plus(self, other: i32) -> i32 { self +% other }
@@ -67,6 +69,7 @@ pub Int is Word {
   Count = Size
   lowest = Int.min_value()
   highest = Int.max_value()
+  per_cache_line = 8
 
   inline fn wrapping(number: Int) -> Int { number }
   inline fn wrapping_plus(self, other: Int) -> Int { self +% other }

@@ -79,8 +79,10 @@ fn run(size: Size, values: Values, seed: u64) {
   var narrow_turns = if rng.chance(0.5) { rng.below(80) } else { -1 }
   var model = List.filled_by(size, _ => draw(values, narrow_turns >= 0, edit rng))
   var array = ClampedArray(model)
+  var from = 0, to = size
   for _ in 0..60 {
-    (from, to) = draw_range(size, edit rng)
+    // A range is often used again, as it is by a caller who adds and then caps.
+    if rng.chance(0.7) { (from, to) = draw_range(size, edit rng) }
     update = Update.all[rng.below(Update.all.size)]
     number =
       draw_number(update, model[from..to], draw(values, narrow_turns > 0, edit rng), edit rng)

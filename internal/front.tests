@@ -1,0 +1,37 @@
+import ./storage { is_wide }
+
+const top = Int(i32.max_value())
+const bottom = Int(i32.min_value())
+
+test "an add widens only when an item of its range needs it" {
+  var front = Front.new([bottom, top])
+  expect front.add(0, 1, top - bottom) is none and not is_wide(front.storage)
+  expect front.add(0, 2, Int.max_value()) == top and not is_wide(front.storage)
+  expect front.add(1, 2, 1) is none and is_wide(front.storage)
+  expect front.items(0, 2) == [top, top + 1]
+}
+
+test "queries allow for a held add, however their ranges meet it" {
+  var front = Front.new([3, 1, 4, 1, 5, 9])
+  amount = each(-10, 2, 10)
+  expect front.add(2, 4, amount) is none
+  items = [3, 1, 4 + amount, 1 + amount, 5, 9]
+  for from in 0..items.size {
+    expect front.get(from) == items[from]
+    for to in from + 1..=items.size {
+      extremes = front.extremes(from, to)
+      expect extremes.smallest == items[from..to].min()
+        and extremes.largest == items[from..to].max()
+      expect front.sum(from, to) == items[from..to].sum()
+        and front.items(from, to) == items[from..to]
+    }
+  }
+}
+
+test "a cap leaves an add held only if it's inside its range and has nothing to do" {
+  var front = Front.new(List.filled_by(200, i => i))
+  expect front.add(0, 64, 10) is none
+  expect front.clamp(0, 64, 0, 73) == 0 and front.held.amount == 10
+  (to, high) = each((64, 72), (75, 73))
+  expect front.clamp(0, to, 0, high) == -1 and front.held == no_add
+}
