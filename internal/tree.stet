@@ -32,6 +32,8 @@ pub type Tree<T: Word> {
   nodes: List<Node<T>>,
   starts: [Size; max_levels],
   top: Level,
+  // Scratch space for a clamp.
+  entered: List<Section> = [],
 }
 
 pub simd fn Tree.new(take items: List<T>) -> Tree<T> {
@@ -108,10 +110,14 @@ simd fn Tree.summarize(edit self, section: Section) {
 // doesn't depend on what's stored, so it can be on its way while other work is done.
 pub inline fn Tree.prefetch(self, from: Size, to: Size) {
   for position in [from, to - 1] {
-    start = position & ~(block_size - 1)
-    for at in 0..block_size by T.per_cache_line { @items.prefetch(start + at) }
+    @prefetch_block(position)
     @nodes.prefetch(@index(Section { level: 0, position }))
   }
+}
+
+inline fn Tree.prefetch_block(self, position: Int) {
+  start = position & ~(block_size - 1)
+  for at in 0..block_size by T.per_cache_line { @items.prefetch(start + at) }
 }
 
 inline fn Tree.padded(self, from: Size, to: Size) -> Span {
@@ -216,21 +222,37 @@ pub simd fn Tree.clamp(edit self, from: Size, to: Size, low: T, high: T) -> i128
 
   size = section_size(@top)
   before = @nodes[0].total(whole_run, 0, size)
-  @clamp_in(Section { level: @top, position: 0 }, nothing_pending<T>(), span, limits_of(low, high))
+  limits = limits_of(low, high)
+
+  // The sections to go into are listed a level at a time, so that each one's memory can be asked
+  // for well before its turn comes.
+  @entered.clear()
+  @clamp_node(Section { level: @top, position: 0 }, span, limits)
+  var next = 0
+  for level in reverse 0..@top {
+    end = @entered.size
+    for at in next..end {
+      below = Section { level, position: @entered[at].position }
+      @nodes[@index(below)].catch_up(@pending(below.above()), no_lanes, 0, below.size())
+      @clamp_node(below, span, limits)
+    }
+
+    next = end
+    if next == @entered.size { break }
+  }
+
+  for at in next..@entered.size {
+    section = @entered[at]
+    @clamp_block(section.position, span.covered_items(section.position), limits, @pending(section))
+  }
+
+  for at in reverse 0..next { @summarize(@entered[at]) }
   T.widen(@nodes[0].total(whole_run, 0, size) - before) - padding
 }
 
-// Clamps the part of a span that's in the node of `first`.
-// allow(deep-input): each call is a level lower.
-simd fn Tree.clamp_in(
-  edit self,
-  first: Section,
-  pending: Pending<T>,
-  span: Span,
-  limits: Limits<T>,
-) {
+// Clamps the sections of a node that can take it whole, and lists those that have to be gone into.
+inline fn Tree.clamp_node(edit self, first: Section, span: Span, limits: Limits<T>) {
   edit node = @nodes[@index(first)]
-  node.catch_up(pending, no_lanes, 0, first.size())
   covered = span.covered_lanes(first)
   if node.lanes_outside(covered, limits) != 0 { node.clamp(covered, limits, first.size()) }
 
@@ -238,16 +260,11 @@ simd fn Tree.clamp_in(
   while rest != 0 {
     section = first.sibling(masks.first_set_bit(rest) / 2)
     rest = masks.clear_first_set_bit(rest)
+    @entered.push(section)
     if section.level == 0 {
-      @clamp_block(
-        section.position,
-        span.covered_items(section.position),
-        limits,
-        @pending(section),
-      )
+      @prefetch_block(section.position)
     } else {
-      @clamp_in(section.below(), @pending(section), span, limits)
-      @summarize(section)
+      @nodes.prefetch(@index(section.below()))
     }
   }
 }
