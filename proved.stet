@@ -1,7 +1,7 @@
 // Laws about one section: if its summary is true of its items, then it still is after a join, or
 // after a change that's applied to the summary alone. This file is only here for its claims.
 
-import ./internal/block { Block, Run, whole_run }
+import ./internal/block { Block, Run, block_size }
 import ./internal/node { Lane, Node, lane_count }
 import ./internal/pending { limits_of, nothing_pending }
 import ./internal/summary { Summary, describes, summary_at, summary_in }
@@ -10,7 +10,7 @@ import ./internal/word { Word }
 pub fn scan<T: Word>(block: Block<T>) -> Summary {
   tested claim describes(result, block.items.map(item => item.int()))
 
-  summary_at(block.digest(), 0, block.total(whole_run))
+  summary_at(block.digest(), 0, block.mean(), block_size)
 }
 
 pub fn join<T: Word>(node: Node<T>, runs: [List<Int>]) -> Summary {
@@ -21,7 +21,7 @@ pub fn join<T: Word>(node: Node<T>, runs: [List<Int>]) -> Summary {
 
   tested claim describes(result, runs.flat_map(run => run))
 
-  summary_at(node.digest(), 0, node.total(whole_run, 0, runs[0].size))
+  summary_at(node.digest(), 0, node.overall_mean(), lane_count * runs[0].size)
 }
 
 pub fn add_whole<T: Word>(edit node: Node<T>, lane: Lane, amount: T, items: [Int]) {
@@ -29,7 +29,7 @@ pub fn add_whole<T: Word>(edit node: Node<T>, lane: Lane, amount: T, items: [Int
   proved require every item in items { T.lowest.int() <= item + amount.int() <= T.highest.int() }
   tested claim describes(summary_in(node, lane, items.size), items.map(item => item + amount.int()))
 
-  node.catch_up(nothing_pending<T>(), only(lane), amount, items.size)
+  node.catch_up(nothing_pending<T>(), only(lane), amount)
 }
 
 // A cap, a floor or an assignment. It returns none if the tree would go on into the section, which
@@ -46,7 +46,7 @@ pub fn clamp_whole<T: Word>(node: Node<T>, lane: Lane, low: T, high: T, items: [
   }
 
   var clamped = copy node
-  clamped.clamp(only(lane), limits_of(low, high), items.size)
+  clamped.clamp(only(lane), limits_of(low, high))
   if clamped.lanes_outside(only(lane), limits_of(low, high)) != 0 { return none }
   summary_in(clamped, lane, items.size)
 }

@@ -1,6 +1,8 @@
 // The leaves of the tree: runs of items that are short enough to be worked on whole, in vectors.
 
-import ./digest { Digest, Row, across_pairs, on_side, paired, row_by, row_size }
+import ./digest {
+  Digest, Place, Row, across_pairs, on_side, paired, row_by, row_size, shares_across,
+}
 import ./word { Word }
 
 pub const block_bits = 6
@@ -18,10 +20,10 @@ pub const whole_run = Run { first: 0, end: block_size }
 pub inline fn Run.has(self, at: Offset) -> Bool { (i32(@first) <= i32(at)) & (i32(at) < i32(@end)) }
 
 // Replaces each item in a run.
-pub inline fn Block.change<T: Word>(edit self, run: Run, changed: fn(T) -> T) {
+pub inline fn Block.change<T: Word>(edit self, run: Run, changed: fn(Place, T) -> T) {
   for k in 0..block_size {
     item = @items[k]
-    @items[k] = if run.has(k) { changed(item) } else { item }
+    @items[k] = if run.has(k) { changed(k % row_size, item) } else { item }
   }
 }
 
@@ -52,17 +54,18 @@ pub inline fn Block.digest<T: Word>(self) -> Digest<T> {
     (a, b) => a.unsigned_max(b),
   )
 
-  counts = paired(@matches(largest), @matches(smallest), (a, b) => a + b)
+  shares = paired(@matches(largest), @matches(smallest), (a, b) => a + b)
   Digest {
     edges,
     steps: across_pairs(steps, (a, b) => a.unsigned_max(b)),
-    counts: across_pairs(counts, (a, b) => a + b),
+    shares: shares_across(shares, 0),
   }
 }
 
-// Counts the items in each column that equal its word of `row`.
+// For each column, the share of the block that's in it and equals its word of `row`.
 inline fn Block.matches<T: Word>(self, row: Row<T>) -> Row<T> {
-  @columns(k => if @items[k] == row[k % row_size] { T.wrapping(1) } else { 0 }, (a, b) => a + b)
+  each = T.wrapping(1 << (T.point - block_bits))
+  @columns(k => if @items[k] == row[k % row_size] { each } else { 0 }, (a, b) => a + b)
 }
 
 pub inline fn Block.total<T: Word>(self, run: Run) -> T.Total {
@@ -74,4 +77,8 @@ pub inline fn Block.total<T: Word>(self, run: Run) -> T.Total {
 
   totals = across_pairs(halves, (a, b) => a + b)
   T.total_of_halves(totals[0], totals[1])
+}
+
+pub inline fn Block.mean<T: Word>(self) -> T.Total {
+  T.times(@total(whole_run), 1 << (T.point - block_bits))
 }

@@ -11,7 +11,7 @@ fn check_summary<T: Word>(values: Values, seed: u64) {
     expected = by_sorting(block.items.map(item => item.int()))
     expect scan(block) == expected
     for at in 0..row_size by 2 {
-      expect summary_at(digest, at, block.total(whole_run)) == expected
+      expect summary_at(digest, at, block.mean(), block_size) == expected
     }
 
     block.items[rng.below(block_size)] = values.draw_word<T>(edit rng)
@@ -25,7 +25,7 @@ test "a block's summary agrees with sorting its items" (values: Values, seed: u6
 
 test "a change touches only the items in its range" (run: Run) {
   var block = Block { items: [i32(1); block_size] }
-  block.change(run, item => item + 1)
+  block.change(run, (_, item) => item + 1)
   for at, item in block.items {
     expect item == if run.first <= at < run.end { 2 } else { 1 }
   }

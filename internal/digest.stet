@@ -24,15 +24,15 @@ pub inline fn on_side<T: Word>(at: Int, for_largest: T, for_smallest: T) -> T {
 }
 
 // Each row holds the same pair over and over, ready to be put in any place of a node.
-pub data Digest<T> {
+pub data Digest<T: Word> {
   // The largest value, and the smallest one flipped.
   edges: Row<T>,
   // The wrapping step from an edge to the next value in, which is the second largest or the second
   // smallest. It's 0 if all the items are equal. Read without a sign, the shortest step is the
   // greatest, and any real one beats 0.
   steps: Row<T>,
-  // How many items are at each edge.
-  counts: Row<T>,
+  // What share of the items are at each edge.
+  shares: Row<T.Share>,
 }
 
 // Combines all the pairs of a row, and gives the result in every pair.
@@ -40,6 +40,15 @@ pub inline fn across_pairs<T: Word>(row: Row<T>, combine: fn(T, T) -> T) -> Row<
   halves = row_by(k => combine(row[k], row[k ^ 8]))
   quarters = row_by(k => combine(halves[k], halves[k ^ 4]))
   row_by(k => combine(quarters[k], quarters[k ^ 2]))
+}
+
+// Adds up the shares of each side, and divides those by `1 << bits`.
+pub inline fn shares_across<T: Word>(pairs: Row<T>, bits: Int) -> Row<T.Share> {
+  zero: T = 0
+  sums = across_pairs(pairs, (a, b) => a + b)
+  var shares = [zero.share(0); row_size]
+  for k in 0..row_size { shares[k] = sums[k].share(bits) }
+  shares
 }
 
 // Makes pairs out of a row for each side, by combining each row's neighbors.

@@ -22,10 +22,8 @@ data Sample<T: Word> { node: Node<T>, blocks: List<Block<T>>, lanes: Run }
 
 fn draw_sample<T: Word>(values: Values, edit rng: Rng) -> Sample<T> {
   blocks = List.filled_by(lane_count, _ => draw_block<T>(values, edit rng))
-  var node = uniform_node(T.lowest, block_size)
-  for lane, block in blocks {
-    node.set(lane, block.digest(), block.total(whole_run), block_size)
-  }
+  var node = uniform_node(T.lowest)
+  for lane, block in blocks { node.set(lane, block.digest(), block.mean()) }
 
   first = rng.below(lane_count / 2)
   Sample { node, blocks, lanes: Run { first, end: rng.between(first, lane_count) } }
@@ -43,10 +41,12 @@ fn check_join<T: Word>(values: Values, seed: u64) {
   sample.expect_exact()
 
   digest = sample.node.digest()
-  total = sample.node.total(whole_run, 0, block_size)
+  mean = sample.node.overall_mean()
   expected = summary_of(sample.blocks.flat_map(block => block.items.list()))
   expect join(sample.node, sample.blocks.map(block => numbers(block.items))) == expected
-  for at in 0..row_size by 2 { expect summary_at(digest, at, total) == expected }
+  for at in 0..row_size by 2 {
+    expect summary_at(digest, at, mean, lane_count * block_size) == expected
+  }
 }
 
 test "joining summaries is the same as joining their runs" (values: Values, seed: u64) {
@@ -71,7 +71,7 @@ fn check_move<T: Word>(values: Values, seed: u64) {
   sample.expect_exact()
   for lane, block in before {
     pending = sample.node.pending(lane)
-    expect block.items.map(item => pending.current(item)) == sample.blocks[lane].items.list()
+    expect block.items.map(item => pending.current(0, item)) == sample.blocks[lane].items.list()
   }
 }
 
@@ -91,7 +91,7 @@ fn check_clamp<T: Word>(values: Values, seed: u64) {
     _ = clamp_whole(sample.node, lane, low, high, numbers(block.items))
   }
 
-  sample.node.clamp(sample.lanes, limits_of(low, high), block_size)
+  sample.node.clamp(sample.lanes, limits_of(low, high))
   outside = sample.node.lanes_outside(whole_run, limits_of(low, high))
   for lane, block in copy sample.blocks {
     clamped = block.items.map(item => min(max(item, low), high))

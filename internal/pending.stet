@@ -2,7 +2,7 @@
 // clamping what's stored below it and then moving that. The clamp comes first, since an item that
 // was capped before an add might overflow without its cap.
 
-import ./digest { Row, on_side, row_by }
+import ./digest { Place, Row, on_side, row_by }
 import ./word { Word }
 
 // The limits of a clamp, as pairs like a Digest's edges.
@@ -12,8 +12,9 @@ pub inline fn limits_of<T: Word>(low: T, high: T) -> Limits<T> {
   Limits { pairs: row_by(k => on_side(k, high, low.flipped())) }
 }
 
-pub inline fn Limits.clamp<T: Word>(self, item: T) -> T {
-  min(max(item, @pairs[1].flipped()), @pairs[0])
+// Clamps an item by the pair that's nearest to its place in a row, though any pair would do.
+pub inline fn Limits.clamp<T: Word>(self, at: Place, item: T) -> T {
+  min(max(item, @pairs[at | 1].flipped()), @pairs[at & ~1])
 }
 
 // Clamps a row of pairs, whose odd places are flipped.
@@ -28,8 +29,8 @@ pub inline fn nothing_pending<T: Word>() -> Pending<T> {
 }
 
 // Returns what has become of an item that's stored below the section.
-pub inline fn Pending.current<T: Word>(self, stored: T) -> T {
-  @limits.clamp(stored).wrapping_plus(@shift)
+pub inline fn Pending.current<T: Word>(self, at: Place, stored: T) -> T {
+  @limits.clamp(at, stored).wrapping_plus(@shift)
 }
 
 pub inline fn Pending.current_pairs<T: Word>(self, stored: Row<T>) -> Row<T> {

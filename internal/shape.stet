@@ -10,7 +10,7 @@ pub const max_levels = 13
 pub type Level = Int where 0 <= it < max_levels
 pub type Position = Int where 0 <= it <= 1 << (block_bits + lane_bits * max_levels)
 
-inline fn section_bits(level: Level) -> Int { block_bits + lane_bits * level }
+pub inline fn section_bits(level: Level) -> Int { block_bits + lane_bits * level }
 
 pub inline fn section_size(level: Level) -> Position { 1 << section_bits(level) }
 

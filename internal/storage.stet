@@ -8,7 +8,7 @@ import ./tree { Bounds, Tree }
 
 pub type Storage = narrow(Tree<i32>) | wide(Tree<Int>)
 
-// In a larger tree, a count might not fit in an i32, nor a total in an Int.
+// In a larger tree, one item's share of a section would be too fine for an i32.
 const max_narrow_size = 1 << 30
 
 pub fn Storage.new(take items: List<Int>) -> Storage {

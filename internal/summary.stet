@@ -48,25 +48,34 @@ pub spec fn describes_bottom(summary: Summary, items: [Int]) -> Bool {
 }
 
 pub fn summary_in<T: Word>(node: Node<T>, lane: Lane, size: Size) -> Summary {
-  counts = node.counts.map(count => T.of_count(count))
-  spell_out(node.edges, node.steps, counts, 2 * lane, node.total_of(lane, size))
+  spell_out(node.edges, node.steps, node.shares, 2 * lane, node.mean(lane), size)
 }
 
 // Reads the copy of a digest's pair that's at place `at`.
-pub fn summary_at<T: Word>(digest: Digest<T>, at: Int, total: T.Total) -> Summary {
-  spell_out(digest.edges, digest.steps, digest.counts, at, total)
+pub fn summary_at<T: Word>(digest: Digest<T>, at: Int, mean: T.Total, size: Size) -> Summary {
+  spell_out(digest.edges, digest.steps, digest.shares, at, mean, size)
 }
 
-fn spell_out<T: Word>(edges: [T], steps: [T], counts: [T], at: Int, total: T.Total) -> Summary {
+fn spell_out<T: Word>(
+  edges: [T],
+  steps: [T],
+  shares: [T.Share],
+  at: Int,
+  mean: T.Total,
+  size: Size,
+) -> Summary {
+  require size.is_power_of_two()
+
+  per_item = (1 << T.point) / size
   second_largest = edges[at].wrapping_plus(steps[at]).int()
   second_smallest = edges[at + 1].wrapping_plus(steps[at + 1]).flipped().int()
   Summary {
-    total: T.widen(total),
+    total: T.widen(mean) / per_item,
     largest: edges[at].int(),
     second_largest: if steps[at] == 0 { Int.min_value() } else { second_largest },
-    largest_count: counts[at].int(),
+    largest_count: T.of_share(shares[at]).int() / per_item,
     smallest: edges[at + 1].flipped().int(),
     second_smallest: if steps[at + 1] == 0 { Int.max_value() } else { second_smallest },
-    smallest_count: counts[at + 1].int(),
+    smallest_count: T.of_share(shares[at + 1]).int() / per_item,
   }
 }

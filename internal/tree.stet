@@ -13,11 +13,11 @@
 import masks
 import cpu/simd512
 import ./block { Block, Run, block_size, whole_run }
-import ./digest { Row, across_pairs, row_by }
+import ./digest { Row, across_pairs, row_by, row_size }
 import ./node { Node, uniform_node }
 import ./pending { Limits, Pending, limits_of, nothing_pending }
 import ./shape {
-  End, Level, Position, Section, Span, max_levels, node_size, section_size, top_level,
+  End, Level, Position, Section, Span, max_levels, node_size, section_bits, section_size, top_level,
 }
 import ./word { Word }
 
@@ -51,7 +51,7 @@ pub simd fn Tree.new(take items: List<T>) -> Tree<T> {
 
   tree.nodes.reserve(node_count)
   for level in reverse 0..=top {
-    tree.nodes.grow_by(size.ceil_div(node_size(level)), uniform_node(last, section_size(level)))
+    tree.nodes.grow_by(size.ceil_div(node_size(level)), uniform_node(last))
   }
 
   for position in 0..size by block_size {
@@ -87,13 +87,16 @@ inline fn Tree.block(self, position: Int) -> Block<T> {
 
 inline fn Tree.current_block(self, position: Int, pending: Pending<T>) -> Block<T> {
   var block = @block(position)
-  for k in 0..block_size { block.items[k] = pending.current(block.items[k]) }
+  for k in 0..block_size {
+    block.items[k] = pending.current(k % row_size, block.items[k])
+  }
+
   block
 }
 
-inline fn Tree.put_block(edit self, position: Position, block: Block<T>, total: T.Total) {
+inline fn Tree.put_block(edit self, position: Position, block: Block<T>, mean: T.Total) {
   section = Section { level: 0, position }
-  @nodes[@index(section)].set(section.lane(), block.digest(), total, block_size)
+  @nodes[@index(section)].set(section.lane(), block.digest(), mean)
   edit stored = @items[section.start()..section.start() + block_size]
   for k in 0..block_size { stored[k] = block.items[k] }
 }
@@ -102,22 +105,32 @@ inline fn Tree.put_block(edit self, position: Position, block: Block<T>, total: 
 simd fn Tree.summarize(edit self, section: Section) {
   simd512.enable()
   below = @nodes[@index(section.below())]
-  (digest, total) = (below.digest(), below.total(whole_run, 0, section.below().size()))
-  @nodes[@index(section)].set(section.lane(), digest, total, section.size())
+  (digest, mean) = (below.digest(), below.overall_mean())
+  @nodes[@index(section)].set(section.lane(), digest, mean)
 }
 
 // Asks for the memory at the ends of a range. In a large tree that's a cache miss, but where it is
 // doesn't depend on what's stored, so it can be on its way while other work is done.
 pub inline fn Tree.prefetch(self, from: Size, to: Size) {
-  for position in [from, to - 1] {
-    @prefetch_block(position)
-    @nodes.prefetch(@index(Section { level: 0, position }))
-  }
+  @prefetch_block(from)
+  @prefetch_block(to - 1)
+  @nodes.prefetch(@index(Section { level: 0, position: from }))
+  @nodes.prefetch(@index(Section { level: 0, position: to - 1 }))
 }
 
 inline fn Tree.prefetch_block(self, position: Int) {
   start = position & ~(block_size - 1)
   for at in 0..block_size by T.per_cache_line { @items.prefetch(start + at) }
+}
+
+// The total of sections on a level, from the sum of their means.
+inline fn total_of<T: Word>(means: T.Total, level: Level) -> T.Total {
+  T.shifted_down(means, T.point - section_bits(level))
+}
+
+// How much a section's mean rises when `amount` is added to `count` of its items.
+inline fn rise<T: Word>(amount: Int, count: Int, level: Level) -> T.Total {
+  T.times(T.total(amount), count << (T.point - section_bits(level)))
 }
 
 inline fn Tree.padded(self, from: Size, to: Size) -> Span {
@@ -133,11 +146,11 @@ pub simd fn Tree.add(edit self, from: Size, to: Size, amount: Int) {
   for level in reverse fork.level + 1..=@top {
     section = Section { level, position: from }
     edit node = @nodes[@index(section)]
-    node.catch_up(pending, no_lanes, 0, section.size())
+    node.catch_up(pending, no_lanes, 0)
     pending = node.pending(section.lane())
   }
 
-  @nodes[@index(fork)].catch_up(pending, span.covered_lanes(fork), T.wrapping(amount), fork.size())
+  @nodes[@index(fork)].catch_up(pending, span.covered_lanes(fork), T.wrapping(amount))
   var lowest = 0
   if span.is_inside_a_block() {
     @add_in_block(from, span.covered_items(from), amount)
@@ -162,7 +175,7 @@ inline fn Tree.add_below(edit self, fork: Section, end: End, amount: Int) -> Lev
     pending = @pending(section)
     section = section.below()
     edit node = @nodes[@index(section)]
-    node.catch_up(pending, end.covered_lanes(section), T.wrapping(amount), section.size())
+    node.catch_up(pending, end.covered_lanes(section), T.wrapping(amount))
   }
 
   section.level
@@ -182,9 +195,8 @@ inline fn Tree.summarize_after_add(
     digest = @nodes[below].digest()
     below = @index(section)
     edit node = @nodes[below]
-    total =
-      node.total_of(section.lane(), section.size()) + T.total_of(amount, span.overlap(section))
-    node.set(section.lane(), digest, total, section.size())
+    mean = node.mean(section.lane()) + rise<T>(amount, span.overlap(section), level)
+    node.set(section.lane(), digest, mean)
   }
 }
 
@@ -192,9 +204,9 @@ simd fn Tree.add_in_block(edit self, position: Position, run: Run, amount: Int) 
   simd512.enable()
   section = Section { level: 0, position }
   var block = @current_block(position, @pending(section))
-  block.change(run, item => item.wrapping_plus(T.wrapping(amount)))
-  total = @nodes[@index(section)].total_of(section.lane(), block_size)
-  @put_block(position, block, total + T.total_of(amount, run.end - run.first))
+  block.change(run, (_, item) => item.wrapping_plus(T.wrapping(amount)))
+  mean = @nodes[@index(section)].mean(section.lane())
+  @put_block(position, block, mean + rise<T>(amount, run.end - run.first, 0))
 }
 
 simd fn Tree.clamp_block(
@@ -206,8 +218,8 @@ simd fn Tree.clamp_block(
 ) {
   simd512.enable()
   var block = @current_block(position, pending)
-  block.change(run, item => limits.clamp(item))
-  @put_block(position, block, block.total(whole_run))
+  block.change(run, (at, item) => limits.clamp(at, item))
+  @put_block(position, block, block.mean())
 }
 
 // Clamps each item in a range to `low..=high`, and returns the change in the total. That's a cap, a
@@ -220,8 +232,7 @@ pub simd fn Tree.clamp(edit self, from: Size, to: Size, low: T, high: T) -> i128
     padding = (i128(min(max(last, low), high).int()) - last.int()) * (span.to - to)
   }
 
-  size = section_size(@top)
-  before = @nodes[0].total(whole_run, 0, size)
+  before = @nodes[0].sum_of_means(whole_run, 0)
   limits = limits_of(low, high)
 
   // The sections to go into are listed a level at a time, so that each one's memory can be asked
@@ -233,7 +244,7 @@ pub simd fn Tree.clamp(edit self, from: Size, to: Size, low: T, high: T) -> i128
     end = @entered.size
     for at in next..end {
       below = Section { level, position: @entered[at].position }
-      @nodes[@index(below)].catch_up(@pending(below.above()), no_lanes, 0, below.size())
+      @nodes[@index(below)].catch_up(@pending(below.above()), no_lanes, 0)
       @clamp_node(below, span, limits)
     }
 
@@ -247,14 +258,14 @@ pub simd fn Tree.clamp(edit self, from: Size, to: Size, low: T, high: T) -> i128
   }
 
   for at in reverse 0..next { @summarize(@entered[at]) }
-  T.widen(@nodes[0].total(whole_run, 0, size) - before) - padding
+  T.widen(total_of<T>(@nodes[0].sum_of_means(whole_run, 0) - before, @top)) - padding
 }
 
 // Clamps the sections of a node that can take it whole, and lists those that have to be gone into.
 inline fn Tree.clamp_node(edit self, first: Section, span: Span, limits: Limits<T>) {
   edit node = @nodes[@index(first)]
   covered = span.covered_lanes(first)
-  if node.lanes_outside(covered, limits) != 0 { node.clamp(covered, limits, first.size()) }
+  if node.lanes_outside(covered, limits) != 0 { node.clamp(covered, limits) }
 
   var rest: u64 = node.lanes_outside(span.touched_lanes(first), limits)
   while rest != 0 {
@@ -291,7 +302,7 @@ inline fn Tree.block_pending(self, position: Size) -> Pending<T> {
 pub simd fn Tree.get(self, position: Size) -> T {
   simd512.enable()
   stored = @items[position]
-  @block_pending(position).current(stored)
+  @block_pending(position).current(0, stored)
 }
 
 // Returns the true values of a range's items.
@@ -316,7 +327,8 @@ pub simd fn Tree.sum(self, from: Size, to: Size) -> i128 {
     @fold(
       Span { from, to },
       zero,
-      (sum, node, lanes, pending, size) => sum + node.current_total(lanes, pending, size),
+      (sum, node, lanes, pending, level) => sum
+        + total_of<T>(node.current_sum_of_means(lanes, pending), level),
       (sum, position, run, pending) => sum + @current_block(position, pending).total(run),
     )
   )
@@ -364,17 +376,18 @@ inline fn Tree.fold<T: Word, R: Plain>(
   self,
   span: Span,
   start: R,
-  whole: fn(R, Node<T>, Run, Pending<T>, Int) -> R,
+  whole: fn(R, Node<T>, Run, Pending<T>, Level) -> R,
   partial: fn(R, Int, Run, Pending<T>) -> R,
 ) -> R {
-  @prefetch(span.from, span.to)
+  @prefetch_block(span.from)
+  @prefetch_block(span.to - 1)
   fork = Section { level: span.fork(@top), position: span.from }
   above = @pending_above(fork)
   if span.is_inside_a_block() {
     return partial(start, span.from, span.covered_items(span.from), @pending_through(fork, above))
   }
 
-  var folded = whole(start, @nodes[@index(fork)], span.covered_lanes(fork), above, fork.size())
+  var folded = whole(start, @nodes[@index(fork)], span.covered_lanes(fork), above, fork.level)
   folded = @fold_below(fork, :start, above, folded, whole, partial)
   @fold_below(
     Section { level: fork.level, position: span.to },
@@ -392,7 +405,7 @@ inline fn Tree.fold_below<T: Word, R: Plain>(
   end: End,
   above: Pending<T>,
   start: R,
-  whole: fn(R, Node<T>, Run, Pending<T>, Int) -> R,
+  whole: fn(R, Node<T>, Run, Pending<T>, Level) -> R,
   partial: fn(R, Int, Run, Pending<T>) -> R,
 ) -> R {
   var section = fork, pending = above, folded = start
@@ -404,7 +417,7 @@ inline fn Tree.fold_below<T: Word, R: Plain>(
 
     section = section.below()
     folded =
-      whole(folded, @nodes[@index(section)], end.covered_lanes(section), pending, section.size())
+      whole(folded, @nodes[@index(section)], end.covered_lanes(section), pending, section.level)
   }
 
   folded

@@ -37,7 +37,7 @@ fn Tree.expect_exact_summaries(self) {
   items = @true_items()
   for section in @sections() {
     var node = copy @nodes[@index(section)], padded = copy real_items(items, section)
-    node.catch_up(@pending_above(section), whole_run, 0, section.size())
+    node.catch_up(@pending_above(section), whole_run, 0)
     padded.grow_to(section.size(), items[items.size - 1])
     expect summary_in(node, section.lane(), section.size()) == by_sorting(padded)
   }
