@@ -19,29 +19,38 @@ pub fn Front.new(take items: List<Int>) -> Front {
   Front { storage: Storage.new(items), held: no_add }
 }
 
-inline fn Front.release(edit self) {
+// Passes the held add on to the tree, and holds `next` in its place.
+inline fn Front.hold(edit self, next: Add) {
   if @held.from < @held.to { @storage.add(@held.from, @held.to, @held.amount) }
-  @held = no_add
+  @held = next
 }
 
-// Adds `amount` to each item in a range. If that would overflow, it changes no item, and returns
-// one that has no room.
+// Adds `amount` to each item in a range. If that would overflow, it changes nothing, and returns an
+// item that has no room.
 pub fn Front.add(edit self, from: Size, to: Size, amount: Int) -> Int? {
+  claim if result is not none { identical(self, old self) }
+
   @storage.prefetch(from, to)
-  @release()
 
   // If the rough bounds have room, as they nearly always do, there's no need to search the range.
-  if moved(@storage.bounds(from, to), amount) is some(bounds) and @storage.has_room(bounds) {
-    @held = Add { from, to, amount, bounds }
+  if @rough_bounds_after(from, to, amount) is some(bounds) and @storage.has_room(bounds) {
+    @hold(Add { from, to, amount, bounds })
     return none
   }
 
-  extremes = @storage.extremes(from, to)
+  extremes = @extremes(from, to)
   bounds = moved(extremes, amount)
     else return if amount > 0 { extremes.largest } else { extremes.smallest }
   @storage.make_room(bounds)
-  @held = Add { from, to, amount, bounds }
+  @hold(Add { from, to, amount, bounds })
   none
+}
+
+// Returns bounds that a range would be within after an add, or none if they're past an Int's.
+inline fn Front.rough_bounds_after(self, from: Size, to: Size, amount: Int) -> Bounds? {
+  stored = @storage.bounds(from, to)
+  held = if (from < @held.to) & (@held.from < to) { @held.amount } else { 0 }
+  moved(joined(stored, try moved(stored, held)), amount)
 }
 
 fn moved(bounds: Bounds, amount: Int) -> Bounds? {
@@ -59,7 +68,7 @@ pub inline fn Front.clamp(edit self, from: Size, to: Size, low: Int, high: Int) 
     @storage.prefetch(from, to)
   }
 
-  @release()
+  @hold(no_add)
   @storage.clamp(from, to, low, high)
 }
 

@@ -35,3 +35,11 @@ test "a cap leaves an add held only if it's inside its range and has nothing to 
   (to, high) = each((64, 72), (75, 73))
   expect front.clamp(0, to, 0, high) == -1 and front.held == no_add
 }
+
+test "a refused add leaves the one before it held" {
+  var front = Front.new([1, 2, Int.max_value() - 5])
+  expect front.add(1, 3, 5) is none
+  before = copy front
+  expect front.add(0, 3, 1) == Int.max_value() and front.held == before.held
+  expect front.add(0, 2, 1) is none and front.items(0, 3) == [2, 8, Int.max_value()]
+}

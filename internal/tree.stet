@@ -23,6 +23,9 @@ import ./word { Word }
 
 const no_lanes = Run { first: 0, end: 0 }
 
+// How far ahead a clamp asks for blocks. Asking for them all at once would stall it.
+const blocks_ahead = 6
+
 pub data Bounds { smallest: Int, largest: Int }
 
 pub type Tree<T: Word> {
@@ -252,7 +255,9 @@ pub simd fn Tree.clamp(edit self, from: Size, to: Size, low: T, high: T) -> i128
     if next == @entered.size { break }
   }
 
+  for section in @entered[next..].first_items(blocks_ahead) { @prefetch_block(section.position) }
   for at in next..@entered.size {
+    @prefetch_block(@entered[min(at + blocks_ahead, @entered.size - 1)].position)
     section = @entered[at]
     @clamp_block(section.position, span.covered_items(section.position), limits, @pending(section))
   }
@@ -272,11 +277,7 @@ inline fn Tree.clamp_node(edit self, first: Section, span: Span, limits: Limits<
     section = first.sibling(masks.first_set_bit(rest) / 2)
     rest = masks.clear_first_set_bit(rest)
     @entered.push(section)
-    if section.level == 0 {
-      @prefetch_block(section.position)
-    } else {
-      @nodes.prefetch(@index(section.below()))
-    }
+    if section.level > 0 { @nodes.prefetch(@index(section.below())) }
   }
 }
 
