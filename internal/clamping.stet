@@ -5,6 +5,9 @@ part of tree
 // How far ahead a clamp asks for blocks. Asking for them all at once would stall it.
 const blocks_ahead = 6
 
+// A clamp that goes into more sections than this is rare, so its scratch space isn't kept.
+const max_kept_entries = 4096
+
 // Clamps each item in a range to `low..=high`, and returns the change in the total. That's a cap, a
 // floor or an assignment, depending on the limits.
 pub simd fn Tree.clamp(edit self, from: Size, to: Size, low: T, high: T) -> i128 {
@@ -43,6 +46,7 @@ pub simd fn Tree.clamp(edit self, from: Size, to: Size, low: T, high: T) -> i128
   }
 
   for at in reverse 0..next { @summarize(@entered[at]) }
+  if @entered.size > max_kept_entries { @entered = [] }
   T.widen(total_of<T>(@nodes[0].sum_of_means(whole_run, 0) - before, @top)) - padding
 }
 
