@@ -56,8 +56,54 @@ fn agree_with_a_list(size: Int, updates: Int) {
   check(array.items(0, size) == plain, "the items at the end")
 }
 
+// Fills and drains tanks over ranges of every scale, and checks each kind of query on the way. The
+// tests can't afford a tree this deep, and don't run its vector instructions.
+fn agree_on_tanks(size: Int, empty: Int, jobs: Int) {
+  full = empty + 5000
+  var rng = random.new(2)
+  var plain = List.filled_by(size, _ => rng.between(empty, full))
+  var array = ClampedArray(plain)
+  for _ in 0..jobs {
+    length = rng.between(1, min(1 << rng.between(0, size.bit_width()), size))
+    from = rng.between(0, size - length)
+    to = from + length
+    amount = rng.between(-1000, 1000)
+    match rng.below(20) {
+      0 => {
+        plain[from..to].fill(empty + amount.abs())
+        array.assign(from, to, empty + amount.abs())
+      }
+      1..=12 => {
+        var moved = 0
+        for edit item in plain[from..to] {
+          kept = (item + amount).clamp(empty, full)
+          moved += (item + amount - kept).abs()
+          item = kept
+        }
+
+        array.add(from, to, amount)
+        reported = if amount > 0 { array.cap(from, to, full) } else { array.floor(from, to, empty) }
+        check(reported == moved, "what spilled or was supplied")
+      }
+      else => {
+        check(array.sum(from, to) == plain[from..to].sum(), "a sum")
+        check(array.min(from, to) == plain[from..to].min(), "a smallest item")
+        check(array.max(from, to) == plain[from..to].max(), "a largest item")
+        check(array.get(from) == plain[from], "one item")
+      }
+    }
+  }
+
+  check(array.items(0, size) == plain and array.total() == plain.sum(), "the tanks at the end")
+}
+
 fn main() {
   wear_down_a_staircase(2_000_000)
   lower_a_comb(2_000_000)
   agree_with_a_list(3_000_001, 60)
+
+  // These stay in 32 bits, outgrow them on the way, and start out in 64.
+  for empty in [0, Int(i32.max_value()) - 5990, -(1 << 40)] {
+    agree_on_tanks(300_007, empty, 30_000)
+  }
 }
