@@ -4,7 +4,7 @@
 import ./internal/block { Block, Run, block_size }
 import ./internal/node { Lane, Node, lane_count }
 import ./internal/pending { limits_of, nothing_pending }
-import ./internal/summary { Summary, describes, summary_at, summary_in }
+import ./internal/summary { Summary, describes, summarizes, summary_at, summary_in }
 import ./internal/word { Word }
 
 pub fn scan<T: Word>(block: Block<T>) -> Summary {
@@ -14,9 +14,9 @@ pub fn scan<T: Word>(block: Block<T>) -> Summary {
 }
 
 pub fn join<T: Word>(node: Node<T>, runs: [List<Int>]) -> Summary {
-  require runs.size == lane_count
+  require runs.size == lane_count, lane_count * runs[0].size <= 1 << T.point
   proved require every lane in 0..lane_count {
-    runs[lane].size == runs[0].size and describes(summary_in(node, lane, runs[0].size), runs[lane])
+    runs[lane].size == runs[0].size and summarizes(node, lane, runs[lane])
   }
 
   tested claim describes(result, runs.flat_map(run => run))
@@ -25,9 +25,9 @@ pub fn join<T: Word>(node: Node<T>, runs: [List<Int>]) -> Summary {
 }
 
 pub fn add_whole<T: Word>(edit node: Node<T>, lane: Lane, amount: T, items: [Int]) {
-  proved require describes(summary_in(node, lane, items.size), items)
+  proved require summarizes(node, lane, items)
   proved require every item in items { T.lowest.int() <= item + amount.int() <= T.highest.int() }
-  tested claim describes(summary_in(node, lane, items.size), items.map(item => item + amount.int()))
+  tested claim summarizes(node, lane, items.map(item => item + amount.int()))
 
   node.catch_up(nothing_pending<T>(), only(lane), amount)
 }
@@ -36,7 +36,7 @@ pub fn add_whole<T: Word>(edit node: Node<T>, lane: Lane, amount: T, items: [Int
 // is only when a limit reaches the second largest or the second smallest value.
 pub fn clamp_whole<T: Word>(node: Node<T>, lane: Lane, low: T, high: T, items: [Int]) -> Summary? {
   require low <= high
-  proved require describes(summary_in(node, lane, items.size), items)
+  proved require summarizes(node, lane, items)
   spec before = summary_in(node, lane, items.size)
 
   tested claim if result is some(after) {

@@ -47,6 +47,22 @@ pub spec fn describes_bottom(summary: Summary, items: [Int]) -> Bool {
     }
 }
 
+// Whether a lane is the summary of these items, in the one form that the tree gives it.
+pub spec fn summarizes<T: Word>(node: Node<T>, lane: Lane, items: [Int]) -> Bool {
+  items.size.is_power_of_two()
+    and items.size <= 1 << T.point
+    and is_canonical(node, lane, (1 << T.point) / items.size)
+    and describes(summary_in(node, lane, items.size), items)
+}
+
+// Rules out what a Summary can't show: a fraction of an item, or a step among equal items.
+spec fn is_canonical<T: Word>(node: Node<T>, lane: Lane, per_item: Int) -> Bool {
+  T.widen(node.mean(lane)) % per_item == 0 and every at in 2 * lane..2 * lane + 2 {
+    T.of_share(node.shares[at]).int() % per_item == 0
+      and (node.steps[at] == 0) == (node.edges[at] == node.edges[at ^ 1].flipped())
+  }
+}
+
 pub fn summary_in<T: Word>(node: Node<T>, lane: Lane, size: Size) -> Summary {
   spell_out(node.edges, node.steps, node.shares, 2 * lane, node.mean(lane), size)
 }
