@@ -3,7 +3,7 @@
 # has it, and without.
 set -e
 mkdir -p tmp
-stet build test/large/main.stet -o tmp/large
+stet build tests/large.stet -o tmp/large
 tmp/large
-stet build test/large/main.stet --no-avx512 -o tmp/large
+stet build tests/large.stet --no-avx512 -o tmp/large
 tmp/large
