@@ -1,7 +1,6 @@
 // Sixteen sections of one size, side by side, so that a change is applied to all of them at once.
 // Each is in a lane, and has a pair of places in the fields that a Digest also has.
 
-import hint
 import masks
 import cpu/simd512
 import ./block { Run, whole_run }
@@ -145,7 +144,6 @@ pub inline fn Node.sum_of_means(self, lanes: Run, shift: T) -> T.Total {
 // The same, once they've caught up.
 pub simd fn Node.current_sum_of_means(self, lanes: Run, pending: Pending<T>) -> T.Total {
   simd512.enable()
-  hint.no_inline()
   if not @is_outside(pending.limits) { return @sum_of_means(lanes, pending.shift) }
   var clamped = copy self
   clamped.clamp(whole_run, pending.limits)
