@@ -41,32 +41,49 @@ exact. Queries only read the array.
 
 `add`, `assign`, `sum`, `min`, `max` and `get` take O(log n) time. A cap or a floor takes O(log² n)
 amortized: one call may visit many items, but it makes them equal, which makes later calls cheap.
-The array takes about 13 bytes an item. These are rough times for a call on a random range, from
-bench/main.stet on one core of a shared server:
 
-| Items | `add`, `assign` | `sum`, `max` | `add`, `cap` and `floor` in turn |
+The array takes about 4.6 bytes an item while every item fits in 32 bits. The first update that makes
+one too large or too small for that moves them all to 64 bits, in O(n) time. From then on it takes
+about 9.2 bytes an item, and calls are slower. An array of over 2³⁰ items always uses 64 bits.
+
+bench/tanks.stet runs five million jobs on a row of tanks, over ranges of every scale. Most are an add
+and then a cap or a floor, and the rest are queries and a few assignments. These times are from one
+core of a shared server with AVX-512, and vary by half with its load. With only AVX2, they're about
+a third longer. The peak includes the caller's own list of the items.
+
+| Tanks | In all | A job | Peak memory |
 |-:|-:|-:|-:|
-| 1,000 | 0.6 µs | 0.3 µs | 0.2 µs |
-| 200,000 | 1.1 µs | 0.6 µs | 0.5 µs |
-| 10,000,000 | 1.8 µs | 1.2 µs | 4 µs |
+| 10,000 | 0.7 s | 0.14 µs | 0.5 MB |
+| 1,000,000 | 1.6 s | 0.3 µs | 12.5 MB |
+| 10,000,000 | 4.5 s | 0.9 µs | 123 MB |
+
+bench/main.stet times each kind of call by itself, on larger values.
+
+## How it works
+
+The array is a tree of sections. Each has a summary of its items: their total, their two largest and
+two smallest values, and how many are at each extreme. The smallest sections are blocks of 64 items,
+and a node holds sixteen sections, which vector instructions work on together. The latest add is held
+back from the tree until the next update, and queries allow for it. In internal/, front.stet holds
+that add, storage.stet chooses the width, and tree.stet is the place to start on the rest.
 
 ## What's proved, and what's tested
 
-The array is a tree of sections. Each has a summary of its items: their total, their two largest and
-two smallest values, and how many are at each extreme. These are proved, for calls that return:
+These are proved, for calls that return:
 
-- Scanning a block of items gives their true summary, and so does joining two true summaries.
-- When a section with a true summary takes a cap, a floor, an assignment or an add that fits as a
-  whole, its new summary is that of the items changed one at a time.
-- A cap descends into a section that's wholly in its range only if the limit is at or below the
-  second largest value in the summary, and likewise for a floor.
 - A refused add changes nothing, and no call changes the size.
-- The amount that a cap or a floor reports is the change in `total()`.
+- The amount that a cap or a floor reports is the change in `total()`. That's a running total, and
+  it's only tested that it equals the sum of the items.
 
-How the tree puts these together is only tested: choosing the sections for a range, passing changes
-down, and deciding which adds to refuse. So it's tested, and not proved, that every result and
-`total()` equal those of a plain list, that every summary stays true, and that an add is refused
-exactly when an item would overflow. The tests use random updates with ties and with values at both
-ends of an Int, and a script runs millions of items. The times above are measured, and the bounds are
-the technique's usual ones, not proved here. Ranges, the tree's own indexes and the arithmetic on
-totals are checked at run time.
+Everything else is only tested:
+
+- Every result equals that of a plain list, and an add is refused exactly when an item would
+  overflow. The tests use random updates with ties, and with values at both ends of 32 and 64 bits.
+- Every section's summary stays true. proved.stet states that for one section, through a scan, a
+  join, and an add or a clamp that it takes whole, in claims that aren't proved yet.
+- A cap descends into a section that's wholly in its range only if the limit is at or below the
+  second largest value there, and likewise for a floor.
+
+test/large.sh runs optimized builds on millions of items, with AVX-512 and without. The times above
+are measured, and the bounds are the technique's usual ones, not proved here. Ranges, the tree's own
+indexes and the arithmetic on totals are checked at run time, where the compiler hasn't proved them.
