@@ -1,0 +1,63 @@
+// The plain list that the proofs compare the array with, and what the updates do to it.
+
+// The item at a position. Past the end that's the last item, as it is in the tree's padding.
+pub spec fn item(values: [Int], at: Int) -> Int {
+  opaque
+  if values.size == 0 { 0 } else { values[max(0, min(at, values.size - 1))] }
+}
+
+pub spec fn total(values: [Int], from: Int, to: Int) -> Int {
+  decreases to - from
+
+  if to <= from { 0 } else { total(values, from, to - 1) + item(values, to - 1) }
+}
+
+// How many of a range's items equal `value`.
+pub spec fn count(values: [Int], from: Int, to: Int, value: Int) -> Int {
+  decreases to - from
+  claim 0 <= result <= max(to - from, 0)
+
+  if to <= from { return 0 }
+  count(values, from, to - 1, value) + if item(values, to - 1) == value { 1 } else { 0 }
+}
+
+pub proof fn total_splits(values: [Int], from: Int, middle: Int, to: Int) {
+  require from <= middle <= to
+  claim total(values, from, to) == total(values, from, middle) + total(values, middle, to)
+}
+
+pub proof fn count_splits(values: [Int], from: Int, middle: Int, to: Int, value: Int) {
+  require from <= middle <= to
+  claim count(values, from, to, value)
+    == count(values, from, middle, value) + count(values, middle, to, value)
+}
+
+pub proof fn total_is_bounded(values: [Int], from: Int, to: Int, low: Int, high: Int) {
+  require from <= to, every at in from..to { low <= item(values, at) <= high }
+  claim low * (to - from) <= total(values, from, to) <= high * (to - from)
+}
+
+pub proof fn total_moves(after: [Int], before: [Int], from: Int, to: Int, amount: Int) {
+  require from <= to, every at in from..to { item(after, at) == item(before, at) + amount }
+  claim total(after, from, to) == total(before, from, to) + amount * (to - from)
+}
+
+pub proof fn total_is_sum(values: [Int], from: Int, to: Int) {
+  require 0 <= from <= to <= values.size
+  claim total(values, from, to) == values[from..to].sum()
+}
+
+pub proof fn none_counted(values: [Int], from: Int, to: Int, value: Int) {
+  require every at in from..to { item(values, at) != value }
+  claim count(values, from, to, value) == 0
+}
+
+pub proof fn all_counted(values: [Int], from: Int, to: Int, value: Int) {
+  require from <= to, every at in from..to { item(values, at) == value }
+  claim count(values, from, to, value) == to - from
+}
+
+pub proof fn same_counted(after: [Int], before: [Int], from: Int, to: Int, now: Int, was: Int) {
+  require every at in from..to { (item(after, at) == now) == (item(before, at) == was) }
+  claim count(after, from, to, now) == count(before, from, to, was)
+}
