@@ -3,7 +3,7 @@
 
 import ./internal/block { Block, Run, block_size }
 import ./internal/node { Lane, Node, lane_count }
-import ./internal/pending { limits_of, nothing_pending }
+import ./internal/pending { limits_of }
 import ./internal/summary { Summary, describes, summarizes, summary_at, summary_in }
 import ./internal/word { Word }
 
@@ -29,7 +29,7 @@ pub fn add_whole<T: Word>(edit node: Node<T>, lane: Lane, amount: T, items: [Int
   proved require every item in items { T.lowest.int() <= item + amount.int() <= T.highest.int() }
   tested claim summarizes(node, lane, items.map(item => item + amount.int()))
 
-  node.catch_up(nothing_pending<T>(), only(lane), amount)
+  node.move(0, only(lane), amount.int())
 }
 
 // A cap, a floor or an assignment. It returns none if the tree would go on into the section, which

@@ -15,7 +15,7 @@ pub simd fn Tree.add(edit self, from: Size, to: Size, amount: Int) {
     pending = node.pending(section.lane())
   }
 
-  @nodes[@index(fork)].catch_up(pending, span.covered_lanes(fork), T.wrapping(amount))
+  @nodes[@index(fork)].catch_up(pending, span.covered_lanes(fork), amount)
   var lowest = 0
   if span.is_inside_a_block() {
     @add_in_block(from, span.covered_items(from), amount)
@@ -40,7 +40,7 @@ inline fn Tree.add_below(edit self, fork: Section, end: End, amount: Int) -> Lev
     pending = @pending(section)
     section = section.below()
     edit node = @nodes[@index(section)]
-    node.catch_up(pending, end.covered_lanes(section), T.wrapping(amount))
+    node.catch_up(pending, end.covered_lanes(section), amount)
   }
 
   section.level

@@ -4,6 +4,7 @@
 // the smallest. Values in an odd place are flipped, so that the smallest is the greatest there,
 // and one instruction does the work for both sides.
 
+import ./proofs/facts { Facts, Side }
 import ./word { Word }
 
 // The number of words in a row, which is the code's unit of vector work.
@@ -13,6 +14,8 @@ pub type Row<T> = [T; row_size]
 pub type Place = Int where 0 <= it < row_size
 
 pub inline fn row_by<T: Word>(word_at: fn(Place) -> T) -> Row<T> {
+  claim every k in 0..row_size { result[k] == word_at(k) }
+
   zero: T = 0
   var row = [zero; row_size]
   for k in 0..row_size { row[k] = word_at(k) }
@@ -33,6 +36,27 @@ pub data Digest<T: Word> {
   steps: Row<T>,
   // What share of the items are at each edge.
   shares: Row<T.Share>,
+}
+
+pub spec fn side_of<T: Word>(edge: T, step: T, share: T.Share) -> Side {
+  Side { edge: edge.int(), second: edge.wrapping_plus(step).int(), share: T.of_share(share).int() }
+}
+
+pub spec fn Digest.side(self, at: Int) -> Side {
+  require 0 <= at < row_size
+
+  side_of<T>(@edges[at], @steps[at], @shares[at])
+}
+
+pub spec fn Digest.facts(self, mean: T.Total) -> Facts {
+  Facts { high: @side(0), low: @side(1), mean: T.widen(mean) }
+}
+
+// Whether every pair is the same.
+pub spec fn Digest.is_even(self) -> Bool {
+  every k in 0..row_size {
+    @edges[k] == @edges[k % 2] and @steps[k] == @steps[k % 2] and @shares[k] == @shares[k % 2]
+  }
 }
 
 // Combines all the pairs of a row, and gives the result in every pair.

@@ -1,12 +1,15 @@
 // Sixteen sections of one size, side by side, so that a change is applied to all of them at once.
 // Each is in a lane, and has a pair of places in the fields that a Digest also has.
 
+part proofs/node
+
 import masks
 import cpu/simd512
 import ./block { Run, whole_run }
-import ./digest { Digest, Row, across_pairs, on_side, row_by, row_size, shares_across }
+import ./digest { Digest, Row, across_pairs, on_side, row_by, row_size, shares_across, side_of }
 import ./pending { Limits, Pending, moved }
-import ./word { Word, mean_of, whole_share }
+import ./proofs/facts { Change, Facts, Side, flat, gap_narrows }
+import ./word { Word, fits, mean_of, whole_share }
 
 pub const lane_bits = 4
 pub const lane_count = 1 << lane_bits
@@ -30,6 +33,10 @@ pub data Node<T: Word> {
 
 // A node in which every item equals `value`.
 pub inline fn uniform_node<T: Word>(value: T) -> Node<T> {
+  claim every lane in 0..lane_count {
+    result.facts(lane) == flat(value.int(), 1 << T.point) and result.shift(lane) == 0
+  }
+
   zero: T = 0
   var edges = [zero; place_count]
   for at in 0..place_count { edges[at] = on_side(at, value, value.flipped()) }
@@ -43,16 +50,28 @@ pub inline fn uniform_node<T: Word>(value: T) -> Node<T> {
 }
 
 pub inline fn Node.mean(self, lane: Lane) -> T.Total {
+  claim T.widen(result) == @facts(lane).mean
+
   mean_of(@edges[2 * lane]) - T.of_gap(@gaps[lane])
 }
 
 // Only an add needs a record of its own. What clamps there were show in the section's edges.
 pub inline fn Node.pending(self, lane: Lane) -> Pending<T> {
+  claim if @is_sound(lane) {
+    result.is_sound() and result.change() == @facts(lane).pending(@shift(lane))
+  }
+
   pending_from(@edges_of(lane), @shifts[lane])
 }
 
 // All that's pending below a section, if `above` is pending for the section itself.
 pub inline fn Node.pending_with(self, lane: Lane, above: Pending<T>) -> Pending<T> {
+  spec facts = @facts(lane)
+  spec change = above.change()
+  claim if @is_sound(lane) and above.is_sound() and facts.can_take(change) {
+    result.is_sound() and result.change().follows(facts, @shift(lane), change)
+  }
+
   own = pending_from(above.limits.clamp_pairs(@edges_of(lane)), @shifts[lane])
   Pending { limits: own.limits, shift: own.shift.wrapping_plus(above.shift) }
 }
@@ -66,6 +85,12 @@ inline fn pending_from<T: Word>(edges: Row<T>, shift: T) -> Pending<T> {
 
 // Stores the summary of a section that has nothing pending.
 pub inline fn Node.set(edit self, lane: Lane, digest: Digest<T>, mean: T.Total) {
+  claim if digest.is_even() { @facts(lane) == digest.facts(mean) and @shift(lane) == 0 }
+  claim every other in 0..lane_count {
+    other == lane
+      or (@facts(other) == (old self).facts(other) and @shift(other) == (old self).shift(other))
+  }
+
   put_pair(edit @edges, lane, digest.edges)
   put_pair(edit @steps, lane, digest.steps)
   put_pair(edit @shares, lane, digest.shares)
@@ -78,6 +103,10 @@ pub inline fn Node.set(edit self, lane: Lane, digest: Digest<T>, mean: T.Total) 
 
 // Whole rows are stored, since they're read next, and that would have to wait for a smaller store.
 inline fn put_pair<P: Plain>(edit places: [P; place_count], lane: Lane, pair: Row<P>) {
+  claim every at in 0..place_count {
+    identical(places[at], if at / 2 == lane { pair[at % row_size] } else { (old places)[at] })
+  }
+
   for half in 0..2 {
     start = half * row_size
     var row = copy pair
@@ -152,29 +181,74 @@ pub simd fn Node.current_sum_of_means(self, lanes: Run, pending: Pending<T>) -> 
 
 // Applies the changes that the section above took without passing them on, and then adds `amount`
 // to the sections in `lanes`. A clamp that a section took whole is one that its parts can too.
-pub inline fn Node.catch_up(edit self, pending: Pending<T>, lanes: Run, amount: T) {
+pub inline fn Node.catch_up(edit self, pending: Pending<T>, lanes: Run, amount: Int) {
+  proved require pending.is_sound()
+  proved require every lane in 0..lane_count {
+    @is_sound(lane) and @facts(lane).can_take(pending.change())
+  }
+
+  claim every lane in 0..lane_count {
+    change = pending.change().plus(if lanes.has(lane) { amount } else { 0 })
+    if (old self).has_room(lane, change) { @has_taken(old self, lane, change) }
+  }
+
   if @is_outside(pending.limits) { @clamp(whole_run, pending.limits) }
 
-  both = pending.shift.wrapping_plus(amount)
+  spec clamped = self
+  @move(pending.shift, lanes, amount)
+  prove every lane in 0..lane_count {
+    added = if lanes.has(lane) { amount } else { 0 }
+    change = pending.change().plus(added)
+    if (old self).has_room(lane, change) { @has_taken(old self, lane, change) }
+  } by {
+    catches_up(old self, clamped, self, lane, pending, if lanes.has(lane) { amount } else { 0 })
+  }
+}
+
+// Moves every section by `shift`, and those in `lanes` by `amount` as well.
+pub inline fn Node.move(edit self, shift: T, lanes: Run, amount: Int) {
+  claim every lane in 0..lane_count {
+    @has_moved(
+      old self,
+      lane,
+      shift.wrapping_plus(T.wrapping(if lanes.has(lane) { amount } else { 0 })),
+    )
+  }
+
+  both = shift.wrapping_plus(T.wrapping(amount))
   for half in 0..2 {
     start = half * row_size
-    shifts = row_by(k => if lanes.has((start + k) >> 1) { both } else { pending.shift })
+    shifts = row_by(k => if lanes.has((start + k) >> 1) { both } else { shift })
     edges = row_by(k => moved(k, @edges[start + k], shifts[k]))
     for k in 0..row_size { @edges[start + k] = edges[k] }
   }
 
   for k in 0..lane_count {
-    @shifts[k] = @shifts[k].wrapping_plus(if lanes.has(k) { both } else { pending.shift })
+    @shifts[k] = @shifts[k].wrapping_plus(if lanes.has(k) { both } else { shift })
   }
 }
 
 inline fn Node.is_outside(self, limits: Limits<T>) -> Bool {
+  claim if limits.is_sound() {
+    result == any lane in 0..lane_count { not @facts(lane).is_within(limits.change()) }
+  }
+
   edges = @edges_in(whole_run)
   masks.bitmask_x16(k => edges[k] > limits.pairs[k]) != 0
 }
 
 // Returns bit `2 * lane` for each of `lanes` that has an item outside the limits.
 pub inline fn Node.lanes_outside(self, lanes: Run, limits: Limits<T>) -> u64 {
+  claim if limits.is_sound() {
+    every k in 0..64 {
+      has_bit(result, k)
+        == (k < place_count
+          and k % 2 == 0
+          and lanes.has(k / 2)
+          and not @facts(k / 2).is_within(limits.change()))
+    }
+  }
+
   first = masks.bitmask_x16(k => lanes.has(k >> 1) & (@edges[k] > limits.pairs[k]))
   second = masks.bitmask_x16(
     k => lanes.has((k + row_size) >> 1) & (@edges[k + row_size] > limits.pairs[k])
@@ -186,12 +260,29 @@ pub inline fn Node.lanes_outside(self, lanes: Run, limits: Limits<T>) -> u64 {
 // Clamps those of the sections in `lanes` whose summaries are enough to do it. A summary is enough
 // if neither second value is reached, so that no share changes, or if all the items end up equal.
 pub simd fn Node.clamp(edit self, lanes: Run, limits: Limits<T>) {
+  proved require limits.is_sound()
+  proved require every lane in 0..lane_count { @may_clamp(lane, lanes) }
+  claim every lane in 0..lane_count {
+    @facts(lane) == (old self).clamped(lane, lanes, limits.change())
+  }
+
+  claim identical(@shifts, old @shifts)
+
   simd512.enable()
   @clamp_row(0, lanes, limits)
   @clamp_row(row_size, lanes, limits)
 }
 
 inline fn Node.clamp_row(edit self, start: Int, lanes: Run, limits: Limits<T>) {
+  spec before = old self
+  spec change = limits.change()
+  proved require start == 0 or start == row_size, limits.is_sound()
+  proved require every lane in start / 2..start / 2 + row_size / 2 { before.may_clamp(lane, lanes) }
+  claim every lane in 0..lane_count {
+    is_in_row = start <= 2 * lane < start + row_size
+    @facts(lane) == if is_in_row { before.clamped(lane, lanes, change) } else { before.facts(lane) }
+  }
+
   zero: T = 0
   whole = whole_share<T>()
   old_edges = row_by(k => @edges[start + k])
@@ -200,15 +291,50 @@ inline fn Node.clamp_row(edit self, start: Int, lanes: Run, limits: Limits<T>) {
   steps = row_by(k => seconds[k].wrapping_minus(edges[k]))
   other_edges = row_by(k => edges[k ^ 1].flipped())
   other_steps = row_by(k => steps[k ^ 1])
+  prove every k in 0..row_size { before.clamps_to(start + k, change, edges[k], steps[k]) } by {
+    prove (start + k) % 2 == k % 2
+    unfold before.clamps_to(start + k, change, edges[k], steps[k])
+  }
 
   // Lowering the largest items narrows the gap for all the others, and raising the smallest narrows
   // it for those items themselves.
   var cuts = [zero; row_size], weights = [zero.share(0); row_size], flats = [zero; row_size]
   for k in 0..row_size {
+    invariant every at in 0..place_count {
+      if start <= at < start + k {
+        before.is_clamped(at, lanes, change, @edges[at], @steps[at], @shares[at])
+      } else {
+        @edges[at] == before.edges[at]
+          and @steps[at] == before.steps[at]
+          and @shares[at] == before.shares[at]
+      }
+    }
+
+    invariant every j in 0..k {
+      before.is_cut(start + j, lanes, change, cuts[j], weights[j], flats[j])
+    }
+
     at = start + k
     is_flat = lanes.has(at >> 1) & (edges[k] == other_edges[k])
     is_clear = lanes.has(at >> 1) & (steps[k] != zero) & (other_steps[k] != zero)
     (step, share) = (@steps[at], @shares[at])
+    proof {
+      prove start + (k ^ 1) == at + 1 - 2 * (at % 2) by { cases k }
+      prove before.clamps_to(start + (k ^ 1), change, edges[k ^ 1], steps[k ^ 1])
+      prove before.may_clamp(at / 2, lanes)
+      clamps_place(
+        before,
+        at,
+        lanes,
+        change,
+        edges[k],
+        steps[k],
+        edges[k ^ 1],
+        steps[k ^ 1],
+        is_flat,
+        is_clear,
+      )
+    }
 
     flats[k] = if is_flat { T.highest } else { zero }
     cuts[k] = if is_clear { old_edges[k].wrapping_minus(edges[k]) } else { zero }
@@ -216,15 +342,58 @@ inline fn Node.clamp_row(edit self, start: Int, lanes: Run, limits: Limits<T>) {
     @edges[at] = if is_flat | is_clear { edges[k] } else { old_edges[k] }
     @steps[at] = if is_flat | is_clear { steps[k] } else { step }
     @shares[at] = if is_flat { whole.share(0) } else { share }
+    prove k & 1 == at % 2
+    prove before.is_cut(at, lanes, change, cuts[k], weights[k], flats[k])
+    prove before.is_clamped(at, lanes, change, @edges[at], @steps[at], @shares[at])
+  }
+
+  @narrow_gaps(start, cuts, weights, flats)
+  prove every lane in 0..lane_count {
+    is_in_row = start <= 2 * lane < start + row_size
+    @facts(lane) == if is_in_row { before.clamped(lane, lanes, change) } else { before.facts(lane) }
+  } by {
+    if start <= 2 * lane < start + row_size {
+      k = 2 * lane - start
+      prove before.is_cut(start + k, lanes, change, cuts[k], weights[k], flats[k])
+      prove before.is_cut(start + (k + 1), lanes, change, cuts[k + 1], weights[k + 1], flats[k + 1])
+      prove before.may_clamp(lane, lanes)
+      prove T.widen(T.of_gap(@gaps[lane])) == before.gap_after(lane, k, cuts, weights, flats)
+      clamps_lane(before, self, lane, k, lanes, change, cuts, weights, flats)
+    } else {
+      unfold @facts(lane)
+      unfold before.facts(lane)
+    }
+  }
+}
+
+inline fn Node.narrow_gaps(
+  edit self,
+  start: Int,
+  cuts: Row<T>,
+  weights: Row<T.Share>,
+  flats: Row<T>,
+) {
+  proved require start == 0 or start == row_size
+  claim every lane in 0..lane_count {
+    if start <= 2 * lane < start + row_size {
+      T.widen(T.of_gap(@gaps[lane]))
+        == (old self).gap_after(lane, 2 * lane - start, cuts, weights, flats)
+    } else {
+      @gaps[lane] == (old @gaps)[lane]
+    }
   }
 
   nothing: T.Total = 0
   var gaps = [nothing; row_size / 2]
   for k in 0..row_size / 2 {
+    invariant every j in 0..k {
+      T.widen(gaps[j]) == @gap_after(start / 2 + j, 2 * j, cuts, weights, flats)
+    }
+
     narrowed = T.of_gap(@gaps[start / 2 + k])
       - cuts[2 * k].unsigned_times(weights[2 * k])
       - cuts[2 * k + 1].unsigned_times(weights[2 * k + 1])
-    gaps[k] = if flats[2 * k] == zero { narrowed } else { nothing }
+    gaps[k] = if flats[2 * k] == 0 { narrowed } else { nothing }
   }
 
   for k in 0..row_size / 2 { @gaps[start / 2 + k] = T.gap(gaps[k]) }

@@ -51,6 +51,8 @@ pub trait Word: Number {
   widen(total: Self.Total) -> i128
 }
 
+pub spec fn fits<T: Word>(number: Int) -> Bool { T.lowest.int() <= number <= T.highest.int() }
+
 // The share that's all of a section.
 pub inline fn whole_share<T: Word>() -> T { T.wrapping(1 << T.point) }
 

@@ -51,18 +51,26 @@ pub spec fn Facts.describes(self, values: [Int], extent: Extent) -> Bool {
     and @mean == total(values, extent.from, extent.to) * extent.weight
 }
 
+// Whether the second values are between the edges, and strictly inside them if they differ.
+pub spec fn Facts.is_ordered(self) -> Bool {
+  if @smallest() == @largest() {
+    @high.second == @high.edge and @low.second == @low.edge
+  } else {
+    @smallest() <= @high.second < @largest() and @smallest() < facing(1, @low.second) <= @largest()
+  }
+}
+
 // What can be told of true facts without the items.
 pub spec fn Facts.is_possible(self, whole: Int) -> Bool {
-  @smallest() * whole <= @mean <= @largest() * whole
+  @is_ordered()
+    and @smallest() * whole <= @mean <= @largest() * whole
     and 0 <= @high.share <= whole
     and 0 <= @low.share <= whole
     and if @smallest() == @largest() {
       self == flat(@largest(), whole)
     } else {
       between = whole - @high.share - @low.share
-      @smallest() <= @high.second < @largest()
-        and @smallest() < -1 - @low.second <= @largest()
-        and between >= 0
+      between >= 0
         and @mean <= @largest() * @high.share + @smallest() * @low.share + @high.second * between
     }
 }
@@ -141,6 +149,13 @@ pub spec data Change { low: Int, high: Int, shift: Int }
 
 pub spec fn Change.of(self, value: Int) -> Int { min(max(value, @low), @high) + @shift }
 
+pub spec fn Change.plus(self, amount: Int) -> Change { Change { ..self, shift: @shift + amount } }
+
+// The same, for a value on either side of a summary.
+pub spec fn Change.facing(self, side: Int, value: Int) -> Int {
+  facing(side, @of(facing(side, value)))
+}
+
 pub spec fn Change.turns(self, before: [Int], after: [Int], extent: Extent) -> Bool {
   every at in extent.from..extent.to { item(after, at) == @of(item(before, at)) }
 }
@@ -161,6 +176,10 @@ pub spec fn Change.leads(self, before: [Int], after: [Int], extent: Extent) -> B
   @low <= @high and @turns(before, after, extent) and is_gentle(before, after, extent)
 }
 
+pub spec fn Facts.is_within(self, change: Change) -> Bool {
+  change.low <= @smallest() and @largest() <= change.high
+}
+
 pub spec fn Facts.is_flattened_by(self, change: Change) -> Bool {
   change.of(@smallest()) == change.of(@largest())
 }
@@ -174,11 +193,7 @@ pub spec fn Facts.can_take(self, change: Change) -> Bool {
 }
 
 pub spec fn Side.after(self, side: Int, change: Change) -> Side {
-  Side {
-    edge: facing(side, change.of(facing(side, @edge))),
-    second: facing(side, change.of(facing(side, @second))),
-    share: @share,
-  }
+  Side { edge: change.facing(side, @edge), second: change.facing(side, @second), share: @share }
 }
 
 // The summary after it has taken a change.
@@ -190,6 +205,43 @@ pub spec fn Facts.after(self, change: Change, whole: Int) -> Facts {
     high: @high.after(0, change),
     low: @low.after(1, change),
     mean: @mean - lowered * @high.share + raised * @low.share + change.shift * whole,
+  }
+}
+
+pub spec fn Facts.moved(self, amount: Int, whole: Int) -> Facts {
+  Facts {
+    high: Side { edge: @high.edge + amount, second: @high.second + amount, share: @high.share },
+    low: Side { edge: @low.edge - amount, second: @low.second - amount, share: @low.share },
+    mean: @mean + amount * whole,
+  }
+}
+
+// How far the mean is below the largest value.
+pub spec fn Facts.gap(self, whole: Int) -> Int { @largest() * whole - @mean }
+
+// How much of the gap is closed by clamping one side.
+pub spec fn Facts.narrowing(self, side: Int, change: Change, whole: Int) -> Int {
+  cut = @side(side).edge - change.facing(side, @side(side).edge)
+  cut * if side == 0 { whole - @high.share } else { @low.share }
+}
+
+// A clamp closes no more of a gap than there is.
+pub proof fn gap_narrows(facts: Facts, change: Change, whole: Int) {
+  require facts.is_possible(whole), change.low <= change.high, change.shift == 0
+
+  spec high = facts.narrowing(0, change, whole)
+  spec low = facts.narrowing(1, change, whole)
+  claim if facts.can_take(change) and not facts.is_flattened_by(change) {
+    facts.after(change, whole).gap(whole) == facts.gap(whole) - high - low
+      and high >= 0
+      and low >= 0
+      and high + low <= facts.gap(whole)
+  }
+
+  if facts.can_take(change) and not facts.is_flattened_by(change) {
+    (largest, smallest) = (change.of(facts.largest()), change.of(facts.smallest()))
+    prove (largest - smallest) * facts.low.share >= 0
+    prove (largest - facts.high.second) * (whole - facts.high.share - facts.low.share) >= 0
   }
 }
 
@@ -294,6 +346,13 @@ pub spec fn Facts.pending(self, shift: Int) -> Change {
   Change { low: @smallest() - shift, high: @largest() - shift, shift }
 }
 
+// Whether this is what's pending below a section, once it has taken another change as well.
+pub spec fn Change.follows(self, facts: Facts, shift: Int, change: Change) -> Bool {
+  @low + @shift == change.of(facts.smallest())
+    and @high + @shift == change.of(facts.largest())
+    and (@low == @high or @shift == shift + change.shift)
+}
+
 // Whatever a section takes whole, its edges and its shift still say what's pending below it.
 pub proof fn stays_pending(
   facts: Facts,
@@ -306,8 +365,6 @@ pub proof fn stays_pending(
   next: Change,
 ) {
   require facts.pending(shift).leads(below, before, extent), change.leads(before, after, extent)
-  require next.low + next.shift == change.of(facts.smallest())
-  require next.high + next.shift == change.of(facts.largest())
-  require next.low == next.high or next.shift == shift + change.shift
+  require next.follows(facts, shift, change)
   claim next.leads(below, after, extent)
 }
