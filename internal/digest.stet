@@ -5,7 +5,7 @@
 // and one instruction does the work for both sides.
 
 import ./proofs/facts { Facts, Side }
-import ./word { Word }
+import ./word { Word, unsigned }
 
 // The number of words in a row, which is the code's unit of vector work.
 pub const row_size = 16
@@ -59,6 +59,33 @@ pub spec fn Digest.is_even(self) -> Bool {
   }
 }
 
+// The greatest word on one side of a row's pairs.
+pub spec fn greatest<T: Word>(row: Row<T>, side: Int) -> Int {
+  opaque
+
+  require 0 <= side < 2
+  claim every k in 0..row_size { k % 2 != side or row[k].int() <= result }
+  claim any k in 0..row_size { k % 2 == side and row[k].int() == result }
+
+  max(
+    max(max(row[side], row[side + 2]), max(row[side + 4], row[side + 6])),
+    max(max(row[side + 8], row[side + 10]), max(row[side + 12], row[side + 14])),
+  ).int()
+}
+
+pub spec fn side_sum<T: Word>(row: Row<T>, side: Int) -> Int {
+  require 0 <= side < 2
+
+  row[side].int()
+    + row[side + 2].int()
+    + row[side + 4].int()
+    + row[side + 6].int()
+    + row[side + 8].int()
+    + row[side + 10].int()
+    + row[side + 12].int()
+    + row[side + 14].int()
+}
+
 // Combines all the pairs of a row, and gives the result in every pair.
 pub inline fn across_pairs<T: Word>(row: Row<T>, combine: fn(T, T) -> T) -> Row<T> {
   halves = row_by(k => combine(row[k], row[k ^ 8]))
@@ -66,10 +93,42 @@ pub inline fn across_pairs<T: Word>(row: Row<T>, combine: fn(T, T) -> T) -> Row<
   row_by(k => combine(quarters[k], quarters[k ^ 2]))
 }
 
+// Gives the greatest edge of each side in every pair.
+pub inline fn edges_across<T: Word>(pairs: Row<T>) -> Row<T> {
+  claim every k in 0..row_size { result[k].int() == greatest(pairs, k % 2) } by { cases k }
+
+  across_pairs(pairs, (a, b) => max(a, b))
+}
+
+// Gives the shortest step of each side in every pair.
+pub inline fn steps_across<T: Word>(pairs: Row<T>) -> Row<T> {
+  claim every k in 0..row_size { result[k] == result[k % 2] } by { cases k }
+  claim every k in 0..row_size { unsigned(pairs[k]) <= unsigned(result[k % 2]) } by { cases k }
+  claim every side in 0..2 {
+    any k in 0..row_size { k % 2 == side and pairs[k] == result[side] }
+  } by {
+    cases side
+  }
+
+  across_pairs(pairs, (a, b) => a.unsigned_max(b))
+}
+
+// Gives the sum of each side in every pair.
+pub inline fn sums_across<T: Word>(pairs: Row<T>) -> Row<T> {
+  claim every k in 0..row_size { result[k].int() == side_sum(pairs, k % 2) } by { cases k }
+
+  across_pairs(pairs, (a, b) => a + b)
+}
+
 // Adds up the shares of each side, and divides those by `1 << bits`.
 pub inline fn shares_across<T: Word>(pairs: Row<T>, bits: Int) -> Row<T.Share> {
+  proved require 0 <= bits <= 4
+  claim every k in 0..row_size {
+    T.of_share(result[k]).int() == side_sum(pairs, k % 2) >> bits
+  }
+
   zero: T = 0
-  sums = across_pairs(pairs, (a, b) => a + b)
+  sums = sums_across(pairs)
   var shares = [zero.share(0); row_size]
   for k in 0..row_size { shares[k] = sums[k].share(bits) }
   shares
@@ -77,6 +136,13 @@ pub inline fn shares_across<T: Word>(pairs: Row<T>, bits: Int) -> Row<T.Share> {
 
 // Makes pairs out of a row for each side, by combining each row's neighbors.
 pub inline fn paired<T: Word>(highs: Row<T>, lows: Row<T>, combine: fn(T, T) -> T) -> Row<T> {
+  claim every k in 0..row_size {
+    result[k]
+      == if k % 2 == 0 { combine(highs[k], highs[k + 1]) } else { combine(lows[k], lows[k - 1]) }
+  } by {
+    cases k
+  }
+
   crossed = row_by(k => on_side(k, lows[k], highs[k]))
   row_by(k => combine(on_side(k, highs[k], lows[k]), crossed[k ^ 1]))
 }

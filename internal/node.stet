@@ -6,7 +6,9 @@ part proofs/node
 import masks
 import cpu/simd512
 import ./block { Run, whole_run }
-import ./digest { Digest, Row, across_pairs, on_side, row_by, row_size, shares_across, side_of }
+import ./digest {
+  Digest, Row, edges_across, on_side, row_by, row_size, shares_across, side_of, steps_across,
+}
 import ./pending { Limits, Pending, moved }
 import ./proofs/facts { Change, Facts, Side, flat, gap_narrows }
 import ./word { Word, fits, mean_of, whole_share }
@@ -131,14 +133,10 @@ inline fn Node.edge_if_in(self, lanes: Run, at: Int) -> T {
 
 // The summary of all the sections together.
 pub inline fn Node.digest(self) -> Digest<T> {
-  edges = across_pairs(@edges_in(whole_run), (a, b) => max(a, b))
+  edges = edges_across(@edges_in(whole_run))
   steps = row_by(k => @step_from(k, edges[k]).unsigned_max(@step_from(k + row_size, edges[k])))
   shares = row_by(k => @share_at(k, edges[k]) + @share_at(k + row_size, edges[k]))
-  Digest {
-    edges,
-    steps: across_pairs(steps, (a, b) => a.unsigned_max(b)),
-    shares: shares_across(shares, lane_bits),
-  }
+  Digest { edges, steps: steps_across(steps), shares: shares_across(shares, lane_bits) }
 }
 
 // The step from `edge`, which no item is beyond, to the nearest other value in a section.

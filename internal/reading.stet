@@ -89,7 +89,7 @@ pub simd fn Tree.bounds(self, from: Size, to: Size) -> Bounds {
 }
 
 inline fn outermost<T: Word>(pairs: Row<T>) -> Bounds {
-  edges = across_pairs(pairs, (a, b) => max(a, b))
+  edges = edges_across(pairs)
   Bounds { smallest: edges[1].flipped().int(), largest: edges[0].int() }
 }
 

@@ -15,7 +15,7 @@ part adding, clamping, reading
 import masks
 import cpu/simd512
 import ./block { Block, Run, block_size, whole_run }
-import ./digest { Row, across_pairs, row_by, row_size }
+import ./digest { Row, edges_across, row_by, row_size }
 import ./node { Node, uniform_node }
 import ./pending { Limits, Pending, limits_of, nothing_pending }
 import ./shape {

@@ -53,6 +53,11 @@ pub trait Word: Number {
 
 pub spec fn fits<T: Word>(number: Int) -> Bool { T.lowest.int() <= number <= T.highest.int() }
 
+// A word's bits, read as a number with no sign.
+pub spec fn unsigned<T: Word>(word: T) -> Int {
+  word.int() + if word.int() < 0 { -2 * T.lowest.int() } else { 0 }
+}
+
 // The share that's all of a section.
 pub inline fn whole_share<T: Word>() -> T { T.wrapping(1 << T.point) }
 
