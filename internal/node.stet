@@ -1,17 +1,21 @@
 // Sixteen sections of one size, side by side, so that a change is applied to all of them at once.
 // Each is in a lane, and has a pair of places in the fields that a Digest also has.
 
-part proofs/node
+part proofs/node, proofs/joining
 
 import masks
 import cpu/simd512
 import ./block { Run, whole_run }
 import ./digest {
-  Digest, Row, edges_across, on_side, row_by, row_size, shares_across, side_of, steps_across,
+  Digest, Row, edges_across, greatest, on_side, row_by, row_size, shares_across, side_of, side_sum,
+  steps_across,
 }
 import ./pending { Limits, Pending, moved }
-import ./proofs/facts { Change, Facts, Side, flat, gap_narrows }
-import ./word { Word, fits, mean_of, whole_share }
+import ./proofs/facts {
+  Change, Extent, Facts, Grid, Side, flat, gap_narrows, joined_side, means_add_up, shares_at,
+}
+import ./proofs/values { item, total, total_moves }
+import ./word { Word, fits, mean_of, unsigned, whole_share }
 
 pub const lane_bits = 4
 pub const lane_count = 1 << lane_bits
@@ -123,7 +127,12 @@ inline fn put_pair<P: Plain>(edit places: [P; place_count], lane: Lane, pair: Ro
 
 // Returns pairs of edges, which between them cover the sections in `lanes`.
 pub inline fn Node.edges_in(self, lanes: Run) -> Row<T> {
-  row_by(k => max(@edge_if_in(lanes, k), @edge_if_in(lanes, k + row_size)))
+  claim every side in 0..2 { @has_edge(lanes, side, greatest(result, side)) }
+
+  edges = row_by(k => max(@edge_if_in(lanes, k), @edge_if_in(lanes, k + row_size)))
+  proof finds_edge(self, lanes, 0, edges)
+  proof finds_edge(self, lanes, 1, edges)
+  edges
 }
 
 inline fn Node.edge_if_in(self, lanes: Run, at: Int) -> T {
@@ -133,10 +142,22 @@ inline fn Node.edge_if_in(self, lanes: Run, at: Int) -> T {
 
 // The summary of all the sections together.
 pub inline fn Node.digest(self) -> Digest<T> {
+  claim result.is_even()
+  claim if every lane in 0..lane_count { @facts(lane).is_ordered() } {
+    every side in 0..2 { result.side(side).joins(@sides(side)) }
+  }
+
   edges = edges_across(@edges_in(whole_run))
   steps = row_by(k => @step_from(k, edges[k]).unsigned_max(@step_from(k + row_size, edges[k])))
   shares = row_by(k => @share_at(k, edges[k]) + @share_at(k + row_size, edges[k]))
-  Digest { edges, steps: steps_across(steps), shares: shares_across(shares, lane_bits) }
+  digest = Digest { edges, steps: steps_across(steps), shares: shares_across(shares, lane_bits) }
+  prove digest.is_even()
+  proof if every lane in 0..lane_count { @facts(lane).is_ordered() } {
+    joins_side(self, 0, steps, shares, digest)
+    joins_side(self, 1, steps, shares, digest)
+  }
+
+  digest
 }
 
 // The step from `edge`, which no item is beyond, to the nearest other value in a section.
@@ -151,17 +172,24 @@ inline fn Node.share_at(self, at: Int, edge: T) -> T {
 }
 
 pub inline fn Node.overall_mean(self) -> T.Total {
+  claim T.widen(result) == total(@means(0), 0, lane_count) >> lane_bits
+
   T.shifted_down(@sum_of_means(whole_run, 0), lane_bits)
 }
 
 // The sum of some sections' means, once they've moved by `shift`.
 pub inline fn Node.sum_of_means(self, lanes: Run, shift: T) -> T.Total {
+  claim T.widen(result) == total(@means(shift), lanes.first, min(lanes.end, lane_count))
+
   largest = row_by(k => @edges[2 * k].wrapping_plus(shift))
   nothing: T.Total = 0
   var means = [nothing; lane_count]
   for k in 0..lane_count { means[k] = mean_of(largest[k]) - T.of_gap(@gaps[k]) }
   var sum = nothing
+  prove every k in 0..lane_count { T.widen(means[k]) == item(@means(shift), k) }
   for k in 0..lane_count {
+    invariant T.widen(sum) == total(@means(shift), lanes.first, min(lanes.end, k))
+
     sum += if lanes.has(k) { means[k] } else { nothing }
   }
 
@@ -170,10 +198,23 @@ pub inline fn Node.sum_of_means(self, lanes: Run, shift: T) -> T.Total {
 
 // The same, once they've caught up.
 pub simd fn Node.current_sum_of_means(self, lanes: Run, pending: Pending<T>) -> T.Total {
+  proved require pending.is_sound()
+  proved require every lane in 0..lane_count {
+    @is_sound(lane) and @facts(lane).can_take(pending.change())
+  }
+
+  claim T.widen(result)
+    == total(@means_after(pending.change()), lanes.first, min(lanes.end, lane_count))
+
   simd512.enable()
-  if not @is_outside(pending.limits) { return @sum_of_means(lanes, pending.shift) }
+  if not @is_outside(pending.limits) {
+    proof means_catch_up(self, self, lanes, pending)
+    return @sum_of_means(lanes, pending.shift)
+  }
+
   var clamped = copy self
   clamped.clamp(whole_run, pending.limits)
+  proof means_catch_up(self, clamped, lanes, pending)
   clamped.sum_of_means(lanes, pending.shift)
 }
 

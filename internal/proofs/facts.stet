@@ -1,7 +1,12 @@
 // What a section's summary means, in exact numbers of no particular width, and why a section can
 // take some changes without looking at its items.
 
-import ./values { all_counted, count, item, same_counted, total, total_is_bounded, total_moves }
+part parts
+
+import ./values {
+  all_counted, count, count_splits, item, none_counted, same_counted, same_items, total,
+  total_is_bounded, total_moves, total_splits,
+}
 
 // A section's items are `from..to`, and each counts for `weight` in its shares and its mean.
 pub spec data Extent { from: Int, to: Int, weight: Int }
@@ -142,6 +147,30 @@ pub proof fn flat_describes(values: [Int], extent: Extent, value: Int) {
 
   total_is_bounded(values, extent.from, extent.to, value, value)
   all_counted(values, extent.from, extent.to, value)
+}
+
+// What's true of some items is true of a copy of them, wherever it is.
+pub proof fn describes_a_copy(
+  facts: Facts,
+  values: [Int],
+  extent: Extent,
+  other: [Int],
+  there: Extent,
+) {
+  spec offset = there.from - extent.from
+
+  require facts.describes(values, extent),
+    there.to == extent.to + offset,
+    there.weight == extent.weight
+  require every at in extent.from..extent.to { item(other, at + offset) == item(values, at) }
+
+  claim facts.describes(other, there)
+
+  prove every at in there.from..there.to { item(other, at) == item(values, at - offset) }
+  same_items(values, extent.from, extent.to, other, offset, facts.largest())
+  same_items(values, extent.from, extent.to, other, offset, facts.smallest())
+  prove facts.high.describes(0, other, there) by { unfold facts.high.describes(0, values, extent) }
+  prove facts.low.describes(1, other, there) by { unfold facts.low.describes(1, values, extent) }
 }
 
 // A clamp and then a move. Any run of updates on a whole section comes down to one of these.

@@ -61,3 +61,13 @@ pub proof fn same_counted(after: [Int], before: [Int], from: Int, to: Int, now: 
   require every at in from..to { (item(after, at) == now) == (item(before, at) == was) }
   claim count(after, from, to, now) == count(before, from, to, was)
 }
+
+// Totals and counts depend only on the items, and not on where they are.
+pub proof fn same_items(values: [Int], from: Int, to: Int, other: [Int], offset: Int, value: Int) {
+  require every at in from..to { item(other, at + offset) == item(values, at) }
+  claim total(other, from + offset, to + offset) == total(values, from, to)
+  claim count(other, from + offset, to + offset, value) == count(values, from, to, value)
+  decreases to - from
+
+  if from < to { same_items(values, from, to - 1, other, offset, value) }
+}
