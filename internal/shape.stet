@@ -1,8 +1,11 @@
 // The shape of the tree: which items each section covers. The sections of level 0 are blocks, and
 // each one above is a node's worth of those on the level below.
 
+part proofs/shape
+
 import ./block { Run, block_bits, block_size }
 import ./node { Lane, lane_bits, lane_count }
+import ./proofs/facts { boundary }
 
 // That's enough for the longest list there can be.
 pub const max_levels = 13
@@ -12,29 +15,63 @@ pub type Position = Int where 0 <= it <= 1 << (block_bits + lane_bits * max_leve
 
 pub inline fn section_bits(level: Level) -> Int { block_bits + lane_bits * level }
 
-pub inline fn section_size(level: Level) -> Position { 1 << section_bits(level) }
+pub inline fn section_size(level: Level) -> Position {
+  claim result == size_on(level)
 
-pub inline fn node_size(level: Level) -> Position { 1 << (section_bits(level) + lane_bits) }
+  1 << section_bits(level)
+}
+
+pub inline fn node_size(level: Level) -> Position {
+  claim result == size_on(level + 1)
+
+  1 << (section_bits(level) + lane_bits)
+}
 
 // The lowest level on which one node covers `size` items.
-pub fn top_level(size: Size) -> Level { level_of_bits(max(size - 1, 0).bit_width()) }
+pub fn top_level(size: Size) -> Level {
+  claim size <= size_on(result + 1)
+  claim result == 0 or size_on(result) < size
 
-inline fn level_of_bits(bits: Int) -> Level { max(bits - block_bits - 1, 0) / lane_bits }
+  level_for(max(size - 1, 0))
+}
+
+// The lowest level whose nodes have more than `number` items.
+inline fn level_for(number: Int) -> Level {
+  proved require 0 <= number < 1 << (block_bits + lane_bits * max_levels)
+  claim number < size_on(result + 1) by { cases result }
+  claim result == 0 or size_on(result) <= number by { cases result }
+
+  max(number.bit_width() - block_bits - 1, 0) / lane_bits
+}
 
 // The section on some level that holds the item at `position`.
 pub data Section { level: Level, position: Position }
 
 pub inline fn Section.size(self) -> Position { section_size(@level) }
 
-pub inline fn Section.start(self) -> Position { @position & ~(@size() - 1) }
+pub inline fn Section.start(self) -> Position {
+  claim result == @spot().start() by { cases @level }
+
+  @position & ~(@size() - 1)
+}
 
 // How many of the section's items come before its position.
-pub inline fn Section.offset(self) -> Position { @position & (@size() - 1) }
+pub inline fn Section.offset(self) -> Position {
+  claim result == @position - @spot().start() by { cases @level }
 
-pub inline fn Section.lane(self) -> Lane { (@position >> section_bits(@level)) & (lane_count - 1) }
+  @position & (@size() - 1)
+}
+
+pub inline fn Section.lane(self) -> Lane {
+  claim result == @spot().lane()
+
+  (@position >> section_bits(@level)) & (lane_count - 1)
+}
 
 // Which of its level's nodes the section is in.
 pub inline fn Section.node_number(self) -> Position {
+  claim result == @spot().parent().number
+
   @position >> section_bits(@level) >> lane_bits
 }
 
@@ -44,6 +81,8 @@ pub inline fn Section.above(self) -> Section { Section { level: @level + 1, posi
 
 // The section in another lane of the same node.
 pub inline fn Section.sibling(self, lane: Lane) -> Section {
+  claim result.spot() == @spot().parent().child(lane) by { cases @level }
+
   Section { level: @level, position: (@position & ~(node_size(@level) - 1)) + lane * @size() }
 }
 
@@ -52,6 +91,12 @@ pub type End = start | finish
 
 // The lanes of a section's node that are wholly in a span that starts or finishes at its position.
 pub inline fn End.covered_lanes(self, section: Section) -> Run {
+  spec first = section.spot().parent().child(0).number
+  claim result.first
+    == if self is :start { number_from(section.level, section.position) - first } else { 0 }
+  claim result.end == if self is :start { block_size } else { section.spot().number - first }
+
+  proof located(section.level, section.position)
   match self {
     :start => Run { first: section.lane() + Int(section.offset() != 0), end: block_size }
     :finish => Run { first: 0, end: section.lane() }
@@ -71,13 +116,46 @@ pub data Span { from: Position, to: Position }
 // The level on which the paths to the span's two ends part, or else a section is all of the span.
 // Above it, the span is only a part of one section.
 pub inline fn Span.fork(self, top: Level) -> Level {
-  min(level_of_bits(((@from ^ (@to - 1)) | (@to - @from)).bit_width()), top)
+  proved require @from < @to <= size_on(top + 1), top < max_levels - 1
+  claim result <= top
+  claim every level in result + 1..top + 1 { @is_a_part_of(spot_at(level, @from)) }
+  claim if @is_inside_a_block() {
+    result == 0
+  } else {
+    number_at(result, @from) < number_at(result, @to)
+  }
+
+  spread = (@from ^ (@to - 1)) | (@to - @from)
+  prove @to <= 1 << 58 and @to - @from < 1 << 58 by { cases top }
+  prove 0 <= spread < 1 << 58 by bits
+  level = min(level_for(spread), top)
+  prove every above in level + 1..top + 1 { @is_a_part_of(spot_at(above, @from)) } by {
+    sizes_grow(level + 1, above)
+    spread_is_below(self, above)
+  }
+
+  proof {
+    spread_is_below(self, 0)
+    spread_is_below(self, level)
+    sizes_grow(level, level_for(spread))
+    located(level, @from)
+    located(0, @from)
+    located(0, @to)
+    starts_by(spot_at(level, @from), @to)
+    spot_size(spot_at(level, @from))
+    if @is_inside_a_block() { sizes_grow(0, level) }
+  }
+
+  level
 }
 
 pub inline fn Span.is_inside_a_block(self) -> Bool { @from >> block_bits == @to >> block_bits }
 
 // How many of a section's items are in the span.
 pub inline fn Span.overlap(self, section: Section) -> Int {
+  claim result == min(@to, section.spot().end()) - max(@from, section.spot().start())
+
+  proof spot_size(section.spot())
   min(@to, section.start() + section.size()) - max(@from, section.start())
 }
 
@@ -89,15 +167,29 @@ pub inline fn Span.covered_items(self, position: Position) -> Run {
 
 // The lanes of a section's node that are wholly in the span.
 pub inline fn Span.covered_lanes(self, section: Section) -> Run {
+  spec first = section.spot().parent().child(0).number
+  claim result.first == max(number_from(section.level, @from) - first, 0)
+  claim result.end == min(number_at(section.level, @to) - first, lane_count)
+
+  proof rounds_up(section.level, @from)
   lanes_between(@from + section.size() - 1, @to, section)
 }
 
 // The lanes of a section's node that have any items in the span.
 pub inline fn Span.touched_lanes(self, section: Section) -> Run {
+  spec first = section.spot().parent().child(0).number
+  claim result.first == max(number_at(section.level, @from) - first, 0)
+  claim result.end == min(number_from(section.level, @to) - first, lane_count)
+
+  proof rounds_up(section.level, @to)
   lanes_between(@from, @to + section.size() - 1, section)
 }
 
 inline fn lanes_between(from: Int, to: Int, section: Section) -> Run {
+  spec first = section.spot().parent().child(0).number
+  claim result.first == max(number_at(section.level, from) - first, 0)
+  claim result.end == min(number_at(section.level, to) - first, lane_count)
+
   start = section.node_number() * lane_count
   Run {
     first: max((from >> section_bits(section.level)) - start, 0),
