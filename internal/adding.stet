@@ -69,7 +69,7 @@ simd fn Tree.add_in_block(edit self, position: Position, run: Run, amount: Int) 
   simd512.enable()
   section = Section { level: 0, position }
   var block = @current_block(position, @pending(section))
-  block.change(run, (_, item) => item.wrapping_plus(T.wrapping(amount)))
+  block.change(run, (_, word) => word.wrapping_plus(T.wrapping(amount)))
   mean = @nodes[@index(section)].mean(section.lane())
   @put_block(position, block, mean + rise<T>(amount, run.end - run.first, 0))
 }

@@ -72,8 +72,20 @@ simd fn Tree.clamp_block(
   limits: Limits<T>,
   pending: Pending<T>,
 ) {
+  spec spot = spot_at(0, position)
+  proved require @state().is_consistent(), @layout().is_real(spot), @stage(spot) == :waiting
+  proved require limits.is_sound(), pending.is_sound()
+  proved require every k in 0..block_size {
+    current = pending.change().of(item(@progress.below(spot), spot.start() + k))
+    item(@values(), spot.start() + k)
+      == if run.has(k) { limits.change().of(current) } else { current }
+  }
+
+  claim @has_closed(old self, spot)
+
   simd512.enable()
   var block = @current_block(position, pending)
-  block.change(run, (at, item) => limits.clamp(at, item))
+  block.change(run, (at, word) => limits.clamp(at, word))
+  proof block_total(block, @values(), spot, whole_run)
   @put_block(position, block, block.mean())
 }

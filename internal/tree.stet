@@ -10,18 +10,29 @@
 //
 // Every range that's given to a Tree is inside it, and has at least one item.
 
-part adding, clamping, reading
+part adding, clamping, reading, proofs/state, proofs/building
 
 import masks
 import cpu/simd512
-import ./block { Block, Run, block_size, whole_run }
-import ./digest { Row, edges_across, row_by, row_size }
-import ./node { Node, uniform_node }
-import ./pending { Limits, Pending, limits_of, nothing_pending }
-import ./shape {
-  End, Level, Position, Section, Span, max_levels, node_size, section_bits, section_size, top_level,
+import ./block { Block, Run, block_bits, block_extent, block_size, whole_run }
+import ./digest { Digest, Row, edges_across, greatest, row_by, row_size }
+import ./node {
+  Node, clamp_is_pending, joins_describe, lane_bits, lane_count, means_are_true, uniform_node,
 }
-import ./word { Word }
+import ./pending { Limits, Pending, limits_of, nothing_pending }
+import ./proofs/facts {
+  Change, Extent, Facts, Grid, boundary, describes_a_copy, edges_are_extremes, facing, flat,
+  flat_describes, has, means_add_up, part_can_take, stays_pending, taken_whole,
+  true_facts_are_possible,
+}
+import ./proofs/progress { Progress, Stage, Update }
+import ./proofs/values { item, same_items, total, total_is_bounded, total_moves, total_splits }
+import ./shape {
+  End, Level, Position, Section, Span, Spot, children_fill, is_in_parent, located, max_levels,
+  node_size, number_at, number_from, section_bits, section_size, size_on, sizes_grow, spot_at,
+  spot_size, starts_by, top_level,
+}
+import ./word { Word, fits }
 
 const no_lanes = Run { first: 0, end: 0 }
 
@@ -34,60 +45,170 @@ pub type Tree<T: Word> {
   top: Level,
   // Scratch space for a clamp.
   entered: List<Section> = [],
+  // These two are only for proofs, and take no space.
+  update: ProofOnly<Update>,
+  progress: ProofOnly<Progress>,
+}
+
+// The true items. Every summary is proved to describe these, and every query to answer from them.
+pub spec fn Tree.values(self) -> [Int] { @update.after }
+
+// Whether the tree is between updates, and all that it stores agrees with its values.
+pub spec fn Tree.is_valid(self) -> Bool {
+  @values().size == @size and @state().is_at_rest(@values())
 }
 
 pub simd fn Tree.new(take items: List<T>) -> Tree<T> {
+  proved require items.size <= min(lane_count << T.point, 1 << 48)
+  claim result.is_valid() and result.values() == items.map(word => word.int())
+
+  spec values = items.map(word => word.int())
+  spec words = items
   size = items.size
   last = items.last() else 0
   top = top_level(size)
-  var tree = Tree { size, items, nodes: List<Node<T>>(), starts: [0; max_levels], top }
-  tree.items.grow_to(size.round_up(block_size), last)
+  items.grow_to(size.round_up(block_size), last)
+  (starts, node_count) = level_starts(size, top)
+  var tree = Tree {
+    size,
+    items,
+    nodes: List.filled(node_count, uniform_node(last)),
+    starts,
+    top,
+    update: proof_only(first_update(last.int(), values)),
+    progress: proof_only(:building(values, top)),
+  }
 
-  var node_count = 0
-  for level in reverse 0..=top {
-    tree.starts[level] = node_count
+  proof starts_out(tree.state(), words, last)
+  tree.summarize_all()
+  tree
+}
+
+// Returns where each level's nodes start, and how many nodes there are in all.
+fn level_starts(size: Size, top: Level) -> ([Size; max_levels], Size) {
+  proved require size <= 1 << 48
+  claim result.0[top] == 0 and are_stacked(size, result.0, 0, top, result.1)
+
+  var starts: [Size; max_levels] = [0; max_levels], node_count: Size = 0
+  for level in reverse 0..top + 1 {
+    invariant are_stacked(size, starts, level, top, node_count)
+    invariant starts[top] == 0 and node_count <= (top + 1 - level) << 48
+
+    proof counts_sections(size, level + 1)
+    starts[level] = node_count
     node_count += size.ceil_div(node_size(level))
   }
 
-  tree.nodes.reserve(node_count)
-  for level in reverse 0..=top {
-    tree.nodes.grow_by(size.ceil_div(node_size(level)), uniform_node(last))
+  (starts, node_count)
+}
+
+// Works out the summaries of a new tree, from the blocks up.
+inline fn Tree.summarize_all(edit self) {
+  proved require @state().is_consistent(), @state().is_built_up_to(0, 0), @values().size == @size
+  claim @is_valid() and @values() == (old self).values()
+
+  proof counts_sections(@size, 0)
+  for number in 0..@size.ceil_div(block_size) {
+    invariant @state().is_built_up_to(0, number) and @is_on_course(old self)
+
+    spec was = @state()
+    proof is_next_to_build(was, 0, number)
+    @clamp_block(
+      number * block_size,
+      whole_run,
+      limits_of(T.lowest, T.highest),
+      nothing_pending<T>(),
+    )
+    proof builds_on(was, @state(), 0, number)
   }
 
-  for position in 0..size by block_size {
-    tree.clamp_block(position, whole_run, limits_of(T.lowest, T.highest), nothing_pending<T>())
-  }
+  proof level_is_built(@state(), 0)
+  for level in 1..@top + 1 {
+    invariant @state().is_built_up_to(level, 0) and @is_on_course(old self)
 
-  for level in 1..=top {
-    for number in 0..size.ceil_div(section_size(level)) {
-      tree.summarize(Section { level, position: number * section_size(level) })
+    proof counts_sections(@size, level)
+    for number in 0..@size.ceil_div(section_size(level)) {
+      invariant @state().is_built_up_to(level, number) and @is_on_course(old self)
+
+      spec was = @state()
+      proof is_next_to_build(was, level, number)
+      @summarize(Section { level, position: number * section_size(level) })
+      proof builds_on(was, @state(), level, number)
     }
+
+    proof level_is_built(@state(), level)
   }
 
-  tree
+  proof is_built(@state())
+  @finish()
+}
+
+// Notes, for the proofs, that an update begins. This and `finish` compile to nothing.
+inline fn Tree.begin(edit self, update: ProofOnly<Update>) {
+  proved require @is_valid(), update.before == @values(), all_fit<T>(update.after)
+  claim @state().is_at_rest(update.before)
+    and @update == update
+    and @layout() == (old self).layout()
+
+  @update = update
+  proof begins((old self).state(), @state())
+}
+
+inline fn Tree.finish(edit self) {
+  proved require @state().is_consistent(), @values().size == @size
+  proved require @size == 0 or @stage(@layout().whole()) == :open
+  proved require every spot: Spot { spot == @layout().whole() or @stage(spot) == :settled }
+  claim @is_valid() and @is_on_course(old self)
+
+  @progress = proof_only(@progress.close(@layout().whole(), @values()))
+  proof comes_to_rest((old self).state(), @state())
 }
 
 pub fn Tree.size(self) -> Size { @size }
 
 inline fn Tree.index(self, section: Section) -> Int {
+  claim result == @layout().index_below(section.spot().parent())
+
   @starts[section.level] + section.node_number()
 }
 
 inline fn Tree.pending(self, section: Section) -> Pending<T> {
+  spec spot = section.spot()
+  proved require @state().is_consistent(), @has(section)
+  claim @state().is_pending(result, spot, @state().seen(spot))
+
+  proof look_at(@state(), spot)
   @nodes[@index(section)].pending(section.lane())
 }
 
-inline fn Tree.block(self, position: Int) -> Block<T> {
-  start = position & ~(block_size - 1)
+inline fn Tree.block(self, position: Position) -> Block<T> {
+  spec first = spot_at(0, position).start()
+  proved require first + block_size <= @items.size
+  claim first >= 0 and every k in 0..block_size { result.items[k] == @items[first + k] }
+
+  start = Section { level: 0, position }.start()
   stored = @items[start..start + block_size]
   var block = Block { items: [T.lowest; block_size] }
   for k in 0..block_size { block.items[k] = stored[k] }
   block
 }
 
-inline fn Tree.current_block(self, position: Int, pending: Pending<T>) -> Block<T> {
+inline fn Tree.current_block(self, position: Position, pending: Pending<T>) -> Block<T> {
+  spec spot = spot_at(0, position)
+  proved require @state().is_consistent(), @layout().is_real(spot), pending.is_sound()
+  claim every k in 0..block_size {
+    result.items[k].int() == pending.change().of(item(@progress.below(spot), spot.start() + k))
+  }
+
+  proof block_is_stored(@state(), spot)
   var block = @block(position)
+  spec stored = block
   for k in 0..block_size {
+    invariant every j in 0..block_size {
+      block.items[j].int()
+        == if j < k { pending.change().of(stored.items[j].int()) } else { stored.items[j].int() }
+    }
+
     block.items[k] = pending.current(k % row_size, block.items[k])
   }
 
@@ -95,18 +216,61 @@ inline fn Tree.current_block(self, position: Int, pending: Pending<T>) -> Block<
 }
 
 inline fn Tree.put_block(edit self, position: Position, block: Block<T>, mean: T.Total) {
+  spec spot = spot_at(0, position)
+  proved require @state().is_consistent(), @layout().is_real(spot), @stage(spot) == :waiting
+  proved require holds_items(block, @values(), spot)
+  proved require T.widen(mean) == total(@values(), spot.start(), spot.end()) * weight_on<T>(0)
+  claim @has_closed(old self, spot)
+
   section = Section { level: 0, position }
-  @nodes[@index(section)].set(section.lane(), block.digest(), mean)
-  edit stored = @items[section.start()..section.start() + block_size]
+  digest = block.digest()
+  proof block_is_stored(@state(), spot)
+  proof block_is_described(block, digest, mean, @values(), spot)
+  @nodes[@index(section)].set(section.lane(), digest, mean)
+  @store(section.start(), block)
+  @progress = proof_only(@progress.close(spot, @values()))
+  proof closes((old self).state(), @state(), spot)
+}
+
+inline fn Tree.store(edit self, start: Position, block: Block<T>) {
+  proved require start + block_size <= @items.size
+  claim @items.size == old @items.size
+  claim every at in 0..@items.size {
+    @items[at]
+      == if start <= at < start + block_size { block.items[at - start] } else { (old @items)[at] }
+  }
+
+  edit stored = @items[start..start + block_size]
   for k in 0..block_size { stored[k] = block.items[k] }
 }
 
 // Works out a section's summary again from the node below it.
 simd fn Tree.summarize(edit self, section: Section) {
+  spec spot = section.spot()
+  proved require @state().can_close(spot)
+  claim @has_closed(old self, spot)
+
   simd512.enable()
-  below = @nodes[@index(section.below())]
-  (digest, mean) = (below.digest(), below.overall_mean())
+  proof children_are_done(@state(), spot)
+  proof located(section.level - 1, section.position)
+  @put_summary(section, @nodes[@index(section.below())].overall_mean())
+}
+
+// Stores a section's new mean, and takes the rest of its summary from the node below it.
+inline fn Tree.put_summary(edit self, section: Section, mean: T.Total) {
+  spec spot = section.spot()
+  proved require @state().can_close(spot)
+  proved require T.widen(mean)
+    == total(@values(), spot.start(), spot.end()) * weight_on<T>(spot.level)
+  claim @has_closed(old self, spot)
+
+  proof children_are_done(@state(), spot)
+  proof located(section.level - 1, section.position)
+  digest = @nodes[@index(section.below())].digest()
+  proof node_is_described(@state(), spot, digest.facts(mean))
   @nodes[@index(section)].set(section.lane(), digest, mean)
+  @progress = proof_only(@progress.close(spot, @values()))
+  proof closes((old self).state(), @state(), spot)
 }
 
 // Asks for the memory at the ends of a range. In a large tree that's a cache miss, but where it is

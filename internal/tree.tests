@@ -1,13 +1,12 @@
 import random
-import ./node { lane_count }
 import ./summary { by_sorting, summary_in }
 import ../tests/draws { Values, draw_range }
 
 type Length = Int where 1 <= it <= 2500
-type Change<T> = add(T) | assign(T) | cap(T) | floor(T)
+type Job<T> = add(T) | assign(T) | cap(T) | floor(T)
 
-fn Tree.update(edit self, from: Size, to: Size, change: Change<T>) {
-  match change {
+fn Tree.run(edit self, from: Size, to: Size, job: Job<T>) {
+  match job {
     :add(amount) => @add(from, to, amount.int())
     :assign(value) => _ = @clamp(from, to, value, value)
     :cap(limit) => _ = @clamp(from, to, T.lowest, limit)
@@ -43,7 +42,7 @@ fn Tree.expect_exact_summaries(self) {
   }
 }
 
-fn draw_change<T: Word>(values: Values, items: [Int], edit rng: random.Rng) -> Change<T> {
+fn draw_job<T: Word>(values: Values, items: [Int], edit rng: random.Rng) -> Job<T> {
   number = values.draw_word<T>(edit rng)
   summary = by_sorting(items)
   (lowest, highest) = (T.lowest.int(), T.highest.int())
@@ -71,7 +70,7 @@ fn check_summaries<T: Word>(size: Size, values: Values, seed: u64) {
   for _ in 0..30 {
     (from, to) = draw_range(size, edit rng)
     if from == to { continue }
-    tree.update(from, to, draw_change<T>(values, tree.true_items()[from..to], edit rng))
+    tree.run(from, to, draw_job<T>(values, tree.true_items()[from..to], edit rng))
     tree.expect_exact_summaries()
   }
 }
@@ -83,8 +82,8 @@ test "every section's summary stays exact" (size: Length, values: Values, seed: 
 }
 
 // Whether a cap or a floor has reason to go into a section with these items, as SPEC.md words it.
-fn may_descend<T: Word>(change: Change<T>, items: [Int], is_within: Bool) -> Bool {
-  var reached = match change {
+fn may_descend<T: Word>(job: Job<T>, items: [Int], is_within: Bool) -> Bool {
+  var reached = match job {
     :cap(limit) => items.filter(item => item > limit.int() or (is_within and item == limit.int()))
     :floor(limit) => items.filter(item => item < limit.int() or (is_within and item == limit.int()))
     :add(_) | :assign(_) => return not is_within
@@ -119,12 +118,12 @@ fn check_descents<T: Word>(size: Size, values: Values, seed: u64) {
     if from == to { continue }
     before = copy tree
     items = before.true_items()
-    change = draw_change<T>(values, items[from..to], edit rng)
-    tree.update(from, to, change)
+    job = draw_job<T>(values, items[from..to], edit rng)
+    tree.run(from, to, job)
     for section in tree.sections() {
       own = real_items(items, section)
       (start, end) = (section.start(), section.start() + own.size)
-      if end <= from or to <= start or not may_descend(change, own, from <= start and end <= to) {
+      if end <= from or to <= start or not may_descend(job, own, from <= start and end <= to) {
         expect is_same_below(before, tree, section)
       }
     }
@@ -146,8 +145,8 @@ test "summaries stay exact, and descents are needed, in a tree of three levels" 
 test "a cap just above the second largest value stops at the root, and one at that value doesn't" {
   items = List.filled_by(2048, i => i % 3 * 10)
   var tree = Tree.new(items)
-  tree.update(0, 2048, :cap(11))
+  tree.run(0, 2048, :cap(11))
   expect tree.items == items and tree.extremes(0, 2048).largest == 11
-  tree.update(0, 2048, :cap(10))
+  tree.run(0, 2048, :cap(10))
   expect tree.items == items.map(item => min(item, 10))
 }
