@@ -104,6 +104,16 @@ pub inline fn End.covered_lanes(self, section: Section) -> Run {
 }
 
 pub inline fn End.covered_items(self, position: Position) -> Run {
+  spec offset = position - spot_at(0, position).start()
+  claim result
+    == if self is :start {
+      Run { first: offset, end: block_size }
+    } else {
+      Run { first: 0, end: offset }
+    }
+
+  proof located(0, position)
+  proof spot_size(spot_at(0, position))
   match self {
     :start => Run { first: position & (block_size - 1), end: block_size }
     :finish => Run { first: 0, end: position & (block_size - 1) }
@@ -161,7 +171,10 @@ pub inline fn Span.overlap(self, section: Section) -> Int {
 
 // The items of the block at `position` that are in the span.
 pub inline fn Span.covered_items(self, position: Position) -> Run {
-  start = position & ~(block_size - 1)
+  spec first = spot_at(0, position).start()
+  claim result.first == max(@from - first, 0) and result.end == min(@to - first, block_size)
+
+  start = Section { level: 0, position }.start()
   Run { first: max(@from - start, 0), end: min(@to - start, block_size) }
 }
 

@@ -10,7 +10,7 @@
 //
 // Every range that's given to a Tree is inside it, and has at least one item.
 
-part adding, clamping, reading, proofs/state, proofs/building
+part adding, clamping, reading, proofs/state, proofs/building, proofs/entering, proofs/adding
 
 import masks
 import cpu/simd512
@@ -25,12 +25,18 @@ import ./proofs/facts {
   flat_describes, has, means_add_up, part_can_take, stays_pending, taken_whole,
   true_facts_are_possible,
 }
-import ./proofs/progress { Progress, Stage, Update }
-import ./proofs/values { item, same_items, total, total_is_bounded, total_moves, total_splits }
+import ./proofs/progress {
+  Progress, Stage, Update, can_close_finish, can_close_start, comes_down, comes_to_fork,
+  ends_in_block, follows_end, forks_apart, is_at_stage, is_next_to_close, keeps_finish,
+  leaves_block, leaves_root, leaves_start, stage_for, starts_down,
+}
+import ./proofs/values {
+  added, item, same_items, total, total_is_bounded, total_moves, total_rises, total_splits,
+}
 import ./shape {
-  End, Level, Position, Section, Span, Spot, children_fill, is_in_parent, located, max_levels,
-  node_size, number_at, number_from, section_bits, section_size, size_on, sizes_grow, spot_at,
-  spot_size, starts_by, top_level,
+  End, Level, Position, Section, Span, Spot, children_fill, end_in_lanes, is_only_cut, span_at,
+  span_in_lanes, is_in_parent, located, max_levels, node_size, number_at, number_from, section_bits,
+  section_size, size_on, sizes_grow, spot_at, spot_size, starts_by, top_level,
 }
 import ./word { Word, fits }
 
@@ -181,6 +187,25 @@ inline fn Tree.pending(self, section: Section) -> Pending<T> {
   @nodes[@index(section)].pending(section.lane())
 }
 
+// Goes into the section above a node: passes down what's pending, and adds `amount` to `lanes`.
+inline fn Tree.enter(
+  edit self,
+  section: Section,
+  pending: Pending<T>,
+  lanes: Run,
+  amount: Int,
+  waits: ProofOnly<List<Bool>>,
+) {
+  spec spot = section.spot().parent()
+  proved require @state().can_enter(spot, pending), @update.leaves(spot, lanes, amount, waits)
+  claim @is_on_course(old self) and @progress == (old @progress).enter(spot, waits)
+
+  proof can_catch_up(@state(), spot, pending)
+  @nodes[@index(section)].catch_up(pending, lanes, amount)
+  @progress = proof_only(@progress.enter(spot, waits))
+  proof caught_up((old self).state(), @state(), spot, pending, lanes, amount, waits)
+}
+
 inline fn Tree.block(self, position: Position) -> Block<T> {
   spec first = spot_at(0, position).start()
   proved require first + block_size <= @items.size
@@ -293,5 +318,7 @@ inline fn total_of<T: Word>(means: T.Total, level: Level) -> T.Total {
 }
 
 inline fn Tree.padded(self, from: Size, to: Size) -> Span {
+  claim result.from == from and result.to == if to == @size { size_on(@top + 1) } else { to }
+
   Span { from, to: if to == @size { node_size(@top) } else { to } }
 }

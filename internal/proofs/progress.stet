@@ -1,7 +1,13 @@
 // What the proofs remember about a tree's updates. None of it is stored when the program runs.
 
+part paths
+
+import ../block { Run }
 import ../node { lane_count }
-import ../shape { Span, Spot, size_on }
+import ../shape {
+  Level, Section, Span, Spot, is_in_parent, is_only_cut, located, max_levels, number_at, span_at,
+  spot_at, spot_size, starts_by,
+}
 import ./facts { Change }
 import ./values { item }
 
@@ -15,6 +21,22 @@ pub spec fn Update.is_right(self, end: Int) -> Bool {
     item(@after, at)
       == if @span.from <= at < @span.to { @change.of(item(@before, at)) } else { item(@before, at) }
   }
+}
+
+// Whether adding `amount` to `lanes` is all that's needed in the children that aren't left waiting.
+pub spec fn Update.leaves(self, spot: Spot, lanes: Run, amount: Int, waits: [Bool]) -> Bool {
+  waits.size == lane_count and every lane in 0..lane_count {
+    @gives(
+      spot.child(lane),
+      if lanes.has(lane) { amount } else { 0 },
+      if waits[lane] { @before } else { @after },
+    )
+  }
+}
+
+pub spec fn Update.gives(self, spot: Spot, amount: Int, values: [Int]) -> Bool {
+  opaque
+  every at in spot.start()..spot.end() { item(values, at) == item(@before, at) + amount }
 }
 
 // How far an update has got with a section. It's waiting if the update has yet to go into it, and

@@ -136,3 +136,95 @@ proof fn spread_is_below(span: Span, level: Int) {
   starts_by(spot_at(level, from), last)
   spot_size(spot_at(level, from))
 }
+
+// Which of a section's children the span cuts.
+pub spec fn Span.cuts_below(self, spot: Spot) -> [Bool] {
+  opaque
+
+  claim result.size == lane_count
+  claim every lane in 0..lane_count { result[lane] == @cuts(spot.child(lane)) }
+
+  range_list(0, lane_count).map(lane => @cuts(spot.child(lane)))
+}
+
+// Whether one end of the span is at a section's position, and the other is beyond the section.
+pub spec fn Span.ends_in(self, end: End, section: Section) -> Bool {
+  match end {
+    :start => section.position == @from and section.spot().end() <= @to
+    :finish => section.position == @to and @from <= section.spot().start()
+  }
+}
+
+// Which sections a span covers and touches, by their numbers.
+pub proof fn span_at(span: Span, spot: Spot) {
+  require 0 <= spot.level <= max_levels
+  claim span.covers(spot)
+    == (number_from(spot.level, span.from) <= spot.number < number_at(spot.level, span.to))
+  claim span.touches(spot)
+    == (number_at(spot.level, span.from) <= spot.number < number_from(spot.level, span.to))
+
+  starts_by(spot, span.from)
+  starts_by(spot, span.to)
+}
+
+pub proof fn span_in_lanes(span: Span, spot: Spot) {
+  require 0 < spot.level <= max_levels
+
+  spec level = spot.level - 1
+  spec first = spot.number * lane_count
+  claim every lane in 0..lane_count {
+    span.covers(spot.child(lane))
+        == (number_from(level, span.from) <= first + lane < number_at(level, span.to))
+      and span.touches(spot.child(lane))
+        == (number_at(level, span.from) <= first + lane < number_from(level, span.to))
+  } by {
+    span_at(span, spot.child(lane))
+  }
+
+  claim if span.touches(spot) {
+    number_at(level, span.from) < first + lane_count and first < number_from(level, span.to)
+  }
+
+  children_fill(spot)
+  starts_by(spot.child(0), span.to)
+  starts_by(spot.child(lane_count), span.from)
+}
+
+// Above the fork, a span cuts one section of a node, and covers none.
+pub proof fn is_only_cut(span: Span, level: Int) {
+  require 0 <= level < max_levels, span.from < span.to, span.is_a_part_of(spot_at(level, span.from))
+
+  spec spot = spot_at(level + 1, span.from)
+  claim every lane in 0..lane_count {
+    not span.covers(spot.child(lane))
+      and span.cuts(spot.child(lane)) == (spot.child(lane) == spot_at(level, span.from))
+  } by {
+    span_at(span, spot.child(lane))
+    located(level, span.from)
+    starts_by(spot_at(level, span.from), span.to)
+  }
+}
+
+// Below the fork, it covers all the sections of a node on one side of its end.
+pub proof fn end_in_lanes(span: Span, end: End, section: Section) {
+  require section.level < max_levels - 1, span.ends_in(end, section.above())
+
+  spec spot = spot_at(section.level + 1, section.position)
+  claim span.ends_in(end, section) and section.spot().parent() == spot
+  claim every lane in 0..lane_count {
+    child = spot.child(lane)
+    span.covers(child)
+        == (if end is :start {
+          number_from(section.level, section.position) <= child.number
+        } else {
+          child.number < section.spot().number
+        })
+      and (not span.cuts(child) or child == section.spot())
+  } by {
+    children_fill(spot)
+    starts_by(spot.child(lane), section.position)
+  }
+
+  located(section.level, section.position)
+  is_in_parent(section.spot())
+}

@@ -71,3 +71,58 @@ pub proof fn same_items(values: [Int], from: Int, to: Int, other: [Int], offset:
 
   if from < to { same_items(values, from, to - 1, other, offset, value) }
 }
+
+// The list after adding `amount` to each item of a range, one at a time.
+pub spec fn added(values: [Int], from: Int, to: Int, amount: Int) -> [Int] {
+  opaque
+
+  claim result.size == values.size
+  claim every at in 0..values.size {
+    result[at] == values[at] + if from <= at < to { amount } else { 0 }
+  }
+
+  range_list(0, values.size).map(at => values[at] + if from <= at < to { amount } else { 0 })
+}
+
+// Adding to the items `from..to` of a longer range raises its total by that much for each.
+pub proof fn total_rises(
+  after: [Int],
+  before: [Int],
+  start: Int,
+  end: Int,
+  from: Int,
+  to: Int,
+  amount: Int,
+) {
+  require start <= from <= to <= end
+  require every at in start..end {
+    item(after, at) == item(before, at) + if from <= at < to { amount } else { 0 }
+  }
+
+  claim total(after, start, end) == total(before, start, end) + amount * (to - from)
+
+  total_differs_in(after, before, start, end, from, to)
+  total_moves(after, before, from, to, amount)
+}
+
+// If two lists only differ in a range, so do their totals.
+pub proof fn total_differs_in(
+  after: [Int],
+  before: [Int],
+  start: Int,
+  end: Int,
+  from: Int,
+  to: Int,
+) {
+  require start <= from <= to <= end
+  require every at in start..end { from <= at < to or item(after, at) == item(before, at) }
+  claim total(after, start, end) - total(before, start, end)
+    == total(after, from, to) - total(before, from, to)
+
+  total_moves(after, before, start, from, 0)
+  total_moves(after, before, to, end, 0)
+  total_splits(after, start, from, end)
+  total_splits(after, from, to, end)
+  total_splits(before, start, from, end)
+  total_splits(before, from, to, end)
+}
