@@ -2,7 +2,7 @@
 // clamping what's stored below it and then moving that. The clamp comes first, since an item that
 // was capped before an add might overflow without its cap.
 
-import ./digest { Place, Row, on_side, row_by, row_size }
+import ./digest { Place, Row, greatest, on_side, row_by, row_size }
 import ./proofs/facts { Change, facing }
 import ./word { Word, fits }
 
@@ -70,11 +70,18 @@ pub inline fn Pending.current<T: Word>(self, at: Place, stored: T) -> T {
 
 pub inline fn Pending.current_pairs<T: Word>(self, stored: Row<T>) -> Row<T> {
   claim if @is_sound() {
-    every k in 0..row_size { result[k].int() == @change().facing(k % 2, stored[k].int()) }
+    every side in 0..2 {
+      greatest(result, side) == @change().facing(side, greatest(stored, side))
+    }
   }
 
   clamped = @limits.clamp_pairs(stored)
-  row_by(k => moved(k, clamped[k], @shift))
+  current = row_by(k => moved(k, clamped[k], @shift))
+  prove if @is_sound() {
+    every k in 0..row_size { current[k].int() == @change().facing(k % 2, stored[k].int()) }
+  }
+
+  current
 }
 
 // Moves one place of a pair along with the items. A flipped value goes the other way.

@@ -10,7 +10,14 @@
 //
 // Every range that's given to a Tree is inside it, and has at least one item.
 
-part adding, clamping, reading, proofs/state, proofs/building, proofs/entering, proofs/adding
+part adding
+part clamping
+part reading
+part proofs/state
+part proofs/building
+part proofs/entering
+part proofs/adding
+part proofs/reading
 
 import masks
 import cpu/simd512
@@ -31,7 +38,8 @@ import ./proofs/progress {
   leaves_block, leaves_root, leaves_start, stage_for, starts_down,
 }
 import ./proofs/values {
-  added, item, same_items, total, total_is_bounded, total_moves, total_rises, total_splits,
+  added, divides_exactly, item, same_items, total, total_is_bounded, total_moves, total_rises,
+  total_splits,
 }
 import ./shape {
   End, Level, Position, Section, Span, Spot, children_fill, end_in_lanes, is_only_cut, span_at,
@@ -314,6 +322,9 @@ inline fn Tree.prefetch_block(self, position: Int) {
 
 // The total of sections on a level, from the sum of their means.
 inline fn total_of<T: Word>(means: T.Total, level: Level) -> T.Total {
+  proved require section_bits(level) <= T.point
+  claim T.widen(result) == T.widen(means).floor_div(weight_on<T>(level)) by { cases level }
+
   T.shifted_down(means, T.point - section_bits(level))
 }
 

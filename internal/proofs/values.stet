@@ -126,3 +126,8 @@ pub proof fn total_differs_in(
   total_splits(before, start, from, end)
   total_splits(before, from, to, end)
 }
+
+pub proof fn divides_exactly(number: Int, factor: Int) {
+  require factor > 0
+  claim (number * factor).floor_div(factor) == number
+}
