@@ -17,7 +17,7 @@ part proofs/state
 part proofs/building
 part proofs/entering
 part proofs/adding
-part proofs/reading
+part proofs/reading, proofs/clamping, proofs/listing
 
 import masks
 import cpu/simd512
@@ -38,8 +38,8 @@ import ./proofs/progress {
   leaves_block, leaves_root, leaves_start, stage_for, starts_down,
 }
 import ./proofs/values {
-  added, divides_exactly, item, same_items, total, total_is_bounded, total_moves, total_rises,
-  total_splits,
+  added, clamped, divides_exactly, total_differs_in, item, same_items, total, total_is_bounded,
+  total_moves, total_rises, total_splits,
 }
 import ./shape {
   End, Level, Position, Section, Span, Spot, children_fill, end_in_lanes, is_only_cut, span_at,

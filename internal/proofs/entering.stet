@@ -15,6 +15,7 @@ spec fn State.can_enter(self, spot: Spot, pending: Pending<T>) -> Bool {
 spec fn State.is_updating(self) -> Bool {
   end = size_on(@layout.top + 1)
   @update.is_right(end)
+    and @update.before.size == @layout.size
     and @update.span.from < min(@update.span.to, @layout.size)
     and (@update.span.to < @layout.size or @update.span.to == end)
 }

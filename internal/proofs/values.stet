@@ -131,3 +131,16 @@ pub proof fn divides_exactly(number: Int, factor: Int) {
   require factor > 0
   claim (number * factor).floor_div(factor) == number
 }
+
+// The list after bringing each item of a range within `low..=high`, one at a time.
+pub spec fn clamped(values: [Int], from: Int, to: Int, low: Int, high: Int) -> [Int] {
+  opaque
+
+  claim result.size == values.size
+  claim every at in 0..values.size {
+    result[at] == if from <= at < to { min(max(values[at], low), high) } else { values[at] }
+  }
+
+  range_list(0, values.size)
+    .map(at => if from <= at < to { min(max(values[at], low), high) } else { values[at] })
+}
