@@ -4,14 +4,50 @@
 // Every range that's given to a Storage is inside it, and has at least one item.
 
 import ./block { block_size }
-import ./tree { Bounds, Tree }
+import ./proofs/values { added, clamped, total }
+import ./tree { Bounds, Tree, values_are_words }
+import ./word { fits }
 
 pub type Storage = narrow(Tree<i32>) | wide(Tree<Int>)
 
 // In a larger tree, one item's share of a section would be too fine for an i32.
 const max_narrow_size = 1 << 30
 
+pub spec fn Storage.values(self) -> [Int] {
+  match self {
+    :narrow(tree) => tree.values()
+    :wide(tree) => tree.values()
+  }
+}
+
+pub spec fn Storage.is_valid(self) -> Bool {
+  opaque
+
+  claim if result {
+    @values().size <= 1 << 48 and every value in @values() { @can_hold(value) }
+  } by {
+    if self is :narrow(tree) and tree.is_valid() { values_are_words(tree) }
+    if self is :wide(tree) and tree.is_valid() { values_are_words(tree) }
+  }
+
+  @values().size <= 1 << 48 and match self {
+    :narrow(tree) => tree.is_valid()
+    :wide(tree) => tree.is_valid()
+  }
+}
+
+pub spec fn Storage.can_hold(self, number: Int) -> Bool {
+  if self is :narrow(_) { fits<i32>(number) } else { fits<Int>(number) }
+}
+
+// Whether it's valid, and a range is inside it and has at least one item.
+pub spec fn Storage.has(self, from: Int, to: Int) -> Bool {
+  @is_valid() and 0 <= from < to <= @values().size
+}
+
 pub fn Storage.new(take items: List<Int>) -> Storage {
+  claim result.is_valid() and result.values() == items
+
   if items.size <= max_narrow_size and are_narrow(items) {
     :narrow(Tree.new(narrowed(items)))
   } else {
@@ -25,22 +61,35 @@ simd fn are_narrow(items: [Int]) -> Bool { items.all(is_narrow) }
 
 // This takes the list so that it's freed before the tree is built, and leaves room for padding.
 simd fn narrowed(take items: List<Int>) -> List<i32> {
+  proved require every number in items { is_narrow(number) }
+  claim result.size == items.size and every at in 0..items.size { result[at] == items[at] }
+
   var narrow = List<i32>()
   narrow.reserve(items.size.round_up(block_size))
-  for item in items { narrow.push(i32(item)) }
+  for number in items { narrow.push(i32(number)) }
   narrow
 }
 
+// Moving to 64 bits keeps every item.
 fn Storage.widen(edit self) {
+  proved require @is_valid()
+  claim @is_valid() and @values() == (old self).values() and self is :wide(_)
+
   if self is :narrow(tree) { self = :wide(Tree.new(tree.items(0, tree.size()))) }
 }
 
 // Makes sure that any value within the bounds can be stored.
 pub fn Storage.make_room(edit self, bounds: Bounds) {
+  proved require @is_valid()
+  claim @is_valid() and @values() == (old self).values() and @has_room(bounds)
+  claim self is :wide(_) or identical(self, old self)
+
   if not @has_room(bounds) { @widen() }
 }
 
 pub fn Storage.has_room(self, bounds: Bounds) -> Bool {
+  claim result == (@can_hold(bounds.smallest) and @can_hold(bounds.largest))
+
   self is :wide(_) or (is_narrow(bounds.smallest) and is_narrow(bounds.largest))
 }
 
@@ -53,6 +102,10 @@ pub inline fn Storage.prefetch(self, from: Size, to: Size) {
 
 // Adds `amount` to each item in a range. There must be room for what they become.
 pub fn Storage.add(edit self, from: Size, to: Size, amount: Int) {
+  proved require @has(from, to), every at in from..to { @can_hold(@values()[at] + amount) }
+  claim @is_valid() and @values() == added((old self).values(), from, to, amount)
+  claim (self is :wide(_)) == (old self is :wide(_))
+
   match edit self {
     :narrow(tree) => tree.add(from, to, amount)
     :wide(tree) => tree.add(from, to, amount)
@@ -61,7 +114,17 @@ pub fn Storage.add(edit self, from: Size, to: Size, amount: Int) {
 
 // Clamps each item in a range to `low..=high`, and returns the change in the total.
 pub fn Storage.clamp(edit self, from: Size, to: Size, low: Int, high: Int) -> i128 {
+  spec before = (old self).values()
+  proved require @has(from, to), low <= high
+  claim @is_valid() and @values() == clamped(before, from, to, low, high)
+  claim result == total(@values(), from, to) - total(before, from, to)
+
   if low > i32.max_value() or high < i32.min_value() { @widen() }
+  prove if self is :narrow(_) {
+    clamped(before, from, to, max(low, i32.min_value()), min(high, i32.max_value()))
+      == clamped(before, from, to, low, high)
+  }
+
   match edit self {
     // A limit that's past every i32 does no more than the last i32 does.
     :narrow(tree) =>
@@ -71,6 +134,9 @@ pub fn Storage.clamp(edit self, from: Size, to: Size, low: Int, high: Int) -> i1
 }
 
 pub fn Storage.get(self, position: Size) -> Int {
+  proved require @has(position, position + 1)
+  claim result == @values()[position]
+
   match self {
     :narrow(tree) => tree.get(position)
     :wide(tree) => tree.get(position)
@@ -78,6 +144,9 @@ pub fn Storage.get(self, position: Size) -> Int {
 }
 
 pub fn Storage.items(self, from: Size, to: Size) -> List<Int> {
+  proved require @has(from, to)
+  claim result == @values()[from..to]
+
   match self {
     :narrow(tree) => tree.items(from, to)
     :wide(tree) => tree.items(from, to)
@@ -85,6 +154,9 @@ pub fn Storage.items(self, from: Size, to: Size) -> List<Int> {
 }
 
 pub fn Storage.sum(self, from: Size, to: Size) -> i128 {
+  proved require @has(from, to)
+  claim result == total(@values(), from, to)
+
   match self {
     :narrow(tree) => tree.sum(from, to)
     :wide(tree) => tree.sum(from, to)
@@ -92,6 +164,9 @@ pub fn Storage.sum(self, from: Size, to: Size) -> i128 {
 }
 
 pub fn Storage.extremes(self, from: Size, to: Size) -> Bounds {
+  proved require @has(from, to)
+  claim result.are_extremes(@values(), from, to)
+
   match self {
     :narrow(tree) => tree.extremes(from, to)
     :wide(tree) => tree.extremes(from, to)
@@ -99,6 +174,9 @@ pub fn Storage.extremes(self, from: Size, to: Size) -> Bounds {
 }
 
 pub fn Storage.bounds(self, from: Size, to: Size) -> Bounds {
+  proved require @has(from, to)
+  claim result.contain(@values(), from, to)
+
   match self {
     :narrow(tree) => tree.bounds(from, to)
     :wide(tree) => tree.bounds(from, to)

@@ -59,6 +59,13 @@ proof fn pads_rightly<T: Word>(state: State<T>, update: Update, to: Int) {
   }
 }
 
+pub proof fn values_are_words<T: Word>(tree: Tree<T>) {
+  require tree.is_valid()
+  claim tree.values().size == tree.size() and every value in tree.values() { fits<T>(value) }
+
+  values_fit(tree.state())
+}
+
 proof fn values_fit<T: Word>(state: State<T>) {
   require state.is_consistent()
   claim every at in 0..min(state.update.after.size, 1 << 58) {

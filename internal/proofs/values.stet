@@ -3,6 +3,9 @@
 // The item at a position. Past the end that's the last item, as it is in the tree's padding.
 pub spec fn item(values: [Int], at: Int) -> Int {
   opaque
+
+  claim if 0 <= at < values.size { result == values[at] }
+
   if values.size == 0 { 0 } else { values[max(0, min(at, values.size - 1))] }
 }
 
