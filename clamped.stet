@@ -7,8 +7,10 @@
 pub module
 
 import ./internal/front { Front }
+import ./internal/proofs/values { clamped, item, sum_differs_in, total_is_sum, total_rises }
 
 pub type ClampedArray { front: Front, size: Size, total: i128 }
+  claim @size == @front.values().size and @total == @front.values().sum()
   claim every pub method { @size() == (old self).size() }
 
 // An add was refused, because `item` plus `amount` doesn't fit in an Int.
@@ -18,64 +20,124 @@ Overflow is Shown {
   fn text(self) -> Text { "adding {@amount} to {@item} would overflow" }
 }
 
+// The items, as a plain list. Each call's claims say what it does in terms of these.
+pub spec fn ClampedArray.values(self) -> [Int] { @front.values() }
+
+// Whether a number is in the range of an Int.
+pub spec fn is_an_int(number: Int) -> Bool { Int.min_value() <= number <= Int.max_value() }
+
 pub fn ClampedArray.new(take items: List<Int>) -> ClampedArray {
+  claim result.values() == items
+
   size = items.size
   front = Front.new(items)
+  proof total_is_sum(front.values(), 0, size)
   total = if size == 0 { 0 } else { front.sum(0, size) }
   ClampedArray { front, size, total }
 }
 
-pub fn ClampedArray.size(self) -> Size { @size }
+pub fn ClampedArray.size(self) -> Size {
+  claim result == @values().size
+
+  @size
+}
 
 // Adds `amount`, which may be negative, to each item in a range. If any of them would overflow,
 // it fails and changes nothing.
 pub fn ClampedArray.add(edit self, from: Int, to: Int, amount: Int) fails Overflow {
+  spec before = (old self).values()
   require 0 <= from <= to <= @size()
+  claim fails == any at in from..to { not is_an_int(before[at] + amount) }
   claim if fails { identical(self, old self) }
+  claim if fails refusal {
+    refusal.amount == amount
+      and not is_an_int(refusal.item + amount)
+      and any at in from..to { before[at] == refusal.item }
+  }
+
+  claim if succeeds {
+    every at in 0..@size() {
+      @values()[at] == if from <= at < to { before[at] + amount } else { before[at] }
+    }
+  }
 
   if from == to { return }
-  if @front.add(from, to, amount) is some(item) { fail Overflow { item, amount } }
+  if @front.add(from, to, amount) is some(full) { fail Overflow { item: full, amount } }
+  proof sum_differs_in(@front.values(), before, from, to)
+  proof total_rises(@front.values(), before, from, to, from, to, amount)
   @total += i128(amount) * (to - from)
 }
 
 // Sets each item in a range to `value`.
 pub fn ClampedArray.assign(edit self, from: Int, to: Int, value: Int) {
+  spec before = (old self).values()
   require 0 <= from <= to <= @size()
+  claim every at in 0..@size() {
+    @values()[at] == if from <= at < to { value } else { before[at] }
+  }
 
-  if from < to { @total += @front.clamp(from, to, value, value) }
+  _ = @clamp(from, to, value, value)
 }
 
 // Lowers each item in a range that's above `limit` to it. Returns how much that removed in all.
 pub fn ClampedArray.cap(edit self, from: Int, to: Int, limit: Int) -> i128 {
+  spec before = (old self).values()
   require 0 <= from <= to <= @size()
+  claim every at in 0..@size() {
+    @values()[at] == if from <= at < to and before[at] > limit { limit } else { before[at] }
+  }
+
+  claim result == before.sum() - @values().sum()
   claim result == (old self).total() - @total()
 
-  before = @total()
-  if from < to { @total += @front.clamp(from, to, Int.min_value(), limit) }
-  before - @total()
+  -@clamp(from, to, Int.min_value(), limit)
 }
 
 // Raises each item in a range that's below `limit` to it. Returns how much that supplied in all.
 pub fn ClampedArray.floor(edit self, from: Int, to: Int, limit: Int) -> i128 {
+  spec before = (old self).values()
   require 0 <= from <= to <= @size()
+  claim every at in 0..@size() {
+    @values()[at] == if from <= at < to and before[at] < limit { limit } else { before[at] }
+  }
+
+  claim result == @values().sum() - before.sum()
   claim result == @total() - (old self).total()
 
-  before = @total()
-  if from < to { @total += @front.clamp(from, to, limit, Int.max_value()) }
-  @total() - before
+  @clamp(from, to, limit, Int.max_value())
+}
+
+// Brings each item in a range within `low..=high`, and returns the change in the total.
+inline fn ClampedArray.clamp(edit self, from: Size, to: Size, low: Int, high: Int) -> i128 {
+  spec before = (old self).values()
+  proved require from <= to <= @size, low <= high
+  claim @values() == clamped(before, from, to, low, high) and result == @total - old @total
+
+  if from == to { return 0 }
+  change = @front.clamp(from, to, low, high)
+  proof sum_differs_in(@front.values(), before, from, to)
+  @total += change
+  change
 }
 
 // Returns the exact total of the whole array, in constant time.
-pub fn ClampedArray.total(self) -> i128 { @total }
+pub fn ClampedArray.total(self) -> i128 {
+  claim result == @values().sum()
+
+  @total
+}
 
 // Returns the item at `index`, or none if that's outside the array.
 pub fn ClampedArray.get(self, index: Int) -> Int? {
+  claim result == @values().get(index)
+
   if 0 <= index < @size() { @front.get(index) } else { none }
 }
 
 // Returns a copy of the items in a range.
 pub fn ClampedArray.items(self, from: Int, to: Int) -> List<Int> {
   require 0 <= from <= to <= @size()
+  claim result == @values()[from..to]
 
   if from == to { [] } else { @front.items(from, to) }
 }
@@ -83,7 +145,9 @@ pub fn ClampedArray.items(self, from: Int, to: Int) -> List<Int> {
 // Returns the exact total of a range, which needn't fit in an Int.
 pub fn ClampedArray.sum(self, from: Int, to: Int) -> i128 {
   require 0 <= from <= to <= @size()
+  claim result == @values()[from..to].sum()
 
+  proof total_is_sum(@values(), from, to)
   if from == to { return 0 }
   @front.sum(from, to)
 }
@@ -91,13 +155,25 @@ pub fn ClampedArray.sum(self, from: Int, to: Int) -> i128 {
 // Returns the largest item in a range, or none if the range is empty.
 pub fn ClampedArray.max(self, from: Int, to: Int) -> Int? {
   require 0 <= from <= to <= @size()
+  claim (result is none) == (from == to)
+  claim if result is some(largest) {
+    (any at in from..to { @values()[at] == largest })
+      and every at in from..to { @values()[at] <= largest }
+  }
 
+  prove every at in from..to { @values()[at] == item(@values(), at) }
   if from == to { none } else { @front.extremes(from, to).largest }
 }
 
 // Returns the smallest item in a range, or none if the range is empty.
 pub fn ClampedArray.min(self, from: Int, to: Int) -> Int? {
   require 0 <= from <= to <= @size()
+  claim (result is none) == (from == to)
+  claim if result is some(smallest) {
+    (any at in from..to { @values()[at] == smallest })
+      and every at in from..to { @values()[at] >= smallest }
+  }
 
+  prove every at in from..to { @values()[at] == item(@values(), at) }
   if from == to { none } else { @front.extremes(from, to).smallest }
 }

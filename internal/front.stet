@@ -5,22 +5,41 @@
 // Queries allow for the held add as they read. Every range that's given to a Front is inside it,
 // and has at least one item.
 
+import ./proofs/values { added, clamped, item, total, total_rises }
 import ./storage { Storage }
 import ./tree { Bounds }
+import ./word { fits }
 
 pub type Front { storage: Storage, held: Add }
+  claim @storage.is_valid() and @held.from <= @held.to <= @storage.values().size
+  claim @storage.has_room(@held.bounds)
+  claim every at in @held.from..@held.to { @held.bounds.has(@storage.values()[at] + @held.amount) }
 
 // An add that's known to fit. Once it's made, the items of its range are within `bounds`.
 data Add { from: Size, to: Size, amount: Int, bounds: Bounds }
 
 const no_add = Add { from: 0, to: 0, amount: 0, bounds: Bounds { smallest: 0, largest: 0 } }
 
+// The true items, which are the stored ones with the held add made.
+pub spec fn Front.values(self) -> [Int] {
+  claim result.size <= 1 << 48 and every at in 0..result.size { fits<Int>(result[at]) }
+
+  added(@storage.values(), @held.from, @held.to, @held.amount)
+}
+
 pub fn Front.new(take items: List<Int>) -> Front {
+  claim result.values() == items
+
   Front { storage: Storage.new(items), held: no_add }
 }
 
 // Passes the held add on to the tree, and holds `next` in its place.
 inline fn Front.hold(edit self, next: Add) {
+  spec before = (old self).values()
+  proved require next.from <= next.to <= before.size, @storage.has_room(next.bounds)
+  proved require every at in next.from..next.to { next.bounds.has(before[at] + next.amount) }
+  claim @storage.values() == before and @held == next
+
   if @held.from < @held.to { @storage.add(@held.from, @held.to, @held.amount) }
   @held = next
 }
@@ -28,7 +47,16 @@ inline fn Front.hold(edit self, next: Add) {
 // Adds `amount` to each item in a range. If that would overflow, it changes nothing, and returns an
 // item that has no room.
 pub fn Front.add(edit self, from: Size, to: Size, amount: Int) -> Int? {
-  claim if result is not none { identical(self, old self) }
+  spec before = (old self).values()
+  proved require from < to <= before.size
+  claim if result is some(full) {
+    identical(self, old self)
+      and not fits<Int>(full + amount)
+      and any at in from..to { before[at] == full }
+  } else {
+    @values() == added(before, from, to, amount)
+      and every at in from..to { fits<Int>(before[at] + amount) }
+  }
 
   @storage.prefetch(from, to)
 
@@ -41,6 +69,10 @@ pub fn Front.add(edit self, from: Size, to: Size, amount: Int) -> Int? {
   extremes = @extremes(from, to)
   bounds = moved(extremes, amount)
     else return if amount > 0 { extremes.largest } else { extremes.smallest }
+  prove every at in from..to { bounds.has(before[at] + amount) } by {
+    prove item(before, at) == before[at]
+  }
+
   @storage.make_room(bounds)
   @hold(Add { from, to, amount, bounds })
   none
@@ -48,7 +80,16 @@ pub fn Front.add(edit self, from: Size, to: Size, amount: Int) -> Int? {
 
 // Returns bounds that a range would be within after an add, or none if they're past an Int's.
 inline fn Front.rough_bounds_after(self, from: Size, to: Size, amount: Int) -> Bounds? {
+  proved require from < to <= @values().size
+  claim if result is some(bounds) {
+    every at in from..to { bounds.has(@values()[at] + amount) }
+  }
+
   stored = @storage.bounds(from, to)
+  prove every at in from..to { stored.has(@storage.values()[at]) } by {
+    prove item(@storage.values(), at) == @storage.values()[at]
+  }
+
   held = if (from < @held.to) & (@held.from < to) { @held.amount } else { 0 }
   moved(joined(stored, try moved(stored, held)), amount)
 }
@@ -62,6 +103,11 @@ fn moved(bounds: Bounds, amount: Int) -> Bounds? {
 
 // Clamps each item in a range to `low..=high`, and returns the change in the total.
 pub inline fn Front.clamp(edit self, from: Size, to: Size, low: Int, high: Int) -> i128 {
+  spec before = (old self).values()
+  proved require from < to <= before.size, low <= high
+  claim @values() == clamped(before, from, to, low, high)
+  claim result == total(@values(), from, to) - total(before, from, to)
+
   if @held.from <= from and to <= @held.to {
     if low <= @held.bounds.smallest and @held.bounds.largest <= high { return 0 }
   } else {
@@ -69,7 +115,9 @@ pub inline fn Front.clamp(edit self, from: Size, to: Size, low: Int, high: Int) 
   }
 
   @hold(no_add)
-  @storage.clamp(from, to, low, high)
+  change = @storage.clamp(from, to, low, high)
+  prove @values() == @storage.values()
+  change
 }
 
 // The part of a range that the held add covers, which may be empty.
@@ -78,24 +126,42 @@ fn Front.overlap(self, from: Size, to: Size) -> (Size, Size) {
 }
 
 pub fn Front.get(self, position: Size) -> Int {
+  proved require position < @values().size
+  claim result == @values()[position]
+
   @storage.get(position)
     + if (@held.from <= position) & (position < @held.to) { @held.amount } else { 0 }
 }
 
 pub fn Front.items(self, from: Size, to: Size) -> List<Int> {
+  proved require from < to <= @values().size
+  claim result == @values()[from..to]
+
   var items = @storage.items(from, to)
   (start, end) = @overlap(from, to)
-  for edit item in items[start - from..end - from] { item += @held.amount }
+  for edit number in items[start - from..end - from] { number += @held.amount }
   items
 }
 
 pub fn Front.sum(self, from: Size, to: Size) -> i128 {
+  proved require from < to <= @values().size
+  claim result == total(@values(), from, to)
+
   (start, end) = @overlap(from, to)
+  proof total_rises(@values(), @storage.values(), from, to, start, end, @held.amount)
   @storage.sum(from, to) + i128(@held.amount) * (end - start)
 }
 
 pub fn Front.extremes(self, from: Size, to: Size) -> Bounds {
+  proved require from < to <= @values().size
+  claim result.are_extremes(@values(), from, to)
+
   (start, end) = @overlap(from, to)
+  prove every at in from..to {
+    item(@values(), at)
+      == item(@storage.values(), at) + if start <= at < end { @held.amount } else { 0 }
+  }
+
   if start == end { return @storage.extremes(from, to) }
 
   inside = @storage.extremes(start, end)
@@ -104,7 +170,9 @@ pub fn Front.extremes(self, from: Size, to: Size) -> Bounds {
     largest: inside.largest + @held.amount,
   }
 
+  prove extremes.are_extremes(@values(), start, end)
   if from < start { extremes = joined(extremes, @storage.extremes(from, start)) }
+  prove extremes.are_extremes(@values(), from, end)
   if end < to { extremes = joined(extremes, @storage.extremes(end, to)) }
   extremes
 }

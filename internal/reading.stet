@@ -5,8 +5,10 @@ part of tree
 // No item of some range is below `smallest` or above `largest`.
 pub data Bounds { smallest: Int, largest: Int }
 
+pub spec fn Bounds.has(self, value: Int) -> Bool { @smallest <= value <= @largest }
+
 pub spec fn Bounds.contain(self, values: [Int], from: Int, to: Int) -> Bool {
-  every at in from..to { @smallest <= item(values, at) <= @largest }
+  every at in from..to { @has(item(values, at)) }
 }
 
 // Whether these are the smallest and the largest item themselves.

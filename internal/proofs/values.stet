@@ -147,3 +147,13 @@ pub spec fn clamped(values: [Int], from: Int, to: Int, low: Int, high: Int) -> [
   range_list(0, values.size)
     .map(at => if from <= at < to { min(max(values[at], low), high) } else { values[at] })
 }
+
+pub proof fn sum_differs_in(after: [Int], before: [Int], from: Int, to: Int) {
+  require 0 <= from <= to <= before.size, after.size == before.size
+  require every at in 0..before.size { from <= at < to or after[at] == before[at] }
+  claim after.sum() - before.sum() == total(after, from, to) - total(before, from, to)
+
+  total_differs_in(after, before, 0, before.size, from, to)
+  total_is_sum(after, 0, after.size)
+  total_is_sum(before, 0, before.size)
+}
