@@ -1,8 +1,12 @@
 // What the array knows about a run of items, in plain terms. It's for claims and tests, and the
 // array itself keeps the same facts in a form that suits vectors.
 
-import ./digest { Digest }
-import ./node { Lane, Node }
+part proofs/summary
+
+import ./digest { Digest, side_of }
+import ./node { Lane, Node, lane_count }
+import ./proofs/facts { Extent, Facts, facing, has, true_facts_are_possible }
+import ./proofs/values { count, item, total, total_is_sum }
 import ./word { Word }
 
 // The second largest value is the largest one that's strictly below `largest`. If all the items
@@ -28,7 +32,7 @@ pub spec fn describes(summary: Summary, items: [Int]) -> Bool {
 pub spec fn describes_top(summary: Summary, items: [Int]) -> Bool {
   summary.largest_count == items.count_of(summary.largest)
     and items.has(summary.largest)
-    and (every item in items { item == summary.largest or item <= summary.second_largest })
+    and (every value in items { value == summary.largest or value <= summary.second_largest })
     and if summary.smallest == summary.largest {
       summary.second_largest == Int.min_value()
     } else {
@@ -39,7 +43,9 @@ pub spec fn describes_top(summary: Summary, items: [Int]) -> Bool {
 pub spec fn describes_bottom(summary: Summary, items: [Int]) -> Bool {
   summary.smallest_count == items.count_of(summary.smallest)
     and items.has(summary.smallest)
-    and (every item in items { item == summary.smallest or item >= summary.second_smallest })
+    and (every value in items {
+      value == summary.smallest or value >= summary.second_smallest
+    })
     and if summary.smallest == summary.largest {
       summary.second_smallest == Int.max_value()
     } else {
@@ -64,11 +70,16 @@ spec fn is_canonical<T: Word>(node: Node<T>, lane: Lane, per_item: Int) -> Bool 
 }
 
 pub fn summary_in<T: Word>(node: Node<T>, lane: Lane, size: Size) -> Summary {
+  claim spells(result, node.facts(lane), weight_for<T>(size))
+
+  proof unfold node.facts(lane)
   spell_out(node.edges, node.steps, node.shares, 2 * lane, node.mean(lane), size)
 }
 
 // Reads the copy of a digest's pair that's at place `at`.
 pub fn summary_at<T: Word>(digest: Digest<T>, at: Int, mean: T.Total, size: Size) -> Summary {
+  claim at != 0 or spells(result, digest.facts(mean), weight_for<T>(size))
+
   spell_out(digest.edges, digest.steps, digest.shares, at, mean, size)
 }
 
@@ -81,6 +92,10 @@ fn spell_out<T: Word>(
   size: Size,
 ) -> Summary {
   require size.is_power_of_two()
+  require 0 <= at and at + 1 < min(edges.size, min(steps.size, shares.size))
+  spec high = side_of<T>(edges[at], steps[at], shares[at])
+  spec low = side_of<T>(edges[at + 1], steps[at + 1], shares[at + 1])
+  claim spells(result, Facts { high, low, mean: T.widen(mean) }, weight_for<T>(size))
 
   per_item = (1 << T.point) / size
   second_largest = edges[at].wrapping_plus(steps[at]).int()
