@@ -27,6 +27,7 @@ pub spec fn ClampedArray.values(self) -> [Int] { @front.values() }
 pub spec fn is_an_int(number: Int) -> Bool { Int.min_value() <= number <= Int.max_value() }
 
 pub fn ClampedArray.new(take items: List<Int>) -> ClampedArray {
+  claim terminates
   claim result.values() == items
 
   size = items.size
@@ -47,6 +48,7 @@ pub fn ClampedArray.size(self) -> Size {
 pub fn ClampedArray.add(edit self, from: Int, to: Int, amount: Int) fails Overflow {
   spec before = (old self).values()
   require 0 <= from <= to <= @size()
+  claim terminates
   claim fails == any at in from..to { not is_an_int(before[at] + amount) }
   claim if fails { identical(self, old self) }
   claim if fails refusal {
@@ -72,6 +74,7 @@ pub fn ClampedArray.add(edit self, from: Int, to: Int, amount: Int) fails Overfl
 pub fn ClampedArray.assign(edit self, from: Int, to: Int, value: Int) {
   spec before = (old self).values()
   require 0 <= from <= to <= @size()
+  claim terminates
   claim every at in 0..@size() {
     @values()[at] == if from <= at < to { value } else { before[at] }
   }
@@ -83,6 +86,7 @@ pub fn ClampedArray.assign(edit self, from: Int, to: Int, value: Int) {
 pub fn ClampedArray.cap(edit self, from: Int, to: Int, limit: Int) -> i128 {
   spec before = (old self).values()
   require 0 <= from <= to <= @size()
+  claim terminates
   claim every at in 0..@size() {
     @values()[at] == if from <= at < to and before[at] > limit { limit } else { before[at] }
   }
@@ -97,6 +101,7 @@ pub fn ClampedArray.cap(edit self, from: Int, to: Int, limit: Int) -> i128 {
 pub fn ClampedArray.floor(edit self, from: Int, to: Int, limit: Int) -> i128 {
   spec before = (old self).values()
   require 0 <= from <= to <= @size()
+  claim terminates
   claim every at in 0..@size() {
     @values()[at] == if from <= at < to and before[at] < limit { limit } else { before[at] }
   }
@@ -129,6 +134,7 @@ pub fn ClampedArray.total(self) -> i128 {
 
 // Returns the item at `index`, or none if that's outside the array.
 pub fn ClampedArray.get(self, index: Int) -> Int? {
+  claim terminates
   claim result == @values().get(index)
 
   if 0 <= index < @size() { @front.get(index) } else { none }
@@ -137,6 +143,7 @@ pub fn ClampedArray.get(self, index: Int) -> Int? {
 // Returns a copy of the items in a range.
 pub fn ClampedArray.items(self, from: Int, to: Int) -> List<Int> {
   require 0 <= from <= to <= @size()
+  claim terminates
   claim result == @values()[from..to]
 
   if from == to { [] } else { @front.items(from, to) }
@@ -145,6 +152,7 @@ pub fn ClampedArray.items(self, from: Int, to: Int) -> List<Int> {
 // Returns the exact total of a range, which needn't fit in an Int.
 pub fn ClampedArray.sum(self, from: Int, to: Int) -> i128 {
   require 0 <= from <= to <= @size()
+  claim terminates
   claim result == @values()[from..to].sum()
 
   proof total_is_sum(@values(), from, to)
@@ -155,6 +163,7 @@ pub fn ClampedArray.sum(self, from: Int, to: Int) -> i128 {
 // Returns the largest item in a range, or none if the range is empty.
 pub fn ClampedArray.max(self, from: Int, to: Int) -> Int? {
   require 0 <= from <= to <= @size()
+  claim terminates
   claim (result is none) == (from == to)
   claim if result is some(largest) {
     (any at in from..to { @values()[at] == largest })
@@ -168,6 +177,7 @@ pub fn ClampedArray.max(self, from: Int, to: Int) -> Int? {
 // Returns the smallest item in a range, or none if the range is empty.
 pub fn ClampedArray.min(self, from: Int, to: Int) -> Int? {
   require 0 <= from <= to <= @size()
+  claim terminates
   claim (result is none) == (from == to)
   claim if result is some(smallest) {
     (any at in from..to { @values()[at] == smallest })
