@@ -6,8 +6,13 @@
 
 pub module
 
+// No index, sum or conversion in the package can fail. Only a range that a caller gives is checked.
+must not panic
+
 import ./internal/front { Front }
-import ./internal/proofs/values { clamped, item, sum_differs_in, total_is_sum, total_rises }
+import ./internal/proofs/values {
+  clamped, item, sum_differs_in, total_is_small, total_is_sum, total_rises,
+}
 
 pub type ClampedArray { front: Front, size: Size, total: i128 }
   claim @size == @front.values().size and @total == @front.values().sum()
@@ -67,6 +72,8 @@ pub fn ClampedArray.add(edit self, from: Int, to: Int, amount: Int) fails Overfl
   if @front.add(from, to, amount) is some(full) { fail Overflow { item: full, amount } }
   proof sum_differs_in(@front.values(), before, from, to)
   proof total_rises(@front.values(), before, from, to, from, to, amount)
+  proof total_is_small(@front.values(), 0, @size)
+  proof total_is_sum(@front.values(), 0, @size)
   @total += i128(amount) * (to - from)
 }
 
@@ -117,10 +124,15 @@ inline fn ClampedArray.clamp(edit self, from: Size, to: Size, low: Int, high: In
   spec before = (old self).values()
   proved require from <= to <= @size, low <= high
   claim @values() == clamped(before, from, to, low, high) and result == @total - old @total
+  claim -(1 << 112) <= result <= 1 << 112
 
   if from == to { return 0 }
   change = @front.clamp(from, to, low, high)
   proof sum_differs_in(@front.values(), before, from, to)
+  proof total_is_small(@front.values(), 0, @size)
+  proof total_is_sum(@front.values(), 0, @size)
+  proof total_is_small(@front.values(), from, to)
+  proof total_is_small(before, from, to)
   @total += change
   change
 }

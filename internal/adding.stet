@@ -230,5 +230,7 @@ inline fn rise<T: Word>(amount: Int, count: Int, level: Level) -> T.Total {
     cases level
   }
 
-  T.times(T.total(amount), count << (T.point - section_bits(level)))
+  share = count << (T.point - section_bits(level))
+  proof product_is_bounded(amount, -2 * T.lowest.int(), share, 1 << T.point)
+  T.times(T.total(amount), share)
 }

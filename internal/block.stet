@@ -8,7 +8,7 @@ import ./digest {
 }
 import ./proofs/facts { Extent, Side, facing }
 import ./proofs/values { count, count_splits, item, total, total_splits }
-import ./word { Word, unsigned }
+import ./word { Word, fits, unsigned }
 
 pub const block_bits = 6
 pub const block_size = 1 << block_bits
@@ -125,6 +125,7 @@ inline fn Block.shares<T: Word>(self, largest: Row<T>, smallest: Row<T>) -> Row<
 // For each column, the share of the block that's in it and equals its word of `row`.
 inline fn Block.matches<T: Word>(self, row: Row<T>) -> Row<T> {
   proved require every k in 0..row_size { row[k] == row[0] }
+  claim every k in 0..row_size { 0 <= result[k].int() <= 4 * block_extent<T>().weight }
   claim row_sum(result, row_size)
     == count(@values(), 0, block_size, row[0].int()) * block_extent<T>().weight
 
@@ -141,6 +142,10 @@ inline fn Block.matches<T: Word>(self, row: Row<T>) -> Row<T> {
 
 // Makes pairs whose sides add up to the same as the two rows.
 inline fn summed_pairs<T: Word>(highs: Row<T>, lows: Row<T>) -> Row<T> {
+  proved require every k in 0..row_size {
+    fits<T>(2 * highs[k].int()) and fits<T>(2 * lows[k].int())
+  }
+
   claim side_sum(result, 0) == row_sum(highs, row_size) by { unfold row_sum(highs, row_size) 17 }
   claim side_sum(result, 1) == row_sum(lows, row_size) by { unfold row_sum(lows, row_size) 17 }
 

@@ -165,6 +165,9 @@ inline fn Tree.clamp_node(edit self, first: Section, span: Span, limits: Limits<
   proved require @state().can_clamp_below(spot, span, limits)
   claim @is_on_course(old self) and @state().has_listed(old @progress, spot, old @entered, @entered)
 
+  proof open_up(@state(), spot)
+  proof located(first.level + 1, first.position)
+  proof located(first.level, first.position)
   outside = @clamp_lanes(first, span, limits)
   @list_lanes(first, outside)
   proof lists_waiting(old @progress, @state(), spot, outside, old @entered, @entered)
@@ -204,7 +207,7 @@ inline fn Tree.clamp_lanes(edit self, first: Section, span: Span, limits: Limits
 inline fn Tree.list_lanes(edit self, first: Section, lanes: u64) {
   spec spot = first.spot().parent()
   spec listed = old @entered
-  proved require is_lane_mask(lanes)
+  proved require is_lane_mask(lanes), first.level < max_levels - 1, first.position <= 1 << 54
   claim lists_lanes(listed, @entered, spot, lanes, lane_count)
 
   var rest = lanes

@@ -5,7 +5,7 @@
 // and one instruction does the work for both sides.
 
 import ./proofs/facts { Facts, Side }
-import ./word { Word, unsigned }
+import ./word { Word, fits, unsigned }
 
 // The number of words in a row, which is the code's unit of vector work.
 pub const row_size = 16
@@ -113,22 +113,25 @@ pub inline fn steps_across<T: Word>(pairs: Row<T>) -> Row<T> {
   across_pairs(pairs, (a, b) => a.unsigned_max(b))
 }
 
-// Gives the sum of each side in every pair.
+// Gives the sum of each side in every pair. The words are small enough that it never wraps.
 pub inline fn sums_across<T: Word>(pairs: Row<T>) -> Row<T> {
+  proved require every k in 0..row_size { fits<T>(8 * pairs[k].int()) }
   claim every k in 0..row_size { result[k].int() == side_sum(pairs, k % 2) } by { cases k }
 
-  across_pairs(pairs, (a, b) => a + b)
+  across_pairs(pairs, (a, b) => a.wrapping_plus(b))
 }
 
 // Adds up the shares of each side, and divides those by `1 << bits`.
 pub inline fn shares_across<T: Word>(pairs: Row<T>, bits: Int) -> Row<T.Share> {
-  proved require 0 <= bits <= 4
+  proved require bits == 0 or bits == 4
+  proved require every k in 0..row_size { 0 <= 8 * pairs[k].int() <= 1 << (T.point + bits) }
   claim every k in 0..row_size {
     T.of_share(result[k]).int() == side_sum(pairs, k % 2) >> bits
   }
 
   zero: T = 0
   sums = sums_across(pairs)
+  prove every side in 0..2 { 0 <= side_sum(pairs, side) <= 1 << (T.point + bits) } by { cases side }
   var shares = [zero.share(0); row_size]
   for k in 0..row_size { shares[k] = sums[k].share(bits) }
   shares

@@ -5,7 +5,7 @@
 // Queries allow for the held add as they read. Every range that's given to a Front is inside it,
 // and has at least one item.
 
-import ./proofs/values { added, clamped, item, total, total_rises }
+import ./proofs/values { added, clamped, item, total, total_is_small, total_rises }
 import ./storage { Storage }
 import ./tree { Bounds }
 import ./word { fits }
@@ -149,6 +149,7 @@ pub fn Front.sum(self, from: Size, to: Size) -> i128 {
 
   (start, end) = @overlap(from, to)
   proof total_rises(@values(), @storage.values(), from, to, start, end, @held.amount)
+  proof total_is_small(@values(), from, to)
   @storage.sum(from, to) + i128(@held.amount) * (end - start)
 }
 

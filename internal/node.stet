@@ -15,7 +15,7 @@ import ./proofs/facts {
   Change, Extent, Facts, Grid, Side, flat, gap_narrows, joined_side, means_add_up, shares_at,
 }
 import ./proofs/values { item, total, total_moves }
-import ./word { Word, fits, mean_of, unsigned, whole_share }
+import ./word { Word, fits, is_a_gap, mean_of, unsigned, whole_share }
 
 pub const lane_bits = 4
 pub const lane_count = 1 << lane_bits
@@ -91,6 +91,7 @@ inline fn pending_from<T: Word>(edges: Row<T>, shift: T) -> Pending<T> {
 
 // Stores the summary of a section that has nothing pending.
 pub inline fn Node.set(edit self, lane: Lane, digest: Digest<T>, mean: T.Total) {
+  proved require digest.facts(mean).is_possible(1 << T.point)
   claim if digest.is_even() { @facts(lane) == digest.facts(mean) and @shift(lane) == 0 }
   claim every other in 0..lane_count {
     other == lane
@@ -386,6 +387,24 @@ inline fn Node.clamp_row(edit self, start: Int, lanes: Run, limits: Limits<T>) {
     prove before.is_clamped(at, lanes, change, @edges[at], @steps[at], @shares[at])
   }
 
+  prove every k in 0..row_size / 2 {
+    is_a_gap<T>(@gap_after(start / 2 + k, 2 * k, cuts, weights, flats))
+  } by {
+    prove before.is_cut(start + 2 * k, lanes, change, cuts[2 * k], weights[2 * k], flats[2 * k])
+    prove before.is_cut(
+      start + (2 * k + 1),
+      lanes,
+      change,
+      cuts[2 * k + 1],
+      weights[2 * k + 1],
+      flats[2 * k + 1],
+    )
+    prove before.may_clamp(start / 2 + k, lanes)
+    narrows_gap(before, start / 2 + k, 2 * k, lanes, change, cuts, weights, flats)
+    unfold @gap_after(start / 2 + k, 2 * k, cuts, weights, flats)
+    unfold before.gap_after(start / 2 + k, 2 * k, cuts, weights, flats)
+  }
+
   @narrow_gaps(start, cuts, weights, flats)
   prove every lane in 0..lane_count {
     is_in_row = start <= 2 * lane < start + row_size
@@ -413,6 +432,10 @@ inline fn Node.narrow_gaps(
   flats: Row<T>,
 ) {
   proved require start == 0 or start == row_size
+  proved require every k in 0..row_size / 2 {
+    is_a_gap<T>(@gap_after(start / 2 + k, 2 * k, cuts, weights, flats))
+  }
+
   claim every lane in 0..lane_count {
     if start <= 2 * lane < start + row_size {
       T.widen(T.of_gap(@gaps[lane]))

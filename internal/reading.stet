@@ -171,6 +171,8 @@ inline fn nothing_found<T: Word>() -> Found<T> {
 }
 
 inline fn Found.joined(self, other: Found<T>, wanted: Wanted) -> Found<T> {
+  proved require wanted is :edges
+    or (is_a_total<T>(T.widen(@total)) and is_a_total<T>(T.widen(other.total)))
   claim result.joins(self, other, wanted)
 
   match wanted {
@@ -203,10 +205,14 @@ inline fn Tree.fold(self, span: Span, wanted: Wanted) -> Found<T> {
   proof covers_lanes(span, fork.level, lanes)
   between = @read_lanes(fork, lanes, above, wanted, proof_only(span))
   start = @fold_below(fork, :start, above, wanted, proof_only(span))
+  proof is_a_small_total(@state(), span.from, first)
+  proof is_a_small_total(@state(), first, last)
   most = start.joined(between, wanted)
   finish = @fold_below(far, :finish, above, wanted, proof_only(span))
-  found = most.joined(finish, wanted)
   proof joins_found(start, between, most, wanted, @values(), span, span.from, first, last)
+  proof is_a_small_total(@state(), span.from, last)
+  proof is_a_small_total(@state(), last, span.to)
+  found = most.joined(finish, wanted)
   proof joins_found(most, finish, found, wanted, @values(), span, span.from, last, span.to)
   found
 }
@@ -248,6 +254,8 @@ inline fn Tree.fold_below(
       proof spot_size(section.spot())
       items =
         @read_items(section.position, end.covered_items(section.position), pending, wanted, span)
+      proof has_small_total(@state(), found, wanted, span, end, reached, inner)
+      proof has_small_total(@state(), items, wanted, span, end, section.position, reached)
       found = found.joined(items, wanted)
       proof joins_end(
         was,
@@ -268,6 +276,8 @@ inline fn Tree.fold_below(
     lanes = end.covered_lanes(section)
     proof reaches_further(span, end, section, lanes)
     more = @read_lanes(section, lanes, pending, wanted, span)
+    proof has_small_total(@state(), found, wanted, span, end, reached, inner)
+    proof has_small_total(@state(), more, wanted, span, end, inner_edge(end, section), reached)
     found = found.joined(more, wanted)
     proof joins_end(
       was,

@@ -75,14 +75,18 @@ pub inline fn Section.node_number(self) -> Position {
   @position >> section_bits(@level) >> lane_bits
 }
 
-pub inline fn Section.below(self) -> Section { Section { level: @level - 1, position: @position } }
+pub inline fn Section.below(self) -> Section {
+  proved require @level > 0
 
-pub inline fn Section.above(self) -> Section { Section { level: @level + 1, position: @position } }
+  Section { level: @level - 1, position: @position }
+}
 
 // The section in another lane of the same node.
 pub inline fn Section.sibling(self, lane: Lane) -> Section {
+  proved require @level < max_levels - 1, @position <= 1 << 54
   claim result.spot() == @spot().parent().child(lane) by { cases @level }
 
+  prove lane * @size() <= 1 << 54 by { cases @level }
   Section { level: @level, position: (@position & ~(node_size(@level) - 1)) + lane * @size() }
 }
 
@@ -172,6 +176,7 @@ pub inline fn Span.overlap(self, section: Section) -> Int {
 // The items of the block at `position` that are in the span.
 pub inline fn Span.covered_items(self, position: Position) -> Run {
   spec first = spot_at(0, position).start()
+  proved require @from <= first + block_size, first <= @to
   claim result.first == max(@from - first, 0) and result.end == min(@to - first, block_size)
 
   start = Section { level: 0, position }.start()
@@ -181,9 +186,11 @@ pub inline fn Span.covered_items(self, position: Position) -> Run {
 // The lanes of a section's node that are wholly in the span.
 pub inline fn Span.covered_lanes(self, section: Section) -> Run {
   spec first = section.spot().parent().child(0).number
+  proved require @touches(section.spot().parent())
   claim result.first == max(number_from(section.level, @from) - first, 0)
   claim result.end == min(number_at(section.level, @to) - first, lane_count)
 
+  proof span_in_lanes(self, section.spot().parent())
   proof rounds_up(section.level, @from)
   lanes_between(@from + section.size() - 1, @to, section)
 }
@@ -191,15 +198,19 @@ pub inline fn Span.covered_lanes(self, section: Section) -> Run {
 // The lanes of a section's node that have any items in the span.
 pub inline fn Span.touched_lanes(self, section: Section) -> Run {
   spec first = section.spot().parent().child(0).number
+  proved require @touches(section.spot().parent())
   claim result.first == max(number_at(section.level, @from) - first, 0)
   claim result.end == min(number_from(section.level, @to) - first, lane_count)
 
+  proof span_in_lanes(self, section.spot().parent())
   proof rounds_up(section.level, @to)
   lanes_between(@from, @to + section.size() - 1, section)
 }
 
 inline fn lanes_between(from: Int, to: Int, section: Section) -> Run {
   spec first = section.spot().parent().child(0).number
+  proved require number_at(section.level, from) <= first + lane_count,
+    first <= number_at(section.level, to)
   claim result.first == max(number_at(section.level, from) - first, 0)
   claim result.end == min(number_at(section.level, to) - first, lane_count)
 

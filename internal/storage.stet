@@ -94,6 +94,8 @@ pub fn Storage.has_room(self, bounds: Bounds) -> Bool {
 }
 
 pub inline fn Storage.prefetch(self, from: Size, to: Size) {
+  proved require from < to
+
   match self {
     :narrow(tree) => tree.prefetch(from, to)
     :wide(tree) => tree.prefetch(from, to)

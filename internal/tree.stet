@@ -309,6 +309,8 @@ inline fn Tree.put_summary(edit self, section: Section, mean: T.Total) {
 // Asks for the memory at the ends of a range. In a large tree that's a cache miss, but where it is
 // doesn't depend on what's stored, so it can be on its way while other work is done.
 pub inline fn Tree.prefetch(self, from: Size, to: Size) {
+  proved require from < to
+
   @prefetch_block(from)
   @prefetch_block(to - 1)
   @nodes.prefetch(@index(Section { level: 0, position: from }))

@@ -41,17 +41,32 @@ pub trait Word: Number {
 
   // The share that's this word divided by `1 << bits`.
   share(self, bits: Int) -> Self.Share
+    proved require 0 <= bits <= 4, 0 <= @int() >> bits <= 1 << Self.point
+
   of_share(share: Self.Share) -> Self
+
   gap(total: Self.Total) -> Self.Gap
+    proved require is_a_gap<Self>(Self.widen(total))
+
   of_gap(gap: Self.Gap) -> Self.Total
 
   total(number: Int) -> Self.Total
+
   times(total: Self.Total, factor: Int) -> Self.Total
+    proved require is_a_gap<Self>((Self.widen(total) * factor).abs())
+
   shifted_down(total: Self.Total, bits: Int) -> Self.Total
+    proved require 0 <= bits <= Self.point
+
   widen(total: Self.Total) -> i128
 }
 
 pub spec fn fits<T: Word>(number: Int) -> Bool { T.lowest.int() <= number <= T.highest.int() }
+
+// Whether a number could be the mean of some distances between words.
+pub spec fn is_a_gap<T: Word>(number: Int) -> Bool {
+  0 <= number < (-2 * T.lowest.int()) << T.point
+}
 
 // A word's bits, read as a number with no sign.
 pub spec fn unsigned<T: Word>(word: T) -> Int {

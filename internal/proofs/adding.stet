@@ -189,3 +189,8 @@ proof fn forks_in_block<T: Word>(state: State<T>, span: Span) {
   spot_size(spot_at(0, span.from))
   unfold state.progress.is_forked(span, 0, state.layout.top)
 }
+
+proof fn product_is_bounded(a: Int, most_a: Int, b: Int, most_b: Int) {
+  require -most_a <= a <= most_a, 0 <= b <= most_b
+  claim -most_a * most_b <= a * b <= most_a * most_b
+}

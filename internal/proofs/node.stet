@@ -178,6 +178,40 @@ proof fn clamps_place<T: Word>(
   prove if is_flat { step.int() == 0 }
   prove if is_clear { edge <= node.edges[at] }
   unfold node.clamped(lane, lanes, change)
+  cut = if is_clear { node.edges[at].wrapping_minus(edge) } else { T.wrapping(0) }
+  weight = if side == 0 { whole_share<T>().wrapping_minus(share).share(0) } else { share.share(0) }
+  prove unsigned(cut) == if is_clear { facts.side(side).edge - edge.int() } else { 0 }
+  prove T.of_share(weight).int()
+    == if side == 0 { (1 << T.point) - facts.high.share } else { facts.low.share }
+  prove T.widen(cut.unsigned_times(weight)) == unsigned(cut) * T.of_share(weight).int()
+  prove if is_clear {
+    unsigned(cut) * T.of_share(weight).int() == facts.narrowing(side, change, 1 << T.point)
+  } by {
+    cases side == 0
+  }
+}
+
+// What's noted about a lane's two places gives its new gap, which is no wider than it was.
+proof fn narrows_gap<T: Word>(
+  node: Node<T>,
+  lane: Int,
+  k: Int,
+  lanes: Run,
+  change: Change,
+  cuts: Row<T>,
+  weights: Row<T.Share>,
+  flats: Row<T>,
+) {
+  require 0 <= lane < lane_count, 0 <= k < row_size - 1, node.may_clamp(lane, lanes)
+  require change.low <= change.high, change.shift == 0
+  require node.is_cut(2 * lane, lanes, change, cuts[k], weights[k], flats[k])
+  require node.is_cut(2 * lane + 1, lanes, change, cuts[k + 1], weights[k + 1], flats[k + 1])
+
+  spec gap = node.gap_after(lane, k, cuts, weights, flats)
+  claim gap == node.clamped(lane, lanes, change).gap(1 << T.point) and is_a_gap<T>(gap)
+
+  if lanes.has(lane) { gap_narrows(node.facts(lane), change, 1 << T.point) }
+  prove T.widen(T.of_gap(node.gaps[lane])) == node.facts(lane).gap(1 << T.point)
 }
 
 // The two places and the gap together make the lane's new summary.
@@ -206,9 +240,7 @@ proof fn clamps_lane<T: Word>(
   clamped = before.clamped(lane, lanes, change)
   prove after.side(2 * lane) == clamped.high
   prove after.side(2 * lane + 1) == clamped.low
-  if lanes.has(lane) { gap_narrows(before.facts(lane), change, 1 << T.point) }
-  prove T.widen(T.of_gap(before.gaps[lane])) == before.facts(lane).gap(1 << T.point)
-  prove before.gap_after(lane, k, cuts, weights, flats) == clamped.gap(1 << T.point)
+  narrows_gap(before, lane, k, lanes, change, cuts, weights, flats)
   unfold after.facts(lane)
 }
 

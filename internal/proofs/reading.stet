@@ -472,3 +472,42 @@ proof fn finds_item_edge<T: Word>(
 
   finds_edge(pending, below, values, extent_of<T>(spot), span, from, to, side, stored)
 }
+
+// Whether a number is within what the items of the largest tree can add up to.
+spec fn is_a_total<T: Word>(number: Int) -> Bool {
+  most = -T.lowest.int() * (lane_count << T.point)
+  -most <= number <= most
+}
+
+proof fn is_a_small_total<T: Word>(state: State<T>, from: Int, to: Int) {
+  require state.is_consistent(), 0 <= from <= to <= size_on(state.layout.top + 1)
+  claim is_a_total<T>(total(state.update.after, from, to))
+
+  values_fit(state)
+  unfold state.is_consistent()
+  unfold all_fit<T>(state.update.after)
+  prove size_on(state.layout.top + 1) <= lane_count << T.point by {
+    unfold state.layout.is_sound(T.point)
+    cases state.layout.top
+  }
+
+  total_is_bounded(state.update.after, from, to, T.lowest.int(), T.highest.int())
+}
+
+proof fn has_small_total<T: Word>(
+  state: State<T>,
+  found: Found<T>,
+  wanted: Wanted,
+  span: Span,
+  end: End,
+  outer: Int,
+  inner: Int,
+) {
+  require state.is_consistent(),
+    span.to <= state.layout.size,
+    found.tells_end(wanted, state.update.after, span, end, outer, inner)
+  claim wanted is :edges or is_a_total<T>(T.widen(found.total))
+
+  values_fit(state)
+  is_a_small_total(state, min(outer, inner), max(outer, inner))
+}

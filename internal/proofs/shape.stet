@@ -41,6 +41,12 @@ pub inline spec fn spot_at(level: Int, position: Int) -> Spot {
 
 pub inline spec fn Section.spot(self) -> Spot { spot_at(@level, @position) }
 
+pub spec fn Section.above(self) -> Section {
+  require @level < max_levels - 1
+
+  Section { level: @level + 1, position: @position }
+}
+
 // The number of the first section that starts at `position` or after it.
 pub spec fn number_from(level: Int, position: Int) -> Int {
   number_at(level, position) + if spot_at(level, position).start() < position { 1 } else { 0 }

@@ -527,11 +527,13 @@ proof fn block_is_described<T: Word>(
 
   require T.widen(mean) == total(values, spot.start(), spot.end()) * weight_on<T>(0)
   claim digest.facts(mean).describes(values, extent_of<T>(spot))
+  claim digest.facts(mean).is_possible(1 << T.point)
 
   block_total(block, values, spot, whole_run)
   prove digest.side(0).describes(0, block.values(), block_extent<T>())
   prove digest.side(1).describes(1, block.values(), block_extent<T>())
   prove digest.facts(mean).describes(block.values(), block_extent<T>())
+  true_facts_are_possible(digest.facts(mean), block.values(), block_extent<T>())
   describes_a_copy(
     digest.facts(mean),
     block.values(),
@@ -607,7 +609,7 @@ proof fn node_is_described<T: Word>(state: State<T>, spot: Spot, joined: Facts) 
   require joined.high.joins(node.sides(0)), joined.low.joins(node.sides(1))
   require joined.mean == total(values, spot.start(), spot.end()) * weight_on<T>(spot.level)
 
-  claim joined.describes(values, extent_of<T>(spot))
+  claim joined.describes(values, extent_of<T>(spot)) and joined.is_possible(1 << T.point)
 
   children_are_done(state, spot)
   look_at(state, spot)
@@ -622,4 +624,6 @@ proof fn node_is_described<T: Word>(state: State<T>, spot: Spot, joined: Facts) 
     spot.number * lane_count,
     extent_of<T>(spot),
   )
+
+  true_facts_are_possible(joined, values, extent_of<T>(spot))
 }

@@ -157,3 +157,12 @@ pub proof fn sum_differs_in(after: [Int], before: [Int], from: Int, to: Int) {
   total_is_sum(after, 0, after.size)
   total_is_sum(before, 0, before.size)
 }
+
+// An i128 holds any total, with room to spare.
+pub proof fn total_is_small(values: [Int], from: Int, to: Int) {
+  require 0 <= from <= to <= values.size <= 1 << 48
+  require every at in 0..values.size { Int.min_value() <= values[at] <= Int.max_value() }
+  claim -(1 << 111) <= total(values, from, to) <= 1 << 111
+
+  total_is_bounded(values, from, to, Int.min_value(), Int.max_value())
+}
