@@ -232,5 +232,6 @@ inline fn rise<T: Word>(amount: Int, count: Int, level: Level) -> T.Total {
 
   share = count << (T.point - section_bits(level))
   proof product_is_bounded(amount, -2 * T.lowest.int(), share, 1 << T.point)
+  prove is_a_gap<T>(amount * share) or is_a_gap<T>(-(amount * share))
   T.times(T.total(amount), share)
 }

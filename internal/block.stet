@@ -7,7 +7,7 @@ import ./digest {
   steps_across, sums_across,
 }
 import ./proofs/facts { Extent, Side, facing }
-import ./proofs/values { count, count_splits, item, total, total_splits }
+import ./proofs/values { count, count_splits, item, total, total_is_bounded, total_splits }
 import ./word { Word, fits, unsigned }
 
 pub const block_bits = 6
@@ -171,5 +171,6 @@ pub inline fn Block.total<T: Word>(self, run: Run) -> T.Total {
 pub inline fn Block.mean<T: Word>(self) -> T.Total {
   claim T.widen(result) == total(@values(), 0, block_size) * block_extent<T>().weight
 
+  proof total_is_bounded(@values(), 0, block_size, T.lowest.int(), T.highest.int())
   T.times(@total(whole_run), 1 << (T.point - block_bits))
 }

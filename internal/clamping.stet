@@ -45,6 +45,7 @@ pub simd fn Tree.clamp(edit self, from: Size, to: Size, low: T, high: T) -> i128
     padding = (i128(min(max(last, low), high).int()) - last.int()) * (span.to - to)
   }
 
+  prove -(1 << 122) <= padding <= 1 << 122
   before = @padded_total()
   limits = limits_of(low, high)
   spec update = Update {
@@ -74,8 +75,10 @@ pub simd fn Tree.clamp(edit self, from: Size, to: Size, low: T, high: T) -> i128
 // The total of all the items, with the padding.
 inline fn Tree.padded_total(self) -> T.Total {
   proved require @is_valid(), @size > 0
-  claim T.widen(result) == total(@values(), 0, size_on(@top + 1))
+  claim T.widen(result) == total(@values(), 0, size_on(@top + 1)) and is_a_total<T>(T.widen(result))
 
+  proof values_fit(@state())
+  proof is_a_small_total(@state(), 0, size_on(@top + 1))
   proof root_describes(@state())
   proof divides_exactly(total(@values(), 0, size_on(@top + 1)), weight_on<T>(@top))
   total_of<T>(@nodes[0].sum_of_means(whole_run, 0), @top)

@@ -105,7 +105,9 @@ pub inline fn Node.set(edit self, lane: Lane, digest: Digest<T>, mean: T.Total) 
     @shifts[k] = if i32(k) == i32(lane) { 0 } else { @shifts[k] }
   }
 
-  @gaps[lane] = T.gap(mean_of(digest.edges[0]) - mean)
+  gap = mean_of(digest.edges[0]) - mean
+  prove is_a_gap<T>(T.widen(gap))
+  @gaps[lane] = T.gap(gap)
 }
 
 // Whole rows are stored, since they're read next, and that would have to wait for a smaller store.
@@ -358,7 +360,15 @@ inline fn Node.clamp_row(edit self, start: Int, lanes: Run, limits: Limits<T>) {
     is_flat = lanes.has(at >> 1) & (edges[k] == other_edges[k])
     is_clear = lanes.has(at >> 1) & (steps[k] != zero) & (other_steps[k] != zero)
     (step, share) = (@steps[at], @shares[at])
+
+    flats[k] = if is_flat { T.highest } else { zero }
+    cuts[k] = if is_clear { old_edges[k].wrapping_minus(edges[k]) } else { zero }
+    weights[k] = on_side(k, whole - T.of_share(share), T.of_share(share)).share(0)
+    @edges[at] = if is_flat | is_clear { edges[k] } else { old_edges[k] }
+    @steps[at] = if is_flat | is_clear { steps[k] } else { step }
+    @shares[at] = if is_flat { whole.share(0) } else { share }
     proof {
+      prove k & 1 == at % 2
       prove start + (k ^ 1) == at + 1 - 2 * (at % 2) by { cases k }
       prove before.clamps_to(start + (k ^ 1), change, edges[k ^ 1], steps[k ^ 1])
       prove before.may_clamp(at / 2, lanes)
@@ -373,18 +383,13 @@ inline fn Node.clamp_row(edit self, start: Int, lanes: Run, limits: Limits<T>) {
         steps[k ^ 1],
         is_flat,
         is_clear,
+        @shares[at],
+        weights[k],
       )
-    }
 
-    flats[k] = if is_flat { T.highest } else { zero }
-    cuts[k] = if is_clear { old_edges[k].wrapping_minus(edges[k]) } else { zero }
-    weights[k] = on_side(k, whole - T.of_share(share), T.of_share(share)).share(0)
-    @edges[at] = if is_flat | is_clear { edges[k] } else { old_edges[k] }
-    @steps[at] = if is_flat | is_clear { steps[k] } else { step }
-    @shares[at] = if is_flat { whole.share(0) } else { share }
-    prove k & 1 == at % 2
-    prove before.is_cut(at, lanes, change, cuts[k], weights[k], flats[k])
-    prove before.is_clamped(at, lanes, change, @edges[at], @steps[at], @shares[at])
+      prove before.is_cut(at, lanes, change, cuts[k], weights[k], flats[k])
+      prove before.is_clamped(at, lanes, change, @edges[at], @steps[at], @shares[at])
+    }
   }
 
   prove every k in 0..row_size / 2 {
@@ -458,5 +463,6 @@ inline fn Node.narrow_gaps(
     gaps[k] = if flats[2 * k] == 0 { narrowed } else { nothing }
   }
 
+  prove every k in 0..row_size / 2 { is_a_gap<T>(T.widen(gaps[k])) }
   for k in 0..row_size / 2 { @gaps[start / 2 + k] = T.gap(gaps[k]) }
 }

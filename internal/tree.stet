@@ -46,7 +46,7 @@ import ./shape {
   span_in_lanes, is_in_parent, located, max_levels, node_size, number_at, number_from, section_bits,
   section_size, size_on, sizes_grow, spot_at, spot_size, starts_by, top_level,
 }
-import ./word { Word, fits }
+import ./word { Word, fits, is_a_gap }
 
 const no_lanes = Run { first: 0, end: 0 }
 
@@ -327,7 +327,9 @@ inline fn total_of<T: Word>(means: T.Total, level: Level) -> T.Total {
   proved require section_bits(level) <= T.point
   claim T.widen(result) == T.widen(means).floor_div(weight_on<T>(level)) by { cases level }
 
-  T.shifted_down(means, T.point - section_bits(level))
+  bits = T.point - section_bits(level)
+  prove 0 <= bits <= T.point
+  T.shifted_down(means, bits)
 }
 
 inline fn Tree.padded(self, from: Size, to: Size) -> Span {

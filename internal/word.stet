@@ -41,7 +41,7 @@ pub trait Word: Number {
 
   // The share that's this word divided by `1 << bits`.
   share(self, bits: Int) -> Self.Share
-    proved require 0 <= bits <= 4, 0 <= @int() >> bits <= 1 << Self.point
+    require 0 <= bits <= 4, 0 <= @int() >> bits <= 1 << Self.point
 
   of_share(share: Self.Share) -> Self
 
@@ -52,11 +52,11 @@ pub trait Word: Number {
 
   total(number: Int) -> Self.Total
 
+  // This has no guard, which would cost the vector code. Each caller's claim shows that it's exact.
   times(total: Self.Total, factor: Int) -> Self.Total
-    proved require is_a_gap<Self>((Self.widen(total) * factor).abs())
 
   shifted_down(total: Self.Total, bits: Int) -> Self.Total
-    proved require 0 <= bits <= Self.point
+    require 0 <= bits <= Self.point
 
   widen(total: Self.Total) -> i128
 }
@@ -77,7 +77,11 @@ pub spec fn unsigned<T: Word>(word: T) -> Int {
 pub inline fn whole_share<T: Word>() -> T { T.wrapping(1 << T.point) }
 
 // The mean of items that all equal `word`.
-pub inline fn mean_of<T: Word>(word: T) -> T.Total { T.times(T.total(word.int()), 1 << T.point) }
+pub inline fn mean_of<T: Word>(word: T) -> T.Total {
+  claim T.widen(result) == word.int() * (1 << T.point)
+
+  T.times(T.total(word.int()), 1 << T.point)
+}
 
 pub type NarrowShare = i32 where 0 <= it <= 1 << 26
 pub type NarrowGap = Int where 0 <= it < 1 << (32 + 26)
@@ -110,7 +114,7 @@ pub i32 is Word {
   inline fn gap(total: Int) -> NarrowGap { total }
   inline fn of_gap(gap: NarrowGap) -> Int { gap }
   inline fn total(number: Int) -> Int { number }
-  inline fn times(total: Int, factor: Int) -> Int { total * factor }
+  inline fn times(total: Int, factor: Int) -> Int { total *% factor }
   inline fn shifted_down(total: Int, bits: Int) -> Int { total >> bits }
   inline fn widen(total: Int) -> i128 { total }
 }
@@ -142,7 +146,7 @@ pub Int is Word {
   inline fn gap(total: i128) -> WideGap { total }
   inline fn of_gap(gap: WideGap) -> i128 { gap }
   inline fn total(number: Int) -> i128 { number }
-  inline fn times(total: i128, factor: Int) -> i128 { total * factor }
+  inline fn times(total: i128, factor: Int) -> i128 { total *% i128(factor) }
   inline fn shifted_down(total: i128, bits: Int) -> i128 { total >> bits }
   inline fn widen(total: i128) -> i128 { total }
 }

@@ -131,6 +131,8 @@ proof fn clamps_place<T: Word>(
   other_step: T,
   is_flat: Bool,
   is_clear: Bool,
+  new_share: T.Share,
+  weight: T.Share,
 ) {
   require 0 <= at < place_count, node.may_clamp(at / 2, lanes)
   require change.low <= change.high, change.shift == 0
@@ -139,14 +141,18 @@ proof fn clamps_place<T: Word>(
   require is_flat == (lanes.has(at / 2) and edge == other_edge.flipped())
   require is_clear == (lanes.has(at / 2) and step.int() != 0 and other_step.int() != 0)
 
-  spec share = T.of_share(node.shares[at])
+  spec share = T.of_share(node.shares[at]).int()
+
+  require T.of_share(new_share).int() == if is_flat { 1 << T.point } else { share }
+  require T.of_share(weight).int() == if at % 2 == 0 { (1 << T.point) - share } else { share }
+
   claim node.is_clamped(
     at,
     lanes,
     change,
     if is_flat or is_clear { edge } else { node.edges[at] },
     if is_flat or is_clear { step } else { node.steps[at] },
-    if is_flat { whole_share<T>().share(0) } else { node.shares[at] },
+    new_share,
   )
 
   claim node.is_cut(
@@ -154,7 +160,7 @@ proof fn clamps_place<T: Word>(
     lanes,
     change,
     if is_clear { node.edges[at].wrapping_minus(edge) } else { T.wrapping(0) },
-    if at % 2 == 0 { whole_share<T>().wrapping_minus(share).share(0) } else { share.share(0) },
+    weight,
     if is_flat { T.highest } else { T.wrapping(0) },
   )
 
@@ -179,7 +185,6 @@ proof fn clamps_place<T: Word>(
   prove if is_clear { edge <= node.edges[at] }
   unfold node.clamped(lane, lanes, change)
   cut = if is_clear { node.edges[at].wrapping_minus(edge) } else { T.wrapping(0) }
-  weight = if side == 0 { whole_share<T>().wrapping_minus(share).share(0) } else { share.share(0) }
   prove unsigned(cut) == if is_clear { facts.side(side).edge - edge.int() } else { 0 }
   prove T.of_share(weight).int()
     == if side == 0 { (1 << T.point) - facts.high.share } else { facts.low.share }
