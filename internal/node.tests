@@ -1,5 +1,5 @@
 import random { Rng }
-import ./block { Block, block_size }
+import ./block { Block, block_bits, block_size }
 import ./pending { limits_of }
 import ./summary { Summary, by_sorting, summary_at, summary_in }
 import ../proved { add_whole, clamp_whole, join }
@@ -110,4 +110,46 @@ fn check_clamp<T: Word>(values: Values, seed: u64) {
 test "a clamp is taken whole unless it reaches a second value" (values: Values, seed: u64) {
   check_clamp<i32>(values, seed)
   check_clamp<Int>(values, seed)
+}
+
+// The root of the largest tree that a word allows, in which every item is `rest` but the first.
+// It's made by joining one node on each level, so it needs none of the items.
+fn largest_root<T: Word>(first: T, rest: T) -> Node<T> {
+  var block = Block { items: [rest; block_size] }
+  block.items[0] = first
+  var node = uniform_node(rest)
+  node.set(0, block.digest(), block.mean())
+  for _ in 0..(T.point - block_bits) / lane_bits {
+    (digest, mean) = (node.digest(), node.overall_mean())
+    node = uniform_node(rest)
+    node.set(0, digest, mean)
+  }
+
+  node
+}
+
+fn summary_of_two(first: Int, rest: Int, size: Size) -> Summary {
+  Summary {
+    ..by_sorting([first, rest]),
+    total: first + i128(rest) * (size - 1),
+    largest_count: if first > rest { 1 } else { size - 1 },
+    smallest_count: if first < rest { 1 } else { size - 1 },
+  }
+}
+
+fn check_finest_share<T: Word>(is_first_largest: Bool) {
+  size = 1 << T.point
+  (first, rest) = if is_first_largest { (T.highest, T.lowest) } else { (T.lowest, T.highest) }
+  var node = largest_root(first, rest)
+  expect summary_in(node, 0, size) == summary_of_two(first.int(), rest.int(), size)
+
+  node.clamp(whole_run, limits_of(T.wrapping(-1), T.wrapping(1)))
+  sign = if is_first_largest { 1 } else { -1 }
+  expect summary_in(node, 0, size) == summary_of_two(sign, -sign, size)
+}
+
+test "in the largest section, one item's share and the widest gap are still exact" {
+  is_first_largest = each(true, false)
+  check_finest_share<i32>(is_first_largest)
+  check_finest_share<Int>(is_first_largest)
 }
