@@ -6,7 +6,7 @@
 
 pub module
 
-// No index, sum or conversion in the package can fail. Only a range that a caller gives is checked.
+// No index, sum or conversion in the package can fail, so long as a call meets its `require`.
 must not panic
 
 import ./internal/front { Front }
@@ -37,7 +37,6 @@ pub fn ClampedArray.new(take items: List<Int>) -> ClampedArray {
 
   size = items.size
   front = Front.new(items)
-  proof total_is_sum(front.values(), 0, size)
   total = if size == 0 { 0 } else { front.sum(0, size) }
   ClampedArray { front, size, total }
 }
@@ -167,7 +166,6 @@ pub fn ClampedArray.sum(self, from: Int, to: Int) -> i128 {
   claim terminates
   claim result == @values()[from..to].sum()
 
-  proof total_is_sum(@values(), from, to)
   if from == to { return 0 }
   @front.sum(from, to)
 }
@@ -182,7 +180,6 @@ pub fn ClampedArray.max(self, from: Int, to: Int) -> Int? {
       and every at in from..to { @values()[at] <= largest }
   }
 
-  prove every at in from..to { @values()[at] == item(@values(), at) }
   if from == to { none } else { @front.extremes(from, to).largest }
 }
 
@@ -196,6 +193,5 @@ pub fn ClampedArray.min(self, from: Int, to: Int) -> Int? {
       and every at in from..to { @values()[at] >= smallest }
   }
 
-  prove every at in from..to { @values()[at] == item(@values(), at) }
   if from == to { none } else { @front.extremes(from, to).smallest }
 }

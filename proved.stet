@@ -9,7 +9,7 @@ import ./internal/node {
 }
 import ./internal/pending { limits_of }
 import ./internal/proofs/facts {
-  Change, Facts, Grid, describes_a_copy, edges_are_extremes, flat_describes, taken_whole,
+  Change, Grid, describes_a_copy, edges_are_extremes, flat, flat_describes, taken_whole,
 }
 import ./internal/proofs/values { item, total }
 import ./internal/summary {
@@ -122,12 +122,7 @@ pub fn at_both_widths(narrow: Block<i32>, wide: Block<Int>) {
 fn use_each_law<T: Word>(block: Block<T>) {
   items = List.filled(block_size, T.lowest.int())
   var node = uniform_node(T.lowest)
-  prove every lane in 0..lane_count { summarizes(node, lane, items) } by {
-    weight_is_whole<T>(block_size)
-    flat_describes(items, extent_for<T>(block_size), T.lowest.int())
-    facts_give_summary(node, lane, items)
-  }
-
+  proof summarizes_equal_items(node, items, T.lowest.int())
   _ = scan(block)
   _ = join(node, List.filled(lane_count, items))
   _ = clamp_whole(node, 0, T.lowest, T.highest, items)
@@ -135,6 +130,16 @@ fn use_each_law<T: Word>(block: Block<T>) {
 }
 
 fn only(lane: Lane) -> Run { Run { first: lane, end: lane + 1 } }
+
+proof fn summarizes_equal_items<T: Word>(node: Node<T>, items: [Int], value: Int) {
+  require items.size == block_size, every each in items { each == value }
+  require every lane in 0..lane_count { node.facts(lane) == flat(value, 1 << T.point) }
+  claim every lane in 0..lane_count { summarizes(node, lane, items) } by {
+    weight_is_whole<T>(block_size)
+    flat_describes(items, extent_for<T>(block_size), value)
+    facts_give_summary(node, lane, items)
+  }
+}
 
 // Each lane describes its own stretch of the runs, once they're put end to end.
 proof fn lanes_describe_all<T: Word>(node: Node<T>, runs: [List<Int>], values: [Int]) {

@@ -16,7 +16,6 @@ pub simd fn Tree.add(edit self, from: Size, to: Size, amount: Int) {
     change: adding<T>(amount),
   }
 
-  proof values_fit(@state())
   proof pads_rightly(@state(), update, to)
   @begin(proof_only(update))
 
@@ -36,7 +35,6 @@ pub simd fn Tree.add(edit self, from: Size, to: Size, amount: Int) {
     proof keeps_finish(forked, started, span, fork.level, lowest)
     finish = @add_below(Section { level: fork.level, position: span.to }, :finish, amount)
     spec finished = @progress
-    proof can_close_finish(started, finished, span, fork.level, finish)
     @summarize_after_add(Section { level: finish, position: span.to }, fork.level, span, amount)
     proof leaves_start(forked, started, finished, @progress, span, @top, fork.level, lowest, finish)
   }
@@ -44,7 +42,6 @@ pub simd fn Tree.add(edit self, from: Size, to: Size, amount: Int) {
   spec path = @progress
   proof can_close_start(path, from, lowest, @top)
   @summarize_after_add(Section { level: lowest, position: from }, @top, span, amount)
-  proof leaves_root(path, @progress, from, lowest, @top)
   proof holds_position(@state(), @top + 1, from)
   @finish()
 }
@@ -62,16 +59,15 @@ inline fn Tree.add_to_fork(edit self, fork: Section, span: Span, amount: Int) {
   claim @is_on_course(old self) and @progress.is_forked(span, fork.level, @top)
 
   var pending = nothing_pending<T>()
-  proof nothing_is_pending(@state(), pending, @update.before)
   proof holds_position(@state(), @top + 1, span.from)
   for level in reverse fork.level + 1..@top + 1 {
+    // The sections above this one are open, and it's the only one that's waiting.
     invariant @is_on_course(old self) and @progress.has_come_to(span.from, level, @top)
     invariant @state().can_enter(spot_at(level, span.from), pending)
 
     section = Section { level, position: span.from }
     spec was = @progress
     proof holds_position(@state(), level, span.from)
-    proof is_only_cut(span, level)
     @add_in_node(section, pending, no_lanes, 0)
     proof comes_down(was, @progress, span, level, @top)
     pending = @pending(section)
@@ -80,7 +76,6 @@ inline fn Tree.add_to_fork(edit self, fork: Section, span: Span, amount: Int) {
   spec above = @progress
   proof holds_position(@state(), fork.level, span.from)
   prove span.to <= spot_at(fork.level + 1, span.from).end() by {
-    values_fit(@state())
     holds_position(@state(), @top + 1, span.from)
   }
 
@@ -120,12 +115,7 @@ inline fn Tree.add_below(edit self, fork: Section, end: End, amount: Int) -> Lev
   claim @progress.has_opened(old @progress, fork.position, result, fork.level, :settled)
 
   var section = fork
-  proof starts_down(@progress, span, fork)
   while section.offset() != 0 {
-    invariant @is_on_course(old self)
-    invariant section.position == fork.position
-      and section.level <= fork.level
-      and span.ends_in(end, section)
     invariant @progress.has_opened(
       old @progress,
       fork.position,
@@ -141,7 +131,6 @@ inline fn Tree.add_below(edit self, fork: Section, end: End, amount: Int) -> Lev
     if section.level == 0 {
       proof spot_size(section.spot())
       @add_in_block(section.position, end.covered_items(section.position), amount)
-      proof ends_in_block(old @progress, was, @progress, fork, @values())
       return 0
     }
 
@@ -152,7 +141,6 @@ inline fn Tree.add_below(edit self, fork: Section, end: End, amount: Int) -> Lev
     proof follows_end(old @progress, was, @progress, span, fork, section.level)
   }
 
-  proof is_cut_by_end(@state(), end, section)
   section.level
 }
 
@@ -172,11 +160,9 @@ inline fn Tree.summarize_after_add(
     and @progress.has_closed_path(old @progress, lowest.position, lowest.level, last)
 
   for level in lowest.level + 1..last + 1 {
-    invariant @is_on_course(old self)
     invariant @progress.has_closed_path(old @progress, lowest.position, lowest.level, level - 1)
 
     section = Section { level, position: lowest.position }
-    proof is_next_to_close(old @progress, @progress, lowest.position, lowest.level, level, last)
     @put_summary(section, @risen_mean(section, amount, span.overlap(section)))
   }
 }
@@ -199,8 +185,6 @@ simd fn Tree.add_in_block(edit self, position: Position, run: Run, amount: Int) 
   spec current = block
   block.change(run, (_, word) => word.wrapping_plus(T.wrapping(amount)))
   proof adds_to_block(@state(), spot, pending, current, block, run, amount)
-  proof spot_size(spot)
-  prove run.end - run.first == min(span.to, spot.end()) - max(span.from, spot.start())
   mean = @risen_mean(section, amount, run.end - run.first)
   @put_block(position, block, mean)
 }
@@ -225,13 +209,7 @@ inline fn rise<T: Word>(amount: Int, count: Int, level: Level) -> T.Total {
   proved require 2 * T.lowest.int() < amount < -2 * T.lowest.int()
   claim T.widen(result) == amount * count * weight_on<T>(level)
 
-  proof weight_is_exact<T>(Spot { level, number: 0 })
-  prove count << (T.point - section_bits(level)) == count * weight_on<T>(level) <= 1 << T.point by {
-    cases level
-  }
-
   share = count << (T.point - section_bits(level))
   proof product_is_bounded(amount, -2 * T.lowest.int(), share, 1 << T.point)
-  prove is_a_gap<T>(amount * share) or is_a_gap<T>(-(amount * share))
   T.times(T.total(amount), share)
 }

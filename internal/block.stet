@@ -7,7 +7,7 @@ import ./digest {
   steps_across, sums_across,
 }
 import ./proofs/facts { Extent, Side, facing }
-import ./proofs/values { count, count_splits, item, total, total_is_bounded, total_splits }
+import ./proofs/values { count, item, total, total_is_bounded }
 import ./word { Word, fits, unsigned }
 
 pub const block_bits = 6
@@ -69,9 +69,6 @@ pub inline fn Block.digest<T: Word>(self) -> Digest<T> {
   edges = edges_across(@edges_in(whole_run))
   largest = row_by(k => edges[k & ~1])
   smallest = row_by(k => edges[k | 1].flipped())
-  prove every k in 0..row_size { largest[k] == edges[0] and smallest[k] == edges[1].flipped() } by {
-    cases k
-  }
 
   digest = Digest { edges, steps: @steps(largest, smallest), shares: @shares(largest, smallest) }
   proof scans_side(self, 0, edges[0], digest.steps[0], digest.side(0))
@@ -131,12 +128,8 @@ inline fn Block.matches<T: Word>(self, row: Row<T>) -> Row<T> {
 
   each = T.wrapping(1 << (T.point - block_bits))
   shares = @columns(k => if @items[k] == row[k % row_size] { each } else { 0 }, (a, b) => a + b)
-  prove every k in 0..row_size {
-    shares[k].int() == column_count(@values(), k, row[0].int()) * block_extent<T>().weight
-  }
 
   proof counts_columns(@values(), row[0].int(), shares, row_size)
-  proof count_by_rows(@values(), row[0].int())
   shares
 }
 
@@ -146,8 +139,8 @@ inline fn summed_pairs<T: Word>(highs: Row<T>, lows: Row<T>) -> Row<T> {
     fits<T>(2 * highs[k].int()) and fits<T>(2 * lows[k].int())
   }
 
-  claim side_sum(result, 0) == row_sum(highs, row_size) by { unfold row_sum(highs, row_size) 17 }
-  claim side_sum(result, 1) == row_sum(lows, row_size) by { unfold row_sum(lows, row_size) 17 }
+  claim side_sum(result, 0) == row_sum(highs, row_size)
+  claim side_sum(result, 1) == row_sum(lows, row_size)
 
   paired(highs, lows, (a, b) => a + b)
 }
@@ -157,9 +150,6 @@ pub inline fn Block.total<T: Word>(self, run: Run) -> T.Total {
 
   highs = @columns(k => if run.has(k) { @items[k].high_half() } else { 0 }, (a, b) => a + b)
   lows = @columns(k => if run.has(k) { @items[k].low_half() } else { 0 }, (a, b) => a + b)
-  prove every k in 0..row_size {
-    highs[k].int() * half_unit<T>() + lows[k].int() == column_total(@values(), run, k)
-  }
 
   proof totals_columns(@values(), run, highs, lows, row_size)
   proof total_by_rows(@values(), run)

@@ -45,7 +45,6 @@ pub simd fn Tree.clamp(edit self, from: Size, to: Size, low: T, high: T) -> i128
     padding = (i128(min(max(last, low), high).int()) - last.int()) * (span.to - to)
   }
 
-  prove -(1 << 122) <= padding <= 1 << 122
   before = @padded_total()
   limits = limits_of(low, high)
   spec update = Update {
@@ -55,7 +54,6 @@ pub simd fn Tree.clamp(edit self, from: Size, to: Size, low: T, high: T) -> i128
     change: limits.change(),
   }
 
-  proof values_fit(@state())
   proof pads_rightly(@state(), update, to)
   proof changes_total(update, @size, size_on(@top + 1), to)
   @begin(proof_only(update))
@@ -77,7 +75,6 @@ inline fn Tree.padded_total(self) -> T.Total {
   proved require @is_valid(), @size > 0
   claim T.widen(result) == total(@values(), 0, size_on(@top + 1)) and is_a_total<T>(T.widen(result))
 
-  proof values_fit(@state())
   proof is_a_small_total(@state(), 0, size_on(@top + 1))
   proof root_describes(@state())
   proof divides_exactly(total(@values(), 0, size_on(@top + 1)), weight_on<T>(@top))
@@ -93,11 +90,7 @@ inline fn Tree.clamp_root(edit self, span: Span, limits: Limits<T>) {
   @entered.clear()
   @progress = proof_only(@progress.enter(@layout().whole(), all_waiting()))
   proof opens_root((old self).state(), @state())
-  proof holds_position(@state(), @top, 0)
-  proof holds_position(@state(), @top + 1, 0)
-  spec opened = @state()
   @clamp_node(Section { level: @top, position: 0 }, span, limits)
-  proof starts_list((old self).state(), opened, @state(), @entered)
 }
 
 // Goes into each listed section that has a node below it, and returns where the blocks start.
@@ -116,6 +109,8 @@ inline fn Tree.clamp_nodes(edit self, span: Span, limits: Limits<T>) -> Size {
     invariant @is_on_course(old self)
       and next <= @entered.size
       and @state().lists(@entered, next, next)
+
+    // The sections from `next` on are all on one level, and those before them are higher.
     invariant every i in 0..@entered.size {
       if i < next { @entered[i].level > level } else { @entered[i].level == level }
     }
@@ -134,7 +129,6 @@ inline fn Tree.clamp_nodes(edit self, span: Span, limits: Limits<T>) -> Size {
       }
 
       spec (was, listed) = (@state(), @entered)
-      proof is_listed(was, listed, at, at, at)
       @descend_to_node(Section { level: level + 1, position: @entered[at].position }, span, limits)
       proof lists_more(was, @state(), listed, @entered, at)
     }
@@ -155,11 +149,8 @@ inline fn Tree.descend_to_node(edit self, section: Section, span: Span, limits: 
 
   below = section.below()
   proof located(below.level, section.position)
-  proof values_fit(@state())
   @enter(below, @pending(section), no_lanes, 0, proof_only(all_waiting()))
-  spec opened = @state()
   @clamp_node(below, span, limits)
-  proof lists_children(old @progress, opened, @state(), spot, old @entered, @entered)
 }
 
 // Clamps the sections of a node that can take it whole, and lists those that have to be gone into.
@@ -169,7 +160,6 @@ inline fn Tree.clamp_node(edit self, first: Section, span: Span, limits: Limits<
   claim @is_on_course(old self) and @state().has_listed(old @progress, spot, old @entered, @entered)
 
   proof open_up(@state(), spot)
-  proof located(first.level + 1, first.position)
   proof located(first.level, first.position)
   outside = @clamp_lanes(first, span, limits)
   @list_lanes(first, outside)
@@ -184,7 +174,6 @@ inline fn Tree.clamp_lanes(edit self, first: Section, span: Span, limits: Limits
   claim is_lane_mask(result) and @state().has_reasons(spot, result)
 
   proof node_describes(@state(), spot, @update.before)
-  proof open_up(@state(), spot)
   proof span_in_lanes(span, spot)
   covered = span.covered_lanes(first)
   touched = span.touched_lanes(first)
@@ -216,24 +205,17 @@ inline fn Tree.list_lanes(edit self, first: Section, lanes: u64) {
   var rest = lanes
   spec var next = 0
   while rest != 0 {
-    invariant 0 <= next <= lane_count and lists_lanes(listed, @entered, spot, lanes, next)
     invariant every k in 0..64 { has_bit(rest, k) == (k >= 2 * next and has_bit(lanes, k)) }
     decreases rest
 
     lane = masks.first_set_bit(rest) / 2
     section = first.sibling(lane)
-    prove next <= lane
-      and has_bit(lanes, 2 * lane)
-      and every k in next..lane { not has_bit(lanes, 2 * k) }
     proof lists_one_more(listed, @entered, spot, lanes, next, lane, section)
     rest = masks.clear_first_set_bit(rest)
     @entered.push(section)
     spec next = lane + 1
     if section.level > 0 { @nodes.prefetch(@index(section.below())) }
   }
-
-  prove every k in next..lane_count { not has_bit(lanes, 2 * k) }
-  proof lists_the_rest(listed, @entered, spot, lanes, next)
 }
 
 // Goes into each listed block.
@@ -247,11 +229,8 @@ inline fn Tree.clamp_blocks(edit self, first: Size, span: Span, limits: Limits<T
   for at in first..@entered.size {
     invariant @is_on_course(old self) and @state().lists(@entered, first, at)
 
-    spec was = @state()
-    proof is_listed(was, @entered, first, at, at)
     @prefetch_block(@entered[min(at + blocks_ahead, @entered.size - 1)].position)
     @descend_to_block(@entered[at], span, limits)
-    proof closes_listed(was, @state(), @entered, first, at, at)
   }
 }
 
@@ -282,7 +261,6 @@ inline fn Tree.summarize_entered(edit self, count: Size) {
     spec was = @state()
     proof is_last_open(was, @entered, at)
     @summarize(@entered[at])
-    proof closes_listed(was, @state(), @entered, at + 1, @entered.size, at)
   }
 
   proof list_is_done(@state(), @entered)

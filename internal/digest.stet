@@ -95,7 +95,7 @@ pub inline fn across_pairs<T: Word>(row: Row<T>, combine: fn(T, T) -> T) -> Row<
 
 // Gives the greatest edge of each side in every pair.
 pub inline fn edges_across<T: Word>(pairs: Row<T>) -> Row<T> {
-  claim every k in 0..row_size { result[k].int() == greatest(pairs, k % 2) } by { cases k }
+  claim every k in 0..row_size { result[k].int() == greatest(pairs, k % 2) }
 
   across_pairs(pairs, (a, b) => max(a, b))
 }
@@ -116,7 +116,7 @@ pub inline fn steps_across<T: Word>(pairs: Row<T>) -> Row<T> {
 // Gives the sum of each side in every pair. The words are small enough that it never wraps.
 pub inline fn sums_across<T: Word>(pairs: Row<T>) -> Row<T> {
   proved require every k in 0..row_size { fits<T>(8 * pairs[k].int()) }
-  claim every k in 0..row_size { result[k].int() == side_sum(pairs, k % 2) } by { cases k }
+  claim every k in 0..row_size { result[k].int() == side_sum(pairs, k % 2) }
 
   across_pairs(pairs, (a, b) => a.wrapping_plus(b))
 }
@@ -131,7 +131,6 @@ pub inline fn shares_across<T: Word>(pairs: Row<T>, bits: Int) -> Row<T.Share> {
 
   zero: T = 0
   sums = sums_across(pairs)
-  prove every side in 0..2 { 0 <= side_sum(pairs, side) <= 1 << (T.point + bits) } by { cases side }
   var shares = [zero.share(0); row_size]
   for k in 0..row_size { shares[k] = sums[k].share(bits) }
   shares
@@ -142,8 +141,6 @@ pub inline fn paired<T: Word>(highs: Row<T>, lows: Row<T>, combine: fn(T, T) -> 
   claim every k in 0..row_size {
     result[k]
       == if k % 2 == 0 { combine(highs[k], highs[k + 1]) } else { combine(lows[k], lows[k - 1]) }
-  } by {
-    cases k
   }
 
   crossed = row_by(k => on_side(k, lows[k], highs[k]))

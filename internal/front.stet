@@ -86,9 +86,6 @@ inline fn Front.rough_bounds_after(self, from: Size, to: Size, amount: Int) -> B
   }
 
   stored = @storage.bounds(from, to)
-  prove every at in from..to { stored.has(@storage.values()[at]) } by {
-    prove item(@storage.values(), at) == @storage.values()[at]
-  }
 
   held = if (from < @held.to) & (@held.from < to) { @held.amount } else { 0 }
   moved(joined(stored, try moved(stored, held)), amount)
@@ -158,10 +155,6 @@ pub fn Front.extremes(self, from: Size, to: Size) -> Bounds {
   claim result.are_extremes(@values(), from, to)
 
   (start, end) = @overlap(from, to)
-  prove every at in from..to {
-    item(@values(), at)
-      == item(@storage.values(), at) + if start <= at < end { @held.amount } else { 0 }
-  }
 
   if start == end { return @storage.extremes(from, to) }
 
@@ -171,9 +164,7 @@ pub fn Front.extremes(self, from: Size, to: Size) -> Bounds {
     largest: inside.largest + @held.amount,
   }
 
-  prove extremes.are_extremes(@values(), start, end)
   if from < start { extremes = joined(extremes, @storage.extremes(from, start)) }
-  prove extremes.are_extremes(@values(), from, end)
   if end < to { extremes = joined(extremes, @storage.extremes(end, to)) }
   extremes
 }

@@ -14,7 +14,7 @@ import ./pending { Limits, Pending, moved }
 import ./proofs/facts {
   Change, Extent, Facts, Grid, Side, flat, gap_narrows, joined_side, means_add_up, shares_at,
 }
-import ./proofs/values { item, total, total_moves }
+import ./proofs/values { item, total }
 import ./word { Word, fits, is_a_gap, mean_of, unsigned, whole_share }
 
 pub const lane_bits = 4
@@ -106,7 +106,6 @@ pub inline fn Node.set(edit self, lane: Lane, digest: Digest<T>, mean: T.Total) 
   }
 
   gap = mean_of(digest.edges[0]) - mean
-  prove is_a_gap<T>(T.widen(gap))
   @gaps[lane] = T.gap(gap)
 }
 
@@ -134,7 +133,6 @@ pub inline fn Node.edges_in(self, lanes: Run) -> Row<T> {
 
   edges = row_by(k => max(@edge_if_in(lanes, k), @edge_if_in(lanes, k + row_size)))
   proof finds_edge(self, lanes, 0, edges)
-  proof finds_edge(self, lanes, 1, edges)
   edges
 }
 
@@ -189,7 +187,6 @@ pub inline fn Node.sum_of_means(self, lanes: Run, shift: T) -> T.Total {
   var means = [nothing; lane_count]
   for k in 0..lane_count { means[k] = mean_of(largest[k]) - T.of_gap(@gaps[k]) }
   var sum = nothing
-  prove every k in 0..lane_count { T.widen(means[k]) == item(@means(shift), k) }
   for k in 0..lane_count {
     invariant T.widen(sum) == total(@means(shift), lanes.first, min(lanes.end, k))
 
@@ -333,10 +330,7 @@ inline fn Node.clamp_row(edit self, start: Int, lanes: Run, limits: Limits<T>) {
   steps = row_by(k => seconds[k].wrapping_minus(edges[k]))
   other_edges = row_by(k => edges[k ^ 1].flipped())
   other_steps = row_by(k => steps[k ^ 1])
-  prove every k in 0..row_size { before.clamps_to(start + k, change, edges[k], steps[k]) } by {
-    prove (start + k) % 2 == k % 2
-    unfold before.clamps_to(start + k, change, edges[k], steps[k])
-  }
+  prove every k in 0..row_size { before.clamps_to(start + k, change, edges[k], steps[k]) }
 
   // Lowering the largest items narrows the gap for all the others, and raising the smallest narrows
   // it for those items themselves.
@@ -368,10 +362,7 @@ inline fn Node.clamp_row(edit self, start: Int, lanes: Run, limits: Limits<T>) {
     @steps[at] = if is_flat | is_clear { steps[k] } else { step }
     @shares[at] = if is_flat { whole.share(0) } else { share }
     proof {
-      prove k & 1 == at % 2
-      prove start + (k ^ 1) == at + 1 - 2 * (at % 2) by { cases k }
-      prove before.clamps_to(start + (k ^ 1), change, edges[k ^ 1], steps[k ^ 1])
-      prove before.may_clamp(at / 2, lanes)
+      prove start + (k ^ 1) == at + 1 - 2 * (at % 2)
       clamps_place(
         before,
         at,
@@ -386,9 +377,6 @@ inline fn Node.clamp_row(edit self, start: Int, lanes: Run, limits: Limits<T>) {
         @shares[at],
         weights[k],
       )
-
-      prove before.is_cut(at, lanes, change, cuts[k], weights[k], flats[k])
-      prove before.is_clamped(at, lanes, change, @edges[at], @steps[at], @shares[at])
     }
   }
 
@@ -396,18 +384,8 @@ inline fn Node.clamp_row(edit self, start: Int, lanes: Run, limits: Limits<T>) {
     is_a_gap<T>(@gap_after(start / 2 + k, 2 * k, cuts, weights, flats))
   } by {
     prove before.is_cut(start + 2 * k, lanes, change, cuts[2 * k], weights[2 * k], flats[2 * k])
-    prove before.is_cut(
-      start + (2 * k + 1),
-      lanes,
-      change,
-      cuts[2 * k + 1],
-      weights[2 * k + 1],
-      flats[2 * k + 1],
-    )
-    prove before.may_clamp(start / 2 + k, lanes)
     narrows_gap(before, start / 2 + k, 2 * k, lanes, change, cuts, weights, flats)
     unfold @gap_after(start / 2 + k, 2 * k, cuts, weights, flats)
-    unfold before.gap_after(start / 2 + k, 2 * k, cuts, weights, flats)
   }
 
   @narrow_gaps(start, cuts, weights, flats)
@@ -417,13 +395,9 @@ inline fn Node.clamp_row(edit self, start: Int, lanes: Run, limits: Limits<T>) {
   } by {
     if start <= 2 * lane < start + row_size {
       k = 2 * lane - start
-      prove before.is_cut(start + k, lanes, change, cuts[k], weights[k], flats[k])
-      prove before.is_cut(start + (k + 1), lanes, change, cuts[k + 1], weights[k + 1], flats[k + 1])
-      prove before.may_clamp(lane, lanes)
       prove T.widen(T.of_gap(@gaps[lane])) == before.gap_after(lane, k, cuts, weights, flats)
       clamps_lane(before, self, lane, k, lanes, change, cuts, weights, flats)
     } else {
-      unfold @facts(lane)
       unfold before.facts(lane)
     }
   }
@@ -463,6 +437,5 @@ inline fn Node.narrow_gaps(
     gaps[k] = if flats[2 * k] == 0 { narrowed } else { nothing }
   }
 
-  prove every k in 0..row_size / 2 { is_a_gap<T>(T.widen(gaps[k])) }
   for k in 0..row_size / 2 { @gaps[start / 2 + k] = T.gap(gaps[k]) }
 }

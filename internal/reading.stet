@@ -24,8 +24,6 @@ inline fn Tree.pending_above(self, section: Section) -> Pending<T> {
   claim @state().is_pending(result, section.spot().parent(), @values())
 
   var pending = nothing_pending<T>()
-  proof nothing_is_pending(@state(), pending, @values())
-  proof holds_position(@state(), @top + 1, section.position)
   for level in reverse section.level + 1..@top + 1 {
     invariant @state().is_pending(pending, spot_at(level, section.position), @values())
 
@@ -51,7 +49,6 @@ inline fn Tree.block_pending(self, position: Size) -> Pending<T> {
   claim @state().is_pending(result, spot_at(0, position), @values())
 
   section = Section { level: 0, position }
-  proof holds_position(@state(), 0, position)
   @pending_through(section, @pending_above(section))
 }
 
@@ -60,12 +57,8 @@ pub simd fn Tree.get(self, position: Size) -> T {
   claim result.int() == item(@values(), position)
 
   simd512.enable()
-  proof holds_position(@state(), 0, position)
-  proof block_is_stored(@state(), spot_at(0, position))
   stored = @items[position]
   pending = @block_pending(position)
-  proof reads_block(@state(), spot_at(0, position), pending)
-  prove stored == @items[spot_at(0, position).start() + position % block_size]
   pending.current(0, stored)
 }
 
@@ -80,7 +73,6 @@ pub simd fn Tree.items(self, from: Size, to: Size) -> List<Int> {
   items.reserve(to - from)
   for number in from / block_size..to.ceil_div(block_size) {
     invariant items.size == max(min(number * block_size, to) - from, 0)
-    invariant every k in 0..items.size { items[k] == item(@values(), from + k) }
 
     start = number * block_size
     numbers = @block_values(start)
@@ -95,8 +87,6 @@ inline fn Tree.block_values(self, start: Size) -> [Int; block_size] {
   claim every k in 0..block_size { result[k] == item(@values(), start + k) }
 
   pending = @block_pending(start)
-  proof holds_position(@state(), 0, start)
-  proof reads_block(@state(), spot_at(0, start), pending)
   block = @current_block(start, pending)
   var numbers = [0; block_size]
   for k in 0..block_size { numbers[k] = block.items[k].int() }
@@ -121,7 +111,6 @@ pub simd fn Tree.extremes(self, from: Size, to: Size) -> Bounds {
   simd512.enable()
   edges = @fold(Span { from, to }, :edges).edges
   extremes = outermost(edges)
-  proof finds_extremes(@values(), Span { from, to }, extremes)
   extremes
 }
 
@@ -140,13 +129,6 @@ pub simd fn Tree.bounds(self, from: Size, to: Size) -> Bounds {
   proof touches_lanes(span, fork.level, lanes)
   edges = @lane_edges(fork, lanes, @pending_above(fork), proof_only(span))
   bounds = outermost(edges)
-  proof finds_bounds(
-    @values(),
-    span,
-    lanes_start(fork.spot().parent(), lanes),
-    lanes_end(fork.spot().parent(), lanes),
-    bounds,
-  )
   bounds
 }
 
@@ -188,13 +170,10 @@ inline fn Tree.fold(self, span: Span, wanted: Wanted) -> Found<T> {
 
   @prefetch_block(span.from)
   @prefetch_block(span.to - 1)
-  proof values_fit(@state())
   fork = Section { level: span.fork(@top), position: span.from }
   proof is_in_fork(@state(), span, fork.level)
   above = @pending_above(fork)
   if span.is_inside_a_block() {
-    proof located(0, span.from)
-    proof spot_size(fork.spot())
     pending = @pending_through(fork, above)
     return @read_items(span.from, span.covered_items(span.from), pending, wanted, proof_only(span))
   }
@@ -242,8 +221,6 @@ inline fn Tree.fold_below(
     invariant section.position == fork.position
       and section.level <= fork.level
       and span.ends_in(end, section)
-    invariant section.spot().start() == section.position
-      or @state().is_pending(pending, section.spot().parent(), @values())
     invariant found.tells_end(wanted, @values(), span, end, inner_edge(end, section), inner)
     decreases section.level
 
@@ -360,7 +337,6 @@ inline fn Tree.lane_edges(
     every side in 0..2 { is_reached(@values(), _span, side, greatest(result, side)) }
   }
 
-  proof open_up(@state(), spot)
   stored = @nodes[@index(section)].edges_in(lanes)
   edges = pending.current_pairs(stored)
   proof finds_lane_edge(@state(), spot, lanes, pending, _span, 0, greatest(stored, 0))
@@ -383,11 +359,9 @@ inline fn Tree.read_items(
   claim result.tells(wanted, @values(), _span, spot.start() + run.first, spot.start() + run.end)
 
   proof block_is_stored(@state(), spot)
-  proof reads_block(@state(), spot, pending)
   match wanted {
     :total => {
       block = @current_block(position, pending)
-      proof block_total(block, @values(), spot, run)
       Found { ..nothing_found<T>(), total: block.total(run) }
     }
     :edges => {

@@ -38,8 +38,8 @@ pub fn top_level(size: Size) -> Level {
 // The lowest level whose nodes have more than `number` items.
 inline fn level_for(number: Int) -> Level {
   proved require 0 <= number < 1 << (block_bits + lane_bits * max_levels)
-  claim number < size_on(result + 1) by { cases result }
-  claim result == 0 or size_on(result) <= number by { cases result }
+  claim number < size_on(result + 1)
+  claim result == 0 or size_on(result) <= number
 
   max(number.bit_width() - block_bits - 1, 0) / lane_bits
 }
@@ -50,14 +50,14 @@ pub data Section { level: Level, position: Position }
 pub inline fn Section.size(self) -> Position { section_size(@level) }
 
 pub inline fn Section.start(self) -> Position {
-  claim result == @spot().start() by { cases @level }
+  claim result == @spot().start()
 
   @position & ~(@size() - 1)
 }
 
 // How many of the section's items come before its position.
 pub inline fn Section.offset(self) -> Position {
-  claim result == @position - @spot().start() by { cases @level }
+  claim result == @position - @spot().start()
 
   @position & (@size() - 1)
 }
@@ -84,9 +84,8 @@ pub inline fn Section.below(self) -> Section {
 // The section in another lane of the same node.
 pub inline fn Section.sibling(self, lane: Lane) -> Section {
   proved require @level < max_levels - 1, @position <= 1 << 54
-  claim result.spot() == @spot().parent().child(lane) by { cases @level }
+  claim result.spot() == @spot().parent().child(lane)
 
-  prove lane * @size() <= 1 << 54 by { cases @level }
   Section { level: @level, position: (@position & ~(node_size(@level) - 1)) + lane * @size() }
 }
 
@@ -100,7 +99,6 @@ pub inline fn End.covered_lanes(self, section: Section) -> Run {
     == if self is :start { number_from(section.level, section.position) - first } else { 0 }
   claim result.end == if self is :start { block_size } else { section.spot().number - first }
 
-  proof located(section.level, section.position)
   match self {
     :start => Run { first: section.lane() + Int(section.offset() != 0), end: block_size }
     :finish => Run { first: 0, end: section.lane() }
@@ -116,8 +114,6 @@ pub inline fn End.covered_items(self, position: Position) -> Run {
       Run { first: 0, end: offset }
     }
 
-  proof located(0, position)
-  proof spot_size(spot_at(0, position))
   match self {
     :start => Run { first: position & (block_size - 1), end: block_size }
     :finish => Run { first: 0, end: position & (block_size - 1) }
@@ -140,24 +136,13 @@ pub inline fn Span.fork(self, top: Level) -> Level {
   }
 
   spread = (@from ^ (@to - 1)) | (@to - @from)
-  prove @to <= 1 << 58 and @to - @from < 1 << 58 by { cases top }
-  prove 0 <= spread < 1 << 58 by bits
   level = min(level_for(spread), top)
-  prove every above in level + 1..top + 1 { @is_a_part_of(spot_at(above, @from)) } by {
-    sizes_grow(level + 1, above)
-    spread_is_below(self, above)
-  }
 
   proof {
     spread_is_below(self, 0)
     spread_is_below(self, level)
-    sizes_grow(level, level_for(spread))
-    located(level, @from)
     located(0, @from)
-    located(0, @to)
     starts_by(spot_at(level, @from), @to)
-    spot_size(spot_at(level, @from))
-    if @is_inside_a_block() { sizes_grow(0, level) }
   }
 
   level
@@ -169,7 +154,6 @@ pub inline fn Span.is_inside_a_block(self) -> Bool { @from >> block_bits == @to 
 pub inline fn Span.overlap(self, section: Section) -> Int {
   claim result == min(@to, section.spot().end()) - max(@from, section.spot().start())
 
-  proof spot_size(section.spot())
   min(@to, section.start() + section.size()) - max(@from, section.start())
 }
 
@@ -191,7 +175,6 @@ pub inline fn Span.covered_lanes(self, section: Section) -> Run {
   claim result.end == min(number_at(section.level, @to) - first, lane_count)
 
   proof span_in_lanes(self, section.spot().parent())
-  proof rounds_up(section.level, @from)
   lanes_between(@from + section.size() - 1, @to, section)
 }
 

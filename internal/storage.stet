@@ -122,10 +122,6 @@ pub fn Storage.clamp(edit self, from: Size, to: Size, low: Int, high: Int) -> i1
   claim result == total(@values(), from, to) - total(before, from, to)
 
   if low > i32.max_value() or high < i32.min_value() { @widen() }
-  prove if self is :narrow(_) {
-    clamped(before, from, to, max(low, i32.min_value()), min(high, i32.max_value()))
-      == clamped(before, from, to, low, high)
-  }
 
   match edit self {
     // A limit that's past every i32 does no more than the last i32 does.

@@ -9,6 +9,9 @@
 // a summary, and only the counts and totals include them.
 //
 // Every range that's given to a Tree is inside it, and has at least one item.
+//
+// The proof starts in proofs/state.stet, which says what's true of a tree at each step of an
+// update.
 
 part adding
 part clamping
@@ -17,7 +20,9 @@ part proofs/state
 part proofs/building
 part proofs/entering
 part proofs/adding
-part proofs/reading, proofs/clamping, proofs/listing
+part proofs/reading
+part proofs/clamping
+part proofs/listing
 
 import masks
 import cpu/simd512
@@ -33,20 +38,19 @@ import ./proofs/facts {
   true_facts_are_possible,
 }
 import ./proofs/progress {
-  Progress, Stage, Update, can_close_finish, can_close_start, comes_down, comes_to_fork,
-  ends_in_block, follows_end, forks_apart, is_at_stage, is_next_to_close, keeps_finish,
-  leaves_block, leaves_root, leaves_start, stage_for, starts_down,
+  Progress, Stage, Update, can_close_start, comes_down, comes_to_fork, follows_end, forks_apart,
+  is_at_stage, keeps_finish, leaves_block, leaves_start, stage_for,
 }
 import ./proofs/values {
-  added, clamped, divides_exactly, total_differs_in, item, same_items, total, total_is_bounded,
-  total_moves, total_rises, total_splits,
+  added, clamped, divides_exactly, item, total, total_differs_in, total_is_bounded, total_moves,
+  total_rises, total_splits,
 }
 import ./shape {
-  End, Level, Position, Section, Span, Spot, children_fill, end_in_lanes, is_only_cut, span_at,
-  span_in_lanes, is_in_parent, located, max_levels, node_size, number_at, number_from, section_bits,
-  section_size, size_on, sizes_grow, spot_at, spot_size, starts_by, top_level,
+  End, Level, Position, Section, Span, Spot, children_fill, end_in_lanes, is_in_parent, located,
+  max_levels, node_size, number_at, number_from, section_bits, section_size, size_on, span_in_lanes,
+  spot_at, spot_size, starts_by, top_level,
 }
-import ./word { Word, fits, is_a_gap }
+import ./word { Word, fits }
 
 const no_lanes = Run { first: 0, end: 0 }
 
@@ -105,10 +109,10 @@ fn level_starts(size: Size, top: Level) -> ([Size; max_levels], Size) {
 
   var starts: [Size; max_levels] = [0; max_levels], node_count: Size = 0
   for level in reverse 0..top + 1 {
+    // The levels that are done don't overlap.
     invariant are_stacked(size, starts, level, top, node_count)
     invariant starts[top] == 0 and node_count <= (top + 1 - level) << 48
 
-    proof counts_sections(size, level + 1)
     starts[level] = node_count
     node_count += size.ceil_div(node_size(level))
   }
@@ -136,12 +140,17 @@ inline fn Tree.summarize_all(edit self) {
     proof builds_on(was, @state(), 0, number)
   }
 
+  // The blocks are done, so the level above them can begin.
   proof level_is_built(@state(), 0)
   for level in 1..@top + 1 {
     invariant @state().is_built_up_to(level, 0) and @is_on_course(old self)
 
     proof counts_sections(@size, level)
-    for number in 0..@size.ceil_div(section_size(level)) {
+    count = @size.ceil_div(section_size(level))
+
+    // Without this step, the proof takes a long search.
+    prove count == real_count(@size, level) >= 0
+    for number in 0..count {
       invariant @state().is_built_up_to(level, number) and @is_on_course(old self)
 
       spec was = @state()
@@ -165,7 +174,6 @@ inline fn Tree.begin(edit self, update: ProofOnly<Update>) {
     and @layout() == (old self).layout()
 
   @update = update
-  proof begins((old self).state(), @state())
 }
 
 inline fn Tree.finish(edit self) {
@@ -175,7 +183,6 @@ inline fn Tree.finish(edit self) {
   claim @is_valid() and @is_on_course(old self)
 
   @progress = proof_only(@progress.close(@layout().whole(), @values()))
-  proof comes_to_rest((old self).state(), @state())
 }
 
 pub fn Tree.size(self) -> Size { @size }
@@ -235,13 +242,7 @@ inline fn Tree.current_block(self, position: Position, pending: Pending<T>) -> B
 
   proof block_is_stored(@state(), spot)
   var block = @block(position)
-  spec stored = block
   for k in 0..block_size {
-    invariant every j in 0..block_size {
-      block.items[j].int()
-        == if j < k { pending.change().of(stored.items[j].int()) } else { stored.items[j].int() }
-    }
-
     block.items[k] = pending.current(k % row_size, block.items[k])
   }
 
@@ -325,10 +326,9 @@ inline fn Tree.prefetch_block(self, position: Int) {
 // The total of sections on a level, from the sum of their means.
 inline fn total_of<T: Word>(means: T.Total, level: Level) -> T.Total {
   proved require section_bits(level) <= T.point
-  claim T.widen(result) == T.widen(means).floor_div(weight_on<T>(level)) by { cases level }
+  claim T.widen(result) == T.widen(means).floor_div(weight_on<T>(level))
 
   bits = T.point - section_bits(level)
-  prove 0 <= bits <= T.point
   T.shifted_down(means, bits)
 }
 

@@ -26,11 +26,6 @@ proof fn adds_to<T: Word>(state: State<T>, spot: Spot, amount: Int) {
 
   claim 2 * T.lowest.int() < amount < -2 * T.lowest.int()
 
-  values_fit(state)
-  prove all_fit<T>(update.before) and all_fit<T>(update.after) by { unfold state.is_consistent() }
-  unfold all_fit<T>(update.before)
-  unfold all_fit<T>(update.after)
-  unfold update.is_right(size_on(state.layout.top + 1))
   prove fits<T>(item(update.before, update.span.from))
     and fits<T>(item(update.after, update.span.from))
 }
@@ -48,11 +43,6 @@ proof fn adds_to_lanes<T: Word>(state: State<T>, spot: Spot, lanes: Run, amount:
 
   open_up(state, spot)
   children_fill(spot)
-  adds_to(state, spot, update.change.shift)
-  prove every lane in 0..lane_count {
-    values = if update.span.cuts(spot.child(lane)) { update.before } else { update.after }
-    update.gives(spot.child(lane), if lanes.has(lane) { amount } else { 0 }, values)
-  }
 }
 
 proof fn adds_to_block<T: Word>(
@@ -91,21 +81,7 @@ proof fn adds_to_block<T: Word>(
   claim holds_items(block, state.update.after, spot)
 
   values_fit(state)
-  look_at(state, spot)
   spot_size(spot)
-  adds_to(state, spot, amount)
-  prove every k in 0..block_size {
-    current.items[k].int() == item(state.update.before, spot.start() + k)
-  } by {
-    unfold pending.change()
-      .leads(state.progress.below(spot), state.update.before, extent_of<T>(spot))
-  }
-
-  prove every k in 0..block_size {
-    block.items[k].int() == item(state.update.after, spot.start() + k)
-  } by {
-    prove fits<T>(item(state.update.after, spot.start() + k))
-  }
 }
 
 // The mean of a section at an end of the span rises by what's added to the items that they share.
@@ -128,20 +104,8 @@ proof fn mean_rises<T: Word>(state: State<T>, section: Section, amount: Int, cou
       + amount * count * weight_on<T>(section.level)
     == total(update.after, spot.start(), spot.end()) * weight_on<T>(section.level)
 
-  prove state.layout.is_real(spot) by {
-    unfold state.is_consistent()
-    prove state.is_reached(spot)
-  }
-
   look_at(state, spot)
-  located(section.level, section.position)
-  spot_size(spot)
   adds_to(state, spot, amount)
-  edges_are_extremes(
-    state.node_below(spot.parent()).facts(spot.lane()),
-    update.before,
-    extent_of<T>(spot),
-  )
   total_rises(update.after, update.before, spot.start(), spot.end(), from, to, amount)
 }
 
@@ -159,8 +123,6 @@ proof fn is_cut_by_end<T: Word>(state: State<T>, end: End, section: Section) {
   claim not span.cuts(spot) or state.layout.is_real(spot)
   claim spot.start() <= section.position and state.layout.top < max_levels - 1
 
-  values_fit(state)
-  located(section.level, section.position)
   if span.cuts(spot) { cut_is_real(state, spot) }
 }
 
@@ -172,9 +134,6 @@ proof fn cut_is_real<T: Word>(state: State<T>, spot: Spot) {
   claim state.layout.is_real(spot)
 
   values_fit(state)
-  spot_size(spot)
-  starts_by(spot, state.update.span.from)
-  is_in_tree(spot, state.layout.top + 1)
 }
 
 proof fn forks_in_block<T: Word>(state: State<T>, span: Span) {
@@ -182,12 +141,6 @@ proof fn forks_in_block<T: Word>(state: State<T>, span: Span) {
   require span.is_inside_a_block(), state.progress.is_forked(span, 0, state.layout.top)
   claim state.layout.is_real(spot_at(0, span.from))
     and state.progress.stage(spot_at(0, span.from)) == :waiting
-
-  values_fit(state)
-  holds_position(state, 0, span.from)
-  located(0, span.from)
-  spot_size(spot_at(0, span.from))
-  unfold state.progress.is_forked(span, 0, state.layout.top)
 }
 
 proof fn product_is_bounded(a: Int, most_a: Int, b: Int, most_b: Int) {

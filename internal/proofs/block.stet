@@ -46,17 +46,11 @@ proof fn finds_edge<T: Word>(block: Block<T>, run: Run, side: Int, edges: Row<T>
   claim block.has_edge(run, side, greatest(edges, side))
 
   edge = greatest(edges, side)
-  prove every k in 0..row_size { block.column_edge(run, side, k) <= edge } by {
-    prove edges[k - k % 2 + side].int() <= edge
-  }
+  prove every k in 0..row_size { block.column_edge(run, side, k) <= edge }
 
   prove every k in run.first..run.end { facing(side, item(block.values(), k)) <= edge } by {
     unfold block.column_edge(run, side, k % 16)
-    cases k / 16
   }
-
-  prove any k in 0..row_size { block.column_edge(run, side, k) == edge }
-  prove any k in 0..block_size { block.edge_at(run, side, k) == edge }
 }
 
 // The step from `edge` to an item, with no sign.
@@ -91,17 +85,9 @@ proof fn finds_step<T: Word>(block: Block<T>, side: Int, edge: T, pairs: Row<T>,
   require any k in 0..row_size { k % 2 == side and pairs[k] == step }
   claim block.has_step(side, edge, step)
 
-  prove every k in 0..row_size { block.column_step(side, edge, k) <= unsigned(step) } by {
-    prove unsigned(pairs[k - k % 2 + side]) <= unsigned(step)
-  }
+  prove every k in 0..row_size { block.column_step(side, edge, k) <= unsigned(step) }
 
-  prove every k in 0..block_size { block.step_at(side, edge, k) <= unsigned(step) } by {
-    unfold block.column_step(side, edge, k % 16)
-    cases k / 16
-  }
-
-  prove any k in 0..row_size { block.column_step(side, edge, k) == unsigned(step) }
-  prove any k in 0..block_size { block.step_at(side, edge, k) == unsigned(step) }
+  prove every k in 0..block_size { block.step_at(side, edge, k) <= unsigned(step) }
 }
 
 proof fn scans_side<T: Word>(block: Block<T>, side: Int, edge: T, step: T, found: Side) {
@@ -112,23 +98,6 @@ proof fn scans_side<T: Word>(block: Block<T>, side: Int, edge: T, step: T, found
   require found.share
     == count(block.values(), 0, block_size, facing(side, found.edge)) * block_extent<T>().weight
   claim found.describes(side, block.values(), block_extent<T>())
-
-  values = block.values()
-  unfold block.has_edge(whole_run, side, edge.int())
-  unfold block.has_step(side, edge, step)
-  prove every k in 0..block_size {
-    T.lowest.int() <= facing(side, item(values, k)) <= found.edge
-  }
-
-  prove T.lowest.int() <= facing(side, item(values, 0)) <= found.edge
-  prove any k in 0..block_size { facing(side, item(values, k)) == found.edge }
-  prove any k in 0..block_size { facing(side, item(values, k)) == found.second }
-  prove every k in 0..block_size {
-    facing(side, item(values, k)) == found.edge
-      or facing(side, item(values, k)) <= found.second < found.edge
-  } by {
-    prove block.step_at(side, edge, k) <= unsigned(step)
-  }
 }
 
 // The sum of a row's first words.
@@ -161,19 +130,7 @@ proof fn counts_columns<T: Word>(values: [Int], value: Int, shares: Row<T>, size
 
   claim row_sum(shares, size) == columns_count(values, size, value) * block_extent<T>().weight
 
-  if size > 0 {
-    counts_columns(values, value, shares, size - 1)
-    prove columns_count(values, size, value)
-      == columns_count(values, size - 1, value) + column_count(values, size - 1, value)
-  }
-}
-
-proof fn count_by_rows(values: [Int], value: Int) {
-  claim columns_count(values, row_size, value) == count(values, 0, block_size, value)
-
-  count_splits(values, 0, 16, 32, value)
-  count_splits(values, 0, 32, 48, value)
-  count_splits(values, 0, 48, 64, value)
+  if size > 0 { counts_columns(values, value, shares, size - 1) }
 }
 
 // What 1 in the upper half of a word is worth.
@@ -202,12 +159,6 @@ spec fn columns_total(values: [Int], run: Run, size: Int) -> Int {
     + total_in(values, run, 48, 48 + size)
 }
 
-proof fn total_in_grows(values: [Int], run: Run, from: Int, k: Int) {
-  require from <= k
-  claim total_in(values, run, from, k + 1)
-    == total_in(values, run, from, k) + item_in(values, run, k)
-}
-
 proof fn totals_columns<T: Word>(values: [Int], run: Run, highs: Row<T>, lows: Row<T>, size: Int) {
   require 0 <= size <= row_size
   require every k in 0..row_size {
@@ -217,29 +168,9 @@ proof fn totals_columns<T: Word>(values: [Int], run: Run, highs: Row<T>, lows: R
   claim row_sum(highs, size) * half_unit<T>() + row_sum(lows, size)
     == columns_total(values, run, size)
 
-  if size > 0 {
-    totals_columns(values, run, highs, lows, size - 1)
-    total_in_grows(values, run, 0, size - 1)
-    total_in_grows(values, run, 16, size + 15)
-    total_in_grows(values, run, 32, size + 31)
-    total_in_grows(values, run, 48, size + 47)
-  }
-}
-
-proof fn total_in_splits(values: [Int], run: Run, middle: Int, to: Int) {
-  require 0 <= middle <= to
-  claim total_in(values, run, 0, to)
-    == total_in(values, run, 0, middle) + total_in(values, run, middle, to)
-
-  if run.first <= middle <= min(run.end, to) {
-    total_splits(values, run.first, middle, min(run.end, to))
-  }
+  if size > 0 { totals_columns(values, run, highs, lows, size - 1) }
 }
 
 proof fn total_by_rows(values: [Int], run: Run) {
   claim columns_total(values, run, row_size) == total(values, run.first, run.end)
-
-  total_in_splits(values, run, 16, 32)
-  total_in_splits(values, run, 32, 48)
-  total_in_splits(values, run, 48, 64)
 }

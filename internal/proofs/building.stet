@@ -34,8 +34,6 @@ proof fn counts_sections(size: Size, level: Int) {
   require 0 <= level <= max_levels
   claim size.ceil_div(size_on(level)) == real_count(size, level) <= size
   claim size_on(0) == block_size
-
-  cases level
 }
 
 proof fn starts_out<T: Word>(state: State<T>, words: [T], last: T) {
@@ -73,9 +71,7 @@ proof fn starts_out<T: Word>(state: State<T>, words: [T], last: T) {
   }
 
   prove layout.is_sound(T.point)
-  prove every spot: Spot { state.progress.below(spot) == values } by {
-    unfold state.progress.below(spot)
-  }
+  prove every spot: Spot { state.progress.below(spot) == values }
 
   prove every spot: Spot {
     state.progress.stage(spot)
@@ -90,20 +86,13 @@ proof fn starts_out<T: Word>(state: State<T>, words: [T], last: T) {
     unfold state.progress.stage(spot)
   }
 
-  prove every at in 0..1 << 58 { item(state.update.before, at) == last.int() } by {
-    unfold item(state.update.before, at)
-  }
+  prove every at in 0..1 << 58 { item(state.update.before, at) == last.int() }
 
-  prove all_fit<T>(state.update.before)
   prove every at in 0..1 << 58 {
     fits<T>(item(values, at))
       and (words.size == 0 or item(values, at) == words[min(at, words.size - 1)].int())
-  } by {
-    unfold item(values, at)
   }
 
-  prove all_fit<T>(values)
-  prove state.has_items()
   prove every spot: Spot { state.is_reached(spot) } by {
     if layout.is_real(spot) { is_placed(layout, T.point, spot) }
   }
@@ -112,11 +101,8 @@ proof fn starts_out<T: Word>(state: State<T>, words: [T], last: T) {
     not layout.has_node_below(spot.parent()) or state.holds(spot)
   } by {
     is_placed(layout, T.point, spot.parent())
-    is_in_parent(spot)
     flat_is_true<T>(last.int(), spot, state.seen(spot), values)
   }
-
-  prove state.is_consistent()
 }
 
 proof fn flat_is_true<T: Word>(value: Int, spot: Spot, seen: [Int], below: [Int]) {
@@ -126,8 +112,6 @@ proof fn flat_is_true<T: Word>(value: Int, spot: Spot, seen: [Int], below: [Int]
 
   weight_is_exact<T>(spot)
   flat_describes(seen, extent_of<T>(spot), value)
-  prove item(seen, spot.start()) == value
-  prove flat(value, 1 << T.point).pending(0).leads(below, seen, extent_of<T>(spot))
 }
 
 proof fn is_next_to_build<T: Word>(state: State<T>, level: Int, number: Int) {
@@ -143,13 +127,6 @@ proof fn is_next_to_build<T: Word>(state: State<T>, level: Int, number: Int) {
       and state.progress.below(spot) == state.update.after
       and every at in spot.start()..spot.end() { fits<T>(item(state.update.after, at)) }
   }
-
-  unfold state.is_built_up_to(level, number)
-  starts_by(spot, state.layout.size - 1)
-  starts_by(spot, spot.start())
-  spot_size(spot)
-  prove spot.start() == number * size_on(level)
-  look_at(state, spot)
 }
 
 proof fn builds_on<T: Word>(was: State<T>, now: State<T>, level: Int, number: Int) {
@@ -159,8 +136,6 @@ proof fn builds_on<T: Word>(was: State<T>, now: State<T>, level: Int, number: In
     now.update == was.update
   require now.progress == was.progress.close(Spot { level, number }, was.update.after)
   claim now.is_built_up_to(level, number + 1)
-
-  unfold was.is_built_up_to(level, number)
 }
 
 proof fn level_is_built<T: Word>(state: State<T>, level: Int) {
@@ -168,13 +143,10 @@ proof fn level_is_built<T: Word>(state: State<T>, level: Int) {
     state.is_built_up_to(level, real_count(state.layout.size, level))
   claim state.is_built_up_to(level + 1, 0)
 
-  unfold state.is_built_up_to(level, real_count(state.layout.size, level))
   prove every spot: Spot {
     spot.level != level
       or not state.layout.is_real(spot)
       or spot.number < real_count(state.layout.size, level)
-  } by {
-    starts_by(spot, state.layout.size - 1)
   }
 }
 
@@ -185,11 +157,4 @@ proof fn is_built<T: Word>(state: State<T>) {
 
   claim state.layout.size == 0 or state.progress.stage(whole) == :open
   claim every spot: Spot { spot == whole or state.progress.stage(spot) == :settled }
-
-  unfold state.is_built_up_to(state.layout.top + 1, 0)
-  prove state.layout.is_sound(T.point) and state.layout.top >= 0 and state.layout.size >= 0
-  spot_size(whole)
-  prove every spot: Spot { spot == whole or state.progress.stage(spot) == :settled } by {
-    if state.layout.is_real(spot) { is_placed(state.layout, T.point, spot) }
-  }
 }

@@ -76,8 +76,6 @@ proof fn root_describes<T: Word>(state: State<T>) {
     == total(state.update.after, 0, size_on(top + 1)) * weight_on<T>(top)
 
   values_fit(state)
-  open_up(state, state.layout.whole())
-  is_placed(state.layout, T.point, state.layout.whole())
   node_describes(state, state.layout.whole(), state.update.after)
 }
 
@@ -91,7 +89,6 @@ proof fn opens_root<T: Word>(was: State<T>, now: State<T>) {
   claim now.is_consistent() and was.update.span.touches(whole)
 
   values_fit(was)
-  open_up(was, whole)
   enters(was, now, whole, all_waiting())
 }
 
@@ -110,19 +107,8 @@ proof fn changes_total(update: Update, size: Int, end: Int, to: Int) {
       - total(update.before, from, to)
       + change * (update.span.to - to)
 
-  unfold update.is_right(end)
   total_differs_in(update.after, update.before, 0, end, from, update.span.to)
   total_splits(update.after, from, to, update.span.to)
-  total_splits(update.before, from, to, update.span.to)
-  prove every at in to..update.span.to {
-    item(update.after, at) == item(update.after, to - 1)
-      and item(update.before, at) == item(update.before, to - 1)
-  } by {
-    unfold item(update.after, at)
-    unfold item(update.before, at)
-    unfold item(update.after, to - 1)
-    unfold item(update.before, to - 1)
-  }
 
   total_moves(update.after, update.before, to, update.span.to, change)
 }
@@ -141,10 +127,6 @@ proof fn stays_true<T: Word>(
 
   unfold is_true<T>(facts, shift, spot, seen, below)
   describes_a_copy(facts, seen, extent_of<T>(spot), values, extent_of<T>(spot))
-  prove facts.pending(shift).leads(below, values, extent_of<T>(spot)) by {
-    unfold facts.pending(shift).leads(below, seen, extent_of<T>(spot))
-    prove item(values, spot.start()) == item(seen, spot.start())
-  }
 }
 
 // A section that's in the span, and is left with an item outside the limits, meets the rule.
@@ -159,32 +141,15 @@ proof fn has_reason<T: Word>(state: State<T>, spot: Spot, facts: Facts) {
 
   claim may_descend(update, spot) and state.layout.is_real(spot)
 
-  prove update.change.low <= update.change.high by {
-    unfold update.is_right(size_on(state.layout.top + 1))
-  }
-
   edges_are_extremes(facts, update.before, extent)
-  spot_size(spot)
   if update.span.covers(spot) {
     true_facts_are_possible(facts, update.before, extent)
-    prove facts.is_ordered() and facts.smallest() < facts.largest()
     prove has(update.before, extent, facts.high.second)
-        and has(update.before, extent, facing(1, facts.low.second)) by {
-      unfold facts.describes(update.before, extent)
-      unfold facts.high.describes(0, update.before, extent)
-      unfold facts.low.describes(1, update.before, extent)
-    }
-
-    prove update.change.high <= facts.high.second
-      or facing(1, facts.low.second) <= update.change.low
-    prove may_descend(update, spot) by { cases update.change.high <= facts.high.second }
+      and has(update.before, extent, facing(1, facts.low.second))
 
     // The padding is all equal, so it's never gone into.
     prove every at in state.layout.size..spot.end() {
       item(update.before, at) == item(update.before, state.layout.size)
-    } by {
-      unfold item(update.before, at)
-      unfold item(update.before, state.layout.size)
     }
   } else {
     cut_is_real(state, spot)
@@ -225,12 +190,9 @@ proof fn clamps_lane<T: Word>(
   open_up(was, spot)
   children_fill(spot)
   prove is_true<T>(facts, stale.shift(lane), child, update.before, below)
-  prove stale.is_sound(lane) and facts.describes(update.before, extent) by {
-    unfold is_true<T>(facts, stale.shift(lane), child, update.before, below)
-  }
+  prove stale.is_sound(lane) and facts.describes(update.before, extent)
 
   unfold has_clamped(stale, node, lane, covered, update.change)
-  unfold stale.clamped(lane, covered, update.change)
   prove every at in child.start()..child.end() {
     item(update.after, at)
       == if update.span.from <= at < update.span.to {
@@ -238,8 +200,6 @@ proof fn clamps_lane<T: Word>(
       } else {
         item(update.before, at)
       }
-  } by {
-    unfold update.is_right(size_on(was.layout.top + 1))
   }
 
   if covered.has(lane)
@@ -249,13 +209,7 @@ proof fn clamps_lane<T: Word>(
     clamp_is_pending(stale, node, lane, update.change)
     lane_takes(stale, node, lane, child, update.change, update.before, below, update.after)
   } else {
-    prove node.facts(lane) == facts
-    prove node.shift(lane) == stale.shift(lane) by {
-      prove node.edges[2 * lane].int() == facts.largest()
-        and stale.edges[2 * lane].int() == facts.largest()
-      unfold node.shift(lane)
-      unfold stale.shift(lane)
-    }
+    prove node.shift(lane) == stale.shift(lane)
 
     if waits {
       has_reason(was, child, facts)
@@ -332,9 +286,5 @@ proof fn clamps_block<T: Word>(
 
   claim spot.end() == spot.start() + block_size
 
-  values_fit(state)
   look_at(state, spot)
-  spot_size(spot)
-  unfold state.update.is_right(size_on(state.layout.top + 1))
-  unfold pending.change().leads(state.progress.below(spot), state.update.before, extent_of<T>(spot))
 }

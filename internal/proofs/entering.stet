@@ -39,52 +39,21 @@ proof fn pads_rightly<T: Word>(state: State<T>, update: Update, to: Int) {
   require every at in from..to { fits<T>(update.after[at]) }
 
   claim update.is_right(end) and all_fit<T>(update.after) and size <= end
-
-  prove size <= end and all_fit<T>(update.before) by {
-    unfold state.is_consistent()
-    unfold state.layout.is_sound(T.point)
-  }
-
-  prove every at in 0..1 << 58 {
-    item(update.before, at) == update.before[min(at, size - 1)]
-      and item(update.after, at) == update.after[min(at, size - 1)]
-  } by {
-    unfold item(update.before, at)
-    unfold item(update.after, at)
-  }
-
-  unfold all_fit<T>(update.before)
-  prove every at in 0..1 << 58 { fits<T>(item(update.after, at)) } by {
-    prove fits<T>(item(update.before, at))
-  }
 }
 
 pub proof fn values_are_words<T: Word>(tree: Tree<T>) {
   require tree.is_valid()
   claim tree.values().size == tree.size() and every value in tree.values() { fits<T>(value) }
-
-  values_fit(tree.state())
 }
 
 proof fn values_fit<T: Word>(state: State<T>) {
   require state.is_consistent()
-  claim every at in 0..min(state.update.after.size, 1 << 58) {
-    fits<T>(state.update.after[at])
-  } by {
-    unfold state.is_consistent()
-    unfold all_fit<T>(state.update.after)
-    prove fits<T>(item(state.update.after, at))
-  }
+  claim every at in 0..min(state.update.after.size, 1 << 58) { fits<T>(state.update.after[at]) }
 
   claim 0 <= state.layout.top < max_levels - 1
     and state.layout.size <= size_on(state.layout.top + 1) <= 1 << 54
   claim state.layout.whole().start() == 0
     and state.layout.whole().end() == size_on(state.layout.top + 1)
-
-  unfold state.is_consistent()
-  unfold state.layout.is_sound(T.point)
-  spot_size(state.layout.whole())
-  prove size_on(state.layout.top + 1) <= 1 << 54 by { cases state.layout.top }
 }
 
 // A section that holds a real item is real, and above the root that's the whole tree.
@@ -98,24 +67,6 @@ proof fn holds_position<T: Word>(state: State<T>, level: Int, position: Int) {
   claim spot_at(level, position).parent() == spot_at(level + 1, position)
 
   values_fit(state)
-  located(level, position)
-  starts_by(state.layout.whole(), position)
-}
-
-proof fn nothing_is_pending<T: Word>(state: State<T>, pending: Pending<T>, values: [Int]) {
-  spec whole = state.layout.whole()
-
-  require state.is_consistent(), state.progress.below(whole) == values
-  require values == state.update.before or values == state.update.after
-  require pending.is_sound(),
-    pending.change() == Change { low: T.lowest.int(), high: T.highest.int(), shift: 0 }
-
-  claim state.is_pending(pending, whole, values)
-
-  values_fit(state)
-  prove all_fit<T>(values) by { unfold state.is_consistent() }
-  unfold all_fit<T>(values)
-  prove pending.change().leads(values, values, extent_of<T>(whole))
 }
 
 // What's pending above a node, each of its lanes can take whole.
@@ -144,13 +95,8 @@ proof fn lanes_can_take<T: Word>(state: State<T>, spot: Spot, change: Change, va
     child = spot.child(lane)
     open_up(state, spot)
     children_fill(spot)
-    prove state.seen(child) == below
-    prove is_true<T>(node.facts(lane), node.shift(lane), child, below, state.progress.below(child))
-    unfold is_true<T>(node.facts(lane), node.shift(lane), child, below, state.progress.below(child))
     part_can_take(node.facts(lane), change, below, values, extent_of<T>(spot), extent_of<T>(child))
   }
-
-  open_up(state, spot)
 }
 
 proof fn can_catch_up<T: Word>(state: State<T>, spot: Spot, pending: Pending<T>) {
@@ -191,16 +137,10 @@ proof fn lane_takes<T: Word>(
 
   claim is_true<T>(now.facts(lane), now.shift(lane), spot, values, below)
 
-  unfold is_true<T>(facts, was.shift(lane), spot, seen, below)
   weight_is_exact<T>(spot)
-  prove was.has_room(lane, change) by {
-    edges_are_extremes(facts, seen, extent)
-    unfold all_fit<T>(values)
-  }
+  prove was.has_room(lane, change) by { edges_are_extremes(facts, seen, extent) }
 
-  unfold now.has_taken(was, lane, change)
   taken_whole(facts, change, seen, values, extent)
-  prove now.facts(lane).describes(values, extent)
   true_facts_are_possible(now.facts(lane), values, extent)
   stays_pending(
     facts,
@@ -296,7 +236,6 @@ proof fn lane_catches_up<T: Word>(
     and earlier.facts(lane).can_take(pending.change())
   prove change.turns(below, values, extent_of<T>(child)) by {
     unfold pending.change().leads(below, was.update.before, extent_of<T>(child))
-    unfold was.update.gives(child, amount, values)
   }
 
   lane_takes(earlier, node, lane, child, change, below, was.progress.below(child), values)

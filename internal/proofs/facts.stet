@@ -5,7 +5,7 @@ part parts
 
 import ./values {
   all_counted, count, count_splits, item, none_counted, same_counted, same_items, total,
-  total_is_bounded, total_moves, total_splits,
+  total_is_bounded, total_splits,
 }
 
 // A section's items are `from..to`, and each counts for `weight` in its shares and its mean.
@@ -114,9 +114,6 @@ pub proof fn true_facts_are_possible(facts: Facts, values: [Int], extent: Extent
     (highs, lows) = (count(values, from, to, largest), count(values, from, to, smallest))
     total_is_at_most(values, from, to, largest, second, smallest)
     prove facts.high.share == highs * weight and facts.low.share == lows * weight
-    prove (to - from - highs - lows) * weight >= 0
-    prove total(values, from, to) * weight
-      <= (largest * highs + smallest * lows + second * (to - from - highs - lows)) * weight
   }
 }
 
@@ -143,10 +140,7 @@ pub proof fn flat_describes(values: [Int], extent: Extent, value: Int) {
   require every at in extent.from..extent.to { item(values, at) == value }
   claim flat(value, extent.whole()).describes(values, extent)
 
-  prove item(values, extent.from) == value
-
   total_is_bounded(values, extent.from, extent.to, value, value)
-  all_counted(values, extent.from, extent.to, value)
 }
 
 // What's true of some items is true of a copy of them, wherever it is.
@@ -169,7 +163,7 @@ pub proof fn describes_a_copy(
   prove every at in there.from..there.to { item(other, at) == item(values, at - offset) }
   same_items(values, extent.from, extent.to, other, offset, facts.largest())
   same_items(values, extent.from, extent.to, other, offset, facts.smallest())
-  prove facts.high.describes(0, other, there) by { unfold facts.high.describes(0, values, extent) }
+  prove facts.high.describes(0, other, there)
   prove facts.low.describes(1, other, there) by { unfold facts.low.describes(1, values, extent) }
 }
 
@@ -306,11 +300,6 @@ pub proof fn taken_whole(
     total_is_cut(before, after, from, to, largest, lowered, smallest, raised, change.shift)
     prove facts.high.share == count(before, from, to, largest) * extent.weight
     prove facts.low.share == count(before, from, to, smallest) * extent.weight
-    prove total(after, from, to) * extent.weight
-      == facts.mean
-        - lowered * facts.high.share
-        + raised * facts.low.share
-        + change.shift * extent.whole()
   }
 }
 

@@ -64,12 +64,6 @@ proof fn finds_edge<T: Word>(node: Node<T>, lanes: Run, side: Int, edges: Row<T>
     node.facts(lane).side(side).edge <= edge
   } by {
     prove edges[(2 * lane + side) % 16].int() <= edge
-    cases lane < 8
-  }
-
-  prove any at in 0..place_count { at % 2 == side and node.edge_if_in(lanes, at).int() == edge }
-  prove every at in 0..place_count {
-    at % 2 != side or node.facts(at / 2).side(side).edge == node.edges[at].int()
   }
 }
 
@@ -103,19 +97,8 @@ proof fn joins_side<T: Word>(
   claim digest.side(side).joins(node.sides(side))
 
   (parts, joined) = (node.sides(side), digest.side(side))
-  prove every lane in 0..lane_count { parts[lane] == node.side(2 * lane + side) } by {
-    unfold node.facts(lane)
-  }
 
-  prove every lane in 0..lane_count { parts[lane].second <= parts[lane].edge }
-  prove every lane in 0..lane_count { parts[lane].edge <= edge.int() } by {
-    unfold node.has_edge(whole_run, side, edge.int())
-  }
-
-  prove any lane in 0..lane_count { parts[lane].edge == edge.int() } by {
-    unfold node.has_edge(whole_run, side, edge.int())
-    prove T.lowest.int() <= parts[0].edge <= edge.int()
-  }
+  prove every lane in 0..lane_count { parts[lane].edge <= edge.int() }
 
   finds_second(node, side, edge, steps, step, parts)
   adds_shares(node, side, edge, shares, parts)
@@ -157,31 +140,13 @@ proof fn finds_second<T: Word>(
   }
 
   prove any at in 0..place_count { at % 2 == side and node.step_from(at, edge) == step }
-  prove every at in 0..place_count {
-    if at % 2 == side and node.step_from(at, edge) == step {
-      parts[at / 2].nearest(edge.int()) == second
-    }
-  }
 
-  prove any lane in 0..lane_count { parts[lane].nearest(edge.int()) == second }
-  prove second <= edge.int()
   prove every lane in 0..lane_count {
     parts[lane].nearest(edge.int()) == edge.int()
       or parts[lane].nearest(edge.int()) <= second < edge.int()
   } by {
     prove unsigned(steps[(2 * lane + side) % 16]) <= unsigned(step)
-    prove unsigned(node.step_from(2 * lane + side, edge)) <= unsigned(step) by { cases lane < 8 }
-    shorter_step(edge, node.step_from(2 * lane + side, edge), step)
   }
-}
-
-// Read without a sign, the shortest step is the greatest, and any real one beats 0.
-proof fn shorter_step<T: Word>(edge: T, long: T, short: T) {
-  require edge.wrapping_plus(long) <= edge,
-    edge.wrapping_plus(short) <= edge,
-    unsigned(long) <= unsigned(short)
-  claim edge.wrapping_plus(long) == edge
-    or edge.wrapping_plus(long) <= edge.wrapping_plus(short) < edge
 }
 
 proof fn adds_shares<T: Word>(node: Node<T>, side: Int, edge: T, shares: Row<T>, parts: [Side]) {
@@ -196,31 +161,6 @@ proof fn adds_shares<T: Word>(node: Node<T>, side: Int, edge: T, shares: Row<T>,
 
   prove every lane in 0..lane_count {
     parts[lane].share_at(edge.int()) == node.share_at(2 * lane + side, edge).int()
-  }
-
-  prove every lane in 0..8 {
-    shares[2 * lane + side].int()
-      == parts[lane].share_at(edge.int()) + parts[lane + 8].share_at(edge.int())
-  }
-
-  prove every end in 0..9 {
-    shares_at(parts, edge.int(), end)
-        + shares_at(parts, edge.int(), end + 8)
-        - shares_at(parts, edge.int(), 8)
-      == side_sum_to(shares, side, end)
-      >= 0
-  }
-
-  unfold side_sum_to(shares, side, 8) 9
-}
-
-spec fn side_sum_to<T: Word>(row: Row<T>, side: Int, end: Int) -> Int {
-  require 0 <= side < 2, 0 <= end <= 8
-
-  if end == 0 {
-    0
-  } else {
-    side_sum_to(row, side, end - 1) + row[2 * (end - 1) + side].int()
   }
 }
 
@@ -243,9 +183,6 @@ pub proof fn joins_describe<T: Word>(
   require joined.mean == total(values, section.from, section.to) * section.weight
   claim joined.describes(values, section)
 
-  prove node.facts(0).describes(values, grid.extent(first + 0))
-  prove section.weight > 0
-
   joined_side(joined.high, node.sides(0), 0, values, grid, first, section)
   joined_side(joined.low, node.sides(1), 1, values, grid, first, section)
 }
@@ -258,8 +195,6 @@ pub proof fn means_are_true<T: Word>(node: Node<T>, values: [Int], grid: Grid, f
 
   claim total(node.means(0), 0, lane_count)
     == total(values, grid.start(first), grid.start(first + lane_count)) * grid.weight
-
-  prove every lane in 0..lane_count { item(node.means(0), lane) == node.facts(lane).mean }
 
   means_add_up(node.means(0), values, grid, first, 0, lane_count)
 }
@@ -285,16 +220,6 @@ proof fn means_catch_up<T: Word>(node: Node<T>, clamped: Node<T>, lanes: Run, pe
     item(clamped.means(pending.shift), lane) == item(node.means_after(pending.change()), lane)
   } by {
     mean_catches_up(node, clamped, lane, pending)
-  }
-
-  if lanes.first <= end {
-    total_moves(
-      clamped.means(pending.shift),
-      node.means_after(pending.change()),
-      lanes.first,
-      end,
-      0,
-    )
   }
 }
 

@@ -111,25 +111,6 @@ proof fn lists_one_more(
     section.spot() == spot.child(lane)
   require has_bit(mask, 2 * lane), every k in next..lane { not has_bit(mask, 2 * k) }
   claim lists_lanes(listed, entered + [section], spot, mask, lane + 1)
-
-  longer = entered + [section]
-  unfold lists_lanes(listed, entered, spot, mask, next)
-  prove longer[entered.size].spot() == spot.child(lane)
-    and every at in 0..entered.size { longer[at] == entered[at] }
-  prove extends(listed, longer, spot)
-  prove every k in 0..lane + 1 {
-    not has_bit(mask, 2 * k) or has_section(longer, listed.size, spot.child(k))
-  } by {
-    unfold has_section(entered, listed.size, spot.child(k))
-  }
-}
-
-proof fn lists_the_rest(listed: [Section], entered: [Section], spot: Spot, mask: u64, next: Int) {
-  require lists_lanes(listed, entered, spot, mask, next), 0 <= next <= lane_count
-  require every k in next..lane_count { not has_bit(mask, 2 * k) }
-  claim lists_lanes(listed, entered, spot, mask, lane_count)
-
-  unfold lists_lanes(listed, entered, spot, mask, next)
 }
 
 proof fn lists_waiting<T: Word>(
@@ -143,44 +124,6 @@ proof fn lists_waiting<T: Word>(
   require now.progress == was.enter(spot, lanes_in(mask)), now.has_reasons(spot, mask)
   require lists_lanes(listed, entered, spot, mask, lane_count)
   claim now.has_listed(was, spot, listed, entered)
-
-  unfold lists_lanes(listed, entered, spot, mask, lane_count)
-  prove every other: Spot { other.parent().child(other.lane()) == other }
-  prove every at in listed.size..entered.size {
-    child = entered[at].spot()
-    now.progress.stage(child) == :waiting
-      and now.layout.is_real(child)
-      and may_descend(now.update, child)
-  } by {
-    prove entered[at].spot() == spot.child(entered[at].spot().lane())
-  }
-}
-
-proof fn lists_children<T: Word>(
-  was: Progress,
-  opened: State<T>,
-  now: State<T>,
-  spot: Spot,
-  listed: [Section],
-  entered: [Section],
-) {
-  require opened.progress == was.enter(spot, all_waiting()),
-    now.has_listed(opened.progress, spot, listed, entered)
-  claim now.has_listed(was, spot, listed, entered)
-
-  unfold now.has_sorted_out(opened.progress, spot, listed.size, entered)
-}
-
-proof fn starts_list<T: Word>(was: State<T>, opened: State<T>, now: State<T>, entered: [Section]) {
-  spec whole = was.layout.whole()
-
-  require every spot: Spot { was.progress.stage(spot) == :settled }
-  require now.layout == was.layout, opened.progress == was.progress.enter(whole, all_waiting())
-  require now.has_listed(opened.progress, whole, [], entered)
-
-  claim now.lists(entered, 0, 0)
-
-  unfold now.has_sorted_out(opened.progress, whole, 0, entered)
 }
 
 proof fn is_listed<T: Word>(
@@ -198,9 +141,6 @@ proof fn is_listed<T: Word>(
     and state.layout.is_real(spot)
     and may_descend(state.update, spot)
   claim state.progress.stage(spot) == :waiting and state.update.span.touches(spot)
-
-  unfold state.lists(entered, open_end, first_waiting)
-  unfold may_descend(state.update, spot)
 }
 
 proof fn lists_more<T: Word>(
@@ -224,64 +164,17 @@ proof fn lists_more<T: Word>(
   is_listed(was, listed, at, at, at)
   open_up(was, spot)
   unfold was.lists(listed, at, at)
-  unfold now.has_sorted_out(was.progress, spot, listed.size, entered)
 
   // Its children were all settled, so none of them was in the list.
-  prove every i in 0..listed.size { listed[i].spot().parent() != spot } by {
-    prove listed[i].spot().parent().child(listed[i].spot().lane()) == listed[i].spot()
-  }
+  prove every i in 0..listed.size { listed[i].spot().parent() != spot }
 
   prove every i in 0..listed.size { i == at or listed[i].spot() != spot }
-  prove every i in 0..entered.size {
-    other = entered[i].spot()
-    other.level <= now.layout.top
-      and now.layout.is_real(other)
-      and may_descend(now.update, other)
-      and now.progress.stage(other) == if i <= at { Stage.open } else { Stage.waiting }
-  } by {
-    cases i < listed.size
-  }
 
   prove every j in 0..entered.size {
     every i in 0..j {
       entered[i].level >= entered[j].level and entered[i].spot() != entered[j].spot()
     }
-  } by {
-    cases j < listed.size
   }
-
-  prove every other: Spot {
-    other == now.layout.whole()
-      or now.progress.stage(other) == :settled
-      or has_section(entered, 0, other)
-  } by {
-    unfold has_section(listed, 0, other)
-    unfold has_section(entered, listed.size, other)
-    unfold has_section(entered, 0, other)
-    prove entered[at].spot() == spot
-  }
-}
-
-// A listed block is settled from the front of those waiting, and a node from the back of those
-// open.
-proof fn closes_listed<T: Word>(
-  was: State<T>,
-  now: State<T>,
-  entered: [Section],
-  open_end: Int,
-  first_waiting: Int,
-  at: Int,
-) {
-  require was.lists(entered, open_end, first_waiting),
-    open_end <= first_waiting,
-    0 <= at < entered.size
-  require now.layout == was.layout, now.update == was.update
-  require now.progress == was.progress.close(entered[at].spot(), was.update.after)
-  claim if at == first_waiting { now.lists(entered, open_end, at + 1) }
-  claim if at + 1 == open_end { now.lists(entered, at, first_waiting) }
-
-  unfold was.lists(entered, open_end, first_waiting)
-  prove every i in 0..entered.size { i == at or entered[i].spot() != entered[at].spot() }
 }
 
 proof fn is_last_open<T: Word>(state: State<T>, entered: [Section], at: Int) {
@@ -292,11 +185,6 @@ proof fn is_last_open<T: Word>(state: State<T>, entered: [Section], at: Int) {
 
   spec spot = entered[at].spot()
   claim state.can_close(spot)
-
-  unfold state.lists(entered, at + 1, entered.size)
-  prove every lane in 0..lane_count { state.progress.stage(spot.child(lane)) == :settled } by {
-    unfold has_section(entered, 0, spot.child(lane))
-  }
 }
 
 proof fn list_is_done<T: Word>(state: State<T>, entered: [Section]) {
@@ -304,10 +192,5 @@ proof fn list_is_done<T: Word>(state: State<T>, entered: [Section]) {
   claim state.progress.stage(state.layout.whole()) == :open
   claim every spot: Spot {
     spot == state.layout.whole() or state.progress.stage(spot) == :settled
-  } by {
-    unfold state.lists(entered, 0, entered.size)
-    unfold has_section(entered, 0, spot)
   }
-
-  unfold state.lists(entered, 0, entered.size)
 }

@@ -169,7 +169,6 @@ proof fn clamps_place<T: Word>(
   prove facts.side(side) == node.side(at)
       and facts.side(1 - side) == node.side(at + 1 - 2 * side) by {
     unfold node.facts(lane)
-    cases side == 0
   }
 
   prove if lanes.has(lane) { facts.is_ordered() }
@@ -182,17 +181,10 @@ proof fn clamps_place<T: Word>(
   prove is_flat == (lanes.has(lane) and facts.is_flattened_by(change))
   prove is_clear == (lanes.has(lane) and facts.can_take(change) and not is_flat)
   prove if is_flat { step.int() == 0 }
-  prove if is_clear { edge <= node.edges[at] }
-  unfold node.clamped(lane, lanes, change)
   cut = if is_clear { node.edges[at].wrapping_minus(edge) } else { T.wrapping(0) }
   prove unsigned(cut) == if is_clear { facts.side(side).edge - edge.int() } else { 0 }
-  prove T.of_share(weight).int()
-    == if side == 0 { (1 << T.point) - facts.high.share } else { facts.low.share }
-  prove T.widen(cut.unsigned_times(weight)) == unsigned(cut) * T.of_share(weight).int()
   prove if is_clear {
     unsigned(cut) * T.of_share(weight).int() == facts.narrowing(side, change, 1 << T.point)
-  } by {
-    cases side == 0
   }
 }
 
@@ -216,7 +208,6 @@ proof fn narrows_gap<T: Word>(
   claim gap == node.clamped(lane, lanes, change).gap(1 << T.point) and is_a_gap<T>(gap)
 
   if lanes.has(lane) { gap_narrows(node.facts(lane), change, 1 << T.point) }
-  prove T.widen(T.of_gap(node.gaps[lane])) == node.facts(lane).gap(1 << T.point)
 }
 
 // The two places and the gap together make the lane's new summary.
@@ -242,11 +233,7 @@ proof fn clamps_lane<T: Word>(
   require T.widen(T.of_gap(after.gaps[lane])) == before.gap_after(lane, k, cuts, weights, flats)
   claim after.facts(lane) == before.clamped(lane, lanes, change)
 
-  clamped = before.clamped(lane, lanes, change)
-  prove after.side(2 * lane) == clamped.high
-  prove after.side(2 * lane + 1) == clamped.low
   narrows_gap(before, lane, k, lanes, change, cuts, weights, flats)
-  unfold after.facts(lane)
 }
 
 // Whether a section's items would still fit in a word after a change.
@@ -297,9 +284,6 @@ pub proof fn moves_exactly<T: Word>(
 
   claim after.facts(lane) == facts.moved(amount, 1 << T.point)
   claim after.shift(lane) == before.shift(lane) + amount
-
-  unfold before.facts(lane)
-  unfold after.facts(lane)
 }
 
 proof fn catches_up<T: Word>(
@@ -329,7 +313,6 @@ proof fn catches_up<T: Word>(
   prove clamped.facts(lane).moved(change.shift, 1 << T.point) == facts.after(change, 1 << T.point)
   clamp_is_pending(before, clamped, lane, limits)
   prove clamped.edges[2 * lane].int() == limits.of(facts.largest())
-  moves_exactly(clamped, after, lane, pending.shift.wrapping_plus(T.wrapping(amount)), change.shift)
 }
 
 // A clamp needs no record of its own, since it shows in the section's edges.
@@ -341,10 +324,4 @@ pub proof fn clamp_is_pending<T: Word>(before: Node<T>, after: Node<T>, lane: In
   require before.facts(lane).can_take(change), identical(after.shifts, before.shifts)
   require after.facts(lane) == before.facts(lane).after(change, 1 << T.point)
   claim after.has_taken(before, lane, change)
-
-  prove after.edges[2 * lane].int() == change.of(before.facts(lane).largest())
-  prove before.edges[2 * lane].int() == before.facts(lane).largest()
-
-  unfold before.shift(lane)
-  unfold after.shift(lane)
 }

@@ -73,20 +73,11 @@ pub proof fn joined_side(
   require section.weight * 16 == grid.weight
   claim joined.describes(side, values, section)
 
-  unfold joined.joins(parts)
   joined_so_far(joined, parts, side, values, grid, first, 16)
   prove every k in 0..16 {
     has(values, section, facing(side, parts[k].edge))
       and has(values, section, facing(side, parts[k].second))
-  } by {
-    unfold parts[k].describes(side, values, grid.extent(first + k))
-    prove section.from <= grid.start(first + k) and grid.start(first + k + 1) <= section.to
   }
-
-  counted = count(values, section.from, section.to, facing(side, joined.edge))
-  prove shares_at(parts, joined.edge, 16) == 16 * (counted * section.weight)
-  prove has(values, section, facing(side, joined.edge))
-  prove has(values, section, facing(side, joined.second))
 }
 
 proof fn joined_so_far(
@@ -114,12 +105,8 @@ proof fn joined_so_far(
   if end > 0 {
     (part, extent) = (parts[end - 1], grid.extent(first + (end - 1)))
     joined_so_far(joined, parts, side, values, grid, first, end - 1)
-    unfold joined.joins(parts)
     prove part.describes(side, values, extent)
     unfold part.describes(side, values, extent)
-    prove part.edge <= joined.edge
-    prove part.nearest(joined.edge) == joined.edge
-      or part.nearest(joined.edge) <= joined.second < joined.edge
     count_splits(values, from, extent.from, to, facing(side, joined.edge))
     if part.edge != joined.edge {
       none_counted(values, extent.from, to, facing(side, joined.edge))
@@ -146,7 +133,5 @@ pub proof fn means_add_up(means: [Int], values: [Int], grid: Grid, first: Int, f
       grid.start(first + to - 1),
       grid.start(first + to),
     )
-    prove item(means, to - 1)
-      == total(values, grid.start(first + to - 1), grid.start(first + to)) * grid.weight
   }
 }

@@ -116,9 +116,7 @@ pub proof fn comes_down(was: Progress, now: Progress, span: Span, level: Int, to
 
   claim now.has_come_to(span.from, level, top) and now.stage(spot_at(level, span.from)) == :waiting
 
-  is_only_cut(span, level)
   located(level, span.from)
-  prove every spot: Spot { spot.parent().child(spot.lane()) == spot }
 }
 
 pub proof fn comes_to_fork(was: Progress, now: Progress, span: Span, fork: Int, top: Int) {
@@ -138,11 +136,7 @@ pub proof fn comes_to_fork(was: Progress, now: Progress, span: Span, fork: Int, 
         path_stage(spot, span.from, fork, top)
       }
   } by {
-    prove spot.parent().child(spot.lane()) == spot
-    if spot.level == fork {
-      is_in_parent(spot)
-      prove not span.touches(spot) or spot.parent() == above
-    }
+    if spot.level == fork { is_in_parent(spot) }
   }
 }
 
@@ -150,12 +144,6 @@ pub proof fn leaves_block(forked: Progress, now: Progress, span: Span, top: Int,
   require span.from < span.to, span.is_inside_a_block(), forked.is_forked(span, 0, top)
   require now == forked.close(spot_at(0, span.from), values)
   claim now.has_one_path(span.from, 0, top)
-
-  unfold forked.is_forked(span, 0, top)
-  located(0, span.from)
-  prove every spot: Spot { now.stage(spot) == path_stage(spot, span.from, 0, top) } by {
-    spot_size(spot)
-  }
 }
 
 // The paths to a span's two ends share no section at the fork or below it.
@@ -166,7 +154,6 @@ proof fn paths_are_apart(span: Span, fork: Int) {
 
   if fork > 0 {
     located(fork - 1, span.from)
-    located(fork - 1, span.to)
     paths_are_apart(span, fork - 1)
   }
 }
@@ -178,10 +165,6 @@ pub proof fn forks_apart(forked: Progress, span: Span, fork: Level, top: Int) {
   spec finish = Section { level: fork, position: span.to }
   claim span.ends_in(:start, start) and forked.awaits(span, start)
   claim span.ends_in(:finish, finish) and forked.awaits(span, finish)
-
-  unfold forked.is_forked(span, fork, top)
-  starts_by(start.spot(), span.to)
-  starts_by(finish.spot(), span.from)
 }
 
 pub proof fn keeps_finish(
@@ -198,8 +181,6 @@ pub proof fn keeps_finish(
 
   claim started.awaits(span, finish)
 
-  unfold forked.awaits(span, finish)
-  unfold started.has_opened(forked, span.from, lowest, fork, :settled)
   paths_are_apart(span, fork)
   prove every spot: Spot {
     spot.level >= fork
@@ -208,21 +189,6 @@ pub proof fn keeps_finish(
   } by {
     if spot.level >= 0 { located(spot.level, span.from) }
   }
-}
-
-pub proof fn can_close_finish(
-  started: Progress,
-  finished: Progress,
-  span: Span,
-  fork: Level,
-  finish: Level,
-) {
-  require started.awaits(span, Section { level: fork, position: span.to })
-  require finished.has_opened(started, span.to, finish, fork, :settled)
-  claim finished.can_close_path(span.to, finish, fork)
-
-  unfold started.awaits(span, Section { level: fork, position: span.to })
-  unfold finished.has_opened(started, span.to, finish, fork, :settled)
 }
 
 pub proof fn leaves_start(
@@ -246,44 +212,12 @@ pub proof fn leaves_start(
   claim now.has_one_path(span.from, lowest, top)
 
   unfold forked.is_forked(span, fork, top)
-  unfold started.has_opened(forked, span.from, lowest, fork, :settled)
-  unfold finished.has_opened(started, span.to, finish, fork, :settled)
   paths_are_apart(span, fork)
-  prove every spot: Spot { now.stage(spot) == path_stage(spot, span.from, lowest, top) } by {
-    if spot.level == fork { span_at(span, spot) }
-  }
 }
 
 pub proof fn can_close_start(progress: Progress, position: Int, lowest: Int, top: Int) {
   require progress.has_one_path(position, lowest, top)
   claim progress.can_close_path(position, lowest, top)
-
-  unfold progress.has_one_path(position, lowest, top)
-}
-
-pub proof fn leaves_root(path: Progress, now: Progress, position: Int, lowest: Int, top: Int) {
-  require lowest <= top,
-    path.has_one_path(position, lowest, top),
-    now.has_closed_path(path, position, lowest, top)
-  claim now.stage(spot_at(top + 1, position)) == :open
-  claim every spot: Spot {
-    spot == spot_at(top + 1, position) or now.stage(spot) == :settled
-  }
-
-  unfold path.has_one_path(position, lowest, top)
-}
-
-pub proof fn starts_down(progress: Progress, span: Span, fork: Section) {
-  require progress.awaits(span, fork)
-  claim progress.has_opened(
-    progress,
-    fork.position,
-    fork.level,
-    fork.level,
-    stage_for(span, fork.spot()),
-  )
-
-  unfold progress.awaits(span, fork)
 }
 
 pub proof fn is_at_stage(
@@ -296,22 +230,6 @@ pub proof fn is_at_stage(
 ) {
   require level <= fork, now.has_opened(first, position, level, fork, last)
   claim now.stage(spot_at(level, position)) == last
-
-  unfold now.has_opened(first, position, level, fork, last)
-}
-
-pub proof fn ends_in_block(
-  first: Progress,
-  was: Progress,
-  now: Progress,
-  fork: Section,
-  values: [Int],
-) {
-  require was.has_opened(first, fork.position, 0, fork.level, :waiting),
-    now == was.close(spot_at(0, fork.position), values)
-  claim now.has_opened(first, fork.position, 0, fork.level, :settled)
-
-  unfold was.has_opened(first, fork.position, 0, fork.level, :waiting)
 }
 
 pub proof fn follows_end(
@@ -335,28 +253,5 @@ pub proof fn follows_end(
 
   claim now.has_opened(first, fork.position, level, fork.level, stage_for(span, next))
 
-  unfold first.awaits(span, fork)
-  unfold was.has_opened(first, fork.position, level + 1, fork.level, :waiting)
   located(level, fork.position)
-  prove every spot: Spot { spot.parent().child(spot.lane()) == spot }
-}
-
-pub proof fn is_next_to_close(
-  first: Progress,
-  now: Progress,
-  position: Int,
-  lowest: Int,
-  level: Int,
-  last: Int,
-) {
-  require lowest < level <= last,
-    first.can_close_path(position, lowest, last),
-    now.has_closed_path(first, position, lowest, level - 1)
-
-  spec spot = spot_at(level, position)
-  claim now.stage(spot) == :open
-    and every lane in 0..lane_count { now.stage(spot.child(lane)) == :settled }
-
-  unfold first.can_close_path(position, lowest, last)
-  prove every lane in 0..lane_count { spot.child(lane).parent() == spot }
 }

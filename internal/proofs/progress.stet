@@ -5,8 +5,7 @@ part paths
 import ../block { Run }
 import ../node { lane_count }
 import ../shape {
-  Level, Section, Span, Spot, is_in_parent, is_only_cut, located, max_levels, number_at, span_at,
-  spot_at, spot_size, starts_by,
+  Level, Section, Span, Spot, is_in_parent, located, max_levels, number_at, spot_at,
 }
 import ./facts { Change }
 import ./values { item }

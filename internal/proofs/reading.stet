@@ -90,15 +90,6 @@ proof fn passes_through<T: Word>(state: State<T>, spot: Spot, above: Change) {
       or next.leads(state.progress.below(spot), values, extent_of<T>(spot))
   } by {
     look_at(state, spot)
-    is_in_parent(spot)
-    part_can_take(
-      facts,
-      above,
-      state.seen(spot),
-      values,
-      extent_of<T>(spot.parent()),
-      extent_of<T>(spot),
-    )
     stays_pending(
       facts,
       node.shift(spot.lane()),
@@ -111,7 +102,6 @@ proof fn passes_through<T: Word>(state: State<T>, spot: Spot, above: Change) {
     )
   }
 
-  look_at(state, spot)
   is_in_parent(spot)
   part_can_take(
     facts,
@@ -121,19 +111,6 @@ proof fn passes_through<T: Word>(state: State<T>, spot: Spot, above: Change) {
     extent_of<T>(spot.parent()),
     extent_of<T>(spot),
   )
-}
-
-proof fn reads_block<T: Word>(state: State<T>, spot: Spot, pending: Pending<T>) {
-  require spot.level == 0, state.is_pending(pending, spot, state.update.after)
-  claim every k in 0..block_size {
-    item(state.update.after, spot.start() + k)
-      == pending.change().of(item(state.progress.below(spot), spot.start() + k))
-  }
-
-  claim spot.start() == spot.number * block_size and spot.end() == spot.start() + block_size
-
-  spot_size(spot)
-  unfold pending.change().leads(state.progress.below(spot), state.update.after, extent_of<T>(spot))
 }
 
 // All of a span is in the node at its fork.
@@ -152,8 +129,6 @@ proof fn is_in_fork<T: Word>(state: State<T>, span: Span, fork: Int) {
   claim spot.start() <= span.from and span.to <= spot.end()
 
   values_fit(state)
-  holds_position(state, fork, span.from)
-  holds_position(state, fork + 1, span.from)
 }
 
 proof fn touches_lanes(span: Span, level: Int, lanes: Run) {
@@ -168,9 +143,6 @@ proof fn touches_lanes(span: Span, level: Int, lanes: Run) {
     and span.to <= lanes_end(spot, lanes)
 
   located(level, span.from)
-  children_fill(spot)
-  starts_by(spot.child(lane_count), span.to)
-  starts_by(spot.child(lanes.end), span.to)
 }
 
 proof fn covers_lanes(span: Span, level: Level, lanes: Run) {
@@ -188,12 +160,7 @@ proof fn covers_lanes(span: Span, level: Level, lanes: Run) {
   claim span.from <= inner_edge(:start, start) <= inner_edge(:finish, finish) <= span.to
   claim finish.spot().start() == span.to or finish.spot().parent() == spot
 
-  located(level, span.from)
-  located(level, span.to)
   children_fill(spot)
-  starts_by(spot.child(lane_count), span.to)
-  starts_by(start.spot(), span.to)
-  starts_by(finish.spot(), span.from)
 }
 
 proof fn end_is_real<T: Word>(state: State<T>, span: Span, end: End, section: Section) {
@@ -203,8 +170,6 @@ proof fn end_is_real<T: Word>(state: State<T>, span: Span, end: End, section: Se
   require section.spot().start() != section.position
   claim state.layout.is_real(section.spot()) and span.touches(section.spot())
   claim section.spot().start() < section.position < section.spot().end()
-
-  located(section.level, section.position)
 }
 
 // The next level down takes the whole sections closer to the end of the span.
@@ -228,8 +193,6 @@ proof fn reaches_further(span: Span, end: End, section: Section, lanes: Run) {
   claim lanes_end(spot, lanes) == (if end is :start { inner } else { outer })
   claim span.from <= lanes_start(spot, lanes) and lanes_end(spot, lanes) <= span.to
 
-  end_in_lanes(span, end, section)
-  located(section.level, section.position)
   children_fill(spot)
 }
 
@@ -244,13 +207,6 @@ proof fn finds_nothing<T: Word>(
   require T.widen(found.total) == 0,
     every side in 0..2 { greatest(found.edges, side) == T.lowest.int() }
   claim found.tells(wanted, state.update.after, span, at, at)
-
-  prove fits<T>(item(state.update.after, span.from)) by {
-    unfold state.is_consistent()
-    unfold all_fit<T>(state.update.after)
-  }
-
-  prove every side in 0..2 { is_reached(state.update.after, span, side, T.lowest.int()) }
 }
 
 proof fn joins_found<T: Word>(
@@ -267,16 +223,6 @@ proof fn joins_found<T: Word>(
   require a.tells(wanted, values, span, from, middle), b.tells(wanted, values, span, middle, to)
   require both.joins(a, b, wanted) or both.joins(b, a, wanted)
   claim both.tells(wanted, values, span, from, to)
-
-  prove both.joins(a, b, wanted)
-
-  unfold both.joins(a, b, wanted)
-  total_splits(values, from, middle, to)
-  prove if wanted is :edges {
-    every side in 0..2 {
-      bounds_side(values, from, to, side, greatest(both.edges, side))
-    }
-  }
 }
 
 proof fn joins_end<T: Word>(
@@ -298,26 +244,7 @@ proof fn joins_end<T: Word>(
 
   if end is :start {
     joins_found(more, was, both, wanted, values, span, outer, middle, inner)
-  } else {
-    joins_found(was, more, both, wanted, values, span, inner, middle, outer)
   }
-}
-
-proof fn finds_bounds(values: [Int], span: Span, from: Int, to: Int, bounds: Bounds) {
-  require from <= span.from, span.to <= to
-  require bounds_side(values, from, to, 0, bounds.largest),
-    bounds_side(values, from, to, 1, facing(1, bounds.smallest))
-  claim bounds.contain(values, span.from, span.to)
-}
-
-proof fn finds_extremes(values: [Int], span: Span, bounds: Bounds) {
-  require bounds_side(values, span.from, span.to, 0, bounds.largest),
-    is_reached(values, span, 0, bounds.largest)
-  require bounds_side(values, span.from, span.to, 1, facing(1, bounds.smallest)),
-    is_reached(values, span, 1, facing(1, bounds.smallest))
-  claim bounds.are_extremes(values, span.from, span.to)
-
-  finds_bounds(values, span, span.from, span.to, bounds)
 }
 
 proof fn totals_lanes<T: Word>(state: State<T>, spot: Spot, lanes: Run, change: Change) {
@@ -344,13 +271,8 @@ proof fn totals_lanes<T: Word>(state: State<T>, spot: Spot, lanes: Run, change: 
   } by {
     (child, facts) = (spot.child(lane), node.facts(lane))
     lanes_can_take(state, spot, change, values)
-    prove change.leads(below, values, extent_of<T>(child)) and facts.can_take(change)
-    unfold change.leads(below, values, extent_of<T>(child))
-    prove is_true<T>(facts, node.shift(lane), child, below, state.progress.below(child))
-    unfold is_true<T>(facts, node.shift(lane), child, below, state.progress.below(child))
     weight_is_exact<T>(child)
     taken_whole(facts, change, below, values, extent_of<T>(child))
-    edges_are_extremes(facts.after(change, 1 << T.point), values, extent_of<T>(child))
   }
 
   means_add_up(
@@ -388,10 +310,6 @@ proof fn finds_edge<T: Word>(
   claim if span.from <= from and to <= span.to {
     is_reached(values, span, side, change.facing(side, stored))
   }
-
-  unfold change.leads(below, values, section)
-  prove change.facing(side, T.lowest.int())
-    <= facing(side, item(values, max(span.from, section.from)))
 }
 
 proof fn finds_lane_edge<T: Word>(
@@ -420,12 +338,9 @@ proof fn finds_lane_edge<T: Word>(
     (state.node_below(spot), state.progress.below(spot), min(lanes.end, lane_count))
   open_up(state, spot)
   children_fill(spot)
-  node_describes(state, spot, below)
-  unfold node.has_edge(lanes, side, stored)
   prove every at in from..to { facing(side, item(below, at)) <= stored } by {
     lane = number_at(spot.level - 1, at) - spot.number * lane_count
     located(spot.level - 1, at)
-    prove lanes.first <= lane < end
     edges_are_extremes(node.facts(lane), below, extent_of<T>(spot.child(lane)))
   }
 
@@ -434,7 +349,6 @@ proof fn finds_lane_edge<T: Word>(
       or any at in from..to { facing(side, item(below, at)) == stored }
   } by {
     edges_are_extremes(node.facts(lane), below, extent_of<T>(spot.child(lane)))
-    prove from <= spot.child(lane).start() and spot.child(lane).end() <= to
   }
 
   finds_edge(pending, below, values, extent_of<T>(spot), span, from, to, side, stored)
@@ -464,13 +378,6 @@ proof fn finds_item_edge<T: Word>(
   claim is_reached(values, span, side, pending.change().facing(side, stored))
 
   spot_size(spot)
-  unfold block.has_edge(run, side, stored)
-  prove every k in 0..block_size { item(block.values(), k) == item(below, spot.start() + k) }
-  prove every at in from..to { facing(side, item(below, at)) <= stored } by {
-    prove item(block.values(), at - spot.start()) == item(below, at)
-  }
-
-  finds_edge(pending, below, values, extent_of<T>(spot), span, from, to, side, stored)
 }
 
 // Whether a number is within what the items of the largest tree can add up to.
@@ -482,14 +389,6 @@ spec fn is_a_total<T: Word>(number: Int) -> Bool {
 proof fn is_a_small_total<T: Word>(state: State<T>, from: Int, to: Int) {
   require state.is_consistent(), 0 <= from <= to <= size_on(state.layout.top + 1)
   claim is_a_total<T>(total(state.update.after, from, to))
-
-  values_fit(state)
-  unfold state.is_consistent()
-  unfold all_fit<T>(state.update.after)
-  prove size_on(state.layout.top + 1) <= lane_count << T.point by {
-    unfold state.layout.is_sound(T.point)
-    cases state.layout.top
-  }
 
   total_is_bounded(state.update.after, from, to, T.lowest.int(), T.highest.int())
 }
@@ -508,6 +407,5 @@ proof fn has_small_total<T: Word>(
     found.tells_end(wanted, state.update.after, span, end, outer, inner)
   claim wanted is :edges or is_a_total<T>(T.widen(found.total))
 
-  values_fit(state)
   is_a_small_total(state, min(outer, inner), max(outer, inner))
 }

@@ -75,17 +75,11 @@ pub proof fn children_fill(spot: Spot) {
   claim every lane in 0..lane_count {
     spot.start() <= spot.child(lane).start() < spot.child(lane).end() <= spot.end()
   }
-
-  prove size_on(spot.level) == lane_count * size_on(spot.level - 1) by { cases spot.level }
-  prove spot.child(0).start() == spot.start() and spot.child(lane_count).start() == spot.end()
 }
 
 pub proof fn is_in_parent(spot: Spot) {
   require 0 <= spot.level < max_levels
   claim spot.parent().start() <= spot.start() < spot.end() <= spot.parent().end()
-
-  children_fill(spot.parent())
-  prove spot.parent().child(spot.lane()) == spot
 }
 
 // A position is in one section of each level.
@@ -94,8 +88,6 @@ pub proof fn located(level: Int, position: Int) {
   claim spot_at(level, position).start() <= position < spot_at(level, position).end()
   claim spot_at(level, position).parent() == spot_at(level + 1, position)
   claim if level == 0 { number_at(level, position) == position >> block_bits }
-
-  cases level
 }
 
 pub proof fn starts_by(spot: Spot, position: Int) {
@@ -104,25 +96,16 @@ pub proof fn starts_by(spot: Spot, position: Int) {
   claim (position < spot.end()) == (number_at(spot.level, position) <= spot.number)
   claim (position <= spot.start()) == (number_from(spot.level, position) <= spot.number)
   claim (spot.start() < position) == (spot.number < number_from(spot.level, position))
-
-  located(spot.level, position)
 }
 
 // Rounding up by adding, as `covered_lanes` and `touched_lanes` do.
 proof fn rounds_up(level: Int, position: Int) {
   require 0 <= level < max_levels
   claim number_at(level, position + size_on(level) - 1) == number_from(level, position)
-
-  cases level
 }
 
 pub spec fn Span.is_a_part_of(self, spot: Spot) -> Bool {
   spot.start() <= @from and @to <= spot.end() and not @covers(spot)
-}
-
-pub proof fn sizes_grow(low: Int, high: Int) {
-  require 0 <= low <= high <= max_levels
-  claim size_on(low) <= size_on(high) <= 1 << 58
 }
 
 // The bits in which a span's ends differ say whether it's a part of one section.
@@ -131,16 +114,6 @@ proof fn spread_is_below(span: Span, level: Int) {
 
   spec spread = (span.from ^ (span.to - 1)) | (span.to - span.from)
   claim (spread < size_on(level)) == span.is_a_part_of(spot_at(level, span.from))
-
-  (from, last, bits) = (span.from, span.to - 1, block_bits + lane_bits * level)
-  prove (spread < 1 << bits)
-    == (from >> bits == last >> bits and span.to - from < 1 << bits) by bits
-  prove size_on(level) == 1 << bits
-    and number_at(level, from) == from >> bits
-    and number_at(level, last) == last >> bits
-  located(level, from)
-  starts_by(spot_at(level, from), last)
-  spot_size(spot_at(level, from))
 }
 
 // Which of a section's children the span cuts.
@@ -168,9 +141,6 @@ pub proof fn span_at(span: Span, spot: Spot) {
     == (number_from(spot.level, span.from) <= spot.number < number_at(spot.level, span.to))
   claim span.touches(spot)
     == (number_at(spot.level, span.from) <= spot.number < number_from(spot.level, span.to))
-
-  starts_by(spot, span.from)
-  starts_by(spot, span.to)
 }
 
 pub proof fn span_in_lanes(span: Span, spot: Spot) {
@@ -189,25 +159,6 @@ pub proof fn span_in_lanes(span: Span, spot: Spot) {
 
   claim if span.touches(spot) {
     number_at(level, span.from) < first + lane_count and first < number_from(level, span.to)
-  }
-
-  children_fill(spot)
-  starts_by(spot.child(0), span.to)
-  starts_by(spot.child(lane_count), span.from)
-}
-
-// Above the fork, a span cuts one section of a node, and covers none.
-pub proof fn is_only_cut(span: Span, level: Int) {
-  require 0 <= level < max_levels, span.from < span.to, span.is_a_part_of(spot_at(level, span.from))
-
-  spec spot = spot_at(level + 1, span.from)
-  claim every lane in 0..lane_count {
-    not span.covers(spot.child(lane))
-      and span.cuts(spot.child(lane)) == (spot.child(lane) == spot_at(level, span.from))
-  } by {
-    span_at(span, spot.child(lane))
-    located(level, span.from)
-    starts_by(spot_at(level, span.from), span.to)
   }
 }
 
@@ -228,9 +179,7 @@ pub proof fn end_in_lanes(span: Span, end: End, section: Section) {
       and (not span.cuts(child) or child == section.spot())
   } by {
     children_fill(spot)
-    starts_by(spot.child(lane), section.position)
   }
 
   located(section.level, section.position)
-  is_in_parent(section.spot())
 }

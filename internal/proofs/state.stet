@@ -56,26 +56,7 @@ proof fn is_placed(layout: Layout, point: Int, spot: Spot) {
     layout.has_node_below(spot.parent())
   }
 
-  unfold layout.is_sound(point)
   starts_by(spot, layout.size - 1)
-  spot_size(spot)
-  spot_size(layout.whole())
-  is_in_tree(spot, layout.top + 1)
-  prove size_on(layout.top + 1) <= 1 << 54 by { cases layout.top }
-  if spot.level <= layout.top { is_in_parent(spot) }
-}
-
-proof fn is_in_tree(spot: Spot, level: Int) {
-  require 0 <= spot.level <= level <= max_levels, spot.number >= 0, spot.start() < size_on(level)
-  claim spot.end() <= size_on(level)
-  decreases level - spot.level
-
-  spot_size(spot)
-  spot_size(Spot { level: spot.level, number: 0 })
-  if spot.level < level {
-    is_in_parent(spot)
-    is_in_tree(spot.parent(), level)
-  }
 }
 
 proof fn nodes_are_apart(layout: Layout, point: Int, a: Spot, b: Spot) {
@@ -84,7 +65,6 @@ proof fn nodes_are_apart(layout: Layout, point: Int, a: Spot, b: Spot) {
 
   unfold layout.is_sound(point)
   starts_by(a, layout.size - 1)
-  starts_by(b, layout.size - 1)
 }
 
 spec fn weight_on<T: Word>(level: Int) -> Int {
@@ -109,10 +89,6 @@ proof fn weight_is_exact<T: Word>(spot: Spot) {
   claim extent_of<T>(spot).whole() == 1 << T.point
   claim weight_on<T>(spot.level) == 1 << (T.point - block_bits - lane_bits * spot.level)
   claim spot.level == 0 or weight_on<T>(spot.level - 1) == lane_count * weight_on<T>(spot.level)
-
-  spot_size(spot)
-  prove size_on(spot.level) * weight_on<T>(spot.level) == 1 << T.point by { cases spot.level }
-  cases spot.level
 }
 
 // Whether a summary is true of the items `seen`, and what's pending turns those `below` into them.
@@ -276,12 +252,7 @@ proof fn open_up<T: Word>(state: State<T>, spot: Spot) {
     ) and (state.progress.stage(spot) == :open or state.progress.stage(child) == :settled)
   } by {
     unfold state.is_consistent()
-    prove spot.child(lane).parent() == spot and spot.child(lane).lane() == lane
-    prove state.holds(spot.child(lane)) and state.is_reached(spot.child(lane))
   }
-
-  unfold state.is_consistent()
-  is_placed(state.layout, T.point, spot)
 }
 
 // What it says about the section itself.
@@ -302,17 +273,7 @@ proof fn look_at<T: Word>(state: State<T>, spot: Spot) {
   claim facts.pending(node.shift(spot.lane()))
     .leads(state.progress.below(spot), state.seen(spot), extent_of<T>(spot))
 
-  unfold state.is_consistent()
   is_placed(state.layout, T.point, spot)
-  is_placed(state.layout, T.point, spot.parent())
-  prove state.holds(spot) and state.is_reached(spot)
-  prove is_true<T>(
-    facts,
-    node.shift(spot.lane()),
-    spot,
-    state.seen(spot),
-    state.progress.below(spot),
-  )
 }
 
 // Going into a section keeps the tree consistent, if each child is left true of the old items or
@@ -338,20 +299,15 @@ proof fn enters<T: Word>(was: State<T>, now: State<T>, spot: Spot, waits: [Bool]
 
   claim now.is_consistent()
 
-  unfold was.is_consistent()
-  prove now.has_items() by { unfold was.has_items() }
   prove every other: Spot { now.is_reached(other) } by {
     prove was.is_reached(other) and was.is_reached(spot)
     prove other.parent().parent().child(other.parent().lane()) == other.parent()
     unfold was.is_reached(other)
-    unfold was.is_reached(spot)
   }
 
   prove every other: Spot {
     not now.layout.has_node_below(other.parent()) or now.holds(other)
   } by {
-    prove was.holds(other)
-    unfold was.holds(other)
     if other.parent() == spot {
       prove other == spot.child(other.lane())
       prove now.seen(other)
@@ -394,25 +350,16 @@ proof fn closes<T: Word>(was: State<T>, now: State<T>, spot: Spot) {
   claim now.is_consistent()
 
   look_at(was, spot)
-  unfold was.is_consistent()
   is_fresh(node, spot, values)
-  prove now.has_items() by { unfold was.has_items() }
   prove every other: Spot { now.is_reached(other) } by {
     prove was.is_reached(other)
-    prove other.parent().child(other.lane()) == other
     unfold was.is_reached(other)
   }
 
   prove every other: Spot {
     not now.layout.has_node_below(other.parent()) or now.holds(other)
   } by {
-    prove was.holds(other)
-    unfold was.holds(other)
-    prove other.parent().child(other.lane()) == other
-    if other == spot {
-      prove now.seen(other) == values
-    } else {
-      prove now.seen(other) == was.seen(other)
+    if other == spot {} else {
       if other.parent() != spot.parent() {
         nodes_are_apart(was.layout, T.point, spot.parent(), other.parent())
       }
@@ -433,54 +380,6 @@ proof fn is_fresh<T: Word>(node: Node<T>, spot: Spot, values: [Int]) {
   weight_is_exact<T>(spot)
   true_facts_are_possible(facts, values, extent_of<T>(spot))
   edges_are_extremes(facts, values, extent_of<T>(spot))
-  prove fits<T>(facts.smallest())
-  prove facts.pending(0).leads(values, values, extent_of<T>(spot))
-}
-
-// An update ends once the root's lanes are settled.
-proof fn comes_to_rest<T: Word>(was: State<T>, now: State<T>) {
-  spec whole = was.layout.whole()
-
-  require was.is_consistent(), was.layout.size == 0 or was.progress.stage(whole) == :open
-  require every spot: Spot { spot == whole or was.progress.stage(spot) == :settled }
-  require now == State { ..was, progress: was.progress.close(whole, was.update.after) }
-
-  claim now.is_at_rest(was.update.after)
-
-  unfold was.is_consistent()
-  prove was.layout.top >= 0
-  prove now.has_items() by { unfold was.has_items() }
-  prove every spot: Spot { now.is_reached(spot) }
-  prove every spot: Spot {
-    not now.layout.has_node_below(spot.parent()) or now.holds(spot)
-  } by {
-    prove was.holds(spot)
-    unfold was.holds(spot)
-    spot_size(spot.parent())
-    prove now.seen(spot) == was.seen(spot)
-  }
-
-  prove now.is_consistent()
-}
-
-// Nothing that's stored depends on an update that hasn't yet begun.
-proof fn begins<T: Word>(was: State<T>, now: State<T>) {
-  require was.is_at_rest(now.update.before), now == State { ..was, update: now.update }
-  require now.update.before == was.update.after, all_fit<T>(now.update.after)
-  claim now.is_at_rest(now.update.before)
-
-  unfold was.is_consistent()
-  prove now.has_items() by { unfold was.has_items() }
-  prove every spot: Spot { now.is_reached(spot) }
-  prove every spot: Spot {
-    not now.layout.has_node_below(spot.parent()) or now.holds(spot)
-  } by {
-    prove was.holds(spot)
-    unfold was.holds(spot)
-    prove now.seen(spot) == was.seen(spot)
-  }
-
-  prove now.is_consistent()
 }
 
 spec fn holds_items<T: Word>(block: Block<T>, values: [Int], spot: Spot) -> Bool {
@@ -495,12 +394,6 @@ proof fn block_is_stored<T: Word>(state: State<T>, spot: Spot) {
   claim every k in 0..block_size {
     state.items[spot.start() + k].int() == item(state.progress.below(spot), spot.start() + k)
   }
-
-  unfold state.is_consistent()
-  is_placed(state.layout, T.point, spot)
-  look_at(state, spot)
-  spot_size(spot)
-  unfold state.has_items()
 }
 
 proof fn block_total<T: Word>(block: Block<T>, values: [Int], spot: Spot, run: Run) {
@@ -508,9 +401,6 @@ proof fn block_total<T: Word>(block: Block<T>, values: [Int], spot: Spot, run: R
   claim total(block.values(), run.first, run.end)
     == total(values, spot.start() + run.first, spot.start() + run.end)
   claim spot.end() == spot.start() + block_size and weight_on<T>(0) == block_extent<T>().weight
-
-  spot_size(spot)
-  same_items(block.values(), run.first, run.end, values, spot.start(), 0)
 }
 
 proof fn block_is_described<T: Word>(
@@ -529,10 +419,6 @@ proof fn block_is_described<T: Word>(
   claim digest.facts(mean).describes(values, extent_of<T>(spot))
   claim digest.facts(mean).is_possible(1 << T.point)
 
-  block_total(block, values, spot, whole_run)
-  prove digest.side(0).describes(0, block.values(), block_extent<T>())
-  prove digest.side(1).describes(1, block.values(), block_extent<T>())
-  prove digest.facts(mean).describes(block.values(), block_extent<T>())
   true_facts_are_possible(digest.facts(mean), block.values(), block_extent<T>())
   describes_a_copy(
     digest.facts(mean),
@@ -560,20 +446,6 @@ proof fn node_describes<T: Word>(state: State<T>, spot: Spot, values: [Int]) {
 
   open_up(state, spot)
   children_fill(spot)
-  prove every lane in 0..lane_count {
-    node.is_sound(lane)
-      and node.facts(lane).describes(values, grid.extent(spot.number * lane_count + lane))
-  } by {
-    child = spot.child(lane)
-    prove is_true<T>(node.facts(lane), node.shift(lane), child, values, state.progress.below(child))
-    unfold is_true<T>(
-      node.facts(lane),
-      node.shift(lane),
-      child,
-      values,
-      state.progress.below(child),
-    )
-  }
 
   means_are_true(node, values, grid, spot.number * lane_count)
 }
@@ -588,16 +460,8 @@ proof fn children_are_done<T: Word>(state: State<T>, spot: Spot) {
   claim total(state.node_below(spot).means(0), 0, lane_count) >> lane_bits
     == total(state.update.after, spot.start(), spot.end()) * weight_on<T>(spot.level)
 
-  prove state.layout.is_real(spot) by {
-    unfold state.is_consistent()
-    prove state.is_reached(spot)
-  }
-
-  look_at(state, spot)
   node_describes(state, spot, state.update.after)
   weight_is_exact<T>(spot)
-  sum = total(state.update.after, spot.start(), spot.end())
-  prove sum * weight_on<T>(spot.level - 1) == lane_count * (sum * weight_on<T>(spot.level))
 }
 
 proof fn node_is_described<T: Word>(state: State<T>, spot: Spot, joined: Facts) {
@@ -611,8 +475,6 @@ proof fn node_is_described<T: Word>(state: State<T>, spot: Spot, joined: Facts) 
 
   claim joined.describes(values, extent_of<T>(spot)) and joined.is_possible(1 << T.point)
 
-  children_are_done(state, spot)
-  look_at(state, spot)
   node_describes(state, spot, values)
   weight_is_exact<T>(spot)
   children_fill(spot)

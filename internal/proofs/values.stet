@@ -104,7 +104,6 @@ pub proof fn total_rises(
 
   claim total(after, start, end) == total(before, start, end) + amount * (to - from)
 
-  total_differs_in(after, before, start, end, from, to)
   total_moves(after, before, from, to, amount)
 }
 
@@ -121,13 +120,6 @@ pub proof fn total_differs_in(
   require every at in start..end { from <= at < to or item(after, at) == item(before, at) }
   claim total(after, start, end) - total(before, start, end)
     == total(after, from, to) - total(before, from, to)
-
-  total_moves(after, before, start, from, 0)
-  total_moves(after, before, to, end, 0)
-  total_splits(after, start, from, end)
-  total_splits(after, from, to, end)
-  total_splits(before, start, from, end)
-  total_splits(before, from, to, end)
 }
 
 pub proof fn divides_exactly(number: Int, factor: Int) {
@@ -155,7 +147,6 @@ pub proof fn sum_differs_in(after: [Int], before: [Int], from: Int, to: Int) {
 
   total_differs_in(after, before, 0, before.size, from, to)
   total_is_sum(after, 0, after.size)
-  total_is_sum(before, 0, before.size)
 }
 
 // An i128 holds any total, with room to spare.
