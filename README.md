@@ -69,21 +69,43 @@ that add, storage.stet chooses the width, and tree.stet is the place to start on
 
 ## What's proved, and what's tested
 
-These are proved, for calls that return:
+These are proved of the code that runs, for arrays of any size and at both widths of item. The first
+four are claims in clamped.stet, in terms of `values()`, which is the items as a plain list. Your own
+claims can use that too.
 
-- A refused add changes nothing, and no call changes the size.
-- The amount that a cap or a floor reports is the change in `total()`. That's a running total, and
-  it's only tested that it equals the sum of the items.
-
-Everything else is only tested:
-
-- Every result equals that of a plain list, and an add is refused exactly when an item would
-  overflow. The tests use random updates with ties, and with values at both ends of 32 and 64 bits.
-- Every section's summary stays true. proved.stet states that for one section, through a scan, a
-  join, and an add or a clamp that it takes whole, in claims that aren't proved yet.
+- Every update changes the items as it would change a plain list one item at a time, and leaves
+  those outside its range alone. No call changes the size.
+- Every item, sum, total, smallest and largest value that a query returns is that list's.
+- The amount that a cap or a floor reports is the change in the sum of the items.
+- An add is refused exactly when an item of its range would leave the range of an Int. It then
+  changes nothing, and its `Overflow` has such an item.
+- Every call ends, and none panics if its range is inside the array. So no index is out of range,
+  and no share, gap or total overflows.
 - A cap descends into a section that's wholly in its range only if the limit is at or below the
-  second largest value there, and likewise for a floor.
+  second largest value there, and into one that's partly in it only if that holds something above
+  the limit. Likewise for a floor. The rule is `may_descend` in internal/clamping.stet, and each step
+  down has to prove it. It's about the cap's own walk, and not the two things that may come first:
+  making a held add, and the move to 64 bits.
 
-test/large.sh runs optimized builds on millions of items, with AVX-512 and without. The times above
-are measured, and the bounds are the technique's usual ones, not proved here. Ranges, the tree's own
-indexes and the arithmetic on totals are checked at run time, where the compiler hasn't proved them.
+On the way, the proof shows that each summary is exact once what's pending has reached it, that the
+held add's bounds are right, and that the move to 64 bits and the padding lose or add nothing. Its
+lemmas are in internal/proofs/. proved.stet restates the laws for one section in plain terms: a
+scan, a join, and an add or a clamp that's taken whole. Those are for calls that return.
+
+A range is checked at run time, and one that's backward or outside the array is a panic.
+
+The proofs say nothing of time or memory, or of running out of memory, and they trust Stet's compiler
+and its standard library. The times above are measured, and the bounds are the technique's usual
+ones. These are only tested:
+
+- That caps stay fast, and that the vector instructions give the same answers. test/large.sh runs
+  optimized builds on millions of items, with AVX-512 and without.
+- That items stay in 32 bits until one doesn't fit, and that an add descends only at its two ends.
+- The wording of an `Overflow`.
+
+The tests also compare the array with a plain list, on random updates with ties and with values at
+both ends of 32 and 64 bits. slow/largest.sh runs 2³⁰ items and one more. It needs about 13 GB, so
+`stet test` leaves it out.
+
+Proving the package from scratch takes about two minutes on four cores. In a program that uses it,
+`stet add` takes under a minute, and the first `stet prove` about 15 seconds.
