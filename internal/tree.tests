@@ -150,3 +150,12 @@ test "a cap just above the second largest value stops at the root, and one at th
   tree.run(0, 2048, :cap(10))
   expect tree.items == items.map(item => min(item, 10))
 }
+
+// What's stored below the root is spoiled, so a cap that looked there would report a wrong amount.
+test "a cap that stops at the root reads nothing below it" {
+  size = each(3000, 3072, 16_384, 18_000)
+  items = List.filled_by(size, i => if i == size - 1 { 20 } else { i % 3 * 10 })
+  var tree = Tree.new(items)
+  tree.items.fill(0)
+  expect tree.clamp(0, size, 0, 11) == -9 * items.count(item => item == 20)
+}
