@@ -34,9 +34,15 @@ pub simd fn Tree.clamp(edit self, from: Size, to: Size, low: T, high: T) -> i128
   claim @is_valid() and @values() == clamped(values, from, to, low.int(), high.int())
   claim result == total(@values(), from, to) - total(values, from, to)
 
-  // These are the only ways in which it goes below a section.
+  // It goes below a section only by the two steps that have to prove the rule.
   claim never uses Tree.enter except [Tree.descend_to_node]
   claim never uses Tree.clamp_block except [Tree.descend_to_block]
+
+  // Nor does it look below one in any other way, as a query would. `index` finds a node.
+  claim never uses Tree.block except [Tree.descend_to_block]
+  claim never uses Tree.index except [
+    Tree.clamp_root, Tree.descend_to_node, Tree.descend_to_block, Tree.summarize_entered,
+  ]
 
   span = @padded(from, to)
   var padding: i128 = 0
