@@ -18,6 +18,7 @@ pub simd fn Tree.add(edit self, from: Size, to: Size, amount: Int) {
 
   proof pads_rightly(@state(), update, to)
   @begin(proof_only(update))
+  if to == @size { @last = @last.wrapping_plus(T.wrapping(amount)) }
 
   fork = Section { level: span.fork(@top), position: from }
   @add_to_fork(fork, span, amount)

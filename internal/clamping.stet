@@ -41,16 +41,15 @@ pub simd fn Tree.clamp(edit self, from: Size, to: Size, low: T, high: T) -> i128
   // Nor does it look below one in any other way, as a query would. `index` finds a node.
   claim never uses Tree.block except [Tree.descend_to_block]
   claim never uses Tree.index except [
-    Tree.clamp_root, Tree.descend_to_node, Tree.descend_to_block, Tree.summarize_entered,
+    Tree.clamp_root,
+    Tree.descend_to_node,
+    Tree.descend_to_block,
+    Tree.summarize_entered,
   ]
 
   span = @padded(from, to)
-  var padding: i128 = 0
-  if span.to > to {
-    last = @get(to - 1)
-    padding = (i128(min(max(last, low), high).int()) - last.int()) * (span.to - to)
-  }
-
+  last = if to == @size { min(max(@last, low), high) } else { @last }
+  padding = (i128(last.int()) - @last.int()) * (span.to - to)
   before = @padded_total()
   limits = limits_of(low, high)
   spec update = Update {
@@ -63,6 +62,7 @@ pub simd fn Tree.clamp(edit self, from: Size, to: Size, low: T, high: T) -> i128
   proof pads_rightly(@state(), update, to)
   proof changes_total(update, @size, size_on(@top + 1), to)
   @begin(proof_only(update))
+  @last = last
 
   // The sections to go into are listed a level at a time, so that each one's memory can be asked
   // for well before its turn comes.

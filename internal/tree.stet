@@ -61,6 +61,8 @@ pub type Tree<T: Word> {
   nodes: List<Node<T>>,
   starts: [Size; max_levels],
   top: Level,
+  // The last item's true value, and so the padding's. A clamp needs it, and mustn't descend for it.
+  last: T,
   // Scratch space for a clamp.
   entered: List<Section> = [],
   // These two are only for proofs, and take no space.
@@ -73,8 +75,10 @@ pub spec fn Tree.values(self) -> [Int] { @update.after }
 
 // Whether the tree is between updates, and all that it stores agrees with its values.
 pub spec fn Tree.is_valid(self) -> Bool {
-  @values().size == @size and @state().is_at_rest(@values())
+  @values().size == @size and @state().is_at_rest(@values()) and @knows_last()
 }
+
+spec fn Tree.knows_last(self) -> Bool { @size == 0 or @last.int() == item(@values(), @size - 1) }
 
 pub simd fn Tree.new(take items: List<T>) -> Tree<T> {
   proved require items.size <= min(lane_count << T.point, 1 << 48)
@@ -93,6 +97,7 @@ pub simd fn Tree.new(take items: List<T>) -> Tree<T> {
     nodes: List.filled(node_count, uniform_node(last)),
     starts,
     top,
+    last,
     update: proof_only(first_update(last.int(), values)),
     progress: proof_only(:building(values, top)),
   }
@@ -123,6 +128,7 @@ fn level_starts(size: Size, top: Level) -> ([Size; max_levels], Size) {
 // Works out the summaries of a new tree, from the blocks up.
 inline fn Tree.summarize_all(edit self) {
   proved require @state().is_consistent(), @state().is_built_up_to(0, 0), @values().size == @size
+  proved require @knows_last()
   claim @is_valid() and @values() == (old self).values()
 
   proof counts_sections(@size, 0)
@@ -177,7 +183,7 @@ inline fn Tree.begin(edit self, update: ProofOnly<Update>) {
 }
 
 inline fn Tree.finish(edit self) {
-  proved require @state().is_consistent(), @values().size == @size
+  proved require @state().is_consistent(), @values().size == @size, @knows_last()
   proved require @size == 0 or @stage(@layout().whole()) == :open
   proved require every spot: Spot { spot == @layout().whole() or @stage(spot) == :settled }
   claim @is_valid() and @is_on_course(old self)
