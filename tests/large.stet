@@ -9,21 +9,22 @@ fn check(is_right: Bool, what: Str) {
 }
 
 // Each round flattens one more step of a staircase, so every cap reaches the second largest value.
-fn wear_down_a_staircase(size: Int) {
-  var array = ClampedArray(List.filled_by(size, i => i))
+fn wear_down_a_staircase(size: Int, ground: Int) {
+  var array = ClampedArray(List.filled_by(size, i => ground + i))
   for step in 1..size / 4 {
-    check(array.cap(0, size, size - 1 - step) == step, "the amount removed")
-    check(array.floor(0, size, step) == step, "the amount supplied")
+    check(array.cap(0, size, ground + size - 1 - step) == step, "the amount removed")
+    check(array.floor(0, size, ground + step) == step, "the amount supplied")
   }
 
-  check(array.total() == size * (size - 1) / 2, "the staircase's total")
+  check(array.total() == ground * size + size * (size - 1) / 2, "the staircase's total")
 }
 
 // Half of the items are the largest, and they're spread through every block.
-fn lower_a_comb(size: Int) {
-  var array = ClampedArray(List.filled_by(size, i => i % 2 * size))
+fn lower_a_comb(size: Int, ground: Int) {
+  var array = ClampedArray(List.filled_by(size, i => ground + i % 2 * size))
   for step in 1..size / 4 {
-    check(array.cap(2, size - 2, size - step) == size / 2 - 2, "the amount taken off the comb")
+    removed = array.cap(2, size - 2, ground + size - step)
+    check(removed == size / 2 - 2, "the amount taken off the comb")
   }
 }
 
@@ -98,8 +99,12 @@ fn agree_on_tanks(size: Int, empty: Int, jobs: Int) {
 }
 
 fn main() {
-  wear_down_a_staircase(2_000_000)
-  lower_a_comb(2_000_000)
+  // The first are kept in 32 bits, and the second in 64.
+  for ground in [0, 1 << 40] {
+    wear_down_a_staircase(2_000_000, ground)
+    lower_a_comb(2_000_000, ground)
+  }
+
   agree_with_a_list(3_000_001, 60)
 
   // These stay in 32 bits, outgrow them on the way, and start out in 64.
