@@ -1,4 +1,6 @@
+import random
 import ./storage { is_wide }
+import ../tests/draws { Values, draw_range }
 
 const top = Int(i32.max_value())
 const bottom = Int(i32.min_value())
@@ -42,4 +44,39 @@ test "a refused add leaves the one before it held" {
   before = copy front
   expect front.add(0, 3, 1) == Int.max_value() and front.held == before.held
   expect front.add(0, 2, 1) is none and front.items(0, 3) == [2, 8, Int.max_value()]
+}
+
+type Length = Int where 1 <= it <= 2500
+
+fn needs_64_bits(items: [Int]) -> Bool { items.any(item => item < bottom or item > top) }
+
+// Each update takes an item of its range to one end of 32 bits, or now and then just past it.
+test "items move to 64 bits at the first update that needs it, and no sooner" (
+  size: Length,
+  values: Values,
+  seed: u64,
+) {
+  var rng = random.new(seed)
+  var front = Front.new(List.filled_by(size, _ => Int(values.draw_word<i32>(edit rng))))
+  for _ in 0..60 {
+    (from, to) = draw_range(size, edit rng)
+    if from == to { continue }
+    extremes = front.extremes(from, to)
+    past = Int(rng.chance(0.05))
+    (edge, nearest) = if rng.chance(0.5) {
+      (top + past, extremes.largest)
+    } else {
+      (bottom - past, extremes.smallest)
+    }
+
+    match rng.below(5) {
+      0 => _ = front.clamp(from, to, Int.min_value(), edge)
+      1 => _ = front.clamp(from, to, edge, Int.max_value())
+      2 => _ = front.clamp(from, to, edge, edge)
+      else => expect front.add(from, to, edge - nearest) is none
+    }
+
+    expect is_wide(front.storage) == needs_64_bits(front.items(0, size))
+    if is_wide(front.storage) { return }
+  }
 }
