@@ -6,6 +6,10 @@
   as a whole, since some of its largest items may lie outside. So the rule is taken to be about
   sections that are wholly in the range. A cap also descends into one that's partly in it (at most
   two on each level), but only if it holds something above the limit.
+- **Work that a cap does for another reason.** The latest add is held back, and a cap may have to make
+  it first, which goes down to the two ends of that add's range. A cap to a limit that's too low for
+  32 bits first moves every item to 64, once in an array's life. Neither is counted as the cap
+  descending.
 - **What "could overflow" means.** SPEC.md gives no width. An item is any Int, and totals are i128s,
   which no array is large enough to overflow. So only an add can be refused, and only when one of
   its items really would leave the range of an Int.

@@ -41,10 +41,12 @@ exact. Queries only read the array.
 
 `add`, `assign`, `sum`, `min`, `max` and `get` take O(log n) time. A cap or a floor takes O(log² n)
 amortized: one call may visit many items, but it makes them equal, which makes later calls cheap.
+Wearing down the values that an array starts with can take another O(n log n) in all.
 
 The array takes about 4.6 bytes an item while every item fits in 32 bits. The first update that makes
 one too large or too small for that moves them all to 64 bits, in O(n) time. From then on it takes
-about 9.2 bytes an item, and calls are slower. An array of over 2³⁰ items always uses 64 bits.
+about 9.2 bytes an item, and calls are slower. The move itself needs room for both. An array of over
+2³⁰ items always uses 64 bits, and even the smallest takes about 1 KB.
 
 bench/tanks.stet runs five million jobs on a row of tanks, over ranges of every scale. Most are an add
 and then a cap or a floor, and the rest are queries and a few assignments. These times are from one
@@ -83,9 +85,9 @@ claims can use that too.
   and no share, gap or total overflows.
 - A cap descends into a section that's wholly in its range only if the limit is at or below the
   second largest value there, and into one that's partly in it only if that holds something above
-  the limit. Likewise for a floor. The rule is `may_descend` in internal/clamping.stet, and each step
-  down has to prove it. It's about the cap's own walk, and not the two things that may come first:
-  making a held add, and the move to 64 bits.
+  the limit. Likewise for a floor. That covers going down to read as well as to write. It leaves out
+  two things that a cap may do first: finishing the add before it, and moving the items to 64 bits.
+  The rule is `may_descend` in internal/clamping.stet.
 
 On the way, the proof shows that each summary is exact once what's pending has reached it, that the
 held add's bounds are right, and that the move to 64 bits and the padding lose or add nothing. Its
@@ -94,12 +96,15 @@ scan, a join, and an add or a clamp that's taken whole. Those are for calls that
 
 A range is checked at run time, and one that's backward or outside the array is a panic.
 
+Your own program can't reuse the proof that no call panics. Stet rejects calls to this package from
+code under `must not panic` or `claim never panics`. `must only panic explicitly` works.
+
 The proofs say nothing of time or memory, or of running out of memory, and they trust Stet's compiler
 and its standard library. The times above are measured, and the bounds are the technique's usual
 ones. These are only tested:
 
 - That caps stay fast, and that the vector instructions give the same answers. test/large.sh runs
-  optimized builds on millions of items, with AVX-512 and without.
+  optimized builds on millions of items, at both widths, with AVX-512 and without.
 - That items stay in 32 bits until one doesn't fit, and that an add descends only at its two ends.
 - The wording of an `Overflow`.
 
