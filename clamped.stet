@@ -13,6 +13,7 @@ import ./internal/front { Front }
 import ./internal/proofs/values {
   clamped, item, sum_differs_in, total_is_small, total_is_sum, total_rises,
 }
+import ./internal/threshold as thresholds
 
 pub type ClampedArray { front: Front, size: Size, total: i128 }
   claim @size == @front.values().size and @total == @front.values().sum()
@@ -24,6 +25,10 @@ pub data Overflow { item: Int, amount: Int }
 Overflow is Shown {
   fn text(self) -> Text { "adding {@amount} to {@item} would overflow" }
 }
+
+// Which items a question is about: those `:below(level)`, or those `:above(level)`. They're said to
+// be past it. An item that equals the level is neither.
+pub type Threshold = thresholds.Threshold
 
 // The items, as a plain list. Each call's claims say what it does in terms of these.
 pub spec fn ClampedArray.values(self) -> [Int] { @front.values() }
@@ -194,4 +199,18 @@ pub fn ClampedArray.min(self, from: Int, to: Int) -> Int? {
   }
 
   if from == to { none } else { @front.extremes(from, to).smallest }
+}
+
+// Returns the position of the first item in a range that's past a threshold, if there is one.
+pub fn ClampedArray.find_first(self, from: Int, to: Int, threshold: Threshold) -> Size? {
+  require 0 <= from <= to <= @size()
+
+  if from == to { none } else { @front.find(from, to, threshold, :start) }
+}
+
+// Returns the position of the last item in a range that's past a threshold, if there is one.
+pub fn ClampedArray.find_last(self, from: Int, to: Int, threshold: Threshold) -> Size? {
+  require 0 <= from <= to <= @size()
+
+  if from == to { none } else { @front.find(from, to, threshold, :finish) }
 }

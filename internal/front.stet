@@ -6,7 +6,9 @@
 // and has at least one item.
 
 import ./proofs/values { added, clamped, item, total, total_is_small, total_rises }
+import ./shape { End }
 import ./storage { Storage }
+import ./threshold { Cutoff, Threshold, cutoff_for }
 import ./tree { Bounds }
 import ./word { fits }
 
@@ -171,4 +173,29 @@ pub fn Front.extremes(self, from: Size, to: Size) -> Bounds {
 
 fn joined(a: Bounds, b: Bounds) -> Bounds {
   Bounds { smallest: min(a.smallest, b.smallest), largest: max(a.largest, b.largest) }
+}
+
+// A part of a question's range, which may be empty, and the cutoff for the items stored there.
+data Piece { from: Size, to: Size, cutoff: Cutoff }
+
+// Splits a range into the parts before the held add, under it and after it.
+fn Front.pieces(self, from: Size, to: Size, threshold: Threshold) -> [Piece; 3] {
+  (start, end) = @overlap(from, to)
+  [
+    Piece { from, to: start, cutoff: cutoff_for(threshold, 0) },
+    Piece { from: start, to: end, cutoff: cutoff_for(threshold, @held.amount) },
+    Piece { from: end, to, cutoff: cutoff_for(threshold, 0) },
+  ]
+}
+
+// Returns the position of the item past a threshold that's nearest to one end of a range.
+pub fn Front.find(self, from: Size, to: Size, threshold: Threshold, end: End) -> Size? {
+  pieces = @pieces(from, to, threshold)
+  for turn in 0..3 {
+    piece = pieces[if end is :start { turn } else { 2 - turn }]
+    if piece.from == piece.to { continue }
+    if @storage.find(piece.from, piece.to, piece.cutoff, end) is some(found) { return found }
+  }
+
+  none
 }

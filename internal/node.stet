@@ -61,6 +61,11 @@ pub inline fn Node.mean(self, lane: Lane) -> T.Total {
   mean_of(@edges[2 * lane]) - T.of_gap(@gaps[lane])
 }
 
+// A section's largest value, or its smallest.
+pub inline fn Node.extreme(self, lane: Lane, is_largest: Bool) -> Int {
+  if is_largest { @edges[2 * lane].int() } else { @edges[2 * lane + 1].flipped().int() }
+}
+
 // Only an add needs a record of its own. What clamps there were show in the section's edges.
 pub inline fn Node.pending(self, lane: Lane) -> Pending<T> {
   claim if @is_sound(lane) {

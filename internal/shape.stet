@@ -55,6 +55,8 @@ pub inline fn Section.start(self) -> Position {
   @position & ~(@size() - 1)
 }
 
+pub inline fn Section.end(self) -> Position { @start() + @size() }
+
 // How many of the section's items come before its position.
 pub inline fn Section.offset(self) -> Position {
   claim result == @position - @spot().start()

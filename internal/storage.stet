@@ -5,6 +5,8 @@
 
 import ./block { block_size }
 import ./proofs/values { added, clamped, total }
+import ./shape { End }
+import ./threshold { Cutoff }
 import ./tree { Bounds, Tree, values_are_words }
 import ./word { fits }
 
@@ -178,5 +180,12 @@ pub fn Storage.bounds(self, from: Size, to: Size) -> Bounds {
   match self {
     :narrow(tree) => tree.bounds(from, to)
     :wide(tree) => tree.bounds(from, to)
+  }
+}
+
+pub fn Storage.find(self, from: Size, to: Size, cutoff: Cutoff, end: End) -> Size? {
+  match self {
+    :narrow(tree) => tree.find(from, to, cutoff, end)
+    :wide(tree) => tree.find(from, to, cutoff, end)
   }
 }

@@ -16,6 +16,8 @@
 part adding
 part clamping
 part reading
+part walking
+part asking
 part proofs/state
 part proofs/building
 part proofs/entering
@@ -50,6 +52,7 @@ import ./shape {
   max_levels, node_size, number_at, number_from, section_bits, section_size, size_on, span_in_lanes,
   spot_at, spot_size, starts_by, top_level,
 }
+import ./threshold { Cutoff }
 import ./word { Word, fits }
 
 const no_lanes = Run { first: 0, end: 0 }

@@ -1,6 +1,6 @@
 // Compares the package with a plain list whose items are changed one at a time.
 
-import clamped { ClampedArray, Overflow }
+import clamped { ClampedArray, Overflow, Threshold }
 import random
 import ./draws { Values, draw_range }
 
@@ -56,6 +56,30 @@ fn expect_same(array: ClampedArray, model: [Int], from: Int, to: Int) {
   expect array.get(from) == model.get(from)
 }
 
+// How far an item is past a threshold, or 0 if it isn't.
+fn distance_past(threshold: Threshold, item: i128) -> i128 {
+  match threshold {
+    :below(level) => if item < level { level - item } else { 0 }
+    :above(level) => if item > level { item - level } else { 0 }
+  }
+}
+
+fn expect_same_answers(
+  array: ClampedArray,
+  model: [Int],
+  from: Int,
+  to: Int,
+  threshold: Threshold,
+) {
+  var positions = List<Int>()
+  for at in from..to {
+    if distance_past(threshold, model[at]) > 0 { positions.push(at) }
+  }
+
+  expect array.find_first(from, to, threshold) == positions.first()
+  expect array.find_last(from, to, threshold) == positions.last()
+}
+
 fn draw(values: Values, is_narrow: Bool, edit rng: random.Rng) -> Int {
   if is_narrow { values.draw_word<i32>(edit rng) } else { values.draw_word<Int>(edit rng) }
 }
@@ -72,8 +96,21 @@ fn draw_number(update: Update, items: [Int], blind: Int, edit rng: random.Rng) -
   near.checked_add(rng.between(-1, 1)) else near
 }
 
+// Most levels are at or beside an item of the range, and often one of its extremes.
+fn draw_level(items: [Int], values: Values, edit rng: random.Rng) -> Int {
+  blind = draw(values, rng.chance(0.5), edit rng)
+  near = match rng.below(4) {
+    0 => items.min() else blind
+    1 => items.max() else blind
+    2 => rng.choice(items) else blind
+    else => blind
+  }
+
+  near.checked_add(rng.between(-1, 1)) else near
+}
+
 fn run(size: Size, values: Values, seed: u64) {
-  var rng = random.new(seed)
+  var rng = random.new(seed), level_rng = random.new(~seed)
 
   // Half of the arrays start out in 32 bits, and stay near their ends until an update leaves them.
   var narrow_turns = if rng.chance(0.5) { rng.below(80) } else { -1 }
@@ -93,6 +130,9 @@ fn run(size: Size, values: Values, seed: u64) {
     expect_same(array, model, 0, size)
     (start, end) = draw_range(size, edit rng)
     expect_same(array, model, start, end)
+    level = draw_level(model[start..end], values, edit level_rng)
+    expect_same_answers(array, model, start, end, :below(level))
+    expect_same_answers(array, model, start, end, :above(level))
   }
 }
 

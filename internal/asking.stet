@@ -1,0 +1,36 @@
+// Questions about the items that are past a cutoff. Each walks along its range, and goes down only
+// into the sections whose summaries don't answer it.
+
+part of tree
+
+// Returns the position of the item past a cutoff that's nearest to one end of a range.
+pub simd fn Tree.find(self, from: Size, to: Size, cutoff: Cutoff, end: End) -> Size? {
+  simd512.enable()
+
+  // The items `low..high` are left to search.
+  var walk = @start_walk(), low = from, high = to
+  while low < high {
+    @walk_to(edit walk, if end is :start { low } else { high - 1 })
+    while walk.section.level > 0 and walk.has_any(cutoff) { @walk_down(edit walk) }
+
+    start = walk.section.start()
+    if walk.has_any(cutoff) {
+      run = Span { from: low, to: high }.covered_items(walk.section.position)
+      if find_in(@block_at(walk), run, cutoff, end) is some(k) { return start + k }
+    }
+
+    if end is :start { low = walk.section.end() } else { high = start }
+  }
+
+  none
+}
+
+inline fn find_in<T: Word>(block: Block<T>, run: Run, cutoff: Cutoff, end: End) -> Size? {
+  words = block.items[run.first..run.end]
+  found = match end {
+    :start => words.find_where(word => cutoff.is_passed_by(word.int()))
+    :finish => words.find_last_where(word => cutoff.is_passed_by(word.int()))
+  }
+
+  run.first + try found
+}
