@@ -214,3 +214,23 @@ pub fn ClampedArray.find_last(self, from: Int, to: Int, threshold: Threshold) ->
 
   if from == to { none } else { @front.find(from, to, threshold, :finish) }
 }
+
+// Returns the position of a range's largest item, or none if the range is empty. On a tie, it's the
+// first.
+pub fn ClampedArray.find_max(self, from: Int, to: Int) -> Size? {
+  require 0 <= from <= to <= @size()
+
+  largest = try @max(from, to)
+
+  // If there's no level below the largest item, all of them are equal.
+  if largest == Int.min_value() { from } else { @find_first(from, to, :above(largest - 1)) }
+}
+
+// Returns the position of a range's smallest item, or none if the range is empty. On a tie, it's
+// the first.
+pub fn ClampedArray.find_min(self, from: Int, to: Int) -> Size? {
+  require 0 <= from <= to <= @size()
+
+  smallest = try @min(from, to)
+  if smallest == Int.max_value() { from } else { @find_first(from, to, :below(smallest + 1)) }
+}

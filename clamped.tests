@@ -114,7 +114,7 @@ test "adds and caps can alternate at the limit for as long as they like" {
 test "a range that isn't inside the array is a panic, and never a quiet answer" {
   sim.allow_panics(1)
   (from, to) = each((-1, 2), (2, 1), (0, 4), (4, 4))
-  call = each(0..10)
+  call = each(0..12)
   expect tasks.isolated(() => {
     var array = ClampedArray([1, 2, 3])
     match call {
@@ -127,6 +127,8 @@ test "a range that isn't inside the array is a panic, and never a quiet answer" 
       6 => _ = array.max(from, to)
       7 => _ = array.find_first(from, to, :below(2))
       8 => _ = array.find_last(from, to, :above(2))
+      9 => _ = array.find_min(from, to)
+      10 => _ = array.find_max(from, to)
       else => _ = array.items(from, to)
     }
   }) fails tasks.StopReport { .. }

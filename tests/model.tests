@@ -54,6 +54,12 @@ fn expect_same(array: ClampedArray, model: [Int], from: Int, to: Int) {
   expect array.min(from, to) == model[from..to].min()
   expect array.max(from, to) == model[from..to].max()
   expect array.get(from) == model.get(from)
+  expect array.find_min(from, to) == position_of(model, from, model[from..to].min())
+  expect array.find_max(from, to) == position_of(model, from, model[from..to].max())
+}
+
+fn position_of(model: [Int], from: Int, value: Int?) -> Int? {
+  from + try model[from..].find(try value)
 }
 
 // How far an item is past a threshold, or 0 if it isn't.

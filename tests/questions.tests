@@ -26,15 +26,29 @@ test "the items above a level are found, inside the range that's asked about" {
   expect_past(stock(), 2, 4, :above(39), [(2, 4)])
 }
 
+test "the highest and the lowest are found, and on a tie the first" {
+  array = stock()
+  expect array.find_max(0, 8) == 2 and array.find_max(3, 8) == 6
+  expect array.find_min(0, 8) == 5 and array.find_min(0, 5) == 1
+}
+
+test "the highest and the lowest can be at either end of an Int" {
+  array = ClampedArray([top, top, top, bottom, bottom])
+  expect array.find_min(1, 3) == 1 and array.find_max(3, 5) == 3
+  expect array.find_min(1, 5) == 3 and array.find_max(1, 5) == 1
+}
+
 test "an empty range has nothing to find" {
   at = each(3, 8)
   expect_past(stock(), at, at, each(:below(top), :above(bottom)), [])
+  expect stock().find_min(at, at) is none and stock().find_max(at, at) is none
 }
 
 test "an answer allows for the add just before it" {
   var array = stock()
   array.add(3, 6, 30)
   expect_past(array, 0, 8, :above(99), [(2, 4), (6, 7)])
+  expect array.find_min(0, 8) == 1
 }
 
 test "equal items are all past a level, or none is" {
