@@ -13,6 +13,7 @@ import ./internal/front { Front }
 import ./internal/proofs/values {
   clamped, item, sum_differs_in, total_is_small, total_is_sum, total_rises,
 }
+import ./internal/stretch
 import ./internal/threshold as thresholds
 
 pub type ClampedArray { front: Front, size: Size, total: i128 }
@@ -29,6 +30,9 @@ Overflow is Shown {
 // Which items a question is about: those `:below(level)`, or those `:above(level)`. They're said to
 // be past it. An item that equals the level is neither.
 pub type Threshold = thresholds.Threshold
+
+// A range, as the `from` and `to` that any call takes.
+pub type Stretch = stretch.Stretch
 
 // The items, as a plain list. Each call's claims say what it does in terms of these.
 pub spec fn ClampedArray.values(self) -> [Int] { @front.values() }
@@ -233,4 +237,12 @@ pub fn ClampedArray.find_min(self, from: Int, to: Int) -> Size? {
 
   smallest = try @min(from, to)
   if smallest == Int.max_value() { from } else { @find_first(from, to, :below(smallest + 1)) }
+}
+
+// Returns every unbroken run of a range's items that are past a threshold, in order. Each is as
+// long as it can be inside the range, so none is empty and no two touch.
+pub fn ClampedArray.stretches(self, from: Int, to: Int, threshold: Threshold) -> List<Stretch> {
+  require 0 <= from <= to <= @size()
+
+  if from == to { [] } else { @front.stretches(from, to, threshold) }
 }

@@ -34,3 +34,33 @@ inline fn find_in<T: Word>(block: Block<T>, run: Run, cutoff: Cutoff, end: End) 
 
   run.first + try found
 }
+
+// Adds the positions in a range whose items are past a cutoff to some stretches that end before it.
+pub simd fn Tree.add_stretches(
+  self,
+  from: Size,
+  to: Size,
+  cutoff: Cutoff,
+  edit found: List<Stretch>,
+) {
+  simd512.enable()
+  var walk = @start_walk(), done = from
+  while done < to {
+    @walk_to(edit walk, done)
+    while walk.section.level > 0 and walk.has_any(cutoff) and not walk.has_only(cutoff) {
+      @walk_down(edit walk)
+    }
+
+    (start, end) = (walk.section.start(), min(walk.section.end(), to))
+    if walk.has_only(cutoff) {
+      include(edit found, done, end)
+    } else if walk.has_any(cutoff) {
+      block = @block_at(walk)
+      for at in done..end {
+        if cutoff.is_passed_by(block.items[at - start].int()) { include(edit found, at, at + 1) }
+      }
+    }
+
+    done = end
+  }
+}

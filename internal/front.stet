@@ -8,6 +8,7 @@
 import ./proofs/values { added, clamped, item, total, total_is_small, total_rises }
 import ./shape { End }
 import ./storage { Storage }
+import ./stretch { Stretch }
 import ./threshold { Cutoff, Threshold, cutoff_for }
 import ./tree { Bounds }
 import ./word { fits }
@@ -198,4 +199,15 @@ pub fn Front.find(self, from: Size, to: Size, threshold: Threshold, end: End) ->
   }
 
   none
+}
+
+pub fn Front.stretches(self, from: Size, to: Size, threshold: Threshold) -> List<Stretch> {
+  var found = List<Stretch>()
+  for piece in @pieces(from, to, threshold) {
+    if piece.from < piece.to {
+      @storage.add_stretches(piece.from, piece.to, piece.cutoff, edit found)
+    }
+  }
+
+  found
 }

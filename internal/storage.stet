@@ -6,6 +6,7 @@
 import ./block { block_size }
 import ./proofs/values { added, clamped, total }
 import ./shape { End }
+import ./stretch { Stretch }
 import ./threshold { Cutoff }
 import ./tree { Bounds, Tree, values_are_words }
 import ./word { fits }
@@ -187,5 +188,18 @@ pub fn Storage.find(self, from: Size, to: Size, cutoff: Cutoff, end: End) -> Siz
   match self {
     :narrow(tree) => tree.find(from, to, cutoff, end)
     :wide(tree) => tree.find(from, to, cutoff, end)
+  }
+}
+
+pub fn Storage.add_stretches(
+  self,
+  from: Size,
+  to: Size,
+  cutoff: Cutoff,
+  edit found: List<Stretch>,
+) {
+  match self {
+    :narrow(tree) => tree.add_stretches(from, to, cutoff, edit found)
+    :wide(tree) => tree.add_stretches(from, to, cutoff, edit found)
   }
 }

@@ -52,6 +52,7 @@ import ./shape {
   max_levels, node_size, number_at, number_from, section_bits, section_size, size_on, span_in_lanes,
   spot_at, spot_size, starts_by, top_level,
 }
+import ./stretch { Stretch, include }
 import ./threshold { Cutoff }
 import ./word { Word, fits }
 

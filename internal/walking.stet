@@ -63,3 +63,7 @@ inline fn Tree.block_at(self, walk: Walk<T>) -> Block<T> {
 inline fn Walk.has_any(self, cutoff: Cutoff) -> Bool {
   cutoff.is_passed_by(@node.extreme(@section.lane(), cutoff.is_above))
 }
+
+inline fn Walk.has_only(self, cutoff: Cutoff) -> Bool {
+  cutoff.is_passed_by(@node.extreme(@section.lane(), not cutoff.is_above))
+}

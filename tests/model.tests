@@ -1,6 +1,6 @@
 // Compares the package with a plain list whose items are changed one at a time.
 
-import clamped { ClampedArray, Overflow, Threshold }
+import clamped { ClampedArray, Overflow, Stretch, Threshold }
 import random
 import ./draws { Values, draw_range }
 
@@ -84,6 +84,11 @@ fn expect_same_answers(
 
   expect array.find_first(from, to, threshold) == positions.first()
   expect array.find_last(from, to, threshold) == positions.last()
+
+  starts = positions.filter(at => at == from or distance_past(threshold, model[at - 1]) == 0)
+  lasts = positions.filter(at => at == to - 1 or distance_past(threshold, model[at + 1]) == 0)
+  expect array.stretches(from, to, threshold)
+    == List.filled_by(starts.size, k => Stretch { from: starts[k], to: lasts[k] + 1 })
 }
 
 fn draw(values: Values, is_narrow: Bool, edit rng: random.Rng) -> Int {

@@ -8,9 +8,16 @@ const bottom = Int.min_value()
 fn stock() -> ClampedArray { ClampedArray([95, 40, 100, 70, 40, 10, 100, 55]) }
 
 // Expects the items of a range that are past a threshold to be just those in `runs`.
-fn expect_past(array: ClampedArray, from: Int, to: Int, threshold: Threshold, runs: [(Int, Int)]) {
+fn expect_past(
+  array: ClampedArray,
+  from: Int,
+  to: Int,
+  threshold: Threshold,
+  runs: [(Size, Size)],
+) {
   expect array.find_first(from, to, threshold) == runs.first().map(run => run.0)
   expect array.find_last(from, to, threshold) == runs.last().map(run => run.1 - 1)
+  expect array.stretches(from, to, threshold).map(found => (found.from, found.to)) == runs
 }
 
 test "the items below a level are found, until a floor raises them" {
@@ -19,6 +26,12 @@ test "the items below a level are found, until a floor raises them" {
   expect array.total() == 510
   expect array.floor(0, 8, 55) == 75
   expect_past(array, 0, 8, :below(55), [])
+}
+
+test "a stretch can be handed to an update" {
+  var array = stock()
+  for low in array.stretches(0, 8, :below(55)) { array.assign(low.from, low.to, 0) }
+  expect array.items(0, 8) == [95, 0, 100, 70, 0, 0, 100, 55]
 }
 
 test "the items above a level are found, inside the range that's asked about" {
