@@ -34,6 +34,10 @@ pub type Threshold = thresholds.Threshold
 // A range, as the `from` and `to` that any call takes.
 pub type Stretch = stretch.Stretch
 
+// The `count` of the items that are past a threshold, and the `amount` by which they pass it in
+// all.
+pub type Tally = thresholds.Tally
+
 // The items, as a plain list. Each call's claims say what it does in terms of these.
 pub spec fn ClampedArray.values(self) -> [Int] { @front.values() }
 
@@ -245,4 +249,13 @@ pub fn ClampedArray.stretches(self, from: Int, to: Int, threshold: Threshold) ->
   require 0 <= from <= to <= @size()
 
   if from == to { [] } else { @front.stretches(from, to, threshold) }
+}
+
+// Counts a range's items that are past a threshold, and adds up how far past it they are. That
+// amount is what a floor to the level would supply, or a cap would remove. Where many different
+// values are mixed on both sides of the level, it may have to visit them all.
+pub fn ClampedArray.tally(self, from: Int, to: Int, threshold: Threshold) -> Tally {
+  require 0 <= from <= to <= @size()
+
+  if from == to { thresholds.empty_tally } else { @front.tally(from, to, threshold) }
 }

@@ -114,7 +114,7 @@ test "adds and caps can alternate at the limit for as long as they like" {
 test "a range that isn't inside the array is a panic, and never a quiet answer" {
   sim.allow_panics(1)
   (from, to) = each((-1, 2), (2, 1), (0, 4), (4, 4))
-  call = each(0..13)
+  call = each(0..14)
   expect tasks.isolated(() => {
     var array = ClampedArray([1, 2, 3])
     match call {
@@ -130,6 +130,7 @@ test "a range that isn't inside the array is a panic, and never a quiet answer" 
       9 => _ = array.find_min(from, to)
       10 => _ = array.find_max(from, to)
       11 => _ = array.stretches(from, to, :below(2))
+      12 => _ = array.tally(from, to, :above(2))
       else => _ = array.items(from, to)
     }
   }) fails tasks.StopReport { .. }

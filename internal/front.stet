@@ -9,7 +9,7 @@ import ./proofs/values { added, clamped, item, total, total_is_small, total_rise
 import ./shape { End }
 import ./storage { Storage }
 import ./stretch { Stretch }
-import ./threshold { Cutoff, Threshold, cutoff_for }
+import ./threshold { Cutoff, Tally, Threshold, cutoff_for, empty_tally, plus }
 import ./tree { Bounds }
 import ./word { fits }
 
@@ -210,4 +210,15 @@ pub fn Front.stretches(self, from: Size, to: Size, threshold: Threshold) -> List
   }
 
   found
+}
+
+pub fn Front.tally(self, from: Size, to: Size, threshold: Threshold) -> Tally {
+  var tally = empty_tally
+  for piece in @pieces(from, to, threshold) {
+    if piece.from < piece.to {
+      tally = plus(tally, @storage.tally(piece.from, piece.to, piece.cutoff))
+    }
+  }
+
+  tally
 }

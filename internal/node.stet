@@ -66,6 +66,18 @@ pub inline fn Node.extreme(self, lane: Lane, is_largest: Bool) -> Int {
   if is_largest { @edges[2 * lane].int() } else { @edges[2 * lane + 1].flipped().int() }
 }
 
+// The next value in from that extreme, or the extreme itself if all the items are equal.
+pub inline fn Node.second(self, lane: Lane, is_largest: Bool) -> Int {
+  at = 2 * lane + Int(not is_largest)
+  second = @edges[at].wrapping_plus(@steps[at])
+  if is_largest { second.int() } else { second.flipped().int() }
+}
+
+// The share of a section's items that are at that extreme.
+pub inline fn Node.share(self, lane: Lane, is_largest: Bool) -> Int {
+  T.of_share(@shares[2 * lane + Int(not is_largest)]).int()
+}
+
 // Only an add needs a record of its own. What clamps there were show in the section's edges.
 pub inline fn Node.pending(self, lane: Lane) -> Pending<T> {
   claim if @is_sound(lane) {

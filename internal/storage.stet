@@ -7,7 +7,7 @@ import ./block { block_size }
 import ./proofs/values { added, clamped, total }
 import ./shape { End }
 import ./stretch { Stretch }
-import ./threshold { Cutoff }
+import ./threshold { Cutoff, Tally }
 import ./tree { Bounds, Tree, values_are_words }
 import ./word { fits }
 
@@ -201,5 +201,12 @@ pub fn Storage.add_stretches(
   match self {
     :narrow(tree) => tree.add_stretches(from, to, cutoff, edit found)
     :wide(tree) => tree.add_stretches(from, to, cutoff, edit found)
+  }
+}
+
+pub fn Storage.tally(self, from: Size, to: Size, cutoff: Cutoff) -> Tally {
+  match self {
+    :narrow(tree) => tree.tally(from, to, cutoff)
+    :wide(tree) => tree.tally(from, to, cutoff)
   }
 }

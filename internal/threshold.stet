@@ -1,4 +1,4 @@
-// Which items a question is about.
+// Which items a question is about, and how they're tallied.
 
 // The items below a level, or those above it. An item that equals the level is neither.
 pub type Threshold = below(Int) | above(Int)
@@ -19,4 +19,23 @@ pub fn cutoff_for(threshold: Threshold, amount: Int) -> Cutoff {
 
 pub inline fn Cutoff.is_passed_by(self, value: Int) -> Bool {
   if @is_above { value > @level } else { value < @level }
+}
+
+// How far a value is past the level. That's negative if it's on the other side.
+pub inline fn Cutoff.distance(self, value: Int) -> i128 {
+  if @is_above { value - @level } else { @level - value }
+}
+
+// How many items are past a level, and how far they are from it in all.
+pub data Tally { count: Size, amount: i128 }
+
+pub const empty_tally = Tally { count: 0, amount: 0 }
+
+pub inline fn plus(a: Tally, b: Tally) -> Tally {
+  Tally { count: a.count + b.count, amount: a.amount + b.amount }
+}
+
+// The tally of `count` items that all equal `value`.
+pub inline fn Cutoff.tally_equal(self, value: Int, count: Size) -> Tally {
+  if @is_passed_by(value) { Tally { count, amount: @distance(value) * count } } else { empty_tally }
 }

@@ -18,6 +18,7 @@ part clamping
 part reading
 part walking
 part asking
+part tallying
 part proofs/state
 part proofs/building
 part proofs/entering
@@ -53,7 +54,7 @@ import ./shape {
   spot_at, spot_size, starts_by, top_level,
 }
 import ./stretch { Stretch, include }
-import ./threshold { Cutoff }
+import ./threshold { Cutoff, Tally, empty_tally, plus }
 import ./word { Word, fits }
 
 const no_lanes = Run { first: 0, end: 0 }

@@ -159,3 +159,70 @@ test "a cap that stops at the root reads nothing below it" {
   tree.items.fill(0)
   expect tree.clamp(0, size, 0, 11) == -9 * items.count(item => item == 20)
 }
+
+fn above(level: Int) -> Cutoff { Cutoff { is_above: true, level } }
+
+fn below(level: Int) -> Cutoff { Cutoff { is_above: false, level } }
+
+// These are past the level at every item, at all but one extreme, at only the other, and at none.
+test "a tally that the root can answer reads no items" {
+  size = each(3000, 3072, 18_000)
+  items = List.filled_by(size, i => i % 4 * 10 + 10)
+  var tree = Tree.new(items)
+  tree.items.fill(0)
+  for level in [5, 10, 30, 35, 40] {
+    expect tree.tally(0, size, above(level)) == Tally {
+      count: items.count(item => item > level),
+      amount: items.sum(item => max(item - level, 0)),
+    }
+  }
+
+  for level in [45, 40, 20, 15, 10] {
+    expect tree.tally(0, size, below(level)) == Tally {
+      count: items.count(item => item < level),
+      amount: items.sum(item => max(level - item, 0)),
+    }
+  }
+}
+
+// Spoils each block that a tally has no reason to visit, so that one which did would be wrong.
+fn check_visits<T: Word>(size: Size, values: Values, seed: u64) {
+  var rng = random.new(seed)
+  var tree = draw_tree<T>(size, values, edit rng)
+  for _ in 0..30 {
+    (from, to) = draw_range(size, edit rng)
+    if from == to { continue }
+    items = tree.true_items()
+    job = draw_job<T>(values, items[from..to], edit rng)
+    var asked = copy tree
+    tree.run(from, to, job)
+    cutoff = match job {
+      :cap(limit) => above(limit.int())
+      :floor(limit) => below(limit.int())
+      :add(_) | :assign(_) => continue
+    }
+
+    tally = asked.tally(from, to, cutoff)
+    for start in 0..size by block_size {
+      own = items[start..].first_items(block_size)
+      is_all_past =
+        from <= start and start + own.size <= to and own.all(item => cutoff.is_passed_by(item))
+      if is_all_past or not tree.entered.has(Section { level: 0, position: start }) {
+        asked.items[start..start + block_size].fill(
+          if rng.chance(0.5) { T.lowest } else { T.highest }
+        )
+      }
+    }
+
+    expect asked.tally(from, to, cutoff) == tally
+  }
+}
+
+test "a tally visits no block that's all past the level, or that a cap or floor wouldn't" (
+  size: Length,
+  values: Values,
+  seed: u64,
+) {
+  check_visits<i32>(size, values, seed)
+  check_visits<Int>(size, values, seed)
+}

@@ -89,6 +89,16 @@ fn expect_same_answers(
   lasts = positions.filter(at => at == to - 1 or distance_past(threshold, model[at + 1]) == 0)
   expect array.stretches(from, to, threshold)
     == List.filled_by(starts.size, k => Stretch { from: starts[k], to: lasts[k] + 1 })
+
+  tally = array.tally(from, to, threshold)
+  expect tally.count == positions.size
+  expect tally.amount == model[from..to].sum(item => distance_past(threshold, item))
+
+  var changed = copy array
+  expect tally.amount == match threshold {
+    :below(level) => changed.floor(from, to, level)
+    :above(level) => changed.cap(from, to, level)
+  }
 }
 
 fn draw(values: Values, is_narrow: Bool, edit rng: random.Rng) -> Int {
