@@ -1,7 +1,7 @@
 // Runs the built package on large arrays. A cap that visited every item, or every section, would
 // make the long runs here take hours instead of seconds.
 
-import clamped { ClampedArray }
+import clamped { ClampedArray, Stretch, Tally, Threshold }
 import random
 
 fn check(is_right: Bool, what: Str) {
@@ -26,6 +26,62 @@ fn lower_a_comb(size: Int, ground: Int) {
     removed = array.cap(2, size - 2, ground + size - step)
     check(removed == size / 2 - 2, "the amount taken off the comb")
   }
+}
+
+// Eight million items of many values are all below the level. Returns how long the questions took.
+fn ask_about_a_long_shortage(ground: Int) -> Duration {
+  size = 10_000_000
+  var array = ClampedArray(List.filled_by(size, at => ground + 1000 + at % 1000))
+  array.add(1_000_000, 9_000_000, -1000)
+  low = Threshold.below(ground + 1000)
+  start = Clock.monotonic()
+  for _ in 0..100_000 {
+    check(array.find_first(0, size, low) == 1_000_000, "the first that's short")
+    check(array.find_last(0, size, low) == 8_999_999, "the last that's short")
+    check(array.stretches(0, size, low) == [Stretch { from: 1_000_000, to: 9_000_000 }], "the run")
+    check(array.tally(0, size, low) == Tally { count: 8_000_000, amount: 4_004_000_000 }, "a tally")
+    check(array.find_min(0, size) == 1_000_000 and array.find_max(0, size) == 999, "the extremes")
+  }
+
+  Clock.monotonic() - start
+}
+
+// Every block has items at the level or on its other side, but no cap or floor would visit them.
+fn tally_a_sawtooth(size: Int, ground: Int) {
+  array = ClampedArray(List.filled_by(size, at => ground + at % 4))
+  for from in 0..size / 4 by 4 {
+    teeth = (size - from) / 4
+    (most, few) =
+      (Tally { count: 3 * teeth, amount: 6 * teeth }, Tally { count: teeth, amount: teeth })
+    check(array.tally(from, size, :above(ground)) == most, "all but the lowest")
+    check(array.tally(from, size, :below(ground + 3)) == most, "all but the highest")
+    check(array.tally(from, size, :above(ground + 2)) == few, "only the highest")
+    check(array.tally(from, size, :below(ground + 1)) == few, "only the lowest")
+  }
+}
+
+fn check_questions(array: ClampedArray, plain: [Int], from: Int, to: Int, threshold: Threshold) {
+  var runs = List<Stretch>(), tally = Tally { count: 0, amount: 0 }, start = from
+  for at in from..to {
+    distance = match threshold {
+      :below(level) => level - plain[at]
+      :above(level) => plain[at] - level
+    }
+
+    if distance > 0 {
+      tally.count += 1
+      tally.amount += distance
+    } else {
+      if start < at { runs.push(Stretch { from: start, to: at }) }
+      start = at + 1
+    }
+  }
+
+  if start < to { runs.push(Stretch { from: start, to }) }
+  check(array.find_first(from, to, threshold) == runs.first()?.from, "the first past a level")
+  check(array.find_last(from, to, threshold) == runs.last().map(run => run.to - 1), "the last")
+  check(array.stretches(from, to, threshold) == runs, "the stretches")
+  check(array.tally(from, to, threshold) == tally, "how many, and how much")
 }
 
 // Checks random updates against a plain list.
@@ -91,6 +147,17 @@ fn agree_on_tanks(size: Int, empty: Int, jobs: Int) {
         check(array.min(from, to) == plain[from..to].min(), "a smallest item")
         check(array.max(from, to) == plain[from..to].max(), "a largest item")
         check(array.get(from) == plain[from], "one item")
+        items = plain[from..to]
+        check(
+          array.find_min(from, to) == items.find_min_by(n => n).map(k => from + k),
+          "the lowest",
+        )
+        check(
+          array.find_max(from, to) == items.find_min_by(n => -n).map(k => from + k),
+          "the highest",
+        )
+        check_questions(array, plain, from, to, :below(plain[from]))
+        check_questions(array, plain, from, to, :above(plain[to - 1]))
       }
     }
   }
@@ -103,6 +170,8 @@ fn main() {
   for ground in [0, 1 << 40] {
     wear_down_a_staircase(2_000_000, ground)
     lower_a_comb(2_000_000, ground)
+    tally_a_sawtooth(2_000_000, ground)
+    check(ask_about_a_long_shortage(ground) < 10s, "the time that the questions took")
   }
 
   agree_with_a_list(3_000_001, 60)
