@@ -212,6 +212,14 @@ pub fn ClampedArray.min(self, from: Int, to: Int) -> Int? {
 // Returns the position of the first item in a range that's past a threshold, if there is one.
 pub fn ClampedArray.find_first(self, from: Int, to: Int, threshold: Threshold) -> Size? {
   require 0 <= from <= to <= @size()
+  claim terminates
+  claim if result is some(found) {
+    from <= found < to
+      and threshold.has(@values()[found])
+      and every at in from..found { not threshold.has(@values()[at]) }
+  } else {
+    every at in from..to { not threshold.has(@values()[at]) }
+  }
 
   if from == to { none } else { @front.find(from, to, threshold, :start) }
 }
@@ -219,6 +227,14 @@ pub fn ClampedArray.find_first(self, from: Int, to: Int, threshold: Threshold) -
 // Returns the position of the last item in a range that's past a threshold, if there is one.
 pub fn ClampedArray.find_last(self, from: Int, to: Int, threshold: Threshold) -> Size? {
   require 0 <= from <= to <= @size()
+  claim terminates
+  claim if result is some(found) {
+    from <= found < to
+      and threshold.has(@values()[found])
+      and every at in found + 1..to { not threshold.has(@values()[at]) }
+  } else {
+    every at in from..to { not threshold.has(@values()[at]) }
+  }
 
   if from == to { none } else { @front.find(from, to, threshold, :finish) }
 }
@@ -227,6 +243,13 @@ pub fn ClampedArray.find_last(self, from: Int, to: Int, threshold: Threshold) ->
 // first.
 pub fn ClampedArray.find_max(self, from: Int, to: Int) -> Size? {
   require 0 <= from <= to <= @size()
+  claim terminates
+  claim (result is none) == (from == to)
+  claim if result is some(found) {
+    from <= found < to
+      and (every at in from..found { @values()[at] < @values()[found] })
+      and every at in found..to { @values()[at] <= @values()[found] }
+  }
 
   largest = try @max(from, to)
 
@@ -238,6 +261,13 @@ pub fn ClampedArray.find_max(self, from: Int, to: Int) -> Size? {
 // the first.
 pub fn ClampedArray.find_min(self, from: Int, to: Int) -> Size? {
   require 0 <= from <= to <= @size()
+  claim terminates
+  claim (result is none) == (from == to)
+  claim if result is some(found) {
+    from <= found < to
+      and (every at in from..found { @values()[at] > @values()[found] })
+      and every at in found..to { @values()[at] >= @values()[found] }
+  }
 
   smallest = try @min(from, to)
   if smallest == Int.max_value() { from } else { @find_first(from, to, :below(smallest + 1)) }

@@ -5,14 +5,33 @@ part of tree
 
 // Returns the position of the item past a cutoff that's nearest to one end of a range.
 pub simd fn Tree.find(self, from: Size, to: Size, cutoff: Cutoff, end: End) -> Size? {
+  proved require @is_valid(), from < to <= @size
+  claim is_nearest(result, @values(), from, to, cutoff, end)
+
   simd512.enable()
 
   // The items `low..high` are left to search.
   var walk = @start_walk(), low = from, high = to
   while low < high {
-    @walk_to(edit walk, if end is :start { low } else { high - 1 })
-    while walk.section.level > 0 and walk.has_any(cutoff) { @walk_down(edit walk) }
+    invariant @has_walk(walk) and from <= low and high <= to
+    invariant if end is :start {
+      high == to and none_past(@values(), from, min(low, to), cutoff)
+    } else {
+      low == from and none_past(@values(), max(high, from), to, cutoff)
+    }
 
+    decreases high - low
+
+    position = if end is :start { low } else { high - 1 }
+    @walk_to(edit walk, position)
+    while walk.section.level > 0 and walk.has_any(cutoff) {
+      invariant @has_walk(walk) and walk.section.position == position
+      decreases walk.section.level
+
+      @walk_down(edit walk)
+    }
+
+    proof look_around(self, walk)
     start = walk.section.start()
     if walk.has_any(cutoff) {
       run = Span { from: low, to: high }.covered_items(walk.section.position)
@@ -26,6 +45,17 @@ pub simd fn Tree.find(self, from: Size, to: Size, cutoff: Cutoff, end: End) -> S
 }
 
 inline fn find_in<T: Word>(block: Block<T>, run: Run, cutoff: Cutoff, end: End) -> Size? {
+  proved require run.first <= run.end
+  claim if result is some(found) {
+    run.first <= found < run.end and cutoff.has(block.items[found].int())
+  }
+
+  claim every k in run.first..run.end {
+    if cutoff.has(block.items[k].int()) {
+      result is some(nearest) and if end is :start { nearest <= k } else { k <= nearest }
+    }
+  }
+
   words = block.items[run.first..run.end]
   found = match end {
     :start => words.find_where(word => cutoff.is_passed_by(word.int()))

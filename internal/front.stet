@@ -5,6 +5,7 @@
 // Queries allow for the held add as they read. Every range that's given to a Front is inside it,
 // and has at least one item.
 
+import ./proofs/answers { is_nearest, none_past }
 import ./proofs/values { added, clamped, item, total, total_is_small, total_rises }
 import ./shape { End }
 import ./storage { Storage }
@@ -179,8 +180,22 @@ fn joined(a: Bounds, b: Bounds) -> Bounds {
 // A part of a question's range, which may be empty, and the cutoff for the items stored there.
 data Piece { from: Size, to: Size, cutoff: Cutoff }
 
+// Whether each item stored in a piece is as far past its cutoff as the true item is past this one.
+spec fn Front.stands_for(self, piece: Piece, cutoff: Cutoff) -> Bool {
+  every at in piece.from..piece.to {
+    piece.cutoff.excess(item(@storage.values(), at)) == cutoff.excess(item(@values(), at))
+  }
+}
+
 // Splits a range into the parts before the held add, under it and after it.
 fn Front.pieces(self, from: Size, to: Size, threshold: Threshold) -> [Piece; 3] {
+  proved require from < to <= @values().size
+  claim result[0].from == from and result[0].to == result[1].from
+  claim result[1].to == result[2].from and result[2].to == to
+  claim every piece in result {
+    from <= piece.from <= piece.to <= to and @stands_for(piece, cutoff_for(threshold, 0))
+  }
+
   (start, end) = @overlap(from, to)
   [
     Piece { from, to: start, cutoff: cutoff_for(threshold, 0) },
@@ -191,8 +206,17 @@ fn Front.pieces(self, from: Size, to: Size, threshold: Threshold) -> [Piece; 3] 
 
 // Returns the position of the item past a threshold that's nearest to one end of a range.
 pub fn Front.find(self, from: Size, to: Size, threshold: Threshold, end: End) -> Size? {
+  spec cutoff = cutoff_for(threshold, 0)
+  proved require from < to <= @values().size
+  claim is_nearest(result, @values(), from, to, cutoff, end)
+
   pieces = @pieces(from, to, threshold)
   for turn in 0..3 {
+    invariant every k in 0..3 {
+      (if end is :start { k >= turn } else { k <= 2 - turn })
+        or none_past(@values(), pieces[k].from, pieces[k].to, cutoff)
+    }
+
     piece = pieces[if end is :start { turn } else { 2 - turn }]
     if piece.from == piece.to { continue }
     if @storage.find(piece.from, piece.to, piece.cutoff, end) is some(found) { return found }

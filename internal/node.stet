@@ -63,6 +63,8 @@ pub inline fn Node.mean(self, lane: Lane) -> T.Total {
 
 // A section's largest value, or its smallest.
 pub inline fn Node.extreme(self, lane: Lane, is_largest: Bool) -> Int {
+  claim result == if is_largest { @facts(lane).largest() } else { @facts(lane).smallest() }
+
   if is_largest { @edges[2 * lane].int() } else { @edges[2 * lane + 1].flipped().int() }
 }
 

@@ -55,7 +55,13 @@ pub inline fn Section.start(self) -> Position {
   @position & ~(@size() - 1)
 }
 
-pub inline fn Section.end(self) -> Position { @start() + @size() }
+pub inline fn Section.end(self) -> Position {
+  proved require @spot().end() <= 1 << 54
+  claim result == @spot().end()
+
+  proof spot_size(@spot())
+  @start() + @size()
+}
 
 // How many of the section's items come before its position.
 pub inline fn Section.offset(self) -> Position {

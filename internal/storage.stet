@@ -4,6 +4,7 @@
 // Every range that's given to a Storage is inside it, and has at least one item.
 
 import ./block { block_size }
+import ./proofs/answers { is_nearest }
 import ./proofs/values { added, clamped, total }
 import ./shape { End }
 import ./stretch { Stretch }
@@ -185,6 +186,9 @@ pub fn Storage.bounds(self, from: Size, to: Size) -> Bounds {
 }
 
 pub fn Storage.find(self, from: Size, to: Size, cutoff: Cutoff, end: End) -> Size? {
+  proved require @has(from, to)
+  claim is_nearest(result, @values(), from, to, cutoff, end)
+
   match self {
     :narrow(tree) => tree.find(from, to, cutoff, end)
     :wide(tree) => tree.find(from, to, cutoff, end)

@@ -26,6 +26,7 @@ part proofs/adding
 part proofs/reading
 part proofs/clamping
 part proofs/listing
+part proofs/walking
 
 import masks
 import cpu/simd512
@@ -35,6 +36,7 @@ import ./node {
   Node, clamp_is_pending, joins_describe, lane_bits, lane_count, means_are_true, uniform_node,
 }
 import ./pending { Limits, Pending, limits_of, nothing_pending }
+import ./proofs/answers { is_nearest, none_past }
 import ./proofs/facts {
   Change, Extent, Facts, Grid, boundary, describes_a_copy, edges_are_extremes, facing, flat,
   flat_describes, has, means_add_up, part_can_take, stays_pending, taken_whole,
