@@ -277,6 +277,17 @@ pub fn ClampedArray.find_min(self, from: Int, to: Int) -> Size? {
 // long as it can be inside the range, so none is empty and no two touch.
 pub fn ClampedArray.stretches(self, from: Int, to: Int, threshold: Threshold) -> List<Stretch> {
   require 0 <= from <= to <= @size()
+  claim terminates
+  claim every run in result { from <= run.from < run.to <= to } by {
+    prove stretch.covers(result, run.from) and stretch.covers(result, run.to - 1)
+  }
+
+  claim every k in 1..result.size { result[k - 1].to < result[k].from }
+  claim every at in from..to {
+    threshold.has(@values()[at]) == any run in result { run.from <= at < run.to }
+  } by {
+    unfold stretch.covers(result, at)
+  }
 
   if from == to { [] } else { @front.stretches(from, to, threshold) }
 }

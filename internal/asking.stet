@@ -73,20 +73,33 @@ pub simd fn Tree.add_stretches(
   cutoff: Cutoff,
   edit found: List<Stretch>,
 ) {
+  proved require @is_valid(), from < to <= @size, are_apart(found, from)
+  claim have_gained(found, old found, @values(), from, to, cutoff)
+
   simd512.enable()
   var walk = @start_walk(), done = from
   while done < to {
+    invariant @has_walk(walk) and from <= done <= to
+    invariant have_gained(found, old found, @values(), from, done, cutoff)
+    decreases to - done
+
     @walk_to(edit walk, done)
     while walk.section.level > 0 and walk.has_any(cutoff) and not walk.has_only(cutoff) {
+      invariant @has_walk(walk) and walk.section.position == done
+      decreases walk.section.level
+
       @walk_down(edit walk)
     }
 
+    proof look_around(self, walk)
     (start, end) = (walk.section.start(), min(walk.section.end(), to))
     if walk.has_only(cutoff) {
       include(edit found, done, end)
     } else if walk.has_any(cutoff) {
       block = @block_at(walk)
       for at in done..end {
+        invariant have_gained(found, old found, @values(), from, at, cutoff)
+
         if cutoff.is_passed_by(block.items[at - start].int()) { include(edit found, at, at + 1) }
       }
     }

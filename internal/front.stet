@@ -5,7 +5,7 @@
 // Queries allow for the held add as they read. Every range that's given to a Front is inside it,
 // and has at least one item.
 
-import ./proofs/answers { is_nearest, none_past }
+import ./proofs/answers { have_gained, is_nearest, none_past }
 import ./proofs/values { added, clamped, item, total, total_is_small, total_rises }
 import ./shape { End }
 import ./storage { Storage }
@@ -226,8 +226,22 @@ pub fn Front.find(self, from: Size, to: Size, threshold: Threshold, end: End) ->
 }
 
 pub fn Front.stretches(self, from: Size, to: Size, threshold: Threshold) -> List<Stretch> {
+  spec cutoff = cutoff_for(threshold, 0)
+  proved require from < to <= @values().size
+  claim have_gained(result, [], @values(), from, to, cutoff)
+
   var found = List<Stretch>()
-  for piece in @pieces(from, to, threshold) {
+  pieces = @pieces(from, to, threshold)
+  for k, piece in pieces {
+    invariant have_gained(
+      found,
+      [],
+      @values(),
+      from,
+      if k < 3 { pieces[k].from } else { to },
+      cutoff,
+    )
+
     if piece.from < piece.to {
       @storage.add_stretches(piece.from, piece.to, piece.cutoff, edit found)
     }

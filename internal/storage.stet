@@ -4,10 +4,10 @@
 // Every range that's given to a Storage is inside it, and has at least one item.
 
 import ./block { block_size }
-import ./proofs/answers { is_nearest }
+import ./proofs/answers { have_gained, is_nearest }
 import ./proofs/values { added, clamped, total }
 import ./shape { End }
-import ./stretch { Stretch }
+import ./stretch { Stretch, are_apart }
 import ./threshold { Cutoff, Tally }
 import ./tree { Bounds, Tree, values_are_words }
 import ./word { fits }
@@ -202,6 +202,9 @@ pub fn Storage.add_stretches(
   cutoff: Cutoff,
   edit found: List<Stretch>,
 ) {
+  proved require @has(from, to), are_apart(found, from)
+  claim have_gained(found, old found, @values(), from, to, cutoff)
+
   match self {
     :narrow(tree) => tree.add_stretches(from, to, cutoff, edit found)
     :wide(tree) => tree.add_stretches(from, to, cutoff, edit found)

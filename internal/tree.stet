@@ -36,7 +36,7 @@ import ./node {
   Node, clamp_is_pending, joins_describe, lane_bits, lane_count, means_are_true, uniform_node,
 }
 import ./pending { Limits, Pending, limits_of, nothing_pending }
-import ./proofs/answers { is_nearest, none_past }
+import ./proofs/answers { have_gained, is_nearest, none_past }
 import ./proofs/facts {
   Change, Extent, Facts, Grid, boundary, describes_a_copy, edges_are_extremes, facing, flat,
   flat_describes, has, means_add_up, part_can_take, stays_pending, taken_whole,
@@ -55,7 +55,7 @@ import ./shape {
   max_levels, node_size, number_at, number_from, section_bits, section_size, size_on, span_in_lanes,
   spot_at, spot_size, starts_by, top_level,
 }
-import ./stretch { Stretch, include }
+import ./stretch { Stretch, are_apart, include }
 import ./threshold { Cutoff, Tally, empty_tally, plus }
 import ./word { Word, fits }
 

@@ -124,5 +124,9 @@ inline fn Walk.has_any(self, cutoff: Cutoff) -> Bool {
 }
 
 inline fn Walk.has_only(self, cutoff: Cutoff) -> Bool {
+  proved require @is_informed()
+  claim result == every at in @spot().start()..@spot().end() { cutoff.has(item(@values, at)) }
+
+  proof edges_are_extremes(@facts(), @values, extent_of<T>(@spot()))
   cutoff.is_passed_by(@node.extreme(@section.lane(), not cutoff.is_above))
 }

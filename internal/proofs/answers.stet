@@ -1,6 +1,7 @@
 // The answers that looking at a plain list's items one at a time would give.
 
 import ../shape { End }
+import ../stretch { Stretch, are_apart, covers }
 import ../threshold { Cutoff }
 import ./values { item }
 
@@ -21,5 +22,19 @@ pub spec fn is_nearest(
   from <= at < to and cutoff.has(item(values, at)) and match end {
     :start => none_past(values, from, at, cutoff)
     :finish => none_past(values, at + 1, to, cutoff)
+  }
+}
+
+// Whether some stretches have gained just the positions of a range whose items are past a cutoff.
+pub spec fn have_gained(
+  now: [Stretch],
+  was: [Stretch],
+  values: [Int],
+  from: Int,
+  to: Int,
+  cutoff: Cutoff,
+) -> Bool {
+  are_apart(now, to) and every at: Int {
+    covers(now, at) == (covers(was, at) or (from <= at < to and cutoff.has(item(values, at))))
   }
 }
