@@ -10,6 +10,7 @@ pub module
 must not panic
 
 import ./internal/front { Front }
+import ./internal/proofs/tallies { tally_is_plain }
 import ./internal/proofs/values {
   clamped, item, sum_differs_in, total_is_small, total_is_sum, total_rises,
 }
@@ -297,6 +298,10 @@ pub fn ClampedArray.stretches(self, from: Int, to: Int, threshold: Threshold) ->
 // values are mixed on both sides of the level, it may have to visit them all.
 pub fn ClampedArray.tally(self, from: Int, to: Int, threshold: Threshold) -> Tally {
   require 0 <= from <= to <= @size()
+  claim terminates
+  claim result.count == @values()[from..to].count(value => threshold.has(value))
+  claim result.amount == @values()[from..to].sum(value => threshold.excess(value))
 
+  proof tally_is_plain(@values(), from, to, thresholds.cutoff_for(threshold, 0), threshold)
   if from == to { thresholds.empty_tally } else { @front.tally(from, to, threshold) }
 }

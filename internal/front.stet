@@ -6,6 +6,7 @@
 // and has at least one item.
 
 import ./proofs/answers { have_gained, is_nearest, none_past }
+import ./proofs/tallies { is_tally, same_tally, tally_splits }
 import ./proofs/values { added, clamped, item, total, total_is_small, total_rises }
 import ./shape { End }
 import ./storage { Storage }
@@ -251,8 +252,17 @@ pub fn Front.stretches(self, from: Size, to: Size, threshold: Threshold) -> List
 }
 
 pub fn Front.tally(self, from: Size, to: Size, threshold: Threshold) -> Tally {
+  spec cutoff = cutoff_for(threshold, 0)
+  proved require from < to <= @values().size
+  claim is_tally(result, @values(), from, to, cutoff)
+
   var tally = empty_tally
-  for piece in @pieces(from, to, threshold) {
+  pieces = @pieces(from, to, threshold)
+  for k, piece in pieces {
+    invariant is_tally(tally, @values(), from, if k < 3 { pieces[k].from } else { to }, cutoff)
+
+    proof same_tally(@values(), cutoff, @storage.values(), piece.cutoff, piece.from, piece.to)
+    proof tally_splits(@values(), from, piece.from, piece.to, cutoff)
     if piece.from < piece.to {
       tally = plus(tally, @storage.tally(piece.from, piece.to, piece.cutoff))
     }

@@ -70,6 +70,8 @@ pub inline fn Node.extreme(self, lane: Lane, is_largest: Bool) -> Int {
 
 // The next value in from that extreme, or the extreme itself if all the items are equal.
 pub inline fn Node.second(self, lane: Lane, is_largest: Bool) -> Int {
+  claim result == if is_largest { @facts(lane).high.second } else { -1 - @facts(lane).low.second }
+
   at = 2 * lane + Int(not is_largest)
   second = @edges[at].wrapping_plus(@steps[at])
   if is_largest { second.int() } else { second.flipped().int() }
@@ -77,6 +79,8 @@ pub inline fn Node.second(self, lane: Lane, is_largest: Bool) -> Int {
 
 // The share of a section's items that are at that extreme.
 pub inline fn Node.share(self, lane: Lane, is_largest: Bool) -> Int {
+  claim result == if is_largest { @facts(lane).high.share } else { @facts(lane).low.share }
+
   T.of_share(@shares[2 * lane + Int(not is_largest)]).int()
 }
 

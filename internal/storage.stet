@@ -5,6 +5,7 @@
 
 import ./block { block_size }
 import ./proofs/answers { have_gained, is_nearest }
+import ./proofs/tallies { is_tally }
 import ./proofs/values { added, clamped, total }
 import ./shape { End }
 import ./stretch { Stretch, are_apart }
@@ -212,6 +213,9 @@ pub fn Storage.add_stretches(
 }
 
 pub fn Storage.tally(self, from: Size, to: Size, cutoff: Cutoff) -> Tally {
+  proved require @has(from, to)
+  claim is_tally(result, @values(), from, to, cutoff)
+
   match self {
     :narrow(tree) => tree.tally(from, to, cutoff)
     :wide(tree) => tree.tally(from, to, cutoff)

@@ -36,6 +36,9 @@ pub fn cutoff_for(threshold: Threshold, amount: Int) -> Cutoff {
   }
 }
 
+// The cutoff for the items on the other side of the same level.
+pub inline fn Cutoff.opposite(self) -> Cutoff { Cutoff { ..self, is_above: not @is_above } }
+
 pub inline fn Cutoff.is_passed_by(self, value: Int) -> Bool {
   if @is_above { value > @level } else { value < @level }
 }
@@ -51,6 +54,8 @@ pub data Tally { count: Size, amount: i128 }
 pub const empty_tally = Tally { count: 0, amount: 0 }
 
 pub inline fn plus(a: Tally, b: Tally) -> Tally {
+  proved require a.count + b.count <= 1 << 54, 0 <= a.amount + b.amount <= 1 << 120
+
   Tally { count: a.count + b.count, amount: a.amount + b.amount }
 }
 

@@ -46,9 +46,13 @@ import ./proofs/progress {
   Progress, Stage, Update, can_close_start, comes_down, comes_to_fork, follows_end, forks_apart,
   is_at_stage, keeps_finish, leaves_block, leaves_start, stage_for,
 }
+import ./proofs/tallies {
+  amount_is_bounded, amount_past, count_past, is_tally, second_is_next, tally_of_none,
+  tally_of_one_side, tally_of_one_value, tally_splits,
+}
 import ./proofs/values {
-  added, clamped, divides_exactly, item, total, total_differs_in, total_is_bounded, total_moves,
-  total_rises, total_splits,
+  added, all_counted, clamped, count, divides_exactly, item, none_counted, total, total_differs_in,
+  total_is_bounded, total_moves, total_rises, total_splits,
 }
 import ./shape {
   End, Level, Position, Section, Span, Spot, children_fill, end_in_lanes, is_in_parent, located,
