@@ -2,7 +2,10 @@
 // is after a join, or after a change that's applied to the summary alone. This file is only here
 // for its claims. They follow from those on the functions that they call, which the tree's proof
 // uses.
+//
+// The last two laws are about the whole array, and tie a tally to the update that follows it.
 
+import ./clamped { ClampedArray, Threshold }
 import ./internal/block { Block, Run, block_extent, block_size }
 import ./internal/node {
   Lane, Node, joins_describe, lane_count, means_are_true, moves_exactly, uniform_node,
@@ -11,7 +14,7 @@ import ./internal/pending { limits_of }
 import ./internal/proofs/facts {
   Change, Grid, describes_a_copy, edges_are_extremes, flat, flat_describes, taken_whole,
 }
-import ./internal/proofs/values { item, total }
+import ./internal/proofs/values { item, sum_differs_in, total }
 import ./internal/summary {
   Summary, describes, extent_for, facts_give_summary, summarizes, summary_at, summary_gives_facts,
   summary_in, true_facts_spell_true, weight_for, weight_is_whole,
@@ -204,4 +207,68 @@ proof fn end_to_end(runs: [List<Int>], size: Int, number: Int) {
 proof fn size_of_all(runs: [List<Int>], size: Int) {
   require every run in runs { run.size == size }
   claim runs.flat_map(run => run).size == runs.size * size
+}
+
+pub fn floor_supplies_the_amount_below(
+  edit array: ClampedArray,
+  from: Int,
+  to: Int,
+  level: Int,
+) -> Bool {
+  require 0 <= from <= to <= array.size()
+  claim result
+
+  shortfall = array.tally(from, to, :below(level)).amount
+  supplied = array.floor(from, to, level)
+  proof sum_differs_in(array.values(), (old array).values(), from, to)
+  proof excess_adds_up(
+    array.values(),
+    (old array).values(),
+    (old array).values(),
+    from,
+    to,
+    :below(level),
+  )
+  supplied == shortfall
+}
+
+pub fn cap_removes_the_amount_above(
+  edit array: ClampedArray,
+  from: Int,
+  to: Int,
+  level: Int,
+) -> Bool {
+  require 0 <= from <= to <= array.size()
+  claim result
+
+  surplus = array.tally(from, to, :above(level)).amount
+  removed = array.cap(from, to, level)
+  proof sum_differs_in(array.values(), (old array).values(), from, to)
+  proof excess_adds_up(
+    (old array).values(),
+    array.values(),
+    (old array).values(),
+    from,
+    to,
+    :above(level),
+  )
+  removed == surplus
+}
+
+// If two lists differ by the excess of each of `values`, their totals differ by the sum of those.
+proof fn excess_adds_up(
+  higher: [Int],
+  lower: [Int],
+  values: [Int],
+  from: Int,
+  to: Int,
+  threshold: Threshold,
+) {
+  require 0 <= from <= to <= values.size
+  require every at in from..to {
+    item(higher, at) - item(lower, at) == threshold.excess(values[at])
+  }
+
+  claim total(higher, from, to) - total(lower, from, to)
+    == values[from..to].sum(value => threshold.excess(value))
 }
