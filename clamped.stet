@@ -10,7 +10,6 @@ pub module
 must not panic
 
 import ./internal/front { Front }
-import ./internal/proofs/tallies { tally_is_plain }
 import ./internal/proofs/values {
   clamped, item, sum_differs_in, total_is_small, total_is_sum, total_rises,
 }
@@ -286,8 +285,6 @@ pub fn ClampedArray.stretches(self, from: Int, to: Int, threshold: Threshold) ->
   claim every k in 1..result.size { result[k - 1].to < result[k].from }
   claim every at in from..to {
     threshold.has(@values()[at]) == any run in result { run.from <= at < run.to }
-  } by {
-    unfold stretch.covers(result, at)
   }
 
   if from == to { [] } else { @front.stretches(from, to, threshold) }
@@ -302,6 +299,5 @@ pub fn ClampedArray.tally(self, from: Int, to: Int, threshold: Threshold) -> Tal
   claim result.count == @values()[from..to].count(value => threshold.has(value))
   claim result.amount == @values()[from..to].sum(value => threshold.excess(value))
 
-  proof tally_is_plain(@values(), from, to, thresholds.cutoff_for(threshold, 0), threshold)
   if from == to { thresholds.empty_tally } else { @front.tally(from, to, threshold) }
 }

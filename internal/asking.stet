@@ -25,7 +25,6 @@ pub simd fn Tree.find(self, from: Size, to: Size, cutoff: Cutoff, end: End) -> S
     position = if end is :start { low } else { high - 1 }
     @walk_to(edit walk, position)
     while walk.section.level > 0 and walk.has_any(cutoff) {
-      invariant @has_walk(walk) and walk.section.position == position
       decreases walk.section.level
 
       @walk_down(edit walk)
@@ -79,13 +78,12 @@ pub simd fn Tree.add_stretches(
   simd512.enable()
   var walk = @start_walk(), done = from
   while done < to {
-    invariant @has_walk(walk) and from <= done <= to
+    // The stretches are right as far as `done`, though the last may yet grow.
     invariant have_gained(found, old found, @values(), from, done, cutoff)
     decreases to - done
 
     @walk_to(edit walk, done)
     while walk.section.level > 0 and walk.has_any(cutoff) and not walk.has_only(cutoff) {
-      invariant @has_walk(walk) and walk.section.position == done
       decreases walk.section.level
 
       @walk_down(edit walk)

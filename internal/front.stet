@@ -262,7 +262,6 @@ pub fn Front.tally(self, from: Size, to: Size, threshold: Threshold) -> Tally {
     invariant is_tally(tally, @values(), from, if k < 3 { pieces[k].from } else { to }, cutoff)
 
     proof same_tally(@values(), cutoff, @storage.values(), piece.cutoff, piece.from, piece.to)
-    proof tally_splits(@values(), from, piece.from, piece.to, cutoff)
     if piece.from < piece.to {
       tally = plus(tally, @storage.tally(piece.from, piece.to, piece.cutoff))
     }

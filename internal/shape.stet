@@ -59,7 +59,6 @@ pub inline fn Section.end(self) -> Position {
   proved require @spot().end() <= 1 << 54
   claim result == @spot().end()
 
-  proof spot_size(@spot())
   @start() + @size()
 }
 

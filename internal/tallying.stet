@@ -32,9 +32,9 @@ pub simd fn Tree.tally(self, from: Size, to: Size, cutoff: Cutoff) -> Tally {
   proof values_fit(@state())
   var walk = @start_walk(), done = from, tally = empty_tally
   while done < to {
-    invariant @has_walk(walk) and from <= done <= span.to
-    invariant done == from or done == span.to or done == walk.spot().end()
+    // The tally is right as far as `done`, which may end up in the padding.
     invariant is_tally(tally, @values(), from, done, cutoff)
+    invariant done == from or done == span.to or done == walk.spot().end()
     decreases span.to - done
 
     @walk_to(edit walk, done)
@@ -46,7 +46,6 @@ pub simd fn Tree.tally(self, from: Size, to: Size, cutoff: Cutoff) -> Tally {
     done = end
   }
 
-  prove every at in to..done { item(@values(), at) == @last.int() }
   proof tally_splits(@values(), from, to, done, cutoff)
   proof all_counted(@values(), to, done, @last.int())
   proof tally_of_one_value(@values(), to, done, cutoff, @last.int())
@@ -65,15 +64,12 @@ inline fn Tree.tally_next(self, edit walk: Walk<T>, span: Span, cutoff: Cutoff) 
   claim is_tally(result, @values(), position, min(walk.spot().end(), span.to), cutoff)
 
   loop {
-    invariant @has_walk(walk) and walk.section.position == position
     invariant position == max(span.from, walk.spot().start())
     decreases walk.section.level
 
-    proof look_around(self, walk)
     if walk.tally_by_summary(span, cutoff) is some(tally) { return tally }
     if walk.section.level == 0 { return @tally_block(walk, span, cutoff) }
     @walk_down(edit walk)
-    proof look_around(self, walk)
   }
 }
 
@@ -88,10 +84,7 @@ inline fn Walk.tally_by_summary(self, span: Span, cutoff: Cutoff) -> Tally? {
     may_visit(@values, span, cutoff, @spot())
   }
 
-  if not @has_any(cutoff) {
-    proof tally_of_none(@values, from, to, cutoff)
-    return empty_tally
-  }
+  if not @has_any(cutoff) { return empty_tally }
 
   proof spot_size(@spot())
   if span.overlap(@section) < @section.size() { return none }
@@ -120,12 +113,10 @@ inline fn Walk.tally_one_side(self, cutoff: Cutoff) -> Tally {
   proof {
     spot_size(@spot())
     edges_are_extremes(@facts(), @values, extent_of<T>(@spot()))
-    prove fits<T>(@facts().smallest()) and fits<T>(@facts().largest())
     divides_exactly(total(@values, from, to), weight_on<T>(@section.level))
     tally_of_one_side(@values, from, to, cutoff)
     amount_is_bounded(@values, from, to, cutoff)
     if not reaches_level { none_counted(@values, from, to, cutoff.level) }
-    prove size <= 1 << 54
   }
 
   at_level = if reaches_level { @count_at(not cutoff.is_above) } else { 0 }
@@ -142,8 +133,6 @@ inline fn Walk.count_at(self, is_largest: Bool) -> Size {
 
   share = @node.share(@section.lane(), is_largest)
   prove share == equal * weight_on<T>(@section.level)
-  proof weight_is_exact<T>(@spot())
-  proof divides_exactly(equal, weight_on<T>(@section.level))
   share >> (T.point - section_bits(@section.level))
 }
 
@@ -156,7 +145,6 @@ inline fn Tree.tally_block(self, walk: Walk<T>, span: Span, cutoff: Cutoff) -> T
   proved require @has_walk(walk), spot.level == 0, from < to
   claim is_tally(result, @values(), from, to, cutoff)
 
-  proof look_around(self, walk)
   block = @block_at(walk)
   run = span.covered_items(walk.section.position)
   var count = 0, amount: i128 = 0

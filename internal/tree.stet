@@ -47,8 +47,8 @@ import ./proofs/progress {
   is_at_stage, keeps_finish, leaves_block, leaves_start, stage_for,
 }
 import ./proofs/tallies {
-  amount_is_bounded, amount_past, count_past, is_tally, second_is_next, tally_of_none,
-  tally_of_one_side, tally_of_one_value, tally_splits,
+  amount_is_bounded, amount_past, count_past, is_tally, second_is_next, tally_of_one_side,
+  tally_of_one_value, tally_splits,
 }
 import ./proofs/values {
   added, all_counted, clamped, count, divides_exactly, item, none_counted, total, total_differs_in,

@@ -43,7 +43,6 @@ inline fn Tree.walk_to(self, edit walk: Walk<T>, position: Size) {
   proof values_fit(@state())
   while not are_in_one_node(level, walk.section.position, position) {
     invariant walk.section.level <= level <= @top
-    invariant if position == walk.spot().end() { position == spot_at(level, was).end() }
     decreases @top - level
 
     proof leaves_node(level, was, position)
@@ -51,7 +50,6 @@ inline fn Tree.walk_to(self, edit walk: Walk<T>, position: Size) {
   }
 
   proof leaves_node(level, was, position)
-  proof holds_position(@state(), level, position)
   prove every high in level..@top + 1 { spot_at(high + 1, was) == spot_at(high + 1, position) } by {
     stay_together(level + 1, high + 1, was, position)
   }
@@ -73,7 +71,6 @@ inline fn Tree.walk_down(self, edit walk: Walk<T>) {
   claim (old walk).spot().start() <= walk.spot().start()
 
   proof holds_position(@state(), walk.section.level - 1, walk.section.position)
-  proof is_in_parent(walk.section.below().spot())
   pending = @pending_below(walk)
   below = walk.section.below()
   walk.section = below
@@ -110,7 +107,6 @@ inline fn Tree.block_at(self, walk: Walk<T>) -> Block<T> {
     item(@values(), at) == result.items[at - walk.spot().start()].int()
   }
 
-  proof look_around(self, walk)
   @current_block(walk.section.position, @pending_below(walk))
 }
 
@@ -119,7 +115,6 @@ inline fn Walk.has_any(self, cutoff: Cutoff) -> Bool {
   proved require @is_informed()
   claim result == not none_past(@values, @spot().start(), @spot().end(), cutoff)
 
-  proof edges_are_extremes(@facts(), @values, extent_of<T>(@spot()))
   cutoff.is_passed_by(@node.extreme(@section.lane(), cutoff.is_above))
 }
 
@@ -127,6 +122,5 @@ inline fn Walk.has_only(self, cutoff: Cutoff) -> Bool {
   proved require @is_informed()
   claim result == every at in @spot().start()..@spot().end() { cutoff.has(item(@values, at)) }
 
-  proof edges_are_extremes(@facts(), @values, extent_of<T>(@spot()))
   cutoff.is_passed_by(@node.extreme(@section.lane(), not cutoff.is_above))
 }

@@ -1,7 +1,6 @@
 // What a tally of a plain list is, and when a section's summary is enough to give it.
 
-import ../threshold { Cutoff, Tally, Threshold }
-import ./answers { none_past }
+import ../threshold { Cutoff, Tally }
 import ./facts { Extent, Facts, facing, has }
 import ./values { count, item, total }
 
@@ -56,27 +55,6 @@ pub proof fn same_tally(
 
   claim count_past(values, from, to, cutoff) == count_past(stored, from, to, moved)
   claim amount_past(values, from, to, cutoff) == amount_past(stored, from, to, moved)
-}
-
-// The same tally, in the words of the public claims.
-pub proof fn tally_is_plain(
-  values: [Int],
-  from: Int,
-  to: Int,
-  cutoff: Cutoff,
-  threshold: Threshold,
-) {
-  require 0 <= from <= to <= values.size
-  require every value: Int { cutoff.excess(value) == threshold.excess(value) }
-  claim count_past(values, from, to, cutoff)
-    == values[from..to].count(value => threshold.has(value))
-  claim amount_past(values, from, to, cutoff)
-    == values[from..to].sum(value => threshold.excess(value))
-}
-
-pub proof fn tally_of_none(values: [Int], from: Int, to: Int, cutoff: Cutoff) {
-  require none_past(values, from, to, cutoff)
-  claim count_past(values, from, to, cutoff) == 0 and amount_past(values, from, to, cutoff) == 0
 }
 
 // If every item is past the level or at it, the total gives the amount.

@@ -51,11 +51,7 @@ proof fn look_around<T: Word>(tree: Tree<T>, walk: Walk<T>) {
   claim spot.end() == spot.start() + size_on(spot.level)
   claim spot.level > 0 or spot.end() == spot.start() + block_size
 
-  holds_position(tree.state(), spot.level, walk.section.position)
   look_at(tree.state(), spot)
-  spot_size(spot)
-  prove spot.parent().child(spot.lane()) == spot
-  unfold is_current(walk.node, spot.parent(), tree.values())
 }
 
 // The root never has anything pending.
@@ -64,7 +60,6 @@ proof fn root_is_current<T: Word>(state: State<T>) {
   claim state.nodes.size > 0
     and is_current(state.nodes[0], state.layout.whole(), state.update.after)
 
-  values_fit(state)
   is_placed(state.layout, T.point, state.layout.whole())
   node_describes(state, state.layout.whole(), state.update.after)
 }
@@ -80,7 +75,6 @@ proof fn becomes_current<T: Word>(state: State<T>, spot: Spot, change: Change, n
 
   claim is_current(node, spot, values)
 
-  open_up(state, spot)
   prove every lane in 0..lane_count {
     node.facts(lane).describes(values, extent_of<T>(spot.child(lane)))
   } by {
@@ -88,7 +82,6 @@ proof fn becomes_current<T: Word>(state: State<T>, spot: Spot, change: Change, n
     lanes_can_take(state, spot, change, values)
     weight_is_exact<T>(child)
     taken_whole(facts, change, below, values, extent_of<T>(child))
-    unfold node.has_taken(state.node_below(spot), lane, change)
   }
 }
 
@@ -98,11 +91,7 @@ proof fn stay_together(low: Int, high: Int, a: Int, b: Int) {
   claim spot_at(high, a) == spot_at(high, b)
   decreases high - low
 
-  if low < high {
-    located(low, a)
-    located(low, b)
-    stay_together(low + 1, high, a, b)
-  }
+  if low < high { stay_together(low + 1, high, a, b) }
 }
 
 // Where one section ends, the next starts. If that's in another node, the parent ends there too.
@@ -116,9 +105,4 @@ proof fn leaves_node(level: Int, was: Int, position: Int) {
   }
 
   located(level, was)
-  located(level, position)
-  starts_by(Spot { level, number: spot.number + 1 }, position)
-  spot_size(Spot { level, number: spot.number + 1 })
-  is_in_parent(spot)
-  starts_by(spot.parent(), position)
 }
