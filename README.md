@@ -32,16 +32,54 @@ demo/main.stet is a longer example.
 | `min(from, to)`, `max(from, to)` | Returns an extreme, or none for an empty range. |
 | `get(index)` | Returns one item, or none outside the array. |
 | `items(from, to)` | Returns a range's items as a list. |
+| `find_min(from, to)`, `find_max(from, to)` | Returns the position of an extreme, the first on a tie, or none for an empty range. |
+| `find_first(from, to, threshold)`, `find_last(from, to, threshold)` | Returns the position of the first or last item past the threshold, or none if no item is. |
+| `stretches(from, to, threshold)` | Returns every unbroken run of those items, in order, each with a `from` and a `to`. |
+| `tally(from, to, threshold)` | Returns their `count`, and the `amount` by which they pass the level in all. |
 
 A range is like a slice's `from..to`. It leaves out `to` and may be empty, and one that's backward or
 outside the array is a panic. An item can be any Int. Totals and amounts are i128s, so they're always
 exact. Queries only read the array.
+
+A threshold is `:below(level)` or `:above(level)`, and the level can be any Int. An item that equals
+it is neither. Positions count from the start of the array. Here's a reorder report:
+
+```stet
+import local/clamped { ClampedArray, Threshold }
+
+fn main() {
+  stock = ClampedArray([95, 40, 100, 70, 40, 10, 100, 55])
+  low = Threshold.below(55)
+  for bins in stock.stretches(0, stock.size(), low) {
+    needed = stock.tally(bins.from, bins.to, low).amount
+    Console.print("Bins {bins.from}..{bins.to} need {needed}")
+  }
+
+  order = stock.tally(0, stock.size(), low)
+  Console.print("Order {order.amount} for {order.count} bins")
+  if stock.find_min(0, stock.size()) is some(bin) { Console.print("Bin {bin} is the lowest") }
+}
+```
+```text
+Bins 1..2 need 15
+Bins 4..6 need 60
+Order 75 for 3 bins
+Bin 5 is the lowest
+```
 
 ## Speed
 
 `add`, `assign`, `sum`, `min`, `max` and `get` take O(log n) time. A cap or a floor takes O(log² n)
 amortized: one call may visit many items, but it makes them equal, which makes later calls cheap.
 Wearing down the values that an array starts with can take another O(n log n) in all.
+
+The four `find_` calls take O(log n) time. `stretches` takes that, and as much again for each stretch
+that it finds, however long. `tally` doesn't visit the items of a section of its range that are all
+past the level, or that a cap or a floor to that level wouldn't visit, apart from a block of 64 at
+each end of the range and of the latest add. **Where many different values lie mixed on both sides of
+the level, a tally may have to visit them all, every time,** since unlike a cap it doesn't make them
+equal. On ten million random items (bench/questions.stet), a `find_` call takes under 1 µs. A tally
+takes under 2 µs if all of them are past the level, and about 35 ms if half are.
 
 The array takes about 4.6 bytes an item while every item fits in 32 bits. The first update that makes
 one too large or too small for that moves them all to 64 bits, in O(n) time. From then on it takes
@@ -68,19 +106,24 @@ two smallest values, and how many are at each extreme. The smallest sections are
 and a node holds sixteen sections, which vector instructions work on together. The latest add is held
 back from the tree until the next update, and queries allow for it. In internal/, front.stet holds
 that add, storage.stet chooses the width, and tree.stet is the place to start on the rest.
+walking.stet is how a question about a threshold goes along the tree without changing it.
 
 ## What's proved, and what's tested
 
 These are proved of the code that runs, for arrays of any size and at both widths of item. The first
-four are claims in clamped.stet, in terms of `values()`, which is the items as a plain list. Your own
+five are claims in clamped.stet, in terms of `values()`, which is the items as a plain list. Your own
 claims can use that too.
 
 - Every update changes the items as it would change a plain list one item at a time, and leaves
   those outside its range alone. No call changes the size.
 - Every item, sum, total, smallest and largest value that a query returns is that list's.
+- Every position, list of stretches and tally is what looking at that list's items one at a time
+  would give. Asking can't change the array, which the compiler checks.
 - The amount that a cap or a floor reports is the change in the sum of the items.
 - An add is refused exactly when an item of its range would leave the range of an Int. It then
   changes nothing, and its `Overflow` has such an item.
+- A tally's amount below a level is what a floor to it then supplies, and its amount above is what
+  a cap removes. Those two laws are in proved.stet.
 - Every call ends, and none panics if its range is inside the array. So no index is out of range,
   and no share, gap or total overflows.
 - A cap descends into a section that's wholly in its range only if the limit is at or below the
@@ -88,6 +131,10 @@ claims can use that too.
   the limit. Likewise for a floor. That covers going down to read as well as to write. It leaves out
   two things that a cap may do first: finishing the add before it, and moving the items to 64 bits.
   The rule is `may_descend` in internal/clamping.stet.
+- A tally splits its range at the ends of the held add. In each part, it fetches a block only if
+  that stores an item past the level. If the block is wholly in the part, it must also have two
+  different values past the level and one on the other side. The rule is `may_visit` in
+  internal/tallying.stet.
 
 On the way, the proof shows that each summary is exact once what's pending has reached it, that the
 held add's bounds are right, and that the move to 64 bits and the padding lose or add nothing. Its
@@ -103,10 +150,12 @@ The proofs say nothing of time or memory, or of running out of memory, and they 
 and its standard library. The times above are measured, and the bounds are the technique's usual
 ones. These are only tested:
 
-- That caps stay fast, and that the vector instructions give the same answers. test/large.sh runs
-  optimized builds on millions of items, at both widths, with AVX-512 and without.
+- That caps and questions stay fast, and that the vector instructions give the same answers.
+  test/large.sh runs optimized builds on millions of items, at both widths, with AVX-512 and
+  without.
 - That items stay in 32 bits until one doesn't fit, and that an add descends only at its two ends.
-- The wording of an `Overflow`.
+- That a tally skips the last block of an array when a cap would, even if that block isn't full.
+- The wording of an `Overflow`, and that the reorder report prints what's shown (test/readme.sh).
 
 The tests also compare the array with a plain list, on random updates with ties and with values at
 both ends of 32 and 64 bits. slow/largest.sh runs 2³⁰ items and one more. It needs about 13 GB, so
