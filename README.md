@@ -144,7 +144,8 @@ scan, a join, and an add or a clamp that's taken whole. Those are for calls that
 A range is checked at run time, and one that's backward or outside the array is a panic.
 
 Your own program can't reuse the proof that no call panics. Stet rejects calls to this package from
-code under `must not panic` or `claim never panics`. `must only panic explicitly` works.
+code under `must not panic` or `claim never panics`. `must only panic explicitly` works, though there
+you have to test that a stretch is inside the array before you pass it to another call.
 
 The proofs say nothing of time or memory, or of running out of memory, and they trust Stet's compiler
 and its standard library. The times above are measured, and the bounds are the technique's usual
