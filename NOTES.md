@@ -1,11 +1,7 @@
 # Notes
 
 ## Open questions
-- **Which sections a tally may visit.** A tally (how many items are past a level, and by how much)
-  mustn't visit the items of "a section in its range" that are all past the level. I read that as
-  the owner settled it for a cap. It's about sections that are wholly in the range, and it leaves out
-  the two ends of the latest add, which a question can't make, since it changes nothing. Together
-  those are at most four blocks of 64 items.
+None.
 
 ## Rules that always hold
 1. Every item, sum and extreme is what I'd get by changing the items one at a time, and every answer
@@ -24,9 +20,18 @@
    stretches take logarithmic time for each one found, however long it is.
 9. A tally doesn't visit the items of a section of its range that are all past the level, or that a
    cap or a floor to that level wouldn't visit.
+10. After an add with a cap or a floor, no item in its range is past the limit.
+11. Its books balance: the new total is the old one, plus the amount for each item in the range, less
+    what spilled or plus what was supplied. What it reports is exact, and never negative.
 
 ## Other rules
-The owner has settled these three readings of SPEC.md.
+- **When an add with a cap or a floor would overflow.** It's one update, so rule 4 goes by what the
+  items become, and not by the sums on the way. A sum that's too large for an Int spills over a cap
+  like any other, and one that's too small is raised to a floor. It's refused, as an add is, only for
+  a sum that's too small under a cap, or too large over a floor. The move to 64 bits also goes by what
+  the items become.
+
+The owner has settled these four readings.
 - **Sections at the ends of a range.** Rule 5 is about sections that are wholly in the range. A cap
   also descends into one that's partly in it (at most two on each level), but only if it holds
   something above the limit.
@@ -34,5 +39,7 @@ The owner has settled these three readings of SPEC.md.
   it first, which goes down to the two ends of that add's range. A cap to a limit that's too low for
   32 bits first moves every item to 64, once in an array's life. Neither counts as descending.
 - **What "could overflow" means.** An item is any Int, and totals are i128s, which no array is large
-  enough to overflow. So only an add can be refused, and only when one of its items really would
-  leave the range of an Int.
+  enough to overflow. So only an add, with or without a limit, can be refused, and only when one of
+  its items really would leave the range of an Int.
+- **Which sections a tally may visit.** Rule 9 is about sections that are wholly in the range. A tally
+  may also visit one block of 64 items at each end of its range and of the latest add.
