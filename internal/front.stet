@@ -63,6 +63,30 @@ pub fn Front.add(edit self, from: Size, to: Size, amount: Int) -> Int? {
       and every at in from..to { fits<Int>(before[at] + amount) }
   }
 
+  extremes = try @add_if_room(from, to, amount)
+  bounds = moved(extremes, amount)
+    else return if amount > 0 { extremes.largest } else { extremes.smallest }
+  prove every at in from..to { bounds.has(before[at] + amount) } by {
+    prove item(before, at) == before[at]
+  }
+
+  @storage.make_room(bounds)
+  @hold(Add { from, to, amount, bounds })
+  none
+}
+
+// Adds `amount` to each item in a range, if the sums fit at the width that items are stored at.
+// Otherwise it changes nothing, and returns the range's extremes.
+pub inline fn Front.add_if_room(edit self, from: Size, to: Size, amount: Int) -> Bounds? {
+  spec before = (old self).values()
+  proved require from < to <= before.size
+  claim if result is some(extremes) {
+    identical(self, old self) and extremes.are_extremes(before, from, to)
+  } else {
+    @values() == added(before, from, to, amount)
+      and every at in from..to { fits<Int>(before[at] + amount) }
+  }
+
   @storage.prefetch(from, to)
 
   // If the rough bounds have room, as they nearly always do, there's no need to search the range.
@@ -72,13 +96,8 @@ pub fn Front.add(edit self, from: Size, to: Size, amount: Int) -> Int? {
   }
 
   extremes = @extremes(from, to)
-  bounds = moved(extremes, amount)
-    else return if amount > 0 { extremes.largest } else { extremes.smallest }
-  prove every at in from..to { bounds.has(before[at] + amount) } by {
-    prove item(before, at) == before[at]
-  }
-
-  @storage.make_room(bounds)
+  bounds = moved(extremes, amount) else return extremes
+  if not @storage.has_room(bounds) { return extremes }
   @hold(Add { from, to, amount, bounds })
   none
 }

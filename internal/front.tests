@@ -13,6 +13,13 @@ test "an add widens only when an item of its range needs it" {
   expect front.items(0, 2) == [top, top + 1]
 }
 
+test "an add that has no room at this width can be left unmade" {
+  var front = Front.new([bottom, 5, top])
+  expect front.add_if_room(1, 3, each(1, Int.max_value())) == Bounds { smallest: 5, largest: top }
+  expect front.add_if_room(0, 2, top - 5) is none
+  expect front.items(0, 3) == [-6, top, top] and not is_wide(front.storage)
+}
+
 test "queries allow for a held add, however their ranges meet it" {
   var front = Front.new([3, 1, 4, 1, 5, 9])
   amount = each(-10, 2, 10)
