@@ -15,6 +15,7 @@ import ./internal/proofs/values {
 }
 import ./internal/stretch
 import ./internal/threshold as thresholds
+import ./internal/tree { Bounds }
 
 pub type ClampedArray { front: Front, size: Size, total: i128 }
   claim @size == @front.values().size and @total == @front.values().sum()
@@ -129,6 +130,42 @@ pub fn ClampedArray.floor(edit self, from: Int, to: Int, limit: Int) -> i128 {
   claim result == @total() - (old self).total()
 
   @clamp(from, to, limit, Int.max_value())
+}
+
+// Adds `amount` to each item in a range, but leaves none above `limit`. Returns how much spilled
+// over it in all. A sum that's too large for an Int spills like any other. If one is too small, it
+// fails and changes nothing.
+pub fn ClampedArray.add_with_cap(edit self, from: Int, to: Int, amount: Int, limit: Int) -> i128
+    fails Overflow {
+  require 0 <= from <= to <= @size()
+
+  if amount <= 0 {
+    @add(from, to, amount)
+  } else if @add_if_room(from, to, amount) is some(extremes) {
+    // A sum is too large to store, though what's left of it may not be. So the cap goes first, to
+    // the level that the add takes to the limit. If that's below every item, they all reach it.
+    level = i128(limit) - amount
+    if level < extremes.smallest {
+      return i128(amount) * (to - from) - @clamp(from, to, limit, limit)
+    }
+
+    spilled = @cap(from, to, Int(level))
+    @add(from, to, amount)
+    return spilled
+  }
+
+  @cap(from, to, limit)
+}
+
+// Adds `amount` to each item in a range, if the sums can be stored as the items are now. Otherwise
+// it changes nothing, and returns the range's extremes.
+inline fn ClampedArray.add_if_room(edit self, from: Size, to: Size, amount: Int) -> Bounds? {
+  proved require from <= to <= @size
+
+  if from == to { return none }
+  if @front.add_if_room(from, to, amount) is some(extremes) { return extremes }
+  @total += i128(amount) * (to - from)
+  none
 }
 
 // Brings each item in a range within `low..=high`, and returns the change in the total.

@@ -1,5 +1,6 @@
 import sim
 import tasks
+import ./internal/front { is_stored_wide }
 
 test "a range leaves out its end" {
   array = ClampedArray([4, -2, 9, 1])
@@ -111,10 +112,23 @@ test "adds and caps can alternate at the limit for as long as they like" {
   expect array.get(77) == 0
 }
 
+test "an add with a cap moves the items to 64 bits only if what it leaves needs them" {
+  (top, bottom) = (Int(i32.max_value()), Int(i32.min_value()))
+  var array = ClampedArray([bottom, 0, top - 1])
+  expect array.add_with_cap(0, 3, 10, top) == 9 and array.items(0, 3) == [bottom + 10, 10, top]
+  expect array.add_with_cap(0, 2, 1 << 40, 7) == (1 << 41) + bottom + 6
+  expect array.add_with_cap(1, 3, 1, bottom) == 9 + top - 2 * bottom
+  expect array.items(0, 3) == [7, bottom, bottom] and not is_stored_wide(array.front)
+
+  (amount, limit) = each((top, top + 1), (-1, 7), (1, bottom - 1), (1 << 40, bottom - 1))
+  _ = array.add_with_cap(0, 3, amount, limit)
+  expect is_stored_wide(array.front)
+}
+
 test "a range that isn't inside the array is a panic, and never a quiet answer" {
   sim.allow_panics(1)
   (from, to) = each((-1, 2), (2, 1), (0, 4), (4, 4))
-  call = each(0..14)
+  call = each(0..15)
   expect tasks.isolated(() => {
     var array = ClampedArray([1, 2, 3])
     match call {
@@ -131,6 +145,7 @@ test "a range that isn't inside the array is a panic, and never a quiet answer" 
       10 => _ = array.find_max(from, to)
       11 => _ = array.stretches(from, to, :below(2))
       12 => _ = array.tally(from, to, :above(2))
+      13 => _ = array.add_with_cap(from, to, 1, 9)
       else => _ = array.items(from, to)
     }
   }) fails tasks.StopReport { .. }

@@ -5,6 +5,8 @@ import ../tests/draws { Values, draw_range }
 const top = Int(i32.max_value())
 const bottom = Int(i32.min_value())
 
+pub fn is_stored_wide(front: Front) -> Bool { is_wide(front.storage) }
+
 test "an add widens only when an item of its range needs it" {
   var front = Front.new([bottom, top])
   expect front.add(0, 1, top - bottom) is none and not is_wide(front.storage)

@@ -4,15 +4,16 @@ import clamped { ClampedArray, Overflow, Stretch, Threshold }
 import random
 import ./draws { Values, draw_range }
 
-type Update = add | assign | cap | floor
+type Update = add | assign | cap | floor | add_with_cap
 
 // What an update makes of one item, in numbers that are wide enough not to overflow.
-fn Update.of_item(self, item: i128, number: i128) -> i128 {
+fn Update.of_item(self, item: i128, number: i128, limit: i128) -> i128 {
   match self {
     :add => item + number
     :assign => number
     :cap => if item > number { number } else { item }
     :floor => if item < number { number } else { item }
+    :add_with_cap => if limit < item + number { limit } else { item + number }
   }
 }
 
@@ -22,7 +23,7 @@ fn total(items: [Int]) -> i128 {
   sum
 }
 
-// Makes one update in both, and checks what it returns.
+// Makes one update in both, and checks what it returns. Only an add with a limit uses `limit`.
 fn update_both(
   edit array: ClampedArray,
   edit model: List<Int>,
@@ -30,21 +31,29 @@ fn update_both(
   from: Int,
   to: Int,
   number: Int,
+  limit: Int,
 ) {
-  changed = model[from..to].map(item => update.of_item(item, number))
+  changed = model[from..to].map(item => update.of_item(item, number, limit))
   if changed.any(item => item < Int.min_value() or item > Int.max_value()) {
-    expect update == :add
-    expect array.add(from, to, number) fails Overflow { .. }
+    match update {
+      :add => expect array.add(from, to, number) fails Overflow { .. }
+      :add_with_cap => expect array.add_with_cap(from, to, number, limit) fails Overflow { .. }
+      else => panic("only an add can overflow")
+    }
+
     return
   }
 
   before = total(model)
+  sums = model[from..to].map(item => i128(item) + number)
   for offset, item in changed { model[from + offset] = Int(item) }
   match update {
     :add => array.add(from, to, number)
     :assign => array.assign(from, to, number)
     :cap => expect array.cap(from, to, number) == before - total(model)
     :floor => expect array.floor(from, to, number) == total(model) - before
+    :add_with_cap => expect array.add_with_cap(from, to, number, limit)
+      == sums.sum(sum => distance_past(:above(limit), sum))
   }
 }
 
@@ -108,13 +117,20 @@ fn draw(values: Values, is_narrow: Bool, edit rng: random.Rng) -> Int {
 // A limit that's drawn blindly soon flattens the array, so most are at or beside the largest or the
 // second largest value in their range, or for a floor the smallest.
 fn draw_number(update: Update, items: [Int], blind: Int, edit rng: random.Rng) -> Int {
-  if update is :add | :assign or items.is_empty() or rng.chance(0.2) { return blind }
+  if update is not :cap | :floor or items.is_empty() or rng.chance(0.2) { return blind }
 
   var distinct = items.sorted()
   distinct.dedup()
   if update is :cap { distinct.reverse() }
   near = distinct[rng.below(min(2, distinct.size))]
   near.checked_add(rng.between(-1, 1)) else near
+}
+
+// The limit for an add is drawn as a cap's or a floor's would be after it. A sum that's outside an
+// Int is left out.
+fn draw_limit(update: Update, items: [Int], amount: Int, blind: Int, edit rng: random.Rng) -> Int {
+  if update is not :add_with_cap { return blind }
+  draw_number(:cap, items.filter_map(item => item.checked_add(amount)), blind, edit rng)
 }
 
 // Most levels are at or beside an item of the range, and often one of its extremes.
@@ -144,8 +160,10 @@ fn run(size: Size, values: Values, seed: u64) {
     update = Update.all[rng.below(Update.all.size)]
     number =
       draw_number(update, model[from..to], draw(values, narrow_turns > 0, edit rng), edit rng)
+    blind = draw(values, narrow_turns > 0, edit rng)
+    limit = draw_limit(update, model[from..to], number, blind, edit rng)
     narrow_turns -= 1
-    update_both(edit array, edit model, update, from, to, number)
+    update_both(edit array, edit model, update, from, to, number, limit)
 
     expect array.total() == total(model)
     expect_same(array, model, 0, size)
