@@ -157,6 +157,30 @@ pub fn ClampedArray.add_with_cap(edit self, from: Int, to: Int, amount: Int, lim
   @cap(from, to, limit)
 }
 
+// Adds `amount` to each item in a range, but leaves none below `limit`. Returns how much that
+// supplied in all. A sum that's too small for an Int is raised like any other. If one is too large,
+// it fails and changes nothing.
+pub fn ClampedArray.add_with_floor(edit self, from: Int, to: Int, amount: Int, limit: Int) -> i128
+    fails Overflow {
+  require 0 <= from <= to <= @size()
+
+  if amount >= 0 {
+    @add(from, to, amount)
+  } else if @add_if_room(from, to, amount) is some(extremes) {
+    // A sum is too small to store, so the floor goes first, as a cap does in `add_with_cap`.
+    level = i128(limit) - amount
+    if level > extremes.largest {
+      return @clamp(from, to, limit, limit) - i128(amount) * (to - from)
+    }
+
+    supplied = @floor(from, to, Int(level))
+    @add(from, to, amount)
+    return supplied
+  }
+
+  @floor(from, to, limit)
+}
+
 // Adds `amount` to each item in a range, if the sums can be stored as the items are now. Otherwise
 // it changes nothing, and returns the range's extremes.
 inline fn ClampedArray.add_if_room(edit self, from: Size, to: Size, amount: Int) -> Bounds? {

@@ -125,10 +125,24 @@ test "an add with a cap moves the items to 64 bits only if what it leaves needs 
   expect is_stored_wide(array.front)
 }
 
+test "an add with a floor moves the items to 64 bits only if what it leaves needs them" {
+  (top, bottom) = (Int(i32.max_value()), Int(i32.min_value()))
+  var array = ClampedArray([top, 0, bottom + 1])
+  expect array.add_with_floor(0, 3, -10, bottom) == 9
+  expect array.items(0, 3) == [top - 10, -10, bottom]
+  expect array.add_with_floor(0, 2, -(1 << 40), 7) == (1 << 41) - top + 34
+  expect array.add_with_floor(1, 3, -1, top) == 2 * top - bottom - 5
+  expect array.items(0, 3) == [7, top, top] and not is_stored_wide(array.front)
+
+  (amount, limit) = each((-(1 << 40), bottom - 1), (1, 7), (-1, top + 1), (-(1 << 40), top + 1))
+  _ = array.add_with_floor(0, 3, amount, limit)
+  expect is_stored_wide(array.front)
+}
+
 test "a range that isn't inside the array is a panic, and never a quiet answer" {
   sim.allow_panics(1)
   (from, to) = each((-1, 2), (2, 1), (0, 4), (4, 4))
-  call = each(0..15)
+  call = each(0..16)
   expect tasks.isolated(() => {
     var array = ClampedArray([1, 2, 3])
     match call {
@@ -146,6 +160,7 @@ test "a range that isn't inside the array is a panic, and never a quiet answer" 
       11 => _ = array.stretches(from, to, :below(2))
       12 => _ = array.tally(from, to, :above(2))
       13 => _ = array.add_with_cap(from, to, 1, 9)
+      14 => _ = array.add_with_floor(from, to, -1, 0)
       else => _ = array.items(from, to)
     }
   }) fails tasks.StopReport { .. }

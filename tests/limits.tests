@@ -16,10 +16,22 @@ test "a delivery stops at capacity, and reports what spilled" {
   expect_items(tanks, [100, 50, 100, 80, 50, 20, 100, 65], 565)
 }
 
+test "a withdrawal stops at the reserve, and reports what was supplied" {
+  var tanks = ClampedArray(levels)
+  expect tanks.add_with_floor(1, 6, -45, 0) == 45
+  expect_items(tanks, [95, 0, 55, 25, 0, 0, 100, 55], 330)
+}
+
 test "a cap still applies when the amount is negative" {
   var tanks = ClampedArray(levels)
   expect tanks.add_with_cap(0, 8, -20, 60) == 55
   expect_items(tanks, [60, 20, 60, 50, 20, -10, 60, 35], 295)
+}
+
+test "a floor still applies when the amount is positive" {
+  var tanks = ClampedArray(levels)
+  expect tanks.add_with_floor(0, 8, 5, 50) == 45
+  expect_items(tanks, [100, 50, 105, 75, 50, 50, 105, 60], 595)
 }
 
 test "adding nothing with a cap is just a cap" {
@@ -32,6 +44,7 @@ test "an empty range reports 0, and changes nothing" {
   var tanks = ClampedArray(levels)
   (at, amount, limit) = (each(3, 8), each(bottom, 0, top), each(bottom, 70, top))
   expect tanks.add_with_cap(at, at, amount, limit) == 0
+  expect tanks.add_with_floor(at, at, amount, limit) == 0
   expect_items(tanks, levels, 510)
 }
 
@@ -53,10 +66,28 @@ test "a sum that's too large for an Int spills like any other" {
   expect_items(array, [bottom, bottom, 9], i128(bottom) * 2 + 9)
 }
 
-test "a sum that's too small for an Int is refused, and nothing is capped" {
+test "a sum that's too small for an Int is refused under a cap, and nothing is capped" {
   var array = ClampedArray([top, 5, bottom + 1])
   expect array.add_with_cap(0, 3, -2, 0) fails Overflow { item: bottom + 1, amount: -2 }
   expect_items(array, [top, 5, bottom + 1], 5)
   expect array.add_with_cap(0, 3, -1, 0) == i128(top) + 3
   expect_items(array, [0, 0, bottom], bottom)
+}
+
+test "a sum that's too small for an Int is raised like any other" {
+  var array = ClampedArray([bottom, -5, top])
+  expect array.add_with_floor(0, 3, -10, bottom) == 10
+  expect_items(array, [bottom, -15, top - 10], -26)
+  expect array.add_with_floor(0, 3, bottom, -100) == i128(bottom) * -3 - 185
+  expect_items(array, [-100, -100, -11], -211)
+  expect array.add_with_floor(0, 2, bottom, top) == i128(top) * 4 + 202
+  expect_items(array, [top, top, -11], i128(top) * 2 - 11)
+}
+
+test "a sum that's too large for an Int is refused over a floor, and nothing is raised" {
+  var array = ClampedArray([bottom, -5, top - 1])
+  expect array.add_with_floor(0, 3, 2, 0) fails Overflow { item: top - 1, amount: 2 }
+  expect_items(array, [bottom, -5, top - 1], -7)
+  expect array.add_with_floor(0, 3, 1, 0) == i128(top) + 4
+  expect_items(array, [0, 0, top], top)
 }

@@ -4,7 +4,7 @@ import clamped { ClampedArray, Overflow, Stretch, Threshold }
 import random
 import ./draws { Values, draw_range }
 
-type Update = add | assign | cap | floor | add_with_cap
+type Update = add | assign | cap | floor | add_with_cap | add_with_floor
 
 // What an update makes of one item, in numbers that are wide enough not to overflow.
 fn Update.of_item(self, item: i128, number: i128, limit: i128) -> i128 {
@@ -14,6 +14,7 @@ fn Update.of_item(self, item: i128, number: i128, limit: i128) -> i128 {
     :cap => if item > number { number } else { item }
     :floor => if item < number { number } else { item }
     :add_with_cap => if limit < item + number { limit } else { item + number }
+    :add_with_floor => if limit > item + number { limit } else { item + number }
   }
 }
 
@@ -38,6 +39,7 @@ fn update_both(
     match update {
       :add => expect array.add(from, to, number) fails Overflow { .. }
       :add_with_cap => expect array.add_with_cap(from, to, number, limit) fails Overflow { .. }
+      :add_with_floor => expect array.add_with_floor(from, to, number, limit) fails Overflow { .. }
       else => panic("only an add can overflow")
     }
 
@@ -54,6 +56,8 @@ fn update_both(
     :floor => expect array.floor(from, to, number) == total(model) - before
     :add_with_cap => expect array.add_with_cap(from, to, number, limit)
       == sums.sum(sum => distance_past(:above(limit), sum))
+    :add_with_floor => expect array.add_with_floor(from, to, number, limit)
+      == sums.sum(sum => distance_past(:below(limit), sum))
   }
 }
 
@@ -129,8 +133,12 @@ fn draw_number(update: Update, items: [Int], blind: Int, edit rng: random.Rng) -
 // The limit for an add is drawn as a cap's or a floor's would be after it. A sum that's outside an
 // Int is left out.
 fn draw_limit(update: Update, items: [Int], amount: Int, blind: Int, edit rng: random.Rng) -> Int {
-  if update is not :add_with_cap { return blind }
-  draw_number(:cap, items.filter_map(item => item.checked_add(amount)), blind, edit rng)
+  sums = items.filter_map(item => item.checked_add(amount))
+  match update {
+    :add_with_cap => draw_number(:cap, sums, blind, edit rng)
+    :add_with_floor => draw_number(:floor, sums, blind, edit rng)
+    else => blind
+  }
 }
 
 // Most levels are at or beside an item of the range, and often one of its extremes.
@@ -150,11 +158,11 @@ fn run(size: Size, values: Values, seed: u64) {
   var rng = random.new(seed), level_rng = random.new(~seed)
 
   // Half of the arrays start out in 32 bits, and stay near their ends until an update leaves them.
-  var narrow_turns = if rng.chance(0.5) { rng.below(80) } else { -1 }
+  var narrow_turns = if rng.chance(0.5) { rng.below(120) } else { -1 }
   var model = List.filled_by(size, _ => draw(values, narrow_turns >= 0, edit rng))
   var array = ClampedArray(model)
   var from = 0, to = size
-  for _ in 0..60 {
+  for _ in 0..90 {
     // A range is often used again, as it is by a caller who adds and then caps.
     if rng.chance(0.7) { (from, to) = draw_range(size, edit rng) }
     update = Update.all[rng.below(Update.all.size)]
