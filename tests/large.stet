@@ -60,6 +60,30 @@ fn tally_a_sawtooth(size: Int, ground: Int) {
   }
 }
 
+// A tenth of the tanks overflow, and they're spread through the array.
+fn deliver_to_ten_million(ground: Int) {
+  size = 10_000_000
+  var tanks = ClampedArray(List.filled_by(size, at => ground + at % 1000))
+  check(tanks.add_with_cap(0, size, 100, ground + 1000) == 49_500_000, "what spilled")
+  check(tanks.total() == i128(ground) * size + 5_945_500_000, "the total after a delivery")
+  check(tanks.min(0, size) == ground + 100, "the lowest after a delivery")
+  check(tanks.max(0, size) == ground + 1000, "the highest after a delivery")
+}
+
+// Every other item is at the top of a word in one array, and at its bottom in the other. So each
+// call has sums that don't fit.
+fn press_on_the_ends(size: Int, bottom: Int, top: Int) {
+  var high = ClampedArray(List.filled_by(size, at => at % 2 * top))
+  var low = ClampedArray(List.filled_by(size, at => at % 2 * bottom))
+  for _ in 0..size / 4 {
+    check(high.add_with_cap(2, size - 2, 1, top) == size / 2 - 2, "what spilled at the top")
+    check(low.add_with_floor(2, size - 2, -1, bottom) == size / 2 - 2, "what the bottom was given")
+  }
+
+  check(high.items(0, 4) == [0, top, size / 4, top], "the items at the top")
+  check(low.items(0, 4) == [0, bottom, -size / 4, bottom], "the items at the bottom")
+}
+
 fn check_questions(array: ClampedArray, plain: [Int], from: Int, to: Int, threshold: Threshold) {
   var runs = List<Stretch>(), tally = Tally { count: 0, amount: 0 }, start = from
   for at in from..to {
@@ -115,7 +139,7 @@ fn agree_with_a_list(size: Int, updates: Int) {
 
 // Fills and drains tanks over ranges of every scale, and checks each kind of query on the way. The
 // tests can't afford a tree this deep, and don't run its vector instructions.
-fn agree_on_tanks(size: Int, empty: Int, jobs: Int) {
+fn agree_on_tanks(size: Int, empty: Int, jobs: Int, is_one_call: Bool) {
   full = empty + 5000
   var rng = random.new(2)
   var plain = List.filled_by(size, _ => rng.between(empty, full))
@@ -138,8 +162,17 @@ fn agree_on_tanks(size: Int, empty: Int, jobs: Int) {
           item = kept
         }
 
-        array.add(from, to, amount)
-        reported = if amount > 0 { array.cap(from, to, full) } else { array.floor(from, to, empty) }
+        reported = if is_one_call {
+          if amount > 0 {
+            array.add_with_cap(from, to, amount, full)
+          } else {
+            array.add_with_floor(from, to, amount, empty)
+          }
+        } else {
+          array.add(from, to, amount)
+          if amount > 0 { array.cap(from, to, full) } else { array.floor(from, to, empty) }
+        }
+
         check(reported == moved, "what spilled or was supplied")
       }
       else => {
@@ -171,13 +204,21 @@ fn main() {
     wear_down_a_staircase(2_000_000, ground)
     lower_a_comb(2_000_000, ground)
     tally_a_sawtooth(2_000_000, ground)
+    deliver_to_ten_million(ground)
     check(ask_about_a_long_shortage(ground) < 10s, "the time that the questions took")
   }
 
+  press_on_the_ends(2_000_000, i32.min_value(), i32.max_value())
+  press_on_the_ends(2_000_000, Int.min_value(), Int.max_value())
   agree_with_a_list(3_000_001, 60)
 
   // These stay in 32 bits, outgrow them on the way, and start out in 64.
   for empty in [0, Int(i32.max_value()) - 5990, -(1 << 40)] {
-    agree_on_tanks(300_007, empty, 30_000)
+    agree_on_tanks(300_007, empty, 30_000, false)
+  }
+
+  // An add with a limit keeps tanks in 32 bits even at either end of them.
+  for empty in [Int(i32.min_value()), Int(i32.max_value()) - 5000, -(1 << 40)] {
+    agree_on_tanks(300_007, empty, 30_000, true)
   }
 }

@@ -29,7 +29,12 @@ fn swing_one_item(size: Int) {
   check(array.cap(0, size, 0) == highest * others, "a cap of all the others")
   check(array.floor(0, size, -1) == -1 - lowest, "a floor of one item")
   check(array.items(odd - 1, odd + 2) == [0, -1, 0], "the items at the end")
-  check(array.total() == -1 and array.sum(0, size) == -1, "the last total")
+  check(array.total() == -1 and array.sum(0, size) == -1, "the total near 0")
+
+  // These go back to each end of 32 bits, with sums that are past it.
+  check(array.add_with_cap(0, size, highest + 1, highest) == others, "an add with a cap")
+  check(array.add_with_floor(0, odd, 2 * lowest, lowest) == odd, "an add with a floor")
+  check(array.sum(0, size) == lowest * odd + highest * (size - odd), "the total after those")
 }
 
 // The item at `odd` is the highest i32, and all the others are the lowest.
