@@ -11,7 +11,8 @@ must not panic
 
 import ./internal/front { Front }
 import ./internal/proofs/values {
-  clamped, item, sum_differs_in, total_is_small, total_is_sum, total_rises,
+  added, clamped, item, spill_adds_up, sum_differs_in, supply_adds_up, total_is_small, total_is_sum,
+  total_rises,
 }
 import ./internal/stretch
 import ./internal/threshold as thresholds
@@ -137,7 +138,37 @@ pub fn ClampedArray.floor(edit self, from: Int, to: Int, limit: Int) -> i128 {
 // fails and changes nothing.
 pub fn ClampedArray.add_with_cap(edit self, from: Int, to: Int, amount: Int, limit: Int) -> i128
     fails Overflow {
+  spec before = (old self).values()
   require 0 <= from <= to <= @size()
+  claim terminates
+  claim fails == any at in from..to { not is_an_int(min(before[at] + amount, limit)) }
+  claim if fails { identical(self, old self) }
+  claim if fails refusal {
+    refusal.amount == amount
+      and not is_an_int(min(refusal.item + amount, limit))
+      and any at in from..to { before[at] == refusal.item }
+  }
+
+  claim if succeeds {
+    every at in 0..@size() {
+      @values()[at] == if from <= at < to { min(before[at] + amount, limit) } else { before[at] }
+    }
+  }
+
+  claim if succeeds {
+    result == before[from..to].sum(value => max(value + amount - limit, 0))
+  } by {
+    spill_adds_up(@values(), before, from, to, amount, limit)
+  }
+
+  // No tank is left overfull, and the books balance.
+  claim if succeeds {
+    result >= 0 and every at in from..to { @values()[at] <= limit }
+  }
+
+  claim if succeeds {
+    @total() == (old self).total() + amount * (to - from) - result
+  }
 
   if amount <= 0 {
     @add(from, to, amount)
@@ -162,7 +193,37 @@ pub fn ClampedArray.add_with_cap(edit self, from: Int, to: Int, amount: Int, lim
 // it fails and changes nothing.
 pub fn ClampedArray.add_with_floor(edit self, from: Int, to: Int, amount: Int, limit: Int) -> i128
     fails Overflow {
+  spec before = (old self).values()
   require 0 <= from <= to <= @size()
+  claim terminates
+  claim fails == any at in from..to { not is_an_int(max(before[at] + amount, limit)) }
+  claim if fails { identical(self, old self) }
+  claim if fails refusal {
+    refusal.amount == amount
+      and not is_an_int(max(refusal.item + amount, limit))
+      and any at in from..to { before[at] == refusal.item }
+  }
+
+  claim if succeeds {
+    every at in 0..@size() {
+      @values()[at] == if from <= at < to { max(before[at] + amount, limit) } else { before[at] }
+    }
+  }
+
+  claim if succeeds {
+    result == before[from..to].sum(value => max(limit - (value + amount), 0))
+  } by {
+    supply_adds_up(@values(), before, from, to, amount, limit)
+  }
+
+  // No tank is left short, and the books balance.
+  claim if succeeds {
+    result >= 0 and every at in from..to { @values()[at] >= limit }
+  }
+
+  claim if succeeds {
+    @total() == (old self).total() + amount * (to - from) + result
+  }
 
   if amount >= 0 {
     @add(from, to, amount)
@@ -184,10 +245,22 @@ pub fn ClampedArray.add_with_floor(edit self, from: Int, to: Int, amount: Int, l
 // Adds `amount` to each item in a range, if the sums can be stored as the items are now. Otherwise
 // it changes nothing, and returns the range's extremes.
 inline fn ClampedArray.add_if_room(edit self, from: Size, to: Size, amount: Int) -> Bounds? {
+  spec before = (old self).values()
   proved require from <= to <= @size
+  claim if result is some(extremes) {
+    identical(self, old self) and extremes.are_extremes(before, from, to)
+  } else {
+    @values() == added(before, from, to, amount)
+      and @total == old @total + amount * (to - from)
+      and every at in from..to { is_an_int(before[at] + amount) }
+  }
 
   if from == to { return none }
   if @front.add_if_room(from, to, amount) is some(extremes) { return extremes }
+  proof sum_differs_in(@front.values(), before, from, to)
+  proof total_rises(@front.values(), before, from, to, from, to, amount)
+  proof total_is_small(@front.values(), 0, @size)
+  proof total_is_sum(@front.values(), 0, @size)
   @total += i128(amount) * (to - from)
   none
 }

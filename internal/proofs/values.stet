@@ -157,3 +157,37 @@ pub proof fn total_is_small(values: [Int], from: Int, to: Int) {
 
   total_is_bounded(values, from, to, Int.min_value(), Int.max_value())
 }
+
+// What an add with a cap leaves is all that it added, less what each item spilled.
+pub proof fn spill_adds_up(
+  after: [Int],
+  before: [Int],
+  from: Int,
+  to: Int,
+  amount: Int,
+  limit: Int,
+) {
+  require 0 <= from <= to <= before.size
+  require every at in from..to { item(after, at) == min(before[at] + amount, limit) }
+  claim total(after, from, to)
+    == total(before, from, to)
+      + amount * (to - from)
+      - before[from..to].sum(value => max(value + amount - limit, 0))
+}
+
+// What an add with a floor leaves is all that it added, and what each item was supplied.
+pub proof fn supply_adds_up(
+  after: [Int],
+  before: [Int],
+  from: Int,
+  to: Int,
+  amount: Int,
+  limit: Int,
+) {
+  require 0 <= from <= to <= before.size
+  require every at in from..to { item(after, at) == max(before[at] + amount, limit) }
+  claim total(after, from, to)
+    == total(before, from, to)
+      + amount * (to - from)
+      + before[from..to].sum(value => max(limit - (value + amount), 0))
+}
