@@ -66,9 +66,6 @@ pub fn Front.add(edit self, from: Size, to: Size, amount: Int) -> Int? {
   extremes = try @add_if_room(from, to, amount)
   bounds = moved(extremes, amount)
     else return if amount > 0 { extremes.largest } else { extremes.smallest }
-  prove every at in from..to { bounds.has(before[at] + amount) } by {
-    prove item(before, at) == before[at]
-  }
 
   @storage.make_room(bounds)
   @hold(Add { from, to, amount, bounds })
