@@ -11,8 +11,7 @@ import local/clamped { ClampedArray }
 
 fn main() {
   var tanks = ClampedArray([95, 40, 100, 70])
-  tanks.add(0, 4, 10)             // Add ten to each,
-  spilled = tanks.cap(0, 4, 100)  // but never pass capacity.
+  spilled = tanks.add_with_cap(0, 4, 10, 100)  // Add ten to each, but never pass capacity.
   Console.print("{tanks.items(0, 4)}, {spilled} spilled")  // [100, 50, 100, 80], 15 spilled
 }
 ```
@@ -27,6 +26,8 @@ demo/main.stet is a longer example.
 | `add(from, to, amount)` | Adds to each item. If any would overflow, it fails with `Overflow` and changes nothing. |
 | `cap(from, to, limit)` | Lowers the items that are above the limit, and returns the amount removed. |
 | `floor(from, to, limit)` | Raises the items that are below the limit, and returns the amount supplied. |
+| `add_with_cap(from, to, amount, limit)` | Makes each item its old value plus the amount, or the limit if that's less. Returns how much spilled. |
+| `add_with_floor(from, to, amount, limit)` | Makes each item its old value plus the amount, or the limit if that's more. Returns how much was supplied. |
 | `assign(from, to, value)` | Sets each item. |
 | `sum(from, to)`, `total()` | Returns the total of a range, or of the whole array. |
 | `min(from, to)`, `max(from, to)` | Returns an extreme, or none for an empty range. |
@@ -40,6 +41,11 @@ demo/main.stet is a longer example.
 A range is like a slice's `from..to`. It leaves out `to` and may be empty, and one that's backward or
 outside the array is a panic. An item can be any Int. Totals and amounts are i128s, so they're always
 exact. Queries only read the array.
+
+In an add with a cap or a floor, the amount can have either sign, and an item that was already past
+the limit is treated like any other. It's one update, so a sum that's too large for an Int just
+spills over a cap, and one that's too small is raised to a floor. It fails with `Overflow`, and
+changes nothing, only if a sum is too small under a cap, or too large over a floor.
 
 A threshold is `:below(level)` or `:above(level)`, and the level can be any Int. An item that equals
 it is neither. Positions count from the start of the array. Here's a reorder report:
@@ -71,7 +77,8 @@ Bin 5 is the lowest
 
 `add`, `assign`, `sum`, `min`, `max` and `get` take O(log n) time. A cap or a floor takes O(log² n)
 amortized: one call may visit many items, but it makes them equal, which makes later calls cheap.
-Wearing down the values that an array starts with can take another O(n log n) in all.
+Wearing down the values that an array starts with can take another O(n log n) in all. An add with
+a cap or a floor takes about as long as the two calls that it replaces (bench/limits.stet).
 
 The four `find_` calls take O(log n) time. `stretches` takes that, and as much again for each stretch
 that it finds, however long. `tally` doesn't visit the items of a section of its range that are all
@@ -83,8 +90,9 @@ takes under 2 µs if all of them are past the level, and about 35 ms if half are
 
 The array takes about 4.6 bytes an item while every item fits in 32 bits. The first update that makes
 one too large or too small for that moves them all to 64 bits, in O(n) time. From then on it takes
-about 9.2 bytes an item, and calls are slower. The move itself needs room for both. An array of over
-2³⁰ items always uses 64 bits, and even the smallest takes about 1 KB.
+about 9.2 bytes an item, and calls are slower. The move itself needs room for both. A sum that's
+cut back to its limit in the same call doesn't cause it. An array of over 2³⁰ items always uses 64
+bits, and even the smallest takes about 1 KB.
 
 bench/tanks.stet runs five million jobs on a row of tanks, over ranges of every scale. Most are an add
 and then a cap or a floor, and the rest are queries and a few assignments. These times are from one
@@ -111,7 +119,7 @@ walking.stet is how a question about a threshold goes along the tree without cha
 ## What's proved, and what's tested
 
 These are proved of the code that runs, for arrays of any size and at both widths of item. The first
-five are claims in clamped.stet, in terms of `values()`, which is the items as a plain list. Your own
+seven are claims in clamped.stet, in terms of `values()`, which is the items as a plain list. Your own
 claims can use that too.
 
 - Every update changes the items as it would change a plain list one item at a time, and leaves
@@ -120,8 +128,12 @@ claims can use that too.
 - Every position, list of stretches and tally is what looking at that list's items one at a time
   would give. Asking can't change the array, which the compiler checks.
 - The amount that a cap or a floor reports is the change in the sum of the items.
-- An add is refused exactly when an item of its range would leave the range of an Int. It then
-  changes nothing, and its `Overflow` has such an item.
+- What an add with a cap or a floor reports is the total by which its sums pass the limit, and is
+  never negative. Afterwards, no item in its range is past the limit.
+- Its books balance: the new total is the old one, plus the amount for each item in the range, less
+  what spilled or plus what was supplied.
+- An add, with or without a limit, is refused exactly when an item of its range would end up outside
+  the range of an Int. It then changes nothing, and its `Overflow` has such an item.
 - A tally's amount below a level is what a floor to it then supplies, and its amount above is what
   a cap removes. Those two laws are in proved.stet.
 - Every call ends, and none panics if its range is inside the array. So no index is out of range,
@@ -156,7 +168,7 @@ ones. These are only tested:
   without.
 - That items stay in 32 bits until one doesn't fit, and that an add descends only at its two ends.
 - That a tally skips the last block of an array when a cap would, even if that block isn't full.
-- The wording of an `Overflow`, and that the reorder report prints what's shown (test/readme.sh).
+- The wording of an `Overflow`, and that the two programs here print what's shown (test/readme.sh).
 
 The tests also compare the array with a plain list, on random updates with ties and with values at
 both ends of 32 and 64 bits. slow/largest.sh runs 2³⁰ items and one more. It needs about 13 GB, so

@@ -14,8 +14,7 @@ fn main() {
   count = tanks.size()
   show("At first", tanks)
 
-  tanks.add(0, count, 10)
-  spilled = tanks.cap(0, count, capacity)
+  spilled = tanks.add_with_cap(0, count, 10, capacity)
   show("Rain adds 10 to each, and {spilled} spills", tanks)
 
   tanks.add(3, count, -30)
