@@ -158,6 +158,7 @@ pub fn ClampedArray.add_with_cap(edit self, from: Int, to: Int, amount: Int, lim
   claim if succeeds {
     result == before[from..to].sum(value => max(value + amount - limit, 0))
   } by {
+    sum_differs_in(@values(), before, from, to)
     spill_adds_up(@values(), before, from, to, amount, limit)
   }
 
@@ -213,6 +214,7 @@ pub fn ClampedArray.add_with_floor(edit self, from: Int, to: Int, amount: Int, l
   claim if succeeds {
     result == before[from..to].sum(value => max(limit - (value + amount), 0))
   } by {
+    sum_differs_in(@values(), before, from, to)
     supply_adds_up(@values(), before, from, to, amount, limit)
   }
 
