@@ -36,3 +36,43 @@ No wrong answer, wrong refusal or panic on a valid range was found.
 - **No bound on time is proved.** The slowest workload lowered a cap in small steps over 16.8 million
   random items. That averaged 27 µs a cap, or 91 µs at 64 bits, as the technique predicts.
 - **A JavaScript build is about 100 times slower** than a native one on the tanks. Its answers match.
+
+## 2027-01-07: review after the questions and the adds with a limit
+
+One bug was found, and it costs only memory. No wrong answer, wrong refusal or panic on a valid range
+was found.
+
+### Bug
+1. **A 64-bit array can take nearly twice the memory that README.md gives.**
+   - Input: in an importing program, keep 5,000 arrays, such as the rows of a terrain, each made by
+     `ClampedArray(List.filled(10_000, 1 << 40))`. Build it with `stet build`.
+   - Right answer: about 460 MB, since README.md says "about 9.2 bytes an item".
+   - What it did: it took 854 MB of resident memory, which is 17 bytes an item. With *longer* rows, of
+     10,048 items, it took 471 MB.
+   - Rows of 1,000 and 100,000 items also took 17 to 18 bytes an item, where 1,024 and 100,032 took
+     under 10. It's the same if the rows start in 32 bits and an add moves them to 64.
+   - One array shows it too. After `add(0, 1, 1 << 40)` on 4,000,001 small items, the program held 17
+     bytes an item, and had peaked at 21. On 4,000,000 items those were 11 and 15.
+   - Arrays that stayed in 32 bits took what README.md says, and so did single ones of 5 to 20 million
+     items at either width.
+
+### What was tried
+- A separate caller against a plain list: about 6 million random updates, each followed by every
+  kind of question, on arrays of 0 to 5 million items. It had ties, sorted items, ranges at the ends of
+  sections, limits beside the items, and sums that just fit or just miss at 32 and 64 bits. About
+  245,000 updates were rightly refused. Changing a copy left the original alone. It ran in optimized
+  builds with and without AVX-512, and a small part in a development build. Wasm, JavaScript and
+  slow/largest.sh weren't run.
+- An add with a limit against the two calls that it replaces, on 400 mixes of data, job, size and
+  width. The amounts reported matched. At worst it took 23% longer, which was 7 ns a call.
+- Memory at many sizes. Neither a question nor a sum that's cut back to its limit made an array grow.
+- In a program that used `stet add`: bad and empty ranges, a claim of its own about `add_with_cap`,
+  `must not panic`, and two of the benchmarks. All behaved as README.md says.
+- The slow case that README.md names and the owner accepted: a tally of ten million random items, half
+  of them past the level, took 16 ms. Listing their stretches took 48 ms.
+- Planted slips, in a copy. A cap or a tally that first read every item of its range still had its
+  claims proved. So did a tally that went down to the summary of every block. Those cost only time,
+  but README.md called more of that proved than is.
+
+### For the owner to decide
+Nothing new.
