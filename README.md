@@ -118,56 +118,54 @@ walking.stet is how a question about a threshold goes along the tree without cha
 
 ## What's proved, and what's tested
 
-These are proved of the code that runs, for arrays of any size and at both widths of item. The first
-seven are claims in clamped.stet, in terms of `values()`, which is the items as a plain list. Your own
-claims can use that too.
+These rules are proved of the code that runs, for arrays of any size and at both widths of item.
 
+- A new array holds the items that it was given, and no call changes its size.
 - Every update changes the items as it would change a plain list one item at a time, and leaves
-  those outside its range alone. No call changes the size.
-- Every item, sum, total, smallest and largest value that a query returns is that list's.
-- Every position, list of stretches and tally is what looking at that list's items one at a time
-  would give. Asking can't change the array, which the compiler checks.
-- The amount that a cap or a floor reports is the change in the sum of the items.
-- What an add with a cap or a floor reports is the total by which its sums pass the limit, and is
-  never negative. Afterwards, no item in its range is past the limit.
+  those outside its range alone.
+- Every item, sum, total, extreme, position, list of stretches and tally that you ask for is what
+  looking at the items one at a time would give. Asking can't change the array.
+- A cap reports exactly how much the total fell, and a floor how much it rose.
+- An add with a cap or a floor leaves no item in its range past the limit. It reports exactly the
+  total by which its sums passed the limit, which is never negative.
 - Its books balance: the new total is the old one, plus the amount for each item in the range, less
   what spilled or plus what was supplied.
-- An add, with or without a limit, is refused exactly when an item of its range would end up outside
-  the range of an Int. It then changes nothing, and its `Overflow` has such an item.
+- An add, with or without a limit, is refused exactly when an item of its range would end up too
+  large or too small for an Int. It then changes nothing, and its `Overflow` has such an item.
 - A tally's amount below a level is what a floor to it then supplies, and its amount above is what
-  a cap removes. Those two laws are in proved.stet.
-- Every call ends, and none panics if its range is inside the array. So no index is out of range,
-  and no share, gap or total overflows.
-- A cap descends into a section that's wholly in its range only if the limit is at or below the
-  second largest value there, and into one that's partly in it only if that holds something above
-  the limit. Likewise for a floor. That covers going down to read as well as to write. It leaves out
-  two things that a cap may do first: finishing the add before it, and moving the items to 64 bits.
-  The rule is `may_descend` in internal/clamping.stet.
-- A tally splits its range at the ends of the held add. In each part, it fetches a block only if
-  that stores an item past the level. If the block is wholly in the part, it must also have two
-  different values past the level and one on the other side. The rule is `may_visit` in
-  internal/tallying.stet.
+  a cap removes.
+- Every call ends, and none panics if its range is inside the array. The range itself is checked on
+  every call.
 
-On the way, the proof shows that each summary is exact once what's pending has reached it, that the
-held add's bounds are right, and that the move to 64 bits and the padding lose or add nothing. Its
-lemmas are in internal/proofs/. proved.stet restates the laws for one section in plain terms: a
-scan, a join, and an add or a clamp that's taken whole. Those are for calls that return.
+The claims are in clamped.stet and proved.stet, and their lemmas are in internal/proofs/. They speak
+of `values()`, which is the items as a plain list, and your own claims can use that too.
 
-A range is checked at run time, and one that's backward or outside the array is a panic.
+Two rules about skipping work are proved in part:
+
+- **A cap goes into a section only when it has to.** If the section is wholly in its range, the limit
+  must be at or below the second largest value there. If it's partly in the range, it must hold
+  something above the limit. Likewise for a floor. See `may_descend` in internal/clamping.stet.
+- **A tally reads a block of 64 items only when it has to.** The block must hold an item past the
+  level. Unless it's at an end of the range or of the latest add, it must hold two different values
+  past the level, and one on the other side. See `may_visit` in internal/tallying.stet.
+
+Each is proved of the call's walk down the tree. That the rest of the call does little work is only
+tested, and so is that a tally skips whole sections, and not just one block at a time. Before its
+walk, a cap may have to finish the latest add, or move the items to 64 bits.
 
 Your own program can't reuse the proof that no call panics. Stet rejects calls to this package from
 code under `must not panic` or `claim never panics`. `must only panic explicitly` works, though there
 you have to test that a stretch is inside the array before you pass it to another call.
 
 The proofs say nothing of time or memory, or of running out of memory, and they trust Stet's compiler
-and its standard library. The times above are measured, and the bounds are the technique's usual
-ones. These are only tested:
+and its standard library. The times and sizes above are measured, and the bounds are the technique's
+usual ones. These are only tested too:
 
 - That caps and questions stay fast, and that the vector instructions give the same answers.
   test/large.sh runs optimized builds on millions of items, at both widths, with AVX-512 and
   without.
 - That items stay in 32 bits until one doesn't fit, and that an add descends only at its two ends.
-- That a tally skips the last block of an array when a cap would, even if that block isn't full.
+- That a tally's rule holds for the last block of an array, even if that block isn't full.
 - The wording of an `Overflow`, and that the two programs here print what's shown (test/readme.sh).
 
 The tests also compare the array with a plain list, on random updates with ties and with values at
