@@ -76,3 +76,44 @@ was found.
 
 ### For the owner to decide
 Nothing new.
+
+## 2027-01-07: review of other targets, deep trees and the caller's list
+
+One new bug was found, and it costs only memory. The last review's bug is still open too. No wrong
+answer, wrong refusal or panic on a valid range was found.
+
+### Bug
+1. **A 64-bit array made from a list that was cut down takes the memory of the list before the cut.**
+   - Input: keep 2,000 rows of 10,048 items, each made as below. Build it with `stet build`.
+     ```stet
+     var list = List.filled_by(200_960, at => (1 << 40) + at)
+     list.retain(item => item % 20 == 0)
+     rows.push(ClampedArray(list))
+     ```
+   - Right answer: about 185 MB, since README.md says "about 9.2 bytes an item", and the caller keeps
+     no list.
+   - What it did: it took 3,246 MB of resident memory, which is 161 bytes an item. The same items took
+     194 MB when passed as `copy list[..]`. With 0 in place of `1 << 40`, it took 97 MB, as promised.
+   - `truncate` does the same as `retain`. A list that was built by `push` shows it less: rows of 10,048
+     items took 14 bytes an item, against 9.4 from `List.filled_by`.
+   - The last review's input doesn't cover this, since 10,048 is one of the sizes that were fine there.
+
+### What was tried
+- Every update and question against a plain list, in Wasm and JavaScript, which the last review left
+  out: about 90,000 random updates in each. Values were near 2⁵³ and at the ends of 32 and 64 bits.
+  Refusals and their wording were checked, and so was changing a copy and going back. The same caller
+  ran 528,000 updates in each of a native build, a `--min` build and an importer's release.
+- Deep trees, against a model of a few hundred runs: 200,000 updates at each of six sizes from 2²² + 1
+  to 2³⁰ + 64 items. Those of up to 2³⁰ moved to 64 bits halfway. Wasm and JavaScript ran up to 2²⁶ + 1
+  items, and the ticket's case 7 at both widths. slow/largest.sh passed. No arm64 build was run.
+- One array read by several threads while each changed its own `Frozen` version, copies changed in
+  tasks, and arrays that were built as constants. All matched the plain list.
+- Arrays kept in a Map, a List and an optional, and called in `stet run` and an importer's tests. No
+  call's time grew as if it copied the array. A development build was up to 50 times slower.
+- The three older benchmarks, before and after the last ticket. The old calls kept their speed, to
+  within this machine's noise.
+- Memory after deep caps, long runs of updates and copies. On rows of 10,048 items or more, it stayed
+  within 0.6 bytes an item of what README.md says.
+
+### For the owner to decide
+Nothing new.
