@@ -1,0 +1,12 @@
+#!/bin/sh
+# Checks the peak memory of an optimized build, in each case of tests/memory.stet.
+set -e
+mkdir -p tmp
+stet build tests/memory.stet -o tmp/memory
+
+status=0
+for name in rows short_rows long_rows moved_rows one_moved narrow_rows one_huge; do
+  printf '%s: ' "$name"
+  tmp/memory "$name" || status=1
+done
+exit $status

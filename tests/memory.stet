@@ -1,0 +1,38 @@
+// Keeps many arrays at once, and checks the program's peak memory: `memory CASE`. A peak never
+// falls, so each case needs a run of its own.
+
+import clamped { ClampedArray }
+import unix { Process }
+
+const large = 1 << 40
+
+// Keeps `count` arrays that each have the same total, in under `max_megabytes`.
+fn keep<E>(count: Int, total: i128, max_megabytes: Int, make: fn() -> ClampedArray fails E) {
+  arrays = List.filled_by(count, _ => make())
+  :ok(_, _, peak) = Process.resource_usage() else panic("can't read the peak memory")
+  Console.print("{peak / 1_000_000} MB, where the limit is {max_megabytes}")
+  if arrays.any(array => array.total() != total) { panic("a wrong total") }
+  if peak >= max_megabytes * 1_000_000 { panic("too much memory") }
+}
+
+fn filled(size: Int, item: Int) -> ClampedArray { ClampedArray(List.filled(size, item)) }
+
+fn moved_by_an_add(size: Int) -> ClampedArray {
+  var array = filled(size, 1)
+  array.add(0, 1, large)
+  array
+}
+
+fn main() {
+  [name] = Env.args() else panic("usage: memory CASE")
+  match name {
+    "rows" => keep(5000, 10_995_116_277_760_000, 500, () => filled(10_000, large))
+    "short_rows" => keep(50_000, 1000 * large, 530, () => filled(1000, large))
+    "long_rows" => keep(500, 100_000 * large, 500, () => filled(100_000, large))
+    "moved_rows" => keep(5000, 1_099_511_637_776, 500, () => moved_by_an_add(10_000))
+    "one_moved" => keep(1, 1_099_515_627_777, 63, () => moved_by_an_add(4_000_001))
+    "narrow_rows" => keep(5000, 0, 250, () => filled(10_000, 0))
+    "one_huge" => keep(1, 21_990_233_655_031_627_776, 200, () => filled(20_000_001, large))
+    else => panic("no such case")
+  }
+}
