@@ -88,11 +88,7 @@ the level, a tally may have to visit them all, every time,** since unlike a cap 
 equal. On ten million random items (bench/questions.stet), a `find_` call takes under 1 µs. A tally
 takes under 2 µs if all of them are past the level, and about 35 ms if half are.
 
-The array takes about 4.6 bytes an item while every item fits in 32 bits. The first update that makes
-one too large or too small for that moves them all to 64 bits, in O(n) time. From then on it takes
-about 9.2 bytes an item, and calls are slower. The move itself needs room for both. A sum that's
-cut back to its limit in the same call doesn't cause it. An array of over 2³⁰ items always uses 64
-bits, and even the smallest takes about 1 KB.
+Calls are slower once the items have moved to 64 bits, as Memory explains below.
 
 bench/tanks.stet runs five million jobs on a row of tanks, over ranges of every scale. Most are an add
 and then a cap or a floor, and the rest are queries and a few assignments. These times are from one
@@ -106,6 +102,26 @@ a third longer. The peak includes the caller's own list of the items.
 | 10,000,000 | 4.5 s | 0.9 µs | 123 MB |
 
 bench/main.stet times each kind of call by itself, on larger values.
+
+## Memory
+
+Items are kept in 32 bits while every one of them fits. The first update that makes one too large or
+too small for that moves them all to 64 bits for good, in O(n) time. A sum that's cut back to its
+limit in the same call doesn't cause it. An array of over 2³⁰ items always uses 64 bits.
+
+| Width | Usual bytes an item | Most bytes an item | Plus, at most, bytes an array |
+|-|-:|-:|-:|
+| 32 bits | 4.6 | 6.5 | 2500 |
+| 64 bits | 9.2 | 12 | 4500 |
+
+The last two columns are a bound at every length, so 1,000 items in 64 bits take at most 16,500
+bytes. It allows for the scratch space that a cap or a floor keeps, about half a byte an item, and
+for the gaps that the allocator leaves when arrays differ in length, or move to 64 bits long after
+they're made. Without those, an item is within 5% of the usual figure.
+
+Making an array briefly needs room for your list too, and the move needs room for both widths. Allow
+another 25 MB, once for the whole program, for freed memory that the allocator keeps. All of this is
+the peak resident size of an optimized native program.
 
 ## How it works
 
@@ -164,6 +180,8 @@ usual ones. These are only tested too:
 - That caps and questions stay fast, and that the vector instructions give the same answers.
   test/large.sh runs optimized builds on millions of items, at both widths, with AVX-512 and
   without.
+- The bound on memory. test/memory_bound.sh reads it from the table above, and tries it on arrays of
+  drawn lengths, with every update that can move them to 64 bits.
 - That items stay in 32 bits until one doesn't fit, and that an add descends only at its two ends.
 - That a tally's rule holds for the last block of an array, even if that block isn't full.
 - The wording of an `Overflow`, and that the two programs here print what's shown (test/readme.sh).

@@ -1,0 +1,11 @@
+#!/bin/sh
+# Checks README.md's bound on memory in an optimized build, with a drawn case for each seed.
+set -e
+mkdir -p tmp
+stet build tests/memory_bound.stet -o tmp/memory_bound
+
+status=0
+for seed in $(seq 160); do
+  tmp/memory_bound "$seed" || status=1
+done
+exit $status
