@@ -100,7 +100,11 @@ pub simd fn Tree.new(take items: List<T>) -> Tree<T> {
   size = items.size
   last = items.last() else 0
   top = top_level(size)
-  items.grow_to(size.round_up(block_size), last)
+
+  // Left to itself, a full list would double its room to take the padding.
+  padded_size = size.round_up(block_size)
+  items.reserve_exact(padded_size - size)
+  items.grow_to(padded_size, last)
   (starts, node_count) = level_starts(size, top)
   var tree = Tree {
     size,
