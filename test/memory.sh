@@ -5,7 +5,8 @@ mkdir -p tmp
 stet build tests/memory.stet -o tmp/memory
 
 status=0
-for name in rows short_rows long_rows moved_rows one_moved narrow_rows one_huge; do
+for name in rows short_rows long_rows moved_rows one_moved thinned_rows cut_rows grown_rows \
+  narrow_rows one_huge; do
   printf '%s: ' "$name"
   tmp/memory "$name" || status=1
 done

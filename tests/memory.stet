@@ -23,6 +23,26 @@ fn moved_by_an_add(size: Int) -> ClampedArray {
   array
 }
 
+fn thinned_to_a_twentieth() -> ClampedArray {
+  var readings = List.filled_by(200_960, at => large + at)
+  readings.retain(reading => (reading - large) % 20 == 0)
+  array = ClampedArray(readings)
+  if array.size() != 10_048 or array.max(0, 10_048) != 1_099_511_828_716 { panic("wrong items") }
+  array
+}
+
+fn cut(from_size: Int, to_size: Int) -> ClampedArray {
+  var items = List.filled(from_size, large)
+  items.truncate(to_size)
+  ClampedArray(items)
+}
+
+fn grown(size: Int) -> ClampedArray {
+  var items = List<Int>()
+  while items.size < size { items.push(large) }
+  ClampedArray(items)
+}
+
 fn main() {
   [name] = Env.args() else panic("usage: memory CASE")
   match name {
@@ -31,6 +51,9 @@ fn main() {
     "long_rows" => keep(500, 100_000 * large, 500, () => filled(100_000, large))
     "moved_rows" => keep(5000, 1_099_511_637_776, 500, () => moved_by_an_add(10_000))
     "one_moved" => keep(1, 1_099_515_627_777, 63, () => moved_by_an_add(4_000_001))
+    "thinned_rows" => keep(2000, 11_047_893_845_415_808, 210, () => thinned_to_a_twentieth())
+    "cut_rows" => keep(2000, 11_047_892_835_893_248, 210, () => cut(200_960, 10_048))
+    "grown_rows" => keep(5000, 10_048 * large, 500, () => grown(10_048))
     "narrow_rows" => keep(5000, 0, 250, () => filled(10_000, 0))
     "one_huge" => keep(1, 21_990_233_655_031_627_776, 200, () => filled(20_000_001, large))
     else => panic("no such case")
