@@ -24,7 +24,7 @@ None.
 11. Its books balance: the new total is the old one, plus the amount for each item in the range, less
     what spilled or plus what was supplied. What it reports is exact, and never negative.
 12. An array takes no more memory than README.md's bound for its length and width, whatever that
-    length is, and whichever update moved it to 64 bits.
+    length is, however its list was built, and whichever update moved it to 64 bits.
 
 ## Other rules
 - **When an add with a cap or a floor would overflow.** It's one update, so rule 4 goes by what the

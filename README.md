@@ -114,10 +114,11 @@ limit in the same call doesn't cause it. An array of over 2³⁰ items always us
 | 32 bits | 4.6 | 6.5 | 2500 |
 | 64 bits | 9.2 | 12 | 4500 |
 
-The last two columns are a bound at every length, so 1,000 items in 64 bits take at most 16,500
-bytes. It allows for the scratch space that a cap or a floor keeps, about half a byte an item, and
-for the gaps that the allocator leaves when arrays differ in length, or move to 64 bits long after
-they're made. Without those, an item is within 5% of the usual figure.
+The last two columns are a bound at every length, however the list was built. So 1,000 items in 64
+bits take at most 16,500 bytes. It allows for the scratch space that a cap or a floor keeps, about
+half a byte an item, and for the gaps that the allocator leaves when arrays differ in length, or move
+to 64 bits long after they're made. Without those, count the usual figure and 5% more for each item,
+and the last column as before.
 
 Making an array briefly needs room for your list too, and the move needs room for both widths. Allow
 another 25 MB, once for the whole program, for freed memory that the allocator keeps. All of this is
@@ -181,7 +182,8 @@ usual ones. These are only tested too:
   test/large.sh runs optimized builds on millions of items, at both widths, with AVX-512 and
   without.
 - The bound on memory. test/memory_bound.sh reads it from the table above, and tries it on arrays of
-  drawn lengths, with every update that can move them to 64 bits.
+  drawn lengths, from lists that are built in five ways, with every update that can move them to
+  64 bits.
 - That items stay in 32 bits until one doesn't fit, and that an add descends only at its two ends.
 - That a tally's rule holds for the last block of an array, even if that block isn't full.
 - The wording of an `Overflow`, and that the two programs here print what's shown (test/readme.sh).

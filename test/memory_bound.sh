@@ -5,7 +5,7 @@ mkdir -p tmp
 stet build tests/memory_bound.stet -o tmp/memory_bound
 
 status=0
-for seed in $(seq 160); do
+for seed in $(seq 240); do
   tmp/memory_bound "$seed" || status=1
 done
 exit $status

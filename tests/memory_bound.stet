@@ -22,10 +22,16 @@ type Widening =
   | add_with_cap
   | add_with_floor
 
+// How each list is built. All but the first leave it with spare room.
+type Source = exact | grown | reserved | cut | thinned
+
 type Lengths = equal | mixed | rising | falling
 
 data Plan {
   widening: Widening,
+  source: Source,
+  // How many times the room that it needs a list has, if it's reserved, cut or thinned.
+  surplus: Int,
   longest: Int,
   lengths: Lengths,
   // Whether the arrays are all made before any is updated.
@@ -34,13 +40,17 @@ data Plan {
   is_capped_deeply: Bool,
 }
 
-// The seeds take turns at the ways to widen, so that none is left out.
+// The seeds take turns at the ways to widen and to build a list, so that no pair is left out. Every
+// other one starts in 64 bits, where an array could keep the list that it's given.
 fn draw_plan(seed: Int, edit rng: Rng) -> Plan {
   // Half of the lengths have just one item in their last block, which wastes the most.
   length = rng.between(1, 1 << rng.between(0, 20))
   is_plain = rng.chance(0.4)
+  turn = seed / 2
   Plan {
-    widening: Widening.all[seed % Widening.all.size],
+    widening: if seed % 2 == 1 { :from_the_start } else { Widening.all[turn % Widening.all.size] },
+    source: Source.all[turn % Source.all.size],
+    surplus: rng.between(2, 6),
     longest: if rng.chance(0.5) { length } else { length / 64 * 64 + 1 },
     lengths: if is_plain { :equal } else { Lengths.all[rng.below(Lengths.all.size)] },
     is_updated_later: not is_plain and rng.chance(0.5),
@@ -66,7 +76,37 @@ fn Plan.length(self, number: Int, count: Int, edit rng: Rng) -> Int {
   }
 }
 
-fn Plan.list(self, length: Int) -> List<Int> { List.filled_by(length, at => @ground() + at % 4) }
+fn Plan.list(self, length: Int) -> List<Int> {
+  var items = List<Int>()
+  match @source {
+    :exact => items = List.filled(length, 0)
+    :grown => while items.size < length { items.push(0) }
+    :reserved => {
+      items.reserve(length * @surplus)
+      items.grow_to(length, 0)
+    }
+    :cut => {
+      items = List.filled(length * @surplus, 1)
+      items.truncate(length)
+    }
+    :thinned => {
+      items = List.filled_by(length * @surplus, at => at % @surplus)
+      items.retain(item => item == 0)
+    }
+  }
+
+  for at in 0..length { items[at] = @ground() + at % 4 }
+  items
+}
+
+// The most memory that one of the lists takes.
+fn Plan.list_bytes(self) -> Int {
+  8 * @longest * match @source {
+    :exact => 1
+    :grown => 2
+    else => @surplus
+  }
+}
 
 fn Plan.update(self, edit array: ClampedArray) {
   match @widening {
@@ -118,7 +158,7 @@ fn main() -> u8 {
   items = arrays.sum(array => array.size())
 
   // One list, and what the allocator keeps. That's less than README.md allows, so as to hide less.
-  passing = 8 * plan.longest + 4_000_000 + 16 * plan.longest
+  passing = plan.list_bytes() + 4_000_000 + 16 * plan.longest
   limit = F64(items) * per_item + F64(count) * promise.most_per_array + F64(passing)
   if F64(peak) <= limit { return 0 }
   Console.print("seed {seed}: {peak} bytes is over {limit.round()}, for {count} arrays of {plan}")
