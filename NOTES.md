@@ -1,7 +1,12 @@
 # Notes
 
 ## Open questions
-None.
+- **May a very long list keep its spare room?** The bound on memory should hold however a list was
+  built, and one array from 20,000,001 large items should peak under 200 MB. Both can't hold for every
+  list. Stet can't tell how much spare room a list has, and frees it only by a copy, which would peak
+  at 320 MB. For now a list of up to 12 million items is copied, which stays under 200 MB, and a
+  longer one that needs 64 bits is kept. Copying every list would remove rule 12's exception, at that
+  cost. The size is `max_refitted_size` in internal/storage.stet.
 
 ## Rules that always hold
 1. Every item, sum and extreme is what I'd get by changing the items one at a time, and every answer
@@ -24,7 +29,8 @@ None.
 11. Its books balance: the new total is the old one, plus the amount for each item in the range, less
     what spilled or plus what was supplied. What it reports is exact, and never negative.
 12. An array takes no more memory than README.md's bound for its length and width, whatever that
-    length is, however its list was built, and whichever update moved it to 64 bits.
+    length is, however its list was built, and whichever update moved it to 64 bits. The exception is
+    the spare room of a list of over 12 million items that needs 64 bits (see Open questions).
 
 ## Other rules
 - **When an add with a cap or a floor would overflow.** It's one update, so rule 4 goes by what the

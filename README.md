@@ -114,11 +114,15 @@ limit in the same call doesn't cause it. An array of over 2³⁰ items always us
 | 32 bits | 4.6 | 6.5 | 2500 |
 | 64 bits | 9.2 | 12 | 4500 |
 
-The last two columns are a bound at every length, however the list was built. So 1,000 items in 64
-bits take at most 16,500 bytes. It allows for the scratch space that a cap or a floor keeps, about
-half a byte an item, and for the gaps that the allocator leaves when arrays differ in length, or move
-to 64 bits long after they're made. Without those, count the usual figure and 5% more for each item,
-and the last column as before.
+The last two columns are a bound at every length, so 1,000 items in 64 bits take at most 16,500
+bytes. It allows for the scratch space that a cap or a floor keeps, about half a byte an item, and
+for the gaps that the allocator leaves when arrays differ in length, or move to 64 bits long after
+they're made. Without those, count the usual figure and 5% more for each item, and the last column
+as before.
+
+It doesn't matter how the list was built, with one exception. **A list of over 12 million items that
+needs 64 bits becomes the array's own storage, with any spare room that it has,** since a copy would
+double the peak. If you cut such a list down, call its `shrink_to_fit()` before you make the array.
 
 Making an array briefly needs room for your list too, and the move needs room for both widths. Allow
 another 25 MB, once for the whole program, for freed memory that the allocator keeps. All of this is

@@ -56,6 +56,10 @@ fn main() {
     "grown_rows" => keep(5000, 10_048 * large, 500, () => grown(10_048))
     "narrow_rows" => keep(5000, 0, 250, () => filled(10_000, 0))
     "one_huge" => keep(1, 21_990_233_655_031_627_776, 200, () => filled(20_000_001, large))
+    // These are the longest list that's copied, and the shortest that isn't.
+    "longest_cut" => keep(4, i128(12_000_000) * large, 650, () => cut(24_000_000, 12_000_000))
+    "longest_copied" => keep(1, i128(12_000_000) * large, 200, () => filled(12_000_000, large))
+    "shortest_kept" => keep(1, i128(12_000_001) * large, 120, () => filled(12_000_001, large))
     else => panic("no such case")
   }
 }
