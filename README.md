@@ -88,7 +88,7 @@ the level, a tally may have to visit them all, every time,** since unlike a cap 
 equal. On ten million random items (bench/questions.stet), a `find_` call takes under 1 µs. A tally
 takes under 2 µs if all of them are past the level, and about 35 ms if half are.
 
-Calls are slower once the items have moved to 64 bits, as Memory explains below.
+Calls are slower once the items are in 64 bits. Memory, below, says when that is.
 
 bench/tanks.stet runs five million jobs on a row of tanks, over ranges of every scale. Most are an add
 and then a cap or a floor, and the rest are queries and a few assignments. These times are from one
@@ -124,9 +124,9 @@ It doesn't matter how the list was built, with one exception. **A list of over 1
 needs 64 bits becomes the array's own storage, with any spare room that it has,** since a copy would
 double the peak. If you cut such a list down, call its `shrink_to_fit()` before you make the array.
 
-Making an array briefly needs room for your list too, and the move needs room for both widths. Allow
-another 25 MB, once for the whole program, for freed memory that the allocator keeps. All of this is
-the peak resident size of an optimized native program.
+Making an array briefly needs room for your list too, or twice that if you go on using the list. The
+move needs room for both widths. Allow another 40 MB, once for the whole program, for freed memory
+that the allocator keeps. All of this is the peak resident size of an optimized native program.
 
 ## How it works
 
@@ -187,7 +187,7 @@ usual ones. These are only tested too:
   without.
 - The bound on memory. test/memory_bound.sh reads it from the table above, and tries it on arrays of
   drawn lengths, from lists that are built in five ways, with every update that can move them to
-  64 bits.
+  64 bits. test/memory.sh has exact cases, of up to 20 million items in an array.
 - That items stay in 32 bits until one doesn't fit, and that an add descends only at its two ends.
 - That a tally's rule holds for the last block of an array, even if that block isn't full.
 - The wording of an `Overflow`, and that the two programs here print what's shown (test/readme.sh).

@@ -157,8 +157,9 @@ fn main() -> u8 {
   per_item = if plan.is_usual() { promise.usual_per_item * 1.05 } else { promise.most_per_item }
   items = arrays.sum(array => array.size())
 
-  // One list, and what the allocator keeps. That's less than README.md allows, so as to hide less.
-  passing = plan.list_bytes() + 4_000_000 + 16 * plan.longest
+  // One list, and what the allocator keeps, which may include the gap that another left. With short
+  // lists that's well under the 40 MB that README.md allows, which would hide too much.
+  passing = plan.list_bytes() + min(plan.list_bytes() + 8 * plan.longest + 4_000_000, 40_000_000)
   limit = F64(items) * per_item + F64(count) * promise.most_per_array + F64(passing)
   if F64(peak) <= limit { return 0 }
   Console.print("seed {seed}: {peak} bytes is over {limit.round()}, for {count} arrays of {plan}")
