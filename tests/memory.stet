@@ -6,13 +6,26 @@ import unix { Process }
 
 const large = 1 << 40
 
+fn check_peak(max_megabytes: Int) {
+  :ok(_, _, peak) = Process.resource_usage() else panic("can't read the peak memory")
+  Console.print("{peak / 1_000_000} MB, where the limit is {max_megabytes}")
+  if peak >= max_megabytes * 1_000_000 { panic("too much memory") }
+}
+
 // Keeps `count` arrays that each have the same total, in under `max_megabytes`.
 fn keep<E>(count: Int, total: i128, max_megabytes: Int, make: fn() -> ClampedArray fails E) {
   arrays = List.filled_by(count, _ => make())
-  :ok(_, _, peak) = Process.resource_usage() else panic("can't read the peak memory")
-  Console.print("{peak / 1_000_000} MB, where the limit is {max_megabytes}")
+  check_peak(max_megabytes)
   if arrays.any(array => array.total() != total) { panic("a wrong total") }
-  if peak >= max_megabytes * 1_000_000 { panic("too much memory") }
+}
+
+// Keeps arrays of rising lengths, so that none fits in the gap that an earlier one's list left.
+// They have 50 million items in all, and each list is `surplus` times too long before it's cut.
+fn keep_rising(count: Int, surplus: Int) {
+  step = 100_000_000 / (count * (count + 1))
+  arrays = List.filled_by(count, row => cut((row + 1) * step * surplus, (row + 1) * step))
+  check_peak(520)
+  if arrays.any(array => array.total() != i128(array.size()) * large) { panic("a wrong total") }
 }
 
 fn filled(size: Int, item: Int) -> ClampedArray { ClampedArray(List.filled(size, item)) }
@@ -54,6 +67,8 @@ fn main() {
     "thinned_rows" => keep(2000, 11_047_893_845_415_808, 210, () => thinned_to_a_twentieth())
     "cut_rows" => keep(2000, 11_047_892_835_893_248, 210, () => cut(200_960, 10_048))
     "grown_rows" => keep(5000, 10_048 * large, 500, () => grown(10_048))
+    "rising_rows" => keep_rising(1000, 1)
+    "rising_cut_rows" => keep_rising(110, 3)
     "narrow_rows" => keep(5000, 0, 250, () => filled(10_000, 0))
     "one_huge" => keep(1, 21_990_233_655_031_627_776, 200, () => filled(20_000_001, large))
     // These are the longest list that's copied, and the shortest that isn't.
