@@ -44,9 +44,17 @@ fn thinned_to_a_twentieth() -> ClampedArray {
   array
 }
 
-fn cut(from_size: Int, to_size: Int) -> ClampedArray {
+fn cut(from_size: Int, to_size: Int, item: Int = large) -> ClampedArray {
+  var items = List.filled(from_size, item)
+  items.truncate(to_size)
+  ClampedArray(items)
+}
+
+// This is what README.md advises for a list that's too long to be copied.
+fn cut_and_shrunk(from_size: Int, to_size: Int) -> ClampedArray {
   var items = List.filled(from_size, large)
   items.truncate(to_size)
+  items.shrink_to_fit()
   ClampedArray(items)
 }
 
@@ -70,11 +78,14 @@ fn main() {
     "rising_rows" => keep_rising(1000, 1)
     "rising_cut_rows" => keep_rising(110, 3)
     "narrow_rows" => keep(5000, 0, 250, () => filled(10_000, 0))
+    "narrow_cut_rows" => keep(2000, 70_336, 110, () => cut(200_960, 10_048, 7))
     "one_huge" => keep(1, 21_990_233_655_031_627_776, 200, () => filled(20_000_001, large))
     // These are the longest list that's copied, and the shortest that isn't.
     "longest_cut" => keep(4, i128(12_000_000) * large, 650, () => cut(24_000_000, 12_000_000))
     "longest_copied" => keep(1, i128(12_000_000) * large, 200, () => filled(12_000_000, large))
     "shortest_kept" => keep(1, i128(12_000_001) * large, 120, () => filled(12_000_001, large))
+    "shrunk" =>
+      keep(6, 13_194_140_632_823_627_776, 900, () => cut_and_shrunk(24_000_000, 12_000_001))
     else => panic("no such case")
   }
 }
