@@ -9,14 +9,13 @@ pub module
 // No index, sum or conversion in the package can fail, so long as a call meets its `require`.
 must not panic
 
-import ./internal/front { Front }
+import ./internal/front { Front, Outcome }
 import ./internal/proofs/values {
   added, clamped, item, spill_adds_up, sum_differs_in, supply_adds_up, total_is_small, total_is_sum,
   total_rises,
 }
 import ./internal/stretch
 import ./internal/threshold as thresholds
-import ./internal/tree { Bounds }
 
 pub type ClampedArray { front: Front, size: Size, total: i128 }
   claim @size == @front.values().size and @total == @front.values().sum()
@@ -83,7 +82,10 @@ pub fn ClampedArray.add(edit self, from: Int, to: Int, amount: Int) fails Overfl
   }
 
   if from == to { return }
-  if @front.add(from, to, amount) is some(full) { fail Overflow { item: full, amount } }
+  if @front.add(from, to, amount) is :no_room(extremes) {
+    fail Overflow { item: if amount > 0 { extremes.largest } else { extremes.smallest }, amount }
+  }
+
   proof sum_differs_in(@front.values(), before, from, to)
   proof total_rises(@front.values(), before, from, to, from, to, amount)
   proof total_is_small(@front.values(), 0, @size)
@@ -171,9 +173,12 @@ pub fn ClampedArray.add_with_cap(edit self, from: Int, to: Int, amount: Int, lim
     @total() == (old self).total() + amount * (to - from) - result
   }
 
+  // A cap only rescues a sum that's too large, and that takes a positive amount. With any other, a
+  // sum that doesn't fit is too small, cap or no cap. A plain add then does what's needed: it moves
+  // the items to 64 bits, or fails before anything has been capped.
   if amount <= 0 {
     @add(from, to, amount)
-  } else if @add_if_room(from, to, amount) is some(extremes) {
+  } else if @add_if_room(from, to, amount) is :no_room(extremes) {
     // A sum is too large to store, though what's left of it may not be. So the cap goes first, to
     // the level that the add takes to the limit. If that's below every item, they all reach it.
     level = i128(limit) - amount
@@ -227,9 +232,11 @@ pub fn ClampedArray.add_with_floor(edit self, from: Int, to: Int, amount: Int, l
     @total() == (old self).total() + amount * (to - from) + result
   }
 
+  // A floor only rescues a sum that's too small, and that takes a negative amount. With any other,
+  // a plain add does what's needed, as in `add_with_cap`.
   if amount >= 0 {
     @add(from, to, amount)
-  } else if @add_if_room(from, to, amount) is some(extremes) {
+  } else if @add_if_room(from, to, amount) is :no_room(extremes) {
     // A sum is too small to store, so the floor goes first, as a cap does in `add_with_cap`.
     level = i128(limit) - amount
     if level > extremes.largest {
@@ -244,12 +251,11 @@ pub fn ClampedArray.add_with_floor(edit self, from: Int, to: Int, amount: Int, l
   @floor(from, to, limit)
 }
 
-// Adds `amount` to each item in a range, if the sums can be stored as the items are now. Otherwise
-// it changes nothing, and returns the range's extremes.
-inline fn ClampedArray.add_if_room(edit self, from: Size, to: Size, amount: Int) -> Bounds? {
+// Adds `amount` to each item in a range, if the sums can be stored as the items are now.
+inline fn ClampedArray.add_if_room(edit self, from: Size, to: Size, amount: Int) -> Outcome {
   spec before = (old self).values()
   proved require from <= to <= @size
-  claim if result is some(extremes) {
+  claim if result is :no_room(extremes) {
     identical(self, old self) and extremes.are_extremes(before, from, to)
   } else {
     @values() == added(before, from, to, amount)
@@ -257,14 +263,14 @@ inline fn ClampedArray.add_if_room(edit self, from: Size, to: Size, amount: Int)
       and every at in from..to { is_an_int(before[at] + amount) }
   }
 
-  if from == to { return none }
-  if @front.add_if_room(from, to, amount) is some(extremes) { return extremes }
+  if from == to { return :made }
+  if @front.add_if_room(from, to, amount) is :no_room(extremes) { return :no_room(extremes) }
   proof sum_differs_in(@front.values(), before, from, to)
   proof total_rises(@front.values(), before, from, to, from, to, amount)
   proof total_is_small(@front.values(), 0, @size)
   proof total_is_sum(@front.values(), 0, @size)
   @total += i128(amount) * (to - from)
-  none
+  :made
 }
 
 // Brings each item in a range within `low..=high`, and returns the change in the total.

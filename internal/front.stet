@@ -25,6 +25,9 @@ data Add { from: Size, to: Size, amount: Int, bounds: Bounds }
 
 const no_add = Add { from: 0, to: 0, amount: 0, bounds: Bounds { smallest: 0, largest: 0 } }
 
+// How an add went. One that had no room changed nothing, and gives the extremes of its range.
+pub type Outcome = made | no_room(Bounds)
+
 // The true items, which are the stored ones with the held add made.
 pub spec fn Front.values(self) -> [Int] {
   claim result.size <= 1 << 48 and every at in 0..result.size { fits<Int>(result[at]) }
@@ -49,35 +52,34 @@ inline fn Front.hold(edit self, next: Add) {
   @held = next
 }
 
-// Adds `amount` to each item in a range. If that would overflow, it changes nothing, and returns an
-// item that has no room.
-pub fn Front.add(edit self, from: Size, to: Size, amount: Int) -> Int? {
+// Adds `amount` to each item in a range, if the sums fit in an Int. That may move the items to 64
+// bits.
+pub fn Front.add(edit self, from: Size, to: Size, amount: Int) -> Outcome {
   spec before = (old self).values()
   proved require from < to <= before.size
-  claim if result is some(full) {
+  claim if result is :no_room(extremes) {
     identical(self, old self)
-      and not fits<Int>(full + amount)
-      and any at in from..to { before[at] == full }
+      and extremes.are_extremes(before, from, to)
+      and not (fits<Int>(extremes.smallest + amount) and fits<Int>(extremes.largest + amount))
   } else {
     @values() == added(before, from, to, amount)
       and every at in from..to { fits<Int>(before[at] + amount) }
   }
 
-  extremes = try @add_if_room(from, to, amount)
-  bounds = moved(extremes, amount)
-    else return if amount > 0 { extremes.largest } else { extremes.smallest }
+  if @add_if_room(from, to, amount) is :no_room(extremes) {
+    bounds = moved(extremes, amount) else return :no_room(extremes)
+    @storage.make_room(bounds)
+    @hold(Add { from, to, amount, bounds })
+  }
 
-  @storage.make_room(bounds)
-  @hold(Add { from, to, amount, bounds })
-  none
+  :made
 }
 
 // Adds `amount` to each item in a range, if the sums fit at the width that items are stored at.
-// Otherwise it changes nothing, and returns the range's extremes.
-pub inline fn Front.add_if_room(edit self, from: Size, to: Size, amount: Int) -> Bounds? {
+pub inline fn Front.add_if_room(edit self, from: Size, to: Size, amount: Int) -> Outcome {
   spec before = (old self).values()
   proved require from < to <= before.size
-  claim if result is some(extremes) {
+  claim if result is :no_room(extremes) {
     identical(self, old self) and extremes.are_extremes(before, from, to)
   } else {
     @values() == added(before, from, to, amount)
@@ -89,14 +91,14 @@ pub inline fn Front.add_if_room(edit self, from: Size, to: Size, amount: Int) ->
   // If the rough bounds have room, as they nearly always do, there's no need to search the range.
   if @rough_bounds_after(from, to, amount) is some(bounds) and @storage.has_room(bounds) {
     @hold(Add { from, to, amount, bounds })
-    return none
+    return :made
   }
 
   extremes = @extremes(from, to)
-  bounds = moved(extremes, amount) else return extremes
-  if not @storage.has_room(bounds) { return extremes }
+  bounds = moved(extremes, amount) else return :no_room(extremes)
+  if not @storage.has_room(bounds) { return :no_room(extremes) }
   @hold(Add { from, to, amount, bounds })
-  none
+  :made
 }
 
 // Returns bounds that a range would be within after an add, or none if they're past an Int's.

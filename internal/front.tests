@@ -7,25 +7,27 @@ const bottom = Int(i32.min_value())
 
 pub fn is_stored_wide(front: Front) -> Bool { is_wide(front.storage) }
 
+fn no_room(smallest: Int, largest: Int) -> Outcome { :no_room(Bounds { smallest, largest }) }
+
 test "an add widens only when an item of its range needs it" {
   var front = Front.new([bottom, top])
-  expect front.add(0, 1, top - bottom) is none and not is_wide(front.storage)
-  expect front.add(0, 2, Int.max_value()) == top and not is_wide(front.storage)
-  expect front.add(1, 2, 1) is none and is_wide(front.storage)
+  expect front.add(0, 1, top - bottom) is :made and not is_wide(front.storage)
+  expect front.add(0, 2, Int.max_value()) == no_room(top, top) and not is_wide(front.storage)
+  expect front.add(1, 2, 1) is :made and is_wide(front.storage)
   expect front.items(0, 2) == [top, top + 1]
 }
 
 test "an add that has no room at this width can be left unmade" {
   var front = Front.new([bottom, 5, top])
-  expect front.add_if_room(1, 3, each(1, Int.max_value())) == Bounds { smallest: 5, largest: top }
-  expect front.add_if_room(0, 2, top - 5) is none
+  expect front.add_if_room(1, 3, each(1, Int.max_value())) == no_room(5, top)
+  expect front.add_if_room(0, 2, top - 5) is :made
   expect front.items(0, 3) == [-6, top, top] and not is_wide(front.storage)
 }
 
 test "queries allow for a held add, however their ranges meet it" {
   var front = Front.new([3, 1, 4, 1, 5, 9])
   amount = each(-10, 2, 10)
-  expect front.add(2, 4, amount) is none
+  expect front.add(2, 4, amount) is :made
   items = [3, 1, 4 + amount, 1 + amount, 5, 9]
   for from in 0..items.size {
     expect front.get(from) == items[from]
@@ -41,7 +43,7 @@ test "queries allow for a held add, however their ranges meet it" {
 
 test "a cap leaves an add held only if it's inside its range and has nothing to do" {
   var front = Front.new(List.filled_by(200, i => i))
-  expect front.add(0, 64, 10) is none
+  expect front.add(0, 64, 10) is :made
   expect front.clamp(0, 64, 0, 73) == 0 and front.held.amount == 10
   (to, high) = each((64, 72), (75, 73))
   expect front.clamp(0, to, 0, high) == -1 and front.held == no_add
@@ -49,10 +51,10 @@ test "a cap leaves an add held only if it's inside its range and has nothing to 
 
 test "a refused add leaves the one before it held" {
   var front = Front.new([1, 2, Int.max_value() - 5])
-  expect front.add(1, 3, 5) is none
+  expect front.add(1, 3, 5) is :made
   before = copy front
-  expect front.add(0, 3, 1) == Int.max_value() and front.held == before.held
-  expect front.add(0, 2, 1) is none and front.items(0, 3) == [2, 8, Int.max_value()]
+  expect front.add(0, 3, 1) == no_room(1, Int.max_value()) and front.held == before.held
+  expect front.add(0, 2, 1) is :made and front.items(0, 3) == [2, 8, Int.max_value()]
 }
 
 type Length = Int where 1 <= it <= 2500
@@ -82,7 +84,7 @@ test "items move to 64 bits at the first update that needs it, and no sooner" (
       0 => _ = front.clamp(from, to, Int.min_value(), edge)
       1 => _ = front.clamp(from, to, edge, Int.max_value())
       2 => _ = front.clamp(from, to, edge, edge)
-      else => expect front.add(from, to, edge - nearest) is none
+      else => expect front.add(from, to, edge - nearest) is :made
     }
 
     expect is_wide(front.storage) == needs_64_bits(front.items(0, size))
