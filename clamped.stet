@@ -9,16 +9,13 @@ pub module
 // No index, sum or conversion in the package can fail, so long as a call meets its `require`.
 must not panic
 
-import ./internal/front { Front, Outcome }
-import ./internal/proofs/values {
-  added, clamped, item, spill_adds_up, sum_differs_in, supply_adds_up, total_is_small, total_is_sum,
-  total_rises,
-}
+import ./internal/front { Front }
+import ./internal/proofs/values { clamped, spill_adds_up, sum_differs_in, supply_adds_up }
 import ./internal/stretch
 import ./internal/threshold as thresholds
 
-pub type ClampedArray { front: Front, size: Size, total: i128 }
-  claim @size == @front.values().size and @total == @front.values().sum()
+pub type ClampedArray { front: Front, size: Size }
+  claim @size == @front.values().size
   claim every pub method { @size() == (old self).size() }
 
 // An add was refused, because `item` plus `amount` doesn't fit in an Int.
@@ -50,9 +47,7 @@ pub fn ClampedArray.new(take items: List<Int>) -> ClampedArray {
   claim result.values() == items
 
   size = items.size
-  front = Front.new(items)
-  total = if size == 0 { 0 } else { front.sum(0, size) }
-  ClampedArray { front, size, total }
+  ClampedArray { front: Front.new(items), size }
 }
 
 pub fn ClampedArray.size(self) -> Size {
@@ -85,12 +80,6 @@ pub fn ClampedArray.add(edit self, from: Int, to: Int, amount: Int) fails Overfl
   if @front.add(from, to, amount) is :no_room(extremes) {
     fail Overflow { item: if amount > 0 { extremes.largest } else { extremes.smallest }, amount }
   }
-
-  proof sum_differs_in(@front.values(), before, from, to)
-  proof total_rises(@front.values(), before, from, to, from, to, amount)
-  proof total_is_small(@front.values(), 0, @size)
-  proof total_is_sum(@front.values(), 0, @size)
-  @total += i128(amount) * (to - from)
 }
 
 // Sets each item in a range to `value`.
@@ -160,6 +149,7 @@ pub fn ClampedArray.add_with_cap(edit self, from: Int, to: Int, amount: Int, lim
   claim if succeeds {
     result == before[from..to].sum(value => max(value + amount - limit, 0))
   } by {
+    prove @total() == (old self).total() + amount * (to - from) - result
     sum_differs_in(@values(), before, from, to)
     spill_adds_up(@values(), before, from, to, amount, limit)
   }
@@ -173,12 +163,14 @@ pub fn ClampedArray.add_with_cap(edit self, from: Int, to: Int, amount: Int, lim
     @total() == (old self).total() + amount * (to - from) - result
   }
 
+  if from == to { return 0 }
+
   // A cap only rescues a sum that's too large, and that takes a positive amount. With any other, a
   // sum that doesn't fit is too small, cap or no cap. A plain add then does what's needed: it moves
   // the items to 64 bits, or fails before anything has been capped.
   if amount <= 0 {
     @add(from, to, amount)
-  } else if @add_if_room(from, to, amount) is :no_room(extremes) {
+  } else if @front.add_if_room(from, to, amount) is :no_room(extremes) {
     // A sum is too large to store, though what's left of it may not be. So the cap goes first, to
     // the level that the add takes to the limit. If that's below every item, they all reach it.
     level = i128(limit) - amount
@@ -219,6 +211,7 @@ pub fn ClampedArray.add_with_floor(edit self, from: Int, to: Int, amount: Int, l
   claim if succeeds {
     result == before[from..to].sum(value => max(limit - (value + amount), 0))
   } by {
+    prove @total() == (old self).total() + amount * (to - from) + result
     sum_differs_in(@values(), before, from, to)
     supply_adds_up(@values(), before, from, to, amount, limit)
   }
@@ -232,11 +225,13 @@ pub fn ClampedArray.add_with_floor(edit self, from: Int, to: Int, amount: Int, l
     @total() == (old self).total() + amount * (to - from) + result
   }
 
+  if from == to { return 0 }
+
   // A floor only rescues a sum that's too small, and that takes a negative amount. With any other,
   // a plain add does what's needed, as in `add_with_cap`.
   if amount >= 0 {
     @add(from, to, amount)
-  } else if @add_if_room(from, to, amount) is :no_room(extremes) {
+  } else if @front.add_if_room(from, to, amount) is :no_room(extremes) {
     // A sum is too small to store, so the floor goes first, as a cap does in `add_with_cap`.
     level = i128(limit) - amount
     if level > extremes.largest {
@@ -251,51 +246,22 @@ pub fn ClampedArray.add_with_floor(edit self, from: Int, to: Int, amount: Int, l
   @floor(from, to, limit)
 }
 
-// Adds `amount` to each item in a range, if the sums can be stored as the items are now.
-inline fn ClampedArray.add_if_room(edit self, from: Size, to: Size, amount: Int) -> Outcome {
-  spec before = (old self).values()
-  proved require from <= to <= @size
-  claim if result is :no_room(extremes) {
-    identical(self, old self) and extremes.are_extremes(before, from, to)
-  } else {
-    @values() == added(before, from, to, amount)
-      and @total == old @total + amount * (to - from)
-      and every at in from..to { is_an_int(before[at] + amount) }
-  }
-
-  if from == to { return :made }
-  if @front.add_if_room(from, to, amount) is :no_room(extremes) { return :no_room(extremes) }
-  proof sum_differs_in(@front.values(), before, from, to)
-  proof total_rises(@front.values(), before, from, to, from, to, amount)
-  proof total_is_small(@front.values(), 0, @size)
-  proof total_is_sum(@front.values(), 0, @size)
-  @total += i128(amount) * (to - from)
-  :made
-}
-
 // Brings each item in a range within `low..=high`, and returns the change in the total.
 inline fn ClampedArray.clamp(edit self, from: Size, to: Size, low: Int, high: Int) -> i128 {
   spec before = (old self).values()
   proved require from <= to <= @size, low <= high
-  claim @values() == clamped(before, from, to, low, high) and result == @total - old @total
+  claim @values() == clamped(before, from, to, low, high)
+    and result == @total() - (old self).total()
   claim -(1 << 112) <= result <= 1 << 112
 
-  if from == to { return 0 }
-  change = @front.clamp(from, to, low, high)
-  proof sum_differs_in(@front.values(), before, from, to)
-  proof total_is_small(@front.values(), 0, @size)
-  proof total_is_sum(@front.values(), 0, @size)
-  proof total_is_small(@front.values(), from, to)
-  proof total_is_small(before, from, to)
-  @total += change
-  change
+  if from == to { 0 } else { @front.clamp(from, to, low, high) }
 }
 
 // Returns the exact total of the whole array, in constant time.
 pub fn ClampedArray.total(self) -> i128 {
   claim result == @values().sum()
 
-  @total
+  @front.total
 }
 
 // Returns the item at `index`, or none if that's outside the array.

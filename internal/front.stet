@@ -2,12 +2,14 @@
 // two ways. The memory that the add will change is fetched in the meantime, and a cap or a floor
 // that follows it can usually tell, from the bounds that it noted, that there's nothing to do.
 //
-// Queries allow for the held add as they read. Every range that's given to a Front is inside it,
-// and has at least one item.
+// Queries allow for the held add as they read, and so does the total that's kept here. Every range
+// that's given to a Front is inside it, and has at least one item.
 
 import ./proofs/answers { have_gained, is_nearest, none_past }
 import ./proofs/tallies { is_tally, same_tally, tally_splits }
-import ./proofs/values { added, clamped, item, total, total_is_small, total_rises }
+import ./proofs/values {
+  added, clamped, item, sum_follows_range, total, total_is_small, total_is_sum, total_rises,
+}
 import ./shape { End }
 import ./storage { Storage }
 import ./stretch { Stretch }
@@ -15,10 +17,11 @@ import ./threshold { Cutoff, Tally, Threshold, cutoff_for, empty_tally, plus }
 import ./tree { Bounds }
 import ./word { fits }
 
-pub type Front { storage: Storage, held: Add }
+pub type Front { storage: Storage, held: Add, pub readonly total: i128 }
   claim @storage.is_valid() and @held.from <= @held.to <= @storage.values().size
   claim @storage.has_room(@held.bounds)
   claim every at in @held.from..@held.to { @held.bounds.has(@storage.values()[at] + @held.amount) }
+  claim @total == @values().sum()
 
 // An add that's known to fit. Once it's made, the items of its range are within `bounds`.
 data Add { from: Size, to: Size, amount: Int, bounds: Bounds }
@@ -38,18 +41,28 @@ pub spec fn Front.values(self) -> [Int] {
 pub fn Front.new(take items: List<Int>) -> Front {
   claim result.values() == items
 
-  Front { storage: Storage.new(items), held: no_add }
+  size = items.size
+  storage = Storage.new(items)
+  sum = if size == 0 { 0 } else { storage.sum(0, size) }
+  proof total_is_sum(storage.values(), 0, size)
+  prove added(storage.values(), 0, 0, 0) == storage.values()
+  Front { storage, held: no_add, total: sum }
 }
 
-// Passes the held add on to the tree, and holds `next` in its place.
+// Passes the held add on to the tree, and holds `next` in its place. The total includes it at once.
 inline fn Front.hold(edit self, next: Add) {
   spec before = (old self).values()
   proved require next.from <= next.to <= before.size, @storage.has_room(next.bounds)
   proved require every at in next.from..next.to { next.bounds.has(before[at] + next.amount) }
   claim @storage.values() == before and @held == next
+  claim @total == old @total + next.amount * (next.to - next.from)
 
   if @held.from < @held.to { @storage.add(@held.from, @held.to, @held.amount) }
   @held = next
+  spec after = added(before, next.from, next.to, next.amount)
+  proof total_rises(after, before, next.from, next.to, next.from, next.to, next.amount)
+  proof sum_follows_range(after, before, next.from, next.to)
+  @total += i128(next.amount) * (next.to - next.from)
 }
 
 // Adds `amount` to each item in a range, if the sums fit in an Int. That may move the items to 64
@@ -63,6 +76,7 @@ pub fn Front.add(edit self, from: Size, to: Size, amount: Int) -> Outcome {
       and not (fits<Int>(extremes.smallest + amount) and fits<Int>(extremes.largest + amount))
   } else {
     @values() == added(before, from, to, amount)
+      and @total == old @total + amount * (to - from)
       and every at in from..to { fits<Int>(before[at] + amount) }
   }
 
@@ -83,6 +97,7 @@ pub inline fn Front.add_if_room(edit self, from: Size, to: Size, amount: Int) ->
     identical(self, old self) and extremes.are_extremes(before, from, to)
   } else {
     @values() == added(before, from, to, amount)
+      and @total == old @total + amount * (to - from)
       and every at in from..to { fits<Int>(before[at] + amount) }
   }
 
@@ -127,6 +142,7 @@ pub inline fn Front.clamp(edit self, from: Size, to: Size, low: Int, high: Int) 
   proved require from < to <= before.size, low <= high
   claim @values() == clamped(before, from, to, low, high)
   claim result == total(@values(), from, to) - total(before, from, to)
+  claim result == @total - old @total and -(1 << 112) <= result <= 1 << 112
 
   if @held.from <= from and to <= @held.to {
     if low <= @held.bounds.smallest and @held.bounds.largest <= high { return 0 }
@@ -136,7 +152,8 @@ pub inline fn Front.clamp(edit self, from: Size, to: Size, low: Int, high: Int) 
 
   @hold(no_add)
   change = @storage.clamp(from, to, low, high)
-  prove @values() == @storage.values()
+  proof sum_follows_range(@storage.values(), before, from, to)
+  @total += change
   change
 }
 

@@ -158,6 +158,26 @@ pub proof fn total_is_small(values: [Int], from: Int, to: Int) {
   total_is_bounded(values, from, to, Int.min_value(), Int.max_value())
 }
 
+// After an update to a range, the sum changes as the range's total does, and an i128 holds both.
+pub proof fn sum_follows_range(after: [Int], before: [Int], from: Int, to: Int) {
+  require 0 <= from <= to <= before.size <= 1 << 48, after.size == before.size
+  require every at in 0..before.size { from <= at < to or after[at] == before[at] }
+  require every at in 0..before.size {
+    Int.min_value() <= before[at] <= Int.max_value()
+      and Int.min_value() <= after[at] <= Int.max_value()
+  }
+
+  spec change = total(after, from, to) - total(before, from, to)
+  claim after.sum() == before.sum() + change
+  claim -(1 << 111) <= after.sum() <= 1 << 111 and -(1 << 112) <= change <= 1 << 112
+
+  sum_differs_in(after, before, from, to)
+  total_is_sum(after, 0, after.size)
+  total_is_small(after, 0, after.size)
+  total_is_small(after, from, to)
+  total_is_small(before, from, to)
+}
+
 // What an add with a cap leaves is all that it added, less what each item spilled.
 pub proof fn spill_adds_up(
   after: [Int],
