@@ -3,7 +3,7 @@
 //
 // Every range that's given to a Storage is inside it, and has at least one item.
 
-import ./block { block_size }
+import ./padding { narrowed, refitted }
 import ./proofs/answers { have_gained, is_nearest }
 import ./proofs/tallies { is_tally }
 import ./proofs/values { added, clamped, total }
@@ -17,11 +17,6 @@ pub type Storage = narrow(Tree<i32>) | wide(Tree<Int>)
 
 // In a larger tree, one item's share of a section would be too fine for an i32.
 const max_narrow_size = 1 << 30
-
-// A list may have any amount of spare room. Nothing tells how much, and only a copy gets rid of it,
-// which briefly doubles the items. Up to this size that stays under 200 MB. A longer list of large
-// items is kept as it is, since it may be most of the memory that there is.
-const max_refitted_size = 12_000_000
 
 pub spec fn Storage.values(self) -> [Int] {
   match self {
@@ -60,52 +55,14 @@ pub fn Storage.new(take items: List<Int>) -> Storage {
 
   if items.size <= max_narrow_size and are_narrow(items) {
     :narrow(Tree.new(narrowed(items)))
-  } else if items.size <= max_refitted_size {
-    :wide(Tree.new(refitted(items)))
   } else {
-    :wide(Tree.new(items))
+    :wide(Tree.new(refitted(items)))
   }
 }
 
 fn is_narrow(number: Int) -> Bool { i32.min_value() <= number <= i32.max_value() }
 
 simd fn are_narrow(items: [Int]) -> Bool { items.all(is_narrow) }
-
-// This takes the list so that it's freed before the tree is built, and leaves room for padding.
-simd fn narrowed(take items: List<Int>) -> List<i32> {
-  proved require every number in items { is_narrow(number) }
-  claim result.size == items.size and every at in 0..items.size { result[at] == items[at] }
-
-  var narrow = List<i32>()
-  narrow.reserve(items.size.round_up(block_size))
-  for number in items { narrow.push(i32(number)) }
-  narrow
-}
-
-// Returns the items in a list that has room for padding, and no more.
-//
-// A plain copy would leave a gap where the list was, too small for the next array if that's any
-// longer. Such gaps can take as much memory as the items. So the list is first made large enough
-// for the result to go in its gap. Meanwhile the items wait in a list whose room is a power of two,
-// so that its own gap suits the next array too.
-fn refitted(take items: List<Int>) -> List<Int> {
-  proved require items.size <= max_refitted_size
-  claim result == items
-
-  room = items.size.round_up(block_size)
-  items.reserve_exact(room - items.size)
-  with_room(with_room(items, 1 << room.bit_width()), room)
-}
-
-// This takes the list so that it's freed as soon as it has been copied.
-fn with_room(take items: List<Int>, room: Int) -> List<Int> {
-  claim result == items
-
-  var copied = List<Int>()
-  copied.reserve_exact(room)
-  copied.extend(items)
-  copied
-}
 
 // Moving to 64 bits keeps every item.
 fn Storage.widen(edit self) {

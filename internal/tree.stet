@@ -35,6 +35,7 @@ import ./digest { Digest, Row, edges_across, greatest, row_by, row_size }
 import ./node {
   Node, clamp_is_pending, joins_describe, lane_bits, lane_count, means_are_true, uniform_node,
 }
+import ./padding { pad }
 import ./pending { Limits, Pending, limits_of, nothing_pending }
 import ./proofs/answers { have_gained, is_nearest, none_past }
 import ./proofs/facts {
@@ -100,11 +101,7 @@ pub simd fn Tree.new(take items: List<T>) -> Tree<T> {
   size = items.size
   last = items.last() else 0
   top = top_level(size)
-
-  // Left to itself, a full list would double its room to take the padding.
-  padded_size = size.round_up(block_size)
-  items.reserve_exact(padded_size - size)
-  items.grow_to(padded_size, last)
+  pad(edit items, last)
   (starts, node_count) = level_starts(size, top)
   var tree = Tree {
     size,
