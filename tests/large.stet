@@ -3,10 +3,7 @@
 
 import clamped { ClampedArray, Stretch, Tally, Threshold }
 import random
-
-fn check(is_right: Bool, what: Str) {
-  if not is_right { panic("wrong: {what}") }
-}
+import ./support/check { check }
 
 // Each round flattens one more step of a staircase, so every cap reaches the second largest value.
 fn wear_down_a_staircase(size: Int, ground: Int) {

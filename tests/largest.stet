@@ -1,13 +1,10 @@
 // Runs the built package at the size where a share and a gap have the least room to spare.
 
 import clamped { ClampedArray, Stretch, Tally }
+import ./support/check { check }
 
 const lowest = Int(i32.min_value())
 const highest = Int(i32.max_value())
-
-fn check(is_right: Bool, what: Str) {
-  if not is_right { panic("wrong: {what}") }
-}
 
 // One item is as far above all the others as 32 bits allow, and later as far below them.
 fn swing_one_item(size: Int) {

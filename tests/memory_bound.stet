@@ -1,12 +1,10 @@
 // Draws a way to make and use many arrays, and checks the program's peak memory against the table
-// in README.md: `memory_bound SEED`. A peak never falls, so each seed needs a run of its own.
+// in README.md: `memory_bound SEED`.
 
 import clamped { ClampedArray }
 import io
 import random { Rng }
-import unix { Process }
-
-const large = 1 << 40
+import ./support/memory { Source, large, peak_bytes }
 
 // About how many items a run keeps. A short array counts as a few hundred more.
 const items_kept = 20_000_000
@@ -21,9 +19,6 @@ type Widening =
   | floor
   | add_with_cap
   | add_with_floor
-
-// How each list is built. All but the first leave it with spare room.
-type Source = exact | grown | reserved | cut | thinned
 
 type Lengths = equal | mixed | rising | falling
 
@@ -77,35 +72,7 @@ fn Plan.length(self, number: Int, count: Int, edit rng: Rng) -> Int {
 }
 
 fn Plan.list(self, length: Int) -> List<Int> {
-  var items = List<Int>()
-  match @source {
-    :exact => items = List.filled(length, 0)
-    :grown => while items.size < length { items.push(0) }
-    :reserved => {
-      items.reserve(length * @surplus)
-      items.grow_to(length, 0)
-    }
-    :cut => {
-      items = List.filled(length * @surplus, 1)
-      items.truncate(length)
-    }
-    :thinned => {
-      items = List.filled_by(length * @surplus, at => at % @surplus)
-      items.retain(item => item == 0)
-    }
-  }
-
-  for at in 0..length { items[at] = @ground() + at % 4 }
-  items
-}
-
-// The most memory that one of the lists takes.
-fn Plan.list_bytes(self) -> Int {
-  8 * @longest * match @source {
-    :exact => 1
-    :grown => 2
-    else => @surplus
-  }
+  @source.list(length, @surplus, at => @ground() + at % 4)
 }
 
 fn Plan.update(self, edit array: ClampedArray) {
@@ -152,14 +119,15 @@ fn main() -> u8 {
     for edit array in arrays { plan.update(edit array) }
   }
 
-  :ok(_, _, peak) = Process.resource_usage() else panic("can't read the peak memory")
+  peak = peak_bytes()
   promise = read_promise(if plan.widening is :not_at_all { 32 } else { 64 })
   per_item = if plan.is_usual() { promise.usual_per_item * 1.05 } else { promise.most_per_item }
   items = arrays.sum(array => array.size())
 
   // One list, and what the allocator keeps, which may include the gap that another left. With short
   // lists that's well under the 40 MB that README.md allows, which would hide too much.
-  passing = plan.list_bytes() + min(plan.list_bytes() + 8 * plan.longest + 4_000_000, 40_000_000)
+  list_bytes = plan.source.list_bytes(plan.longest, plan.surplus)
+  passing = list_bytes + min(list_bytes + 8 * plan.longest + 4_000_000, 40_000_000)
   limit = F64(items) * per_item + F64(count) * promise.most_per_array + F64(passing)
   if F64(peak) <= limit { return 0 }
   Console.print("seed {seed}: {peak} bytes is over {limit.round()}, for {count} arrays of {plan}")
