@@ -1,6 +1,6 @@
 import random
+import ./section_laws { scan }
 import ./summary { by_sorting, summary_at }
-import ../proved { scan }
 import ../tests/draws { Values }
 
 fn check_summary<T: Word>(values: Values, seed: u64) {

@@ -1,8 +1,8 @@
 import random { Rng }
 import ./block { Block, block_bits, block_size }
 import ./pending { limits_of }
+import ./section_laws { add_whole, clamp_whole, join }
 import ./summary { Summary, by_sorting, summary_at, summary_in }
-import ../proved { add_whole, clamp_whole, join }
 import ../tests/draws { Values }
 
 fn numbers<T: Word>(items: [T]) -> List<Int> { items.map(item => item.int()) }
