@@ -301,7 +301,7 @@ pub fn ClampedArray.max(self, from: Int, to: Int) -> Int? {
       and every at in from..to { @values()[at] <= largest }
   }
 
-  if from == to { none } else { @front.extremes(from, to).largest }
+  if from == to { none } else { @front.exact_bounds(from, to).largest }
 }
 
 // Returns the smallest item in a range, or none if the range is empty.
@@ -314,7 +314,7 @@ pub fn ClampedArray.min(self, from: Int, to: Int) -> Int? {
       and every at in from..to { @values()[at] >= smallest }
   }
 
-  if from == to { none } else { @front.extremes(from, to).smallest }
+  if from == to { none } else { @front.exact_bounds(from, to).smallest }
 }
 
 // Returns the position of the first item in a range that's past a threshold, if there is one.

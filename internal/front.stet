@@ -109,7 +109,7 @@ pub inline fn Front.add_if_room(edit self, from: Size, to: Size, amount: Int) ->
     return :made
   }
 
-  extremes = @extremes(from, to)
+  extremes = @exact_bounds(from, to)
   bounds = moved(extremes, amount) else return :no_room(extremes)
   if not @storage.has_room(bounds) { return :no_room(extremes) }
   @hold(Add { from, to, amount, bounds })
@@ -123,7 +123,7 @@ inline fn Front.rough_bounds_after(self, from: Size, to: Size, amount: Int) -> B
     every at in from..to { bounds.has(@values()[at] + amount) }
   }
 
-  stored = @storage.bounds(from, to)
+  stored = @storage.rough_bounds(from, to)
 
   held = if (from < @held.to) & (@held.from < to) { @held.amount } else { 0 }
   moved(joined(stored, try moved(stored, held)), amount)
@@ -190,22 +190,25 @@ pub fn Front.sum(self, from: Size, to: Size) -> i128 {
   @storage.sum(from, to) + i128(@held.amount) * (end - start)
 }
 
-pub fn Front.extremes(self, from: Size, to: Size) -> Bounds {
+pub fn Front.exact_bounds(self, from: Size, to: Size) -> Bounds {
   proved require from < to <= @values().size
   claim result.are_extremes(@values(), from, to)
 
   (start, end) = @overlap(from, to)
 
-  if start == end { return @storage.extremes(from, to) }
+  if start == end { return @storage.exact_bounds(from, to) }
 
-  inside = @storage.extremes(start, end)
+  inside = @storage.exact_bounds(start, end)
   var extremes = Bounds {
     smallest: inside.smallest + @held.amount,
     largest: inside.largest + @held.amount,
   }
 
-  if from < start { extremes = joined(extremes, @storage.extremes(from, start)) }
-  if end < to { extremes = joined(extremes, @storage.extremes(end, to)) }
+  if from < start {
+    extremes = joined(extremes, @storage.exact_bounds(from, start))
+  }
+
+  if end < to { extremes = joined(extremes, @storage.exact_bounds(end, to)) }
   extremes
 }
 

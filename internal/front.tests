@@ -32,7 +32,7 @@ test "queries allow for a held add, however their ranges meet it" {
   for from in 0..items.size {
     expect front.get(from) == items[from]
     for to in from + 1..=items.size {
-      extremes = front.extremes(from, to)
+      extremes = front.exact_bounds(from, to)
       expect extremes.smallest == items[from..to].min()
         and extremes.largest == items[from..to].max()
       expect front.sum(from, to) == items[from..to].sum()
@@ -72,7 +72,7 @@ test "items move to 64 bits at the first update that needs it, and no sooner" (
   for _ in 0..60 {
     (from, to) = draw_range(size, edit rng)
     if from == to { continue }
-    extremes = front.extremes(from, to)
+    extremes = front.exact_bounds(from, to)
     past = Int(rng.chance(0.05))
     (edge, nearest) = if rng.chance(0.5) {
       (top + past, extremes.largest)

@@ -57,9 +57,9 @@ pub simd fn Tree.get(self, position: Size) -> T {
   claim result.int() == item(@values(), position)
 
   simd512.enable()
-  stored = @items[position]
+  word = @stored[position]
   pending = @block_pending(position)
-  pending.current(0, stored)
+  pending.current(0, word)
 }
 
 // Returns the true values of a range's items.
@@ -104,7 +104,7 @@ pub simd fn Tree.sum(self, from: Size, to: Size) -> i128 {
 // Returns the smallest and the largest item of a range. A place of a row that covers no item is
 // clamped to the far edge of the section around it. That's harmless, since some of that section's
 // items are in the range.
-pub simd fn Tree.extremes(self, from: Size, to: Size) -> Bounds {
+pub simd fn Tree.exact_bounds(self, from: Size, to: Size) -> Bounds {
   proved require @is_valid(), from < to <= @size
   claim result.are_extremes(@values(), from, to)
 
@@ -114,9 +114,9 @@ pub simd fn Tree.extremes(self, from: Size, to: Size) -> Bounds {
   extremes
 }
 
-// Returns two values that all the items of a range are between. It's quicker than `extremes`, since
-// it takes in the whole of the sections at the range's ends.
-pub simd fn Tree.bounds(self, from: Size, to: Size) -> Bounds {
+// Returns two values that all the items of a range are between. It's quicker than `exact_bounds`,
+// since it takes in the whole of the sections at the range's ends.
+pub simd fn Tree.rough_bounds(self, from: Size, to: Size) -> Bounds {
   proved require @is_valid(), from < to <= @size
   claim result.contain(@values(), from, to)
 

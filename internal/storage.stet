@@ -155,23 +155,23 @@ pub fn Storage.sum(self, from: Size, to: Size) -> i128 {
   }
 }
 
-pub fn Storage.extremes(self, from: Size, to: Size) -> Bounds {
+pub fn Storage.exact_bounds(self, from: Size, to: Size) -> Bounds {
   proved require @has(from, to)
   claim result.are_extremes(@values(), from, to)
 
   match self {
-    :narrow(tree) => tree.extremes(from, to)
-    :wide(tree) => tree.extremes(from, to)
+    :narrow(tree) => tree.exact_bounds(from, to)
+    :wide(tree) => tree.exact_bounds(from, to)
   }
 }
 
-pub fn Storage.bounds(self, from: Size, to: Size) -> Bounds {
+pub fn Storage.rough_bounds(self, from: Size, to: Size) -> Bounds {
   proved require @has(from, to)
   claim result.contain(@values(), from, to)
 
   match self {
-    :narrow(tree) => tree.bounds(from, to)
-    :wide(tree) => tree.bounds(from, to)
+    :narrow(tree) => tree.rough_bounds(from, to)
+    :wide(tree) => tree.rough_bounds(from, to)
   }
 }
 

@@ -68,7 +68,8 @@ const no_lanes = Run { first: 0, end: 0 }
 
 pub type Tree<T: Word> {
   size: Size,
-  items: List<T>,
+  // A word for each item, and then the padding. These may be stale: `items` gives the true values.
+  stored: List<T>,
   // The root comes first, and then each level in turn, starting where `starts` says.
   nodes: List<Node<T>>,
   starts: [Size; max_levels],
@@ -105,7 +106,7 @@ pub simd fn Tree.new(take items: List<T>) -> Tree<T> {
   (starts, node_count) = level_starts(size, top)
   var tree = Tree {
     size,
-    items,
+    stored: items,
     nodes: List.filled(node_count, uniform_node(last)),
     starts,
     top,
@@ -241,13 +242,13 @@ inline fn Tree.enter(
 
 inline fn Tree.block(self, position: Position) -> Block<T> {
   spec first = spot_at(0, position).start()
-  proved require first + block_size <= @items.size
-  claim first >= 0 and every k in 0..block_size { result.items[k] == @items[first + k] }
+  proved require first + block_size <= @stored.size
+  claim first >= 0 and every k in 0..block_size { result.items[k] == @stored[first + k] }
 
   start = Section { level: 0, position }.start()
-  stored = @items[start..start + block_size]
+  words = @stored[start..start + block_size]
   var block = Block { items: [T.lowest; block_size] }
-  for k in 0..block_size { block.items[k] = stored[k] }
+  for k in 0..block_size { block.items[k] = words[k] }
   block
 }
 
@@ -285,15 +286,15 @@ inline fn Tree.put_block(edit self, position: Position, block: Block<T>, mean: T
 }
 
 inline fn Tree.store(edit self, start: Position, block: Block<T>) {
-  proved require start + block_size <= @items.size
-  claim @items.size == old @items.size
-  claim every at in 0..@items.size {
-    @items[at]
-      == if start <= at < start + block_size { block.items[at - start] } else { (old @items)[at] }
+  proved require start + block_size <= @stored.size
+  claim @stored.size == old @stored.size
+  claim every at in 0..@stored.size {
+    @stored[at]
+      == if start <= at < start + block_size { block.items[at - start] } else { (old @stored)[at] }
   }
 
-  edit stored = @items[start..start + block_size]
-  for k in 0..block_size { stored[k] = block.items[k] }
+  edit words = @stored[start..start + block_size]
+  for k in 0..block_size { words[k] = block.items[k] }
 }
 
 // Works out a section's summary again from the node below it.
@@ -338,7 +339,7 @@ pub inline fn Tree.prefetch(self, from: Size, to: Size) {
 
 inline fn Tree.prefetch_block(self, position: Int) {
   start = position & ~(block_size - 1)
-  for at in 0..block_size by T.per_cache_line { @items.prefetch(start + at) }
+  for at in 0..block_size by T.per_cache_line { @stored.prefetch(start + at) }
 }
 
 // The total of sections on a level, from the sum of their means.

@@ -146,9 +146,9 @@ test "a cap just above the second largest value stops at the root, and one at th
   items = List.filled_by(2048, i => i % 3 * 10)
   var tree = Tree.new(items)
   tree.run(0, 2048, :cap(11))
-  expect tree.items == items and tree.extremes(0, 2048).largest == 11
+  expect tree.stored == items and tree.exact_bounds(0, 2048).largest == 11
   tree.run(0, 2048, :cap(10))
-  expect tree.items == items.map(item => min(item, 10))
+  expect tree.stored == items.map(item => min(item, 10))
 }
 
 // What's stored below the root is spoiled, so a cap that looked there would report a wrong amount.
@@ -156,7 +156,7 @@ test "a cap that stops at the root reads nothing below it" {
   size = each(3000, 3072, 16_384, 18_000)
   items = List.filled_by(size, i => if i == size - 1 { 20 } else { i % 3 * 10 })
   var tree = Tree.new(items)
-  tree.items.fill(0)
+  tree.stored.fill(0)
   expect tree.clamp(0, size, 0, 11) == -9 * items.count(item => item == 20)
 }
 
@@ -169,7 +169,7 @@ test "a tally that the root can answer reads no items" {
   size = each(3000, 3072, 18_000)
   items = List.filled_by(size, i => i % 4 * 10 + 10)
   var tree = Tree.new(items)
-  tree.items.fill(0)
+  tree.stored.fill(0)
   for level in [5, 10, 30, 35, 40] {
     expect tree.tally(0, size, above(level)) == Tally {
       count: items.count(item => item > level),
@@ -208,7 +208,7 @@ fn check_visits<T: Word>(size: Size, values: Values, seed: u64) {
       is_all_past =
         from <= start and start + own.size <= to and own.all(item => cutoff.is_passed_by(item))
       if is_all_past or not tree.entered.has(Section { level: 0, position: start }) {
-        asked.items[start..start + block_size].fill(
+        asked.stored[start..start + block_size].fill(
           if rng.chance(0.5) { T.lowest } else { T.highest }
         )
       }

@@ -47,11 +47,11 @@ proof fn starts_out<T: Word>(state: State<T>, words: [T], last: T) {
     layout.top == 0 or size_on(layout.top) < layout.size
   require layout.starts.size == max_levels, layout.starts[layout.top] == 0
   require are_stacked(layout.size, layout.starts, 0, layout.top, layout.node_count)
-  require layout.node_count == state.nodes.size, layout.item_count == state.items.size
-  require state.items.size % block_size == 0,
-    words.size <= state.items.size < words.size + block_size
-  require every at in 0..state.items.size {
-    state.items[at] == if at < words.size { words[at] } else { last }
+  require layout.node_count == state.nodes.size, layout.stored_count == state.stored.size
+  require state.stored.size % block_size == 0,
+    words.size <= state.stored.size < words.size + block_size
+  require every at in 0..state.stored.size {
+    state.stored[at] == if at < words.size { words[at] } else { last }
   }
 
   require every node in state.nodes {

@@ -233,7 +233,7 @@ proof fn clamps_lanes<T: Word>(
 
   require was.can_clamp_below(spot, span, limits),
     now.differs_below(was, spot),
-    identical(now.items, was.items)
+    identical(now.stored, was.stored)
   require now.progress == was.progress.enter(spot, lanes_in(outside)),
     0 <= now.layout.index_below(spot) < now.nodes.size
 

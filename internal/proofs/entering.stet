@@ -165,7 +165,7 @@ proof fn caught_up<T: Word>(
 ) {
   require was.can_enter(spot, pending), was.update.leaves(spot, lanes, amount, waits)
   require now.differs_below(was, spot),
-    identical(now.items, was.items),
+    identical(now.stored, was.stored),
     now.progress == was.progress.enter(spot, waits)
   require 0 <= now.layout.index_below(spot) < now.nodes.size
 

@@ -3,7 +3,7 @@
 part of tree
 
 // Where a tree's nodes and blocks are, which never changes.
-spec data Layout { size: Int, top: Int, starts: List<Int>, node_count: Int, item_count: Int }
+spec data Layout { size: Int, top: Int, starts: List<Int>, node_count: Int, stored_count: Int }
 
 // How many of a level's sections have any real items.
 spec fn real_count(size: Int, level: Int) -> Int { number_at(level, size - 1) + 1 }
@@ -24,7 +24,7 @@ spec fn Layout.is_sound(self, point: Int) -> Bool {
   0 <= @top < max_levels - 1
     and block_bits + lane_bits * @top <= point
     and 0 <= @size <= size_on(@top + 1)
-    and @item_count == block_size * real_count(@size, 0)
+    and @stored_count == block_size * real_count(@size, 0)
     and @starts.size == max_levels
     and @starts[@top] == 0
     and are_stacked(@size, @starts, 0, @top, @node_count)
@@ -48,7 +48,7 @@ proof fn is_placed(layout: Layout, point: Int, spot: Spot) {
   require layout.is_sound(point), layout.is_real(spot)
   claim 0 <= layout.top < max_levels - 1 and block_bits + lane_bits * layout.top <= point
   claim spot.level == 0 or 0 <= layout.index_below(spot) < layout.node_count
-  claim spot.level > 0 or spot.end() <= layout.item_count
+  claim spot.level > 0 or spot.end() <= layout.stored_count
   claim 0 <= spot.start() < spot.end() <= size_on(layout.top + 1) <= 1 << 54
   claim if spot.level == layout.top + 1 {
     spot == layout.whole() and layout.index_below(spot) == 0
@@ -108,7 +108,7 @@ spec fn all_fit<T: Word>(values: [Int]) -> Bool {
 // All of a tree but its scratch space.
 spec data State<T: Word> {
   layout: Layout,
-  items: List<T>,
+  stored: List<T>,
   nodes: List<Node<T>>,
   update: Update,
   progress: Progress,
@@ -120,12 +120,12 @@ spec fn Tree.layout(self) -> Layout {
     top: @top,
     starts: @starts,
     node_count: @nodes.size,
-    item_count: @items.size,
+    stored_count: @stored.size,
   }
 }
 
 spec fn Tree.state(self) -> State<T> {
-  State { layout: @layout(), items: @items, nodes: @nodes, update: @update, progress: @progress }
+  State { layout: @layout(), stored: @stored, nodes: @nodes, update: @update, progress: @progress }
 }
 
 inline spec fn Tree.stage(self, spot: Spot) -> Stage { @progress.stage(spot) }
@@ -190,8 +190,8 @@ spec fn State.is_reached(self, spot: Spot) -> Bool {
 
 spec fn State.has_items(self) -> Bool {
   opaque
-  every at in 0..@items.size {
-    @items[at].int() == item(@progress.below(Spot { level: 0, number: at >> block_bits }), at)
+  every at in 0..@stored.size {
+    @stored[at].int() == item(@progress.below(Spot { level: 0, number: at >> block_bits }), at)
   }
 }
 
@@ -199,7 +199,7 @@ spec fn State.is_consistent(self) -> Bool {
   opaque
   @layout.is_sound(T.point)
     and @layout.node_count == @nodes.size
-    and @layout.item_count == @items.size
+    and @layout.stored_count == @stored.size
     and all_fit<T>(@update.before)
     and all_fit<T>(@update.after)
     and @has_items()
@@ -226,7 +226,7 @@ spec fn State.differs_below(self, was: State<T>, spot: Spot) -> Bool {
   @layout == was.layout
     and @update == was.update
     and @nodes.size == was.nodes.size
-    and @items.size == was.items.size
+    and @stored.size == was.stored.size
     and every index in 0..@nodes.size {
       index == @layout.index_below(spot) or identical(@nodes[index], was.nodes[index])
     }
@@ -263,7 +263,7 @@ proof fn look_at<T: Word>(state: State<T>, spot: Spot) {
   claim state.layout.is_sound(T.point) and 0 <= state.layout.top < max_levels - 1
   claim block_bits + lane_bits * state.layout.top <= T.point
   claim 0 <= spot.start() < spot.end() <= size_on(state.layout.top + 1) <= 1 << 54
-  claim spot.level > 0 or spot.end() <= state.items.size
+  claim spot.level > 0 or spot.end() <= state.stored.size
   claim all_fit<T>(state.update.before) and all_fit<T>(state.update.after)
   claim state.progress.stage(spot) == :settled or state.progress.stage(spot.parent()) == :open
 
@@ -282,7 +282,7 @@ proof fn enters<T: Word>(was: State<T>, now: State<T>, spot: Spot, waits: [Bool]
   require was.is_consistent(), was.layout.has_node_below(spot), waits.size == lane_count
   require spot == was.layout.whole() or was.progress.stage(spot) != :settled
   require every lane in 0..lane_count { was.progress.stage(spot.child(lane)) != :open }
-  require now.differs_below(was, spot), identical(now.items, was.items)
+  require now.differs_below(was, spot), identical(now.stored, was.stored)
   require now.progress == was.progress.enter(spot, waits)
   require 0 <= now.layout.index_below(spot) < now.nodes.size
   require every lane in 0..lane_count {
@@ -330,9 +330,9 @@ proof fn closes<T: Word>(was: State<T>, now: State<T>, spot: Spot) {
   require spot.level == 0
     or every lane in 0..lane_count { was.progress.stage(spot.child(lane)) == :settled }
   require now.differs_below(was, spot.parent()), now.progress == was.progress.close(spot, values)
-  require every at in 0..now.items.size {
+  require every at in 0..now.stored.size {
     is_in_block = spot.level == 0 and at >> block_bits == spot.number
-    now.items[at].int() == if is_in_block { item(values, at) } else { was.items[at].int() }
+    now.stored[at].int() == if is_in_block { item(values, at) } else { was.stored[at].int() }
   }
 
   require 0 <= now.layout.index_below(spot.parent()) < now.nodes.size
@@ -389,10 +389,10 @@ spec fn holds_items<T: Word>(block: Block<T>, values: [Int], spot: Spot) -> Bool
 proof fn block_is_stored<T: Word>(state: State<T>, spot: Spot) {
   require state.is_consistent(), state.layout.is_real(spot), spot.level == 0
   claim spot.start() == spot.number * block_size and spot.end() == spot.start() + block_size
-  claim 0 <= spot.start() and spot.end() <= state.items.size and state.layout.top >= 0
+  claim 0 <= spot.start() and spot.end() <= state.stored.size and state.layout.top >= 0
   claim 0 <= state.layout.index_below(spot.parent()) < state.nodes.size
   claim every k in 0..block_size {
-    state.items[spot.start() + k].int() == item(state.progress.below(spot), spot.start() + k)
+    state.stored[spot.start() + k].int() == item(state.progress.below(spot), spot.start() + k)
   }
 }
 
