@@ -5,6 +5,7 @@
 // Queries allow for the held add as they read, and so does the total that's kept here. Every range
 // that's given to a Front is inside it, and has at least one item.
 
+import ./bounds { Bounds }
 import ./proofs/answers { have_gained, is_nearest, none_past }
 import ./proofs/tallies { is_tally, same_tally, tally_splits }
 import ./proofs/values {
@@ -14,7 +15,6 @@ import ./shape { End }
 import ./storage { Storage }
 import ./stretch { Stretch }
 import ./threshold { Cutoff, Tally, Threshold, cutoff_for, empty_tally, plus }
-import ./tree { Bounds }
 import ./word { fits }
 
 pub type Front { storage: Storage, held: Add, pub readonly total: i128 }
@@ -81,7 +81,7 @@ pub fn Front.add(edit self, from: Size, to: Size, amount: Int) -> Outcome {
   }
 
   if @add_if_room(from, to, amount) is :no_room(extremes) {
-    bounds = moved(extremes, amount) else return :no_room(extremes)
+    bounds = extremes.moved(amount) else return :no_room(extremes)
     @storage.make_room(bounds)
     @hold(Add { from, to, amount, bounds })
   }
@@ -110,7 +110,7 @@ pub inline fn Front.add_if_room(edit self, from: Size, to: Size, amount: Int) ->
   }
 
   extremes = @exact_bounds(from, to)
-  bounds = moved(extremes, amount) else return :no_room(extremes)
+  bounds = extremes.moved(amount) else return :no_room(extremes)
   if not @storage.has_room(bounds) { return :no_room(extremes) }
   @hold(Add { from, to, amount, bounds })
   :made
@@ -126,14 +126,7 @@ inline fn Front.rough_bounds_after(self, from: Size, to: Size, amount: Int) -> B
   stored = @storage.rough_bounds(from, to)
 
   held = if (from < @held.to) & (@held.from < to) { @held.amount } else { 0 }
-  moved(joined(stored, try moved(stored, held)), amount)
-}
-
-fn moved(bounds: Bounds, amount: Int) -> Bounds? {
-  Bounds {
-    smallest: try bounds.smallest.checked_add(amount),
-    largest: try bounds.largest.checked_add(amount),
-  }
+  stored.joined(try stored.moved(held)).moved(amount)
 }
 
 // Clamps each item in a range to `low..=high`, and returns the change in the total.
@@ -205,15 +198,11 @@ pub fn Front.exact_bounds(self, from: Size, to: Size) -> Bounds {
   }
 
   if from < start {
-    extremes = joined(extremes, @storage.exact_bounds(from, start))
+    extremes = extremes.joined(@storage.exact_bounds(from, start))
   }
 
-  if end < to { extremes = joined(extremes, @storage.exact_bounds(end, to)) }
+  if end < to { extremes = extremes.joined(@storage.exact_bounds(end, to)) }
   extremes
-}
-
-fn joined(a: Bounds, b: Bounds) -> Bounds {
-  Bounds { smallest: min(a.smallest, b.smallest), largest: max(a.largest, b.largest) }
 }
 
 // A part of a question's range, which may be empty, and the cutoff for the items stored there.

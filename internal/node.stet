@@ -10,7 +10,7 @@ import ./digest {
   Digest, Row, edges_across, greatest, on_side, row_by, row_size, shares_across, side_of, side_sum,
   steps_across,
 }
-import ./pending { Limits, Pending, moved }
+import ./pending { Limits, Pending, shifted_edge }
 import ./proofs/facts {
   Change, Extent, Facts, Grid, Side, flat, gap_narrows, joined_side, means_add_up, shares_at,
 }
@@ -109,7 +109,7 @@ inline fn Node.edges_of(self, lane: Lane) -> Row<T> { row_by(k => @edges[2 * lan
 
 // The limits are the edges with the shift undone, which is to move each as its partner would be.
 inline fn pending_from<T: Word>(edges: Row<T>, shift: T) -> Pending<T> {
-  Pending { limits: Limits { pairs: row_by(k => moved(k ^ 1, edges[k], shift)) }, shift }
+  Pending { limits: Limits { pairs: row_by(k => shifted_edge(k ^ 1, edges[k], shift)) }, shift }
 }
 
 // Stores the summary of a section that has nothing pending.
@@ -281,7 +281,7 @@ pub inline fn Node.move(edit self, shift: T, lanes: Run, amount: Int) {
   for half in 0..2 {
     start = half * row_size
     shifts = row_by(k => if lanes.has((start + k) >> 1) { both } else { shift })
-    edges = row_by(k => moved(k, @edges[start + k], shifts[k]))
+    edges = row_by(k => shifted_edge(k, @edges[start + k], shifts[k]))
     for k in 0..row_size { @edges[start + k] = edges[k] }
   }
 

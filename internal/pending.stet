@@ -76,7 +76,7 @@ pub inline fn Pending.current_pairs<T: Word>(self, stored: Row<T>) -> Row<T> {
   }
 
   clamped = @limits.clamp_pairs(stored)
-  current = row_by(k => moved(k, clamped[k], @shift))
+  current = row_by(k => shifted_edge(k, clamped[k], @shift))
   prove if @is_sound() {
     every k in 0..row_size { current[k].int() == @change().facing(k % 2, stored[k].int()) }
   }
@@ -85,6 +85,6 @@ pub inline fn Pending.current_pairs<T: Word>(self, stored: Row<T>) -> Row<T> {
 }
 
 // Moves one place of a pair along with the items. A flipped value goes the other way.
-pub inline fn moved<T: Word>(at: Int, edge: T, shift: T) -> T {
+pub inline fn shifted_edge<T: Word>(at: Int, edge: T, shift: T) -> T {
   on_side(at, edge.wrapping_plus(shift), edge.wrapping_minus(shift))
 }

@@ -2,22 +2,6 @@
 
 part of tree
 
-// No item of some range is below `smallest` or above `largest`.
-pub data Bounds { smallest: Int, largest: Int }
-
-pub spec fn Bounds.has(self, value: Int) -> Bool { @smallest <= value <= @largest }
-
-pub spec fn Bounds.contain(self, values: [Int], from: Int, to: Int) -> Bool {
-  every at in from..to { @has(item(values, at)) }
-}
-
-// Whether these are the smallest and the largest item themselves.
-pub spec fn Bounds.are_extremes(self, values: [Int], from: Int, to: Int) -> Bool {
-  @contain(values, from, to)
-    and (any at in from..to { item(values, at) == @smallest })
-    and any at in from..to { item(values, at) == @largest }
-}
-
 // All that's pending for what's stored in the node of `section`.
 inline fn Tree.pending_above(self, section: Section) -> Pending<T> {
   proved require @is_valid(), section.level <= @top, section.position < @size

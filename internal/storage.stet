@@ -3,6 +3,7 @@
 //
 // Every range that's given to a Storage is inside it, and has at least one item.
 
+import ./bounds { Bounds }
 import ./padding { narrowed, refitted }
 import ./proofs/answers { have_gained, is_nearest }
 import ./proofs/tallies { is_tally }
@@ -10,7 +11,7 @@ import ./proofs/values { added, clamped, total }
 import ./shape { End }
 import ./stretch { Stretch, are_apart }
 import ./threshold { Cutoff, Tally }
-import ./tree { Bounds, Tree, values_are_words }
+import ./tree { Tree, values_are_words }
 import ./word { fits }
 
 pub type Storage = narrow(Tree<i32>) | wide(Tree<Int>)

@@ -31,6 +31,7 @@ part proofs/walking
 import masks
 import cpu/simd512
 import ./block { Block, Run, block_bits, block_extent, block_size, whole_run }
+import ./bounds { Bounds }
 import ./digest { Digest, Row, edges_across, greatest, row_by, row_size }
 import ./node {
   Node, clamp_is_pending, joins_describe, lane_bits, lane_count, means_are_true, uniform_node,
