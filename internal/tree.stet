@@ -15,15 +15,15 @@
 
 part adding
 part clamping
-part reading
+part range_queries
 part walking
-part asking
+part threshold_searches
 part tallying
 part proofs/state
 part proofs/building
 part proofs/entering
 part proofs/adding
-part proofs/reading
+part proofs/range_queries
 part proofs/clamping
 part proofs/listing
 part proofs/walking

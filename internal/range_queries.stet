@@ -1,4 +1,5 @@
-// Queries, which work out what's pending as they go down, and store nothing.
+// Queries for a range's items, its sum and its bounds. They work out what's pending as they go
+// down, and store nothing.
 
 part of tree
 

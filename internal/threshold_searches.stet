@@ -1,4 +1,4 @@
-// Questions about the items that are past a cutoff. Each walks along its range, and goes down only
+// Searches for where the items past a cutoff are. Each walks along its range, and goes down only
 // into the sections whose summaries don't answer it.
 
 part of tree
