@@ -151,12 +151,7 @@ inline fn Tree.summarize_all(edit self) {
 
     spec was = @state()
     proof is_next_to_build(was, 0, number)
-    @clamp_block(
-      number * block_size,
-      whole_run,
-      limits_of(T.lowest, T.highest),
-      nothing_pending<T>(),
-    )
+    @summarize_new_block(number * block_size)
     proof builds_on(was, @state(), 0, number)
   }
 
@@ -184,6 +179,20 @@ inline fn Tree.summarize_all(edit self) {
 
   proof is_built(@state())
   @finish()
+}
+
+// Nothing is pending for a block of a new tree, so its stored words are its true items.
+simd fn Tree.summarize_new_block(edit self, position: Position) {
+  spec spot = spot_at(0, position)
+  proved require @state().is_consistent(), @layout().is_real(spot), @stage(spot) == :waiting
+  proved require @progress.below(spot) == @values()
+  claim @has_closed(old self, spot)
+
+  simd512.enable()
+  proof block_is_stored(@state(), spot)
+  block = @block(position)
+  proof block_total(block, @values(), spot, whole_run)
+  @put_block(position, block, block.mean())
 }
 
 // Notes, for the proofs, that an update begins. This and `finish` compile to nothing.
