@@ -1,9 +1,14 @@
-// Runs the built package on large arrays. A cap that visited every item, or every section, would
-// make the long runs here take hours instead of seconds.
+// Runs the built package on millions of items. The other tests can't afford trees this deep, and
+// don't run the vector instructions.
+//
+// The first cases are long runs whose answers are known. They'd take hours instead of seconds if a
+// cap, a floor, an add with a limit or a question visited every item, or every section. The last
+// two compare random jobs with a plain list.
 
 import clamped { ClampedArray, Stretch, Tally, Threshold }
 import random
 import ./support/check { check }
+import ./support/mirror { Mirror, Update }
 
 // Each round flattens one more step of a staircase, so every cap reaches the second largest value.
 fn wear_down_a_staircase(size: Int, ground: Int) {
@@ -81,118 +86,52 @@ fn press_on_the_ends(size: Int, bottom: Int, top: Int) {
   check(low.items(0, 4) == [0, bottom, -size / 4, bottom], "the items at the bottom")
 }
 
-fn check_questions(array: ClampedArray, plain: [Int], from: Int, to: Int, threshold: Threshold) {
-  var runs = List<Stretch>(), tally = Tally { count: 0, amount: 0 }, start = from
-  for at in from..to {
-    distance = match threshold {
-      :below(level) => level - plain[at]
-      :above(level) => plain[at] - level
-    }
-
-    if distance > 0 {
-      tally.count += 1
-      tally.amount += distance
-    } else {
-      if start < at { runs.push(Stretch { from: start, to: at }) }
-      start = at + 1
-    }
-  }
-
-  if start < to { runs.push(Stretch { from: start, to }) }
-  check(array.find_first(from, to, threshold) == runs.first()?.from, "the first past a level")
-  check(array.find_last(from, to, threshold) == runs.last().map(run => run.to - 1), "the last")
-  check(array.stretches(from, to, threshold) == runs, "the stretches")
-  check(array.tally(from, to, threshold) == tally, "how many, and how much")
-}
-
-// Checks random updates against a plain list.
-fn agree_with_a_list(size: Int, updates: Int) {
+// Takes turns at adding, capping and flooring long ranges of widely spread items, so that each cap
+// or floor goes into a great many sections.
+fn agree_on_long_ranges(size: Int, updates: Int) {
   var rng = random.new(1)
-  var plain = List.filled_by(size, _ => rng.between(-1_000_000, 1_000_000))
-  var array = ClampedArray(plain)
+  var mirror = Mirror(List.filled_by(size, _ => rng.between(-1_000_000, 1_000_000)))
   for turn in 0..updates {
     from = rng.below(size)
     to = rng.between(from, size)
     number = rng.between(0, 1_000_000)
-    before = plain[from..to].sum()
-    match turn % 3 {
-      0 => {
-        for edit item in plain[from..to] { item += number - 500_000 }
-        array.add(from, to, number - 500_000)
-      }
-      1 => {
-        for edit item in plain[from..to] { item = min(item, number) }
-        check(array.cap(from, to, number) == before - plain[from..to].sum(), "a cap")
-      }
-      else => {
-        for edit item in plain[from..to] { item = max(item, -number) }
-        check(array.floor(from, to, -number) == plain[from..to].sum() - before, "a floor")
-      }
-    }
+    turns: [Update; 3] = [:add(number - 500_000), :cap(number), :floor(-number)]
+    mirror.update(from, to, turns[turn % 3])
   }
 
-  check(array.items(0, size) == plain, "the items at the end")
+  mirror.check_all_items()
 }
 
-// Fills and drains tanks over ranges of every scale, and checks each kind of query on the way. The
-// tests can't afford a tree this deep, and don't run its vector instructions.
-fn agree_on_tanks(size: Int, empty: Int, jobs: Int, is_one_call: Bool) {
+// How a tank is filled or drained: by an add and then a cap or a floor, or by an add with a limit.
+type Way = two_calls | one_call
+
+fn Way.updates(self, amount: Int, empty: Int, full: Int) -> List<Update> {
+  match self {
+    :two_calls => [:add(amount), if amount > 0 { :cap(full) } else { :floor(empty) }]
+    :one_call => [
+      if amount > 0 { :add_with_cap(amount, full) } else { :add_with_floor(amount, empty) },
+    ]
+  }
+}
+
+// Fills and drains tanks over ranges of every scale, and checks each kind of query on the way.
+fn agree_on_tanks(size: Int, empty: Int, jobs: Int, way: Way) {
   full = empty + 5000
   var rng = random.new(2)
-  var plain = List.filled_by(size, _ => rng.between(empty, full))
-  var array = ClampedArray(plain)
+  var tanks = Mirror(List.filled_by(size, _ => rng.between(empty, full)))
   for _ in 0..jobs {
     length = rng.between(1, min(1 << rng.between(0, size.bit_width()), size))
     from = rng.between(0, size - length)
     to = from + length
     amount = rng.between(-1000, 1000)
     match rng.below(20) {
-      0 => {
-        plain[from..to].fill(empty + amount.abs())
-        array.assign(from, to, empty + amount.abs())
-      }
-      1..=12 => {
-        var moved = 0
-        for edit item in plain[from..to] {
-          kept = (item + amount).clamp(empty, full)
-          moved += (item + amount - kept).abs()
-          item = kept
-        }
-
-        reported = if is_one_call {
-          if amount > 0 {
-            array.add_with_cap(from, to, amount, full)
-          } else {
-            array.add_with_floor(from, to, amount, empty)
-          }
-        } else {
-          array.add(from, to, amount)
-          if amount > 0 { array.cap(from, to, full) } else { array.floor(from, to, empty) }
-        }
-
-        check(reported == moved, "what spilled or was supplied")
-      }
-      else => {
-        check(array.sum(from, to) == plain[from..to].sum(), "a sum")
-        check(array.min(from, to) == plain[from..to].min(), "a smallest item")
-        check(array.max(from, to) == plain[from..to].max(), "a largest item")
-        check(array.get(from) == plain[from], "one item")
-        items = plain[from..to]
-        check(
-          array.find_min(from, to) == items.find_min_by(n => n).map(k => from + k),
-          "the lowest",
-        )
-        check(
-          array.find_max(from, to) == items.find_min_by(n => -n).map(k => from + k),
-          "the highest",
-        )
-        check_questions(array, plain, from, to, :below(plain[from]))
-        check_questions(array, plain, from, to, :above(plain[to - 1]))
-      }
+      0 => tanks.update(from, to, :assign(empty + amount.abs()))
+      1..=12 => for update in way.updates(amount, empty, full) { tanks.update(from, to, update) }
+      else => tanks.check_queries(from, to)
     }
   }
 
-  check(array.items(0, size) == plain and array.total() == plain.sum(), "the tanks at the end")
+  tanks.check_all_items()
 }
 
 fn main() {
@@ -207,15 +146,15 @@ fn main() {
 
   press_on_the_ends(2_000_000, i32.min_value(), i32.max_value())
   press_on_the_ends(2_000_000, Int.min_value(), Int.max_value())
-  agree_with_a_list(3_000_001, 60)
+  agree_on_long_ranges(3_000_001, 60)
 
   // These stay in 32 bits, outgrow them on the way, and start out in 64.
   for empty in [0, Int(i32.max_value()) - 5990, -(1 << 40)] {
-    agree_on_tanks(300_007, empty, 30_000, false)
+    agree_on_tanks(300_007, empty, 30_000, :two_calls)
   }
 
   // An add with a limit keeps tanks in 32 bits even at either end of them.
   for empty in [Int(i32.min_value()), Int(i32.max_value()) - 5000, -(1 << 40)] {
-    agree_on_tanks(300_007, empty, 30_000, true)
+    agree_on_tanks(300_007, empty, 30_000, :one_call)
   }
 }
