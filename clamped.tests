@@ -1,6 +1,7 @@
 import sim
 import tasks
 import ./internal/front { is_stored_wide }
+import ./tests/support/numbers { max_i32, max_int, min_i32, min_int }
 
 test "a range leaves out its end" {
   array = ClampedArray([4, -2, 9, 1])
@@ -15,7 +16,7 @@ test "an empty range has a sum of 0, and no extremes" {
 }
 
 test "a sum is exact when it doesn't fit in an Int" {
-  extreme = each(Int.min_value(), Int.max_value())
+  extreme = each(min_int, max_int)
   array = ClampedArray(List.filled(1000, extreme))
   expect array.sum(1, 1000) == i128(extreme) * 999
 }
@@ -42,36 +43,33 @@ test "adds and assignments overlap" {
 }
 
 test "an add is refused only if an item in its range would overflow" {
-  top = Int.max_value()
-  bottom = Int.min_value()
-  var array = ClampedArray([top - 1, 0, bottom + 1])
-  expect array.add(0, 3, 2) fails Overflow { item: top - 1, amount: 2 }
-  expect array.add(0, 3, -2) fails Overflow { item: bottom + 1, amount: -2 }
+  var array = ClampedArray([max_int - 1, 0, min_int + 1])
+  expect array.add(0, 3, 2) fails Overflow { item: max_int - 1, amount: 2 }
+  expect array.add(0, 3, -2) fails Overflow { item: min_int + 1, amount: -2 }
   expect array.sum(0, 3) == -1
 
   array.add(0, 3, 1)
-  array.add(1, 3, top - 1)
-  expect array.min(0, 2) == top and array.sum(2, 3) == 0
-  expect array.add(1, 1, top) succeeds
+  array.add(1, 3, max_int - 1)
+  expect array.min(0, 2) == max_int and array.sum(2, 3) == 0
+  expect array.add(1, 1, max_int) succeeds
 }
 
 expect "{Overflow { item: 7, amount: 9 }}" == "adding 9 to 7 would overflow"
 
 test "adds that haven't been passed down can come to more than an Int holds" {
-  top = Int.max_value()
-  var array = ClampedArray(List.filled_by(200, i => Int.min_value() + i % 2))
-  array.add(0, 200, top)
-  array.add(0, 200, top)
-  expect array.min(3, 150) == top - 1 and array.max(3, 150) == top
+  var array = ClampedArray(List.filled_by(200, i => min_int + i % 2))
+  array.add(0, 200, max_int)
+  array.add(0, 200, max_int)
+  expect array.min(3, 150) == max_int - 1 and array.max(3, 150) == max_int
   array.add(4, 5, 1)
-  expect array.min(3, 6) == top
+  expect array.min(3, 6) == max_int
 }
 
 test "items are read back one at a time or by range" {
   var array = ClampedArray([4, -2, 9])
   array.add(0, 3, 1)
   expect array.get(0) == 5 and array.get(2) == 10
-  expect array.get(each(-1, 3, Int.max_value())) is none
+  expect array.get(each(-1, 3, max_int)) is none
   expect array.items(1, 3) == [-1, 10] and array.items(3, 3).is_empty()
 }
 
@@ -85,56 +83,54 @@ test "a cap reports what it removed, and a floor what it supplied" {
 }
 
 test "a reported amount is exact when it doesn't fit in an Int" {
-  var array = ClampedArray(List.filled(100, Int.max_value()))
-  width = i128(Int.max_value()) - Int.min_value()
-  expect array.cap(0, 100, Int.min_value()) == width * 100
-  expect array.floor(1, 100, Int.max_value()) == width * 99
+  var array = ClampedArray(List.filled(100, max_int))
+  width = i128(max_int) - min_int
+  expect array.cap(0, 100, min_int) == width * 100
+  expect array.floor(1, 100, max_int) == width * 99
 }
 
 test "a cap makes room for an add that would have overflowed" {
-  top = Int.max_value()
-  var array = ClampedArray(List.filled_by(200, i => if i % 50 == 0 { top } else { 0 }))
-  expect array.add(0, 200, top - 5) fails Overflow { .. }
+  var array = ClampedArray(List.filled_by(200, i => if i % 50 == 0 { max_int } else { 0 }))
+  expect array.add(0, 200, max_int - 5) fails Overflow { .. }
   _ = array.cap(0, 200, 5)
-  array.add(0, 200, top - 5)
-  expect array.items(49, 52) == [top - 5, top, top - 5]
-  expect array.cap(50, 51, 0) == top
+  array.add(0, 200, max_int - 5)
+  expect array.items(49, 52) == [max_int - 5, max_int, max_int - 5]
+  expect array.cap(50, 51, 0) == max_int
 }
 
 test "adds and caps can alternate at the limit for as long as they like" {
-  top = Int.max_value()
   var array = ClampedArray(List.filled(200, 0))
   for _ in 0..1000 {
-    array.add(0, 200, top)
-    expect array.cap(0, 200, 0) == i128(top) * 200
+    array.add(0, 200, max_int)
+    expect array.cap(0, 200, 0) == i128(max_int) * 200
   }
 
   expect array.get(77) == 0
 }
 
 test "an add with a cap moves the items to 64 bits only if what it leaves needs them" {
-  (top, bottom) = (Int(i32.max_value()), Int(i32.min_value()))
-  var array = ClampedArray([bottom, 0, top - 1])
-  expect array.add_with_cap(0, 3, 10, top) == 9 and array.items(0, 3) == [bottom + 10, 10, top]
-  expect array.add_with_cap(0, 2, 1 << 40, 7) == (1 << 41) + bottom + 6
-  expect array.add_with_cap(1, 3, 1, bottom) == 9 + top - 2 * bottom
-  expect array.items(0, 3) == [7, bottom, bottom] and not is_stored_wide(array.front)
+  var array = ClampedArray([min_i32, 0, max_i32 - 1])
+  expect array.add_with_cap(0, 3, 10, max_i32) == 9
+    and array.items(0, 3) == [min_i32 + 10, 10, max_i32]
+  expect array.add_with_cap(0, 2, 1 << 40, 7) == (1 << 41) + min_i32 + 6
+  expect array.add_with_cap(1, 3, 1, min_i32) == 9 + max_i32 - 2 * min_i32
+  expect array.items(0, 3) == [7, min_i32, min_i32] and not is_stored_wide(array.front)
 
-  (amount, limit) = each((top, top + 1), (-1, 7), (1, bottom - 1), (1 << 40, bottom - 1))
+  (amount, limit) = each((max_i32, max_i32 + 1), (-1, 7), (1, min_i32 - 1), (1 << 40, min_i32 - 1))
   _ = array.add_with_cap(0, 3, amount, limit)
   expect is_stored_wide(array.front)
 }
 
 test "an add with a floor moves the items to 64 bits only if what it leaves needs them" {
-  (top, bottom) = (Int(i32.max_value()), Int(i32.min_value()))
-  var array = ClampedArray([top, 0, bottom + 1])
-  expect array.add_with_floor(0, 3, -10, bottom) == 9
-  expect array.items(0, 3) == [top - 10, -10, bottom]
-  expect array.add_with_floor(0, 2, -(1 << 40), 7) == (1 << 41) - top + 34
-  expect array.add_with_floor(1, 3, -1, top) == 2 * top - bottom - 5
-  expect array.items(0, 3) == [7, top, top] and not is_stored_wide(array.front)
+  var array = ClampedArray([max_i32, 0, min_i32 + 1])
+  expect array.add_with_floor(0, 3, -10, min_i32) == 9
+  expect array.items(0, 3) == [max_i32 - 10, -10, min_i32]
+  expect array.add_with_floor(0, 2, -(1 << 40), 7) == (1 << 41) - max_i32 + 34
+  expect array.add_with_floor(1, 3, -1, max_i32) == 2 * max_i32 - min_i32 - 5
+  expect array.items(0, 3) == [7, max_i32, max_i32] and not is_stored_wide(array.front)
 
-  (amount, limit) = each((-(1 << 40), bottom - 1), (1, 7), (-1, top + 1), (-(1 << 40), top + 1))
+  (amount, limit) =
+    each((-(1 << 40), min_i32 - 1), (1, 7), (-1, max_i32 + 1), (-(1 << 40), max_i32 + 1))
   _ = array.add_with_floor(0, 3, amount, limit)
   expect is_stored_wide(array.front)
 }

@@ -1,27 +1,25 @@
 import random
 import ./storage { is_wide }
 import ../tests/draws { Values, draw_range }
-
-const top = Int(i32.max_value())
-const bottom = Int(i32.min_value())
+import ../tests/support/numbers { max_i32, max_int, min_i32, min_int }
 
 pub fn is_stored_wide(front: Front) -> Bool { is_wide(front.storage) }
 
 fn no_room(smallest: Int, largest: Int) -> Outcome { :no_room(Bounds { smallest, largest }) }
 
 test "an add widens only when an item of its range needs it" {
-  var front = Front.new([bottom, top])
-  expect front.add(0, 1, top - bottom) is :made and not is_wide(front.storage)
-  expect front.add(0, 2, Int.max_value()) == no_room(top, top) and not is_wide(front.storage)
+  var front = Front.new([min_i32, max_i32])
+  expect front.add(0, 1, max_i32 - min_i32) is :made and not is_wide(front.storage)
+  expect front.add(0, 2, max_int) == no_room(max_i32, max_i32) and not is_wide(front.storage)
   expect front.add(1, 2, 1) is :made and is_wide(front.storage)
-  expect front.items(0, 2) == [top, top + 1]
+  expect front.items(0, 2) == [max_i32, max_i32 + 1]
 }
 
 test "an add that has no room at this width can be left unmade" {
-  var front = Front.new([bottom, 5, top])
-  expect front.add_if_room(1, 3, each(1, Int.max_value())) == no_room(5, top)
-  expect front.add_if_room(0, 2, top - 5) is :made
-  expect front.items(0, 3) == [-6, top, top] and not is_wide(front.storage)
+  var front = Front.new([min_i32, 5, max_i32])
+  expect front.add_if_room(1, 3, each(1, max_int)) == no_room(5, max_i32)
+  expect front.add_if_room(0, 2, max_i32 - 5) is :made
+  expect front.items(0, 3) == [-6, max_i32, max_i32] and not is_wide(front.storage)
 }
 
 test "queries allow for a held add, however their ranges meet it" {
@@ -50,16 +48,16 @@ test "a cap leaves an add held only if it's inside its range and has nothing to 
 }
 
 test "a refused add leaves the one before it held" {
-  var front = Front.new([1, 2, Int.max_value() - 5])
+  var front = Front.new([1, 2, max_int - 5])
   expect front.add(1, 3, 5) is :made
   before = copy front
-  expect front.add(0, 3, 1) == no_room(1, Int.max_value()) and front.held == before.held
-  expect front.add(0, 2, 1) is :made and front.items(0, 3) == [2, 8, Int.max_value()]
+  expect front.add(0, 3, 1) == no_room(1, max_int) and front.held == before.held
+  expect front.add(0, 2, 1) is :made and front.items(0, 3) == [2, 8, max_int]
 }
 
 type Length = Int where 1 <= it <= 2500
 
-fn needs_64_bits(items: [Int]) -> Bool { items.any(item => item < bottom or item > top) }
+fn needs_64_bits(items: [Int]) -> Bool { items.any(item => item < min_i32 or item > max_i32) }
 
 // Each update takes an item of its range to one end of 32 bits, or now and then just past it.
 test "items move to 64 bits at the first update that needs it, and no sooner" (
@@ -75,14 +73,14 @@ test "items move to 64 bits at the first update that needs it, and no sooner" (
     extremes = front.exact_bounds(from, to)
     past = Int(rng.chance(0.05))
     (edge, nearest) = if rng.chance(0.5) {
-      (top + past, extremes.largest)
+      (max_i32 + past, extremes.largest)
     } else {
-      (bottom - past, extremes.smallest)
+      (min_i32 - past, extremes.smallest)
     }
 
     match rng.below(5) {
-      0 => _ = front.clamp(from, to, Int.min_value(), edge)
-      1 => _ = front.clamp(from, to, edge, Int.max_value())
+      0 => _ = front.clamp(from, to, min_int, edge)
+      1 => _ = front.clamp(from, to, edge, max_int)
       2 => _ = front.clamp(from, to, edge, edge)
       else => expect front.add(from, to, edge - nearest) is :made
     }

@@ -9,6 +9,7 @@ import clamped { ClampedArray, Stretch, Tally, Threshold }
 import random
 import ./support/check { check }
 import ./support/mirror { Mirror, Update }
+import ./support/numbers { large, max_i32, max_int, min_i32, min_int }
 
 // Each round flattens one more step of a staircase, so every cap reaches the second largest value.
 fn wear_down_a_staircase(size: Int, ground: Int) {
@@ -74,16 +75,16 @@ fn deliver_to_ten_million(ground: Int) {
 
 // Every other item is at the top of a word in one array, and at its bottom in the other. So each
 // call has sums that don't fit.
-fn press_on_the_ends(size: Int, bottom: Int, top: Int) {
-  var high = ClampedArray(List.filled_by(size, at => at % 2 * top))
-  var low = ClampedArray(List.filled_by(size, at => at % 2 * bottom))
+fn press_on_the_ends(size: Int, lowest: Int, highest: Int) {
+  var high = ClampedArray(List.filled_by(size, at => at % 2 * highest))
+  var low = ClampedArray(List.filled_by(size, at => at % 2 * lowest))
   for _ in 0..size / 4 {
-    check(high.add_with_cap(2, size - 2, 1, top) == size / 2 - 2, "what spilled at the top")
-    check(low.add_with_floor(2, size - 2, -1, bottom) == size / 2 - 2, "what the bottom was given")
+    check(high.add_with_cap(2, size - 2, 1, highest) == size / 2 - 2, "what spilled at the top")
+    check(low.add_with_floor(2, size - 2, -1, lowest) == size / 2 - 2, "what the bottom was given")
   }
 
-  check(high.items(0, 4) == [0, top, size / 4, top], "the items at the top")
-  check(low.items(0, 4) == [0, bottom, -size / 4, bottom], "the items at the bottom")
+  check(high.items(0, 4) == [0, highest, size / 4, highest], "the items at the top")
+  check(low.items(0, 4) == [0, lowest, -size / 4, lowest], "the items at the bottom")
 }
 
 // Takes turns at adding, capping and flooring long ranges of widely spread items, so that each cap
@@ -136,7 +137,7 @@ fn agree_on_tanks(size: Int, empty: Int, jobs: Int, way: Way) {
 
 fn main() {
   // The first are kept in 32 bits, and the second in 64.
-  for ground in [0, 1 << 40] {
+  for ground in [0, large] {
     wear_down_a_staircase(2_000_000, ground)
     lower_a_comb(2_000_000, ground)
     tally_a_sawtooth(2_000_000, ground)
@@ -144,17 +145,15 @@ fn main() {
     check(ask_about_a_long_shortage(ground) < 10s, "the time that the questions took")
   }
 
-  press_on_the_ends(2_000_000, i32.min_value(), i32.max_value())
-  press_on_the_ends(2_000_000, Int.min_value(), Int.max_value())
+  press_on_the_ends(2_000_000, min_i32, max_i32)
+  press_on_the_ends(2_000_000, min_int, max_int)
   agree_on_long_ranges(3_000_001, 60)
 
   // These stay in 32 bits, outgrow them on the way, and start out in 64.
-  for empty in [0, Int(i32.max_value()) - 5990, -(1 << 40)] {
-    agree_on_tanks(300_007, empty, 30_000, :two_calls)
-  }
+  for empty in [0, max_i32 - 5990, -large] { agree_on_tanks(300_007, empty, 30_000, :two_calls) }
 
   // An add with a limit keeps tanks in 32 bits even at either end of them.
-  for empty in [Int(i32.min_value()), Int(i32.max_value()) - 5000, -(1 << 40)] {
+  for empty in [min_i32, max_i32 - 5000, -large] {
     agree_on_tanks(300_007, empty, 30_000, :one_call)
   }
 }

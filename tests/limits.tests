@@ -1,9 +1,8 @@
 // Worked examples of adding with a limit.
 
 import clamped { ClampedArray, Overflow }
+import ./support/numbers { max_int, min_int }
 
-const top = Int.max_value()
-const bottom = Int.min_value()
 const levels: List<Int> = [95, 40, 100, 70, 40, 10, 100, 55]
 
 fn expect_items(array: ClampedArray, items: [Int], total: i128) {
@@ -42,7 +41,7 @@ test "adding nothing with a cap is just a cap" {
 
 test "an empty range reports 0, and changes nothing" {
   var tanks = ClampedArray(levels)
-  (at, amount, limit) = (each(3, 8), each(bottom, 0, top), each(bottom, 70, top))
+  (at, amount, limit) = (each(3, 8), each(min_int, 0, max_int), each(min_int, 70, max_int))
   expect tanks.add_with_cap(at, at, amount, limit) == 0
   expect tanks.add_with_floor(at, at, amount, limit) == 0
   expect_items(tanks, levels, 510)
@@ -57,37 +56,37 @@ test "an add with a cap allows for the plain add just before it" {
 }
 
 test "a sum that's too large for an Int spills like any other" {
-  var array = ClampedArray([top, 5, bottom])
-  expect array.add_with_cap(0, 3, 10, top) == 10
-  expect_items(array, [top, 15, bottom + 10], 24)
-  expect array.add_with_cap(0, 3, top, 100) == i128(top) * 3 - 185
+  var array = ClampedArray([max_int, 5, min_int])
+  expect array.add_with_cap(0, 3, 10, max_int) == 10
+  expect_items(array, [max_int, 15, min_int + 10], 24)
+  expect array.add_with_cap(0, 3, max_int, 100) == i128(max_int) * 3 - 185
   expect_items(array, [100, 100, 9], 209)
-  expect array.add_with_cap(0, 2, top, bottom) == i128(top) * 4 + 202
-  expect_items(array, [bottom, bottom, 9], i128(bottom) * 2 + 9)
+  expect array.add_with_cap(0, 2, max_int, min_int) == i128(max_int) * 4 + 202
+  expect_items(array, [min_int, min_int, 9], i128(min_int) * 2 + 9)
 }
 
 test "a sum that's too small for an Int is refused under a cap, and nothing is capped" {
-  var array = ClampedArray([top, 5, bottom + 1])
-  expect array.add_with_cap(0, 3, -2, 0) fails Overflow { item: bottom + 1, amount: -2 }
-  expect_items(array, [top, 5, bottom + 1], 5)
-  expect array.add_with_cap(0, 3, -1, 0) == i128(top) + 3
-  expect_items(array, [0, 0, bottom], bottom)
+  var array = ClampedArray([max_int, 5, min_int + 1])
+  expect array.add_with_cap(0, 3, -2, 0) fails Overflow { item: min_int + 1, amount: -2 }
+  expect_items(array, [max_int, 5, min_int + 1], 5)
+  expect array.add_with_cap(0, 3, -1, 0) == i128(max_int) + 3
+  expect_items(array, [0, 0, min_int], min_int)
 }
 
 test "a sum that's too small for an Int is raised like any other" {
-  var array = ClampedArray([bottom, -5, top])
-  expect array.add_with_floor(0, 3, -10, bottom) == 10
-  expect_items(array, [bottom, -15, top - 10], -26)
-  expect array.add_with_floor(0, 3, bottom, -100) == i128(bottom) * -3 - 185
+  var array = ClampedArray([min_int, -5, max_int])
+  expect array.add_with_floor(0, 3, -10, min_int) == 10
+  expect_items(array, [min_int, -15, max_int - 10], -26)
+  expect array.add_with_floor(0, 3, min_int, -100) == i128(min_int) * -3 - 185
   expect_items(array, [-100, -100, -11], -211)
-  expect array.add_with_floor(0, 2, bottom, top) == i128(top) * 4 + 202
-  expect_items(array, [top, top, -11], i128(top) * 2 - 11)
+  expect array.add_with_floor(0, 2, min_int, max_int) == i128(max_int) * 4 + 202
+  expect_items(array, [max_int, max_int, -11], i128(max_int) * 2 - 11)
 }
 
 test "a sum that's too large for an Int is refused over a floor, and nothing is raised" {
-  var array = ClampedArray([bottom, -5, top - 1])
-  expect array.add_with_floor(0, 3, 2, 0) fails Overflow { item: top - 1, amount: 2 }
-  expect_items(array, [bottom, -5, top - 1], -7)
-  expect array.add_with_floor(0, 3, 1, 0) == i128(top) + 4
-  expect_items(array, [0, 0, top], top)
+  var array = ClampedArray([min_int, -5, max_int - 1])
+  expect array.add_with_floor(0, 3, 2, 0) fails Overflow { item: max_int - 1, amount: 2 }
+  expect_items(array, [min_int, -5, max_int - 1], -7)
+  expect array.add_with_floor(0, 3, 1, 0) == i128(max_int) + 4
+  expect_items(array, [0, 0, max_int], max_int)
 }

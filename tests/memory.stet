@@ -3,7 +3,8 @@
 
 import clamped { ClampedArray }
 import ./support/check { check }
-import ./support/memory { Source, large, peak_bytes }
+import ./support/memory { Source, peak_bytes }
+import ./support/numbers { large }
 
 type Case =
   | rows

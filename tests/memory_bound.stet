@@ -4,7 +4,8 @@
 import clamped { ClampedArray }
 import io
 import random { Rng }
-import ./support/memory { Source, large, peak_bytes }
+import ./support/memory { Source, peak_bytes }
+import ./support/numbers { large }
 
 // About how many items a run keeps. A short array counts as a few hundred more.
 const items_kept = 20_000_000

@@ -1,9 +1,7 @@
 // Worked examples of asking where items are low or high, and by how much.
 
 import clamped { ClampedArray, Tally, Threshold }
-
-const top = Int.max_value()
-const bottom = Int.min_value()
+import ./support/numbers { max_int, min_int }
 
 fn stock() -> ClampedArray { ClampedArray([95, 40, 100, 70, 40, 10, 100, 55]) }
 
@@ -49,14 +47,14 @@ test "the highest and the lowest are found, and on a tie the first" {
 }
 
 test "the highest and the lowest can be at either end of an Int" {
-  array = ClampedArray([top, top, top, bottom, bottom])
+  array = ClampedArray([max_int, max_int, max_int, min_int, min_int])
   expect array.find_min(1, 3) == 1 and array.find_max(3, 5) == 3
   expect array.find_min(1, 5) == 3 and array.find_max(1, 5) == 1
 }
 
 test "an empty range has nothing to find" {
   at = each(3, 8)
-  expect_past(stock(), at, at, each(:below(top), :above(bottom)), [])
+  expect_past(stock(), at, at, each(:below(max_int), :above(min_int)), [])
   expect stock().find_min(at, at) is none and stock().find_max(at, at) is none
 }
 
@@ -70,23 +68,23 @@ test "an answer allows for the add just before it" {
 test "equal items are all past a level, or none is" {
   array = ClampedArray(List.filled(3000, 7))
   expect_past(array, 0, 3000, :below(8), [(0, 3000)], amount: 3000)
-  expect_past(array, 0, 3000, :below(top), [(0, 3000)], amount: 27670116110564327400000)
+  expect_past(array, 0, 3000, :below(max_int), [(0, 3000)], amount: 27670116110564327400000)
   expect_past(array, 0, 3000, each(:below(7), :above(7)), [])
 }
 
 test "items and levels can be at the ends of an Int" {
-  array = ClampedArray([bottom, top, bottom])
-  expect_past(array, 0, 3, :below(top), [(0, 1), (2, 3)], amount: 36893488147419103230)
-  expect_past(array, 0, 3, :above(bottom), [(1, 2)], amount: 18446744073709551615)
-  expect_past(array, 0, 3, each(:below(bottom), :above(top)), [])
+  array = ClampedArray([min_int, max_int, min_int])
+  expect_past(array, 0, 3, :below(max_int), [(0, 1), (2, 3)], amount: 36893488147419103230)
+  expect_past(array, 0, 3, :above(min_int), [(1, 2)], amount: 18446744073709551615)
+  expect_past(array, 0, 3, each(:below(min_int), :above(max_int)), [])
 }
 
 test "a level can be further from the latest add than an Int holds" {
-  var array = ClampedArray([0, top, 0])
-  array.add(1, 3, bottom)
-  expect_past(array, 0, 3, :below(top), [(0, 3)], amount: i128(top) * 4 + 2)
-  expect_past(array, 0, 3, :above(top), [])
-  array.add(1, 3, top)
-  expect_past(array, 0, 3, :above(bottom), [(0, 3)], amount: i128(top) * 4 + 1)
-  expect_past(array, 0, 3, :below(bottom), [])
+  var array = ClampedArray([0, max_int, 0])
+  array.add(1, 3, min_int)
+  expect_past(array, 0, 3, :below(max_int), [(0, 3)], amount: i128(max_int) * 4 + 2)
+  expect_past(array, 0, 3, :above(max_int), [])
+  array.add(1, 3, max_int)
+  expect_past(array, 0, 3, :above(min_int), [(0, 3)], amount: i128(max_int) * 4 + 1)
+  expect_past(array, 0, 3, :below(min_int), [])
 }

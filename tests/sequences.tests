@@ -1,8 +1,7 @@
 // Worked examples of several kinds of call in a row.
 
 import clamped { ClampedArray, Stretch, Tally }
-
-const large = 1 << 40
+import ./support/numbers { large, min_int }
 
 fn stretch(from: Size, to: Size) -> Stretch { Stretch { from, to } }
 
@@ -48,7 +47,7 @@ test "a stretch runs on from an assignment into the latest add" {
 test "a refusal names the item that would overflow, and leaves the items as they were" {
   var array = ClampedArray([-5, 0, 7])
   var words = ""
-  _ = array.add_with_cap(0, 3, Int.min_value(), 0) catch refusal { words = "{refusal}" }
+  _ = array.add_with_cap(0, 3, min_int, 0) catch refusal { words = "{refusal}" }
   expect words == "adding -9223372036854775808 to -5 would overflow"
   expect array.items(0, 3) == [-5, 0, 7]
 }

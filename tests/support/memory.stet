@@ -2,9 +2,6 @@
 
 import unix { Process }
 
-// An item that needs 64 bits.
-pub const large = 1 << 40
-
 // How a list is built. All but the first leave it with spare room.
 pub type Source = exact | grown | reserved | cut | thinned
 
