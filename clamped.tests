@@ -135,29 +135,52 @@ test "an add with a floor moves the items to 64 bits only if what it leaves need
   expect is_stored_wide(array.front)
 }
 
+// Each call that takes a range.
+type RangeCall =
+  | add
+  | assign
+  | cap
+  | floor
+  | sum
+  | min
+  | max
+  | find_first
+  | find_last
+  | find_min
+  | find_max
+  | stretches
+  | tally
+  | add_with_cap
+  | add_with_floor
+  | items
+
+fn RangeCall.make(self, edit array: ClampedArray, from: Int, to: Int) {
+  match self {
+    :add => array.add(from, to, 1)
+    :assign => array.assign(from, to, 1)
+    :cap => _ = array.cap(from, to, 9)
+    :floor => _ = array.floor(from, to, 0)
+    :sum => _ = array.sum(from, to)
+    :min => _ = array.min(from, to)
+    :max => _ = array.max(from, to)
+    :find_first => _ = array.find_first(from, to, :below(2))
+    :find_last => _ = array.find_last(from, to, :above(2))
+    :find_min => _ = array.find_min(from, to)
+    :find_max => _ = array.find_max(from, to)
+    :stretches => _ = array.stretches(from, to, :below(2))
+    :tally => _ = array.tally(from, to, :above(2))
+    :add_with_cap => _ = array.add_with_cap(from, to, 1, 9)
+    :add_with_floor => _ = array.add_with_floor(from, to, -1, 0)
+    :items => _ = array.items(from, to)
+  }
+}
+
 test "a range that isn't inside the array is a panic, and never a quiet answer" {
   sim.allow_panics(1)
   (from, to) = each((-1, 2), (2, 1), (0, 4), (4, 4))
-  call = each(0..16)
+  call = each(RangeCall.all)
   expect tasks.isolated(() => {
     var array = ClampedArray([1, 2, 3])
-    match call {
-      0 => array.add(from, to, 1)
-      1 => array.assign(from, to, 1)
-      2 => _ = array.cap(from, to, 9)
-      3 => _ = array.floor(from, to, 0)
-      4 => _ = array.sum(from, to)
-      5 => _ = array.min(from, to)
-      6 => _ = array.max(from, to)
-      7 => _ = array.find_first(from, to, :below(2))
-      8 => _ = array.find_last(from, to, :above(2))
-      9 => _ = array.find_min(from, to)
-      10 => _ = array.find_max(from, to)
-      11 => _ = array.stretches(from, to, :below(2))
-      12 => _ = array.tally(from, to, :above(2))
-      13 => _ = array.add_with_cap(from, to, 1, 9)
-      14 => _ = array.add_with_floor(from, to, -1, 0)
-      else => _ = array.items(from, to)
-    }
+    call.make(edit array, from, to)
   }) fails tasks.StopReport { .. }
 }
