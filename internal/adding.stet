@@ -76,9 +76,7 @@ inline fn Tree.add_to_fork(edit self, fork: Section, span: Span, amount: Int) {
 
   spec above = @progress
   proof holds_position(@state(), fork.level, span.from)
-  prove span.to <= spot_at(fork.level + 1, span.from).end() by {
-    holds_position(@state(), @top + 1, span.from)
-  }
+  prove span.to <= spot_at(fork.level + 1, span.from).end()
 
   proof span_in_lanes(span, fork.spot().parent())
   @add_in_node(fork, pending, span.covered_lanes(fork), amount)

@@ -126,13 +126,6 @@ inline fn Tree.clamp_nodes(edit self, span: Span, limits: Limits<T>) -> Size {
       invariant @is_on_course(old self)
         and end <= @entered.size
         and @state().lists(@entered, at, at)
-      invariant every i in 0..@entered.size {
-        if i < next {
-          @entered[i].level > level + 1
-        } else {
-          @entered[i].level == if i < end { level + 1 } else { level }
-        }
-      }
 
       spec (was, listed) = (@state(), @entered)
       @descend_to_node(Section { level: level + 1, position: @entered[at].position }, span, limits)
@@ -184,7 +177,6 @@ inline fn Tree.clamp_lanes(edit self, first: Section, span: Span, limits: Limits
   covered = span.covered_lanes(first)
   touched = span.touched_lanes(first)
   edit node = @nodes[@index(first)]
-  spec stale = node
   if node.lanes_outside(covered, limits) != 0 {
     node.clamp(covered, limits)
   } else {
@@ -195,7 +187,6 @@ inline fn Tree.clamp_lanes(edit self, first: Section, span: Span, limits: Limits
     }
   }
 
-  prove every lane in 0..lane_count { has_clamped(stale, node, lane, covered, limits.change()) }
   outside = node.lanes_outside(touched, limits)
   @progress = proof_only(@progress.enter(spot, lanes_in(outside)))
   proof clamps_lanes((old self).state(), @state(), spot, limits, covered, touched, outside)

@@ -9,7 +9,7 @@ import ./bounds { Bounds }
 import ./proofs/answers { have_gained, is_nearest, none_past }
 import ./proofs/tallies { is_tally, same_tally, tally_splits }
 import ./proofs/values {
-  added, clamped, item, sum_follows_range, total, total_is_small, total_is_sum, total_rises,
+  added, clamped, item, sum_follows_range, total, total_is_small, total_rises,
 }
 import ./shape { End }
 import ./storage { Storage }
@@ -44,8 +44,6 @@ pub fn Front.new(take items: List<Int>) -> Front {
   size = items.size
   storage = Storage.new(items)
   sum = if size == 0 { 0 } else { storage.sum(0, size) }
-  proof total_is_sum(storage.values(), 0, size)
-  prove added(storage.values(), 0, 0, 0) == storage.values()
   Front { storage, held: no_add, total: sum }
 }
 

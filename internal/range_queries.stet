@@ -107,7 +107,6 @@ pub simd fn Tree.rough_bounds(self, from: Size, to: Size) -> Bounds {
 
   simd512.enable()
   span = Span { from, to }
-  proof values_fit(@state())
   fork = Section { level: span.fork(@top), position: from }
   proof is_in_fork(@state(), span, fork.level)
   lanes = span.touched_lanes(fork)

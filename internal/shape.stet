@@ -144,14 +144,7 @@ pub inline fn Span.fork(self, top: Level) -> Level {
 
   spread = (@from ^ (@to - 1)) | (@to - @from)
   level = min(level_for(spread), top)
-
-  proof {
-    spread_is_below(self, 0)
-    spread_is_below(self, level)
-    located(0, @from)
-    starts_by(spot_at(level, @from), @to)
-  }
-
+  proof spread_is_below(self, 0)
   level
 }
 
@@ -181,7 +174,6 @@ pub inline fn Span.covered_lanes(self, section: Section) -> Run {
   claim result.first == max(number_from(section.level, @from) - first, 0)
   claim result.end == min(number_at(section.level, @to) - first, lane_count)
 
-  proof span_in_lanes(self, section.spot().parent())
   lanes_between(@from + section.size() - 1, @to, section)
 }
 

@@ -151,7 +151,6 @@ inline fn Tree.tally_block(self, walk: Walk<T>, span: Span, cutoff: Cutoff) -> T
   for k in run.first..run.end {
     invariant count == count_past(@values(), from, spot.start() + k, cutoff)
     invariant amount == amount_past(@values(), from, spot.start() + k, cutoff)
-    invariant amount <= count * (1 << 65)
 
     distance = cutoff.distance(block.items[k].int())
     count += Int(distance > 0)

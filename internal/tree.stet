@@ -171,7 +171,6 @@ inline fn Tree.summarize_all(edit self) {
       spec was = @state()
       proof is_next_to_build(was, level, number)
       @summarize(Section { level, position: number * section_size(level) })
-      proof builds_on(was, @state(), level, number)
     }
 
     proof level_is_built(@state(), level)
@@ -191,7 +190,6 @@ simd fn Tree.summarize_new_block(edit self, position: Position) {
   simd512.enable()
   proof block_is_stored(@state(), spot)
   block = @block(position)
-  proof block_total(block, @values(), spot, whole_run)
   @put_block(position, block, block.mean())
 }
 
@@ -269,7 +267,6 @@ inline fn Tree.current_block(self, position: Position, pending: Pending<T>) -> B
     result.items[k].int() == pending.change().of(item(@progress.below(spot), spot.start() + k))
   }
 
-  proof block_is_stored(@state(), spot)
   var block = @block(position)
   for k in 0..block_size {
     block.items[k] = pending.current(k % row_size, block.items[k])

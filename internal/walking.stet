@@ -39,7 +39,6 @@ inline fn Tree.walk_to(self, edit walk: Walk<T>, position: Size) {
   var level = walk.section.level
   spec was = walk.section.position
   proof holds_position(@state(), @top + 1, was)
-  proof holds_position(@state(), @top + 1, position)
   proof values_fit(@state())
   while not are_in_one_node(level, walk.section.position, position) {
     invariant walk.section.level <= level <= @top
@@ -54,7 +53,6 @@ inline fn Tree.walk_to(self, edit walk: Walk<T>, position: Size) {
     stay_together(level + 1, high + 1, was, position)
   }
 
-  prove @state().has_pendings(walk.pendings, level, position)
   section = Section { level, position }
   if level != walk.section.level { walk.node = @current_node(section, walk.pendings[level]) }
   walk.section = section

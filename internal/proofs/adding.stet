@@ -79,9 +79,6 @@ proof fn adds_to_block<T: Word>(
   }
 
   claim holds_items(block, state.update.after, spot)
-
-  values_fit(state)
-  spot_size(spot)
 }
 
 // The mean of a section at an end of the span rises by what's added to the items that they share.

@@ -66,12 +66,9 @@ proof fn starts_out<T: Word>(state: State<T>, words: [T], last: T) {
   claim state.is_consistent() and state.is_built_up_to(0, 0)
 
   located(0, layout.size - 1)
-  prove layout.top < max_levels - 1 and block_bits + lane_bits * layout.top <= T.point by {
-    cases layout.top
-  }
+  prove layout.top < max_levels - 1 and block_bits + lane_bits * layout.top <= T.point
 
   prove layout.is_sound(T.point)
-  prove every spot: Spot { state.progress.below(spot) == values }
 
   prove every spot: Spot {
     state.progress.stage(spot)
@@ -82,16 +79,9 @@ proof fn starts_out<T: Word>(state: State<T>, words: [T], last: T) {
       } else {
         Stage.open
       }
-  } by {
-    unfold state.progress.stage(spot)
   }
 
   prove every at in 0..1 << 58 { item(state.update.before, at) == last.int() }
-
-  prove every at in 0..1 << 58 {
-    fits<T>(item(values, at))
-      and (words.size == 0 or item(values, at) == words[min(at, words.size - 1)].int())
-  }
 
   prove every spot: Spot { state.is_reached(spot) } by {
     if layout.is_real(spot) { is_placed(layout, T.point, spot) }

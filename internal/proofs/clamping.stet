@@ -87,9 +87,6 @@ proof fn opens_root<T: Word>(was: State<T>, now: State<T>) {
   require now == State { ..was, progress: was.progress.enter(whole, all_waiting()) }
 
   claim now.is_consistent() and was.update.span.touches(whole)
-
-  values_fit(was)
-  enters(was, now, whole, all_waiting())
 }
 
 // The padded total changes by as much as the range's does, and the padding by the last item's
@@ -209,8 +206,6 @@ proof fn clamps_lane<T: Word>(
     clamp_is_pending(stale, node, lane, update.change)
     lane_takes(stale, node, lane, child, update.change, update.before, below, update.after)
   } else {
-    prove node.shift(lane) == stale.shift(lane)
-
     if waits {
       has_reason(was, child, facts)
     } else {
@@ -285,6 +280,4 @@ proof fn clamps_block<T: Word>(
   }
 
   claim spot.end() == spot.start() + block_size
-
-  look_at(state, spot)
 }

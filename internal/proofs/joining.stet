@@ -62,8 +62,6 @@ proof fn finds_edge<T: Word>(node: Node<T>, lanes: Run, side: Int, edges: Row<T>
 
   prove every lane in lanes.first..min(lanes.end, lane_count) {
     node.facts(lane).side(side).edge <= edge
-  } by {
-    prove edges[(2 * lane + side) % 16].int() <= edge
   }
 }
 
@@ -97,8 +95,6 @@ proof fn joins_side<T: Word>(
   claim digest.side(side).joins(node.sides(side))
 
   (parts, joined) = (node.sides(side), digest.side(side))
-
-  prove every lane in 0..lane_count { parts[lane].edge <= edge.int() }
 
   finds_second(node, side, edge, steps, step, parts)
   adds_shares(node, side, edge, shares, parts)
@@ -144,8 +140,6 @@ proof fn finds_second<T: Word>(
   prove every lane in 0..lane_count {
     parts[lane].nearest(edge.int()) == edge.int()
       or parts[lane].nearest(edge.int()) <= second < edge.int()
-  } by {
-    prove unsigned(steps[(2 * lane + side) % 16]) <= unsigned(step)
   }
 }
 

@@ -166,14 +166,10 @@ proof fn clamps_place<T: Word>(
 
   (lane, side) = (at / 2, at % 2)
   facts = node.facts(lane)
-  prove facts.side(side) == node.side(at)
-      and facts.side(1 - side) == node.side(at + 1 - 2 * side) by {
-    unfold node.facts(lane)
-  }
+  prove facts.side(side) == node.side(at) and facts.side(1 - side) == node.side(at + 1 - 2 * side)
 
   prove if lanes.has(lane) { facts.is_ordered() }
   prove edge.int() == change.facing(side, facts.side(side).edge)
-  prove other_edge.int() == change.facing(1 - side, facts.side(1 - side).edge)
   prove edge.wrapping_plus(step).int() == change.facing(side, facts.side(side).second)
   prove (step.int() != 0) == (edge.int() != change.facing(side, facts.side(side).second))
   prove (other_step.int() != 0)

@@ -74,10 +74,6 @@ pub proof fn joined_side(
   claim joined.describes(side, values, section)
 
   joined_so_far(joined, parts, side, values, grid, first, 16)
-  prove every k in 0..16 {
-    has(values, section, facing(side, parts[k].edge))
-      and has(values, section, facing(side, parts[k].second))
-  }
 }
 
 proof fn joined_so_far(

@@ -159,8 +159,6 @@ proof fn covers_lanes(span: Span, level: Level, lanes: Run) {
     and lanes_end(spot, lanes) == inner_edge(:finish, finish)
   claim span.from <= inner_edge(:start, start) <= inner_edge(:finish, finish) <= span.to
   claim finish.spot().start() == span.to or finish.spot().parent() == spot
-
-  children_fill(spot)
 }
 
 proof fn end_is_real<T: Word>(state: State<T>, span: Span, end: End, section: Section) {
@@ -241,10 +239,6 @@ proof fn joins_end<T: Word>(
     more.tells_end(wanted, values, span, end, outer, middle)
   require both.joins(was, more, wanted)
   claim both.tells_end(wanted, values, span, end, outer, inner)
-
-  if end is :start {
-    joins_found(more, was, both, wanted, values, span, outer, middle, inner)
-  }
 }
 
 proof fn totals_lanes<T: Word>(state: State<T>, spot: Spot, lanes: Run, change: Change) {

@@ -180,6 +180,4 @@ pub proof fn end_in_lanes(span: Span, end: End, section: Section) {
   } by {
     children_fill(spot)
   }
-
-  located(section.level, section.position)
 }

@@ -55,8 +55,6 @@ proof fn is_placed(layout: Layout, point: Int, spot: Spot) {
   } else {
     layout.has_node_below(spot.parent())
   }
-
-  starts_by(spot, layout.size - 1)
 }
 
 proof fn nodes_are_apart(layout: Layout, point: Int, a: Spot, b: Spot) {
@@ -250,8 +248,6 @@ proof fn open_up<T: Word>(state: State<T>, spot: Spot) {
       state.seen(child),
       state.progress.below(child),
     ) and (state.progress.stage(spot) == :open or state.progress.stage(child) == :settled)
-  } by {
-    unfold state.is_consistent()
   }
 }
 
@@ -309,7 +305,6 @@ proof fn enters<T: Word>(was: State<T>, now: State<T>, spot: Spot, waits: [Bool]
     not now.layout.has_node_below(other.parent()) or now.holds(other)
   } by {
     if other.parent() == spot {
-      prove other == spot.child(other.lane())
       prove now.seen(other)
         == if waits[other.lane()] { was.update.before } else { was.update.after }
     } else {

@@ -172,10 +172,7 @@ pub proof fn sum_follows_range(after: [Int], before: [Int], from: Int, to: Int) 
   claim -(1 << 111) <= after.sum() <= 1 << 111 and -(1 << 112) <= change <= 1 << 112
 
   sum_differs_in(after, before, from, to)
-  total_is_sum(after, 0, after.size)
   total_is_small(after, 0, after.size)
-  total_is_small(after, from, to)
-  total_is_small(before, from, to)
 }
 
 // What an add with a cap leaves is all that it added, less what each item spilled.

@@ -103,6 +103,4 @@ proof fn leaves_node(level: Int, was: Int, position: Int) {
   claim if position == spot.end() {
     position == next.start() and (spot.parent() == next.parent() or position == spot.parent().end())
   }
-
-  located(level, was)
 }
