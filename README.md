@@ -128,7 +128,7 @@ both ends of 32 and 64 bits.
 - Your own program can't reuse the proof that no call panics, so Stet rejects calls to this package
   from code under `must not panic` or `claim never panics`. You can use `must only panic explicitly`,
   though you then have to test that a stretch is inside the array before you pass it to another call.
-- `stet add` takes under a minute, and your program's first `stet prove` takes about 15 seconds.
+- `stet add` takes about a minute, and your program's first `stet prove` takes about 15 seconds.
 
 ## Speed
 
